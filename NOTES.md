@@ -1,0 +1,43 @@
+# Notes
+
+## Open questions
+- **Should a median be hidden until several children have finished the chapter?** Today it shows from the first report, with the count beside it, since a small cooperative would otherwise see nothing. No label goes with it, but a member who knows who else uses a book can work out that child's days, and from them guess at a forecast. The report form says that a lone report shows.
+- **Are brothers and sisters part of "everyone else"?** Today they are. Only the child's own reports are left out.
+- **What does a chapter cost if nobody else has finished it?** Today it's taken to be as long as the book's middle chapter, and is marked as a guess. Leaving it out would count it as zero days.
+- **Should a removed child's reports stay in the medians?** Today they're deleted with the child. A family that only wants to stop a book can set it aside, which keeps them.
+
+## Rules that always hold
+Who may see and do what:
+- A visitor sees only the sign-in page. People join when a coordinator invites them.
+- A parent sees every book with its group figures, and their own family's children, reports and forecasts.
+- A coordinator is a parent who also lists books and chapters, and invites and disables parents. An admin is a coordinator who also gives out roles. Neither sees any more of another family's children than a parent does.
+
+Privacy:
+- A child's label and forecast are visible only to that child's family.
+- Only a child's family can add, change or remove the child, their books or their reports.
+- Nobody gets into a family unless one of its parents invited them, and they accepted.
+- A family that has children always has a parent.
+
+Figures:
+- A chapter's height is the median of the study days of the children who finished it.
+- A skipped chapter never counts as zero days, in a median or in a pace.
+- A child's own reports are left out of the group figures that their pace is judged by.
+- A pace compares a child's finished chapters with those same chapters for everyone else.
+- A child who has chapters left is never told that they need no more days.
+- A child has at most one report for each chapter.
+
+Books:
+- Only a coordinator can change a book or its chapters.
+- Nothing that a coordinator does to a book loses a family's report, or moves it to another chapter.
+
+## Other rules
+- A finished chapter took from 1 to 365 whole study days. Chapters can be reported in any order, and a skip can be reported ahead of time.
+- A book has from 1 to 200 chapters. No two books have the same title and edition, whatever their capitals.
+- A chapter that has a report can be renamed or moved, but not removed.
+- A book that a child has started can't be deleted. It can be retired, and then nobody new can start it, while those who have started carry on.
+- Two children in a family can't have the same label.
+- A finish date counts from today, at the study days a week that the family chose for that book, with no holidays.
+- An account is in one family at a time. To accept an invitation, a parent first has to leave any family that they share, or remove the children that they added alone.
+- A parent can leave a family that has another parent, and can remove a parent who joined after them. The children stay, and the invitations that the leaver sent are withdrawn.
+- An invitation to a family isn't mailed. It shows when the person with that address signs in, and its sender isn't told whether the address is a member's.
+- A disabled parent's reports stay in the medians.
