@@ -1,0 +1,68 @@
+import test_tabs { css }
+import server/scenarios { anonymous, wait }
+import ./account { joined, signed_in }
+import ./books
+import ./main { play }
+
+with scenarios
+
+const algebra = BookDetails { title: "Algebra", subject: :math }
+
+test "a coordinator lists books, and a parent finds them in order" with test_tabs {
+  play(() => {
+    (admin, parent) = (signed_in("admin"), joined("ann").open_tab("/books"))
+    expect parent.is_visible("There are no books yet. A coordinator adds them.")
+    expect not parent.is_visible("Add a book")
+
+    office = admin.open_tab("/books")
+    office.click("Add a book")
+    office.type("Title", "Botany")
+    office.type("Subject", "Science")
+    office.type("Chapters", "Seeds\n\n  Roots  \nLeaves\n")
+    office.click("Add to the shelf")
+    _ = admin.send(Server.catalog.add_book(algebra, "Numbers"))
+    wait(3s)
+    expect parent.texts(css(".book-card h2")) == ["Algebra", "Botany"]
+    expect admin.send(Server.books.shelf())[1].chapters.map(it => it.title)
+      == ["Seeds", "Roots", "Leaves"]
+
+    parent.type("Search", "science")
+    expect parent.texts(css(".book-card h2")) == ["Botany"]
+    expect parent.has_text(css(".book-card"), "3 chapters")
+  })
+}
+
+test "a parent can't list a book, and a visitor can't see the shelf" {
+  play(() => {
+    expect joined("ann").send(Server.catalog.add_book(algebra, "Numbers")) fails e
+      and e.kind is :forbidden
+    expect anonymous().send(Server.books.shelf()) fails e and e.kind is :signed_out
+  })
+}
+
+test "a list of chapters that's empty or too long is refused, with the reason" {
+  play(() => {
+    admin = signed_in("admin")
+    mistakes: List<(Text, Text)> = [
+      (" \n\n", "List at least one chapter."),
+      ("Lesson\n".repeat(201), "A book can have up to 200 chapters."),
+      ("Numbers\n\n{"x".repeat(121)}", "Line 3 is too long for a title."),
+    ]
+    for (contents, reason) in mistakes {
+      expect admin.send(Server.catalog.add_book(algebra, contents)) fails e and e.message == reason
+    }
+
+    _ = admin.send(Server.catalog.add_book(algebra, "Lesson\n".repeat(200)))
+    expect admin.send(Server.books.shelf()).map(book => book.chapters.size) == [200]
+  })
+}
+
+test "a book is listed once, but another edition is another book" {
+  play(() => {
+    admin = signed_in("admin")
+    _ = admin.send(Server.catalog.add_book(algebra, "Numbers"))
+    again = Server.catalog.add_book(BookDetails { title: " ALGEBRA ", subject: :other }, "Sets")
+    expect admin.send(again) fails e and e.message == "That book is already on the shelf."
+    _ = admin.send(Server.catalog.add_book(BookDetails { ..algebra, edition: "2nd" }, "Sets"))
+  })
+}
