@@ -1,0 +1,70 @@
+// The group's figures for a chapter, from every family's reports.
+import ../share/study_days { Height, height_of, Outcome }
+
+pub data Report { child_id: Text, outcome: Outcome }
+
+// This is all that one family learns of another's reports.
+pub data Figures { median: Height?, finished: Size, skipped: Size }
+
+pub fn median(heights: [Height]) -> Height? {
+  claim (result is none) == heights.is_empty()
+  claim if result is some(middle) {
+    2 * heights.count(it => it <= middle) >= heights.size
+      and 2 * heights.count(it => it >= middle) >= heights.size
+  }
+
+  if heights.is_empty() { return none }
+  sorted = heights.sorted()
+  (sorted[(sorted.size - 1) / 2] + sorted[sorted.size / 2]) / 2
+}
+
+pub fn figures(reports: [Report]) -> Figures {
+  claim result.finished == reports.count(it => it.outcome is :finished(_))
+  claim result.skipped == reports.count(it => it.outcome is :skipped)
+  claim (result.median is none) == (result.finished == 0)
+
+  heights = finished_heights(reports)
+  Figures {
+    median: median(heights),
+    finished: heights.size,
+    skipped: reports.count(it => it.outcome is :skipped),
+  }
+}
+
+// The figures that this child's pace is judged by.
+pub fn figures_without(reports: [Report], child_id: Str) -> Figures {
+  figures(reports.filter(it => it.child_id != child_id))
+}
+
+fn finished_heights(reports: [Report]) -> List<Height> {
+  reports.filter_map(it => it.outcome.days_spent().map(days => height_of(days)))
+}
+
+pub type Grade = gentle | steady | steep
+
+// `middle` is the median of the heights of the book's chapters.
+pub fn grade(height: Height, middle: Height) -> Grade {
+  if 2 * height >= 3 * middle {
+    :steep
+  } else if 3 * height <= 2 * middle {
+    :gentle
+  } else {
+    :steady
+  }
+}
+
+// Nothing calls the next two functions. Each states a rule, which is proved for all its arguments.
+
+pub fn a_skip_moves_no_median(earlier: List<Report>, later: List<Report>, child_id: Text) -> Bool {
+  claim result
+
+  skip = Report { child_id, outcome: :skipped }
+  figures(earlier + [skip] + later).median == figures(earlier + later).median
+}
+
+pub fn own_reports_are_left_out(earlier: List<Report>, later: List<Report>, own: Report) -> Bool {
+  claim result
+
+  figures_without(earlier + [own] + later, own.child_id)
+    == figures_without(earlier + later, own.child_id)
+}
