@@ -1,0 +1,88 @@
+// A child's pace, and the study days that they still need. All of it is in whole numbers, and the
+// total is rounded only once, so that a book of many short lessons doesn't drift.
+import ../share/study_days { Height, Outcome }
+import ./medians
+
+// One chapter for one child. `others` is its median without that child.
+pub data Leg { outcome: Outcome?, others: Height? }
+
+// The chapters that both the child and someone else have finished, and how long those took in all.
+pub data Pace { chapters: Int, own_tenths: Int, others_tenths: Int }
+  where own_tenths > 0 and others_tenths > 0
+
+// Returns none until there's a chapter to compare.
+pub fn pace_of(legs: [Leg]) -> Pace? {
+  spec shared = legs.filter(leg => leg.outcome is some(:finished(_)) and leg.others is not none)
+  claim (result is none) == shared.is_empty()
+  claim if result is some(pace) {
+    pace.chapters == shared.size
+      and pace.own_tenths
+        == shared.sum(leg => if leg.outcome is some(:finished(days)) { 10 * days } else { 0 })
+      and pace.others_tenths == shared.sum(leg => leg.others else 0)
+  }
+
+  var chapters = 0, own_tenths = 0, others_tenths = 0
+  for leg in legs {
+    if leg.outcome is some(:finished(days)) and leg.others is some(height) {
+      chapters += 1
+      own_tenths += study_days.height_of(days)
+      others_tenths += height
+    }
+  }
+
+  if chapters == 0 { return none }
+  Pace { chapters, own_tenths, others_tenths }
+}
+
+// The height that stands in for a chapter that nobody else has finished.
+pub fn middle_height(legs: [Leg]) -> Height? {
+  claim (result is none) == legs.all(leg => leg.others is none)
+
+  medians.median(legs.filter_map(leg => leg.others))
+}
+
+// Returns none if there are chapters left, and nobody else has finished any part of the book.
+pub fn days_left(legs: [Leg]) -> Int? {
+  spec is_done = legs.all(leg => leg.outcome is not none)
+  claim (result is none) == (not is_done and legs.all(leg => leg.others is none))
+
+  // A child who has chapters left is never told that they need no more days.
+  claim if result is some(days) {
+    if is_done { days == 0 } else { days >= 1 }
+  }
+
+  ahead = legs.filter(leg => leg.outcome is none)
+  if ahead.is_empty() { return 0 }
+  middle = try middle_height(legs)
+  whole_days(ahead.sum(leg => leg.others else middle), pace_of(legs))
+}
+
+// Stretches the group's time to the child's pace, and rounds it up. With no pace, it's the group's.
+pub fn whole_days(group_tenths: Int, pace: Pace?) -> Int {
+  require group_tenths >= 0
+  claim if pace is some(known) {
+    (result - 1) * 10 * known.others_tenths
+      < group_tenths * known.own_tenths
+      <= result * 10 * known.others_tenths
+  } else {
+    (result - 1) * 10 < group_tenths <= result * 10
+  }
+
+  known = pace else return group_tenths.ceil_div(10)
+  (group_tenths * known.own_tenths).ceil_div(10 * known.others_tenths)
+}
+
+// Stretches one chapter, to the nearest tenth of a day that isn't zero.
+pub fn chapter_tenths(height: Height, pace: Pace?) -> Int {
+  claim result >= 1
+
+  known = pace else return height
+  max(1, (height * known.own_tenths + known.others_tenths / 2) / known.others_tenths)
+}
+
+// Nothing calls this. It states a rule, which is proved for all its arguments.
+pub fn a_skip_moves_no_pace(earlier: List<Leg>, later: List<Leg>, others: Height?) -> Bool {
+  claim result
+
+  pace_of(earlier + [Leg { outcome: :skipped, others }] + later) == pace_of(earlier + later)
+}

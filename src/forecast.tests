@@ -1,0 +1,60 @@
+import ../share/study_days { StudyDays }
+
+fn finished(days: StudyDays, others: Height?) -> Leg { Leg { outcome: :finished(days), others } }
+fn skipped(others: Height?) -> Leg { Leg { outcome: :skipped, others } }
+fn ahead(others: Height?) -> Leg { Leg { outcome: none, others } }
+
+test "a child who took half as long again needs half as long again for the rest" {
+  legs = [finished(3, 40), finished(12, 60), ahead(80), ahead(120)]
+  expect pace_of(legs) == Pace { chapters: 2, own_tenths: 150, others_tenths: 100 }
+  expect days_left(legs) == 30
+  expect chapter_tenths(80, pace_of(legs)) == 120
+}
+
+test "a skipped chapter is neither in the pace nor still to do" {
+  expect days_left([finished(8, 40), skipped(200), ahead(50)]) == 10
+}
+
+test "a chapter that only this child has finished says nothing of their pace" {
+  expect days_left([finished(99, none), finished(2, 40), ahead(100)]) == 5
+}
+
+test "until there's a chapter to compare, the forecast is the group's" {
+  legs = [finished(99, none), ahead(45), ahead(30)]
+  expect pace_of(legs) is none
+  expect days_left(legs) == 8
+}
+
+test "a chapter that nobody else has finished is as long as the middle one" {
+  expect days_left([finished(4, 20), ahead(50), ahead(300), ahead(none)]) == 2 * (5 + 30 + 5)
+}
+
+test "the first child in a book has no forecast until they've reached its end" {
+  expect days_left([finished(4, none), ahead(none)]) is none
+  expect days_left([finished(4, none), skipped(none)]) == 0
+}
+
+test "many short lessons aren't each rounded" {
+  legs = List.filled(100, ahead(10)) + [finished(7, 50)]
+  expect days_left(legs) == 140
+}
+
+test "the fastest and slowest paces in the longest book" {
+  expect days_left([finished(1, 3_650), ahead(10)]) == 1
+  expect days_left(List.filled(199, ahead(3_650)) + [finished(365, 10)]) == 199 * 365 * 365
+}
+
+test "the order of the chapters makes no difference" (legs: List<Leg>) {
+  expect days_left(legs.reversed()) == days_left(legs)
+}
+
+test "taking longer over a chapter never shortens the forecast" (
+  legs: List<Leg>,
+  one: StudyDays,
+  other: StudyDays,
+  height: Height,
+) {
+  quick = days_left(legs + [finished(min(one, other), height)]) else never
+  slow = days_left(legs + [finished(max(one, other), height)]) else never
+  expect quick <= slow
+}
