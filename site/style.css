@@ -15,6 +15,9 @@ h2 { font-size: 1.3rem }
 h1, h2, h3 { overflow-wrap: anywhere }
 .brand { font-family: var(--font-heading); font-size: 1.15rem }
 
+.back { display: flex; align-items: center; gap: 0.35rem; width: fit-content; text-decoration: none }
+.flow > .back + * { margin-top: 0.5rem }
+
 /* Cards */
 .cards {
   display: grid;
@@ -36,6 +39,11 @@ h1, h2, h3 { overflow-wrap: anywhere }
 .form-dialog { width: 30rem }
 .short-form, .shelf-search { max-width: 26rem }
 textarea.contents { min-height: 8rem; max-height: 40vh }
+
+/* The book editor */
+.chapter-row { display: flex; flex: 1; align-items: center; gap: 0.5rem; min-width: 0 }
+.chapter-row > .number { min-width: 1.5rem }
+.chapter-row > :is(.chapter-title, form) { flex: 1; margin: 0; overflow-wrap: anywhere }
 
 /* Signing in */
 .sign-in { width: 100%; max-width: 24rem; margin-inline: auto }

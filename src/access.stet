@@ -10,3 +10,8 @@ pub fn book(db: State, id: Str) -> Book {
 }
 
 pub fn all_books(db: State) -> List<(Text, Book)> { db.books.all().to_list() }
+
+pub fn chapter_index(chapters: [rows.Chapter], id: Str) -> Size {
+  chapters.find_where(it => it.id == id)
+    else fail calls.not_found("That chapter is no longer in the book.")
+}

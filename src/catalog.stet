@@ -1,11 +1,16 @@
 // What a coordinator does to the books and their chapters.
-import calls
+import calls { Edit, Seen }
 import unicode
 import server/backend { Staff, Tx }
 import ../share/book_details { BookDetails, max_chapters, Title }
 import ./access
+import ./books
 import ./rows { Book, Chapter }
 import ./state { State }
+
+export query book_to_edit(_: Staff, db: State, id: Text) -> books.Book {
+  books.shown(id, access.book(db, id))
+}
 
 // `contents` has one chapter's title on each line. Returns the book's id.
 export mutation add_book(
@@ -23,6 +28,70 @@ export mutation add_book(
   })
 
   id
+}
+
+export mutation change_details(
+  _: Staff,
+  edit db: State,
+  id: Text,
+  change: Edit<BookDetails>,
+) -> BookDetails {
+  book = access.book(db, id)
+  details = change.over(book.details)
+  check_not_listed(db, id, details)
+  db.books.put(id, Book { ..book, details })
+  details
+}
+
+export mutation add_chapters(_: Staff, edit db: State, edit tx: Tx, id: Text, contents: Text) {
+  var book = access.book(db, id)
+  book.chapters.append(new_chapters(edit tx, contents, room: max_chapters - book.chapters.size))
+  db.books.put(id, book)
+}
+
+export mutation rename_chapter(
+  _: Staff,
+  edit db: State,
+  id: Text,
+  chapter_id: Text,
+  change: Edit<Title>,
+) -> Title {
+  var book = access.book(db, id)
+  index = access.chapter_index(book.chapters, chapter_id)
+  title = change.over(book.chapters[index].title)
+  book.chapters[index].title = title
+  db.books.put(id, book)
+  title
+}
+
+// Puts the chapter just ahead of the one whose id is `before`, or else last.
+export mutation move_chapter(_: Staff, edit db: State, id: Text, chapter_id: Text, before: Text?) {
+  book = access.book(db, id)
+  var chapters = book.chapters
+  moved = chapters.remove(access.chapter_index(chapters, chapter_id))
+  place = if before is some(next_id) {
+    access.chapter_index(chapters, next_id)
+  } else {
+    chapters.size
+  }
+
+  chapters.insert(place, moved)
+  db.books.put(id, Book { ..book, chapters })
+}
+
+export mutation remove_chapter(
+  _: Staff,
+  edit db: State,
+  id: Text,
+  chapter_id: Text,
+  seen: Seen<Title>,
+) {
+  var book = access.book(db, id)
+  index = access.chapter_index(book.chapters, chapter_id)
+  seen.check_unchanged(book.chapters[index].title)
+  if book.chapters.size == 1 { fail calls.invalid("A book needs at least one chapter.") }
+  _ = book.chapters.remove(index)
+  db.books.put(id, book)
 }
 
 // A book that was listed twice would split its reports between two hills.

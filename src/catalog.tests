@@ -2,6 +2,7 @@ import test_tabs { css }
 import server/scenarios { anonymous, wait }
 import ./account { joined, signed_in }
 import ./books
+import ./fixtures { list_book }
 import ./main { play }
 
 with scenarios
@@ -64,5 +65,59 @@ test "a book is listed once, but another edition is another book" {
     again = Server.catalog.add_book(BookDetails { title: " ALGEBRA ", subject: :other }, "Sets")
     expect admin.send(again) fails e and e.message == "That book is already on the shelf."
     _ = admin.send(Server.catalog.add_book(BookDetails { ..algebra, edition: "2nd" }, "Sets"))
+  })
+}
+
+test "a coordinator corrects a book, and adds, renames, moves and removes chapters" with test_tabs {
+  play(() => {
+    admin = signed_in("admin")
+    tab = admin.open_tab("/books/{list_book(admin, "Algbra", ["Sets", "Lnes", "Index"]).id}/edit")
+    tab.type("Title", "Algebra")
+    tab.click("Save details")
+    tab.type("More chapters", "Curves")
+    tab.click("Add at the end")
+    tab.click("Rename Lnes")
+    tab.type("Chapter title", "Lines")
+    tab.click("Save")
+    tab.click("Remove Index")
+    tab.click("Remove")
+    tab.press_in("Move Curves", "space")
+    tab.press("up")
+    tab.press("space")
+    tab.reload()
+    expect tab.texts(css("h1")) == ["Edit Algebra"]
+    expect tab.texts(css(".chapter-title")) == ["Sets", "Curves", "Lines"]
+  })
+}
+
+test "a coordinator whose screen is behind can't undo another's work" {
+  play(() => {
+    admin = signed_in("admin")
+    book = list_book(admin, "Algebra", ["Sets", "Lines"])
+    (sets, lines) = (book.chapters[0].id, book.chapters[1].id)
+    _ = admin.send(Server.catalog.rename_chapter(book.id, sets, Edit.of("Sets", "Logic")))
+    expect admin.send(Server.catalog.rename_chapter(book.id, sets, Edit.of("Sets", "Maps"))) fails e
+      and e.code == "changed_elsewhere"
+    expect admin.send(Server.catalog.remove_chapter(book.id, sets, Seen.of("Sets"))) fails e
+      and e.code == "changed_elsewhere"
+
+    admin.send(Server.catalog.remove_chapter(book.id, sets, Seen.of("Logic")))
+    expect admin.send(Server.catalog.move_chapter(book.id, lines, sets)) fails e
+      and e.message == "That chapter is no longer in the book."
+  })
+}
+
+test "an edit can't leave a book empty, too long or listed twice" {
+  play(() => {
+    admin = signed_in("admin")
+    (_, book) = (list_book(admin, "Algebra", ["Sets"]), list_book(admin, "Botany", ["Seeds"]))
+    expect admin.send(
+      Server.catalog.remove_chapter(book.id, book.chapters[0].id, Seen.of("Seeds"))
+    ) fails e and e.message == "A book needs at least one chapter."
+    expect admin.send(Server.catalog.add_chapters(book.id, "Lesson\n".repeat(200))) fails e
+      and e.message == "A book can have up to 200 chapters."
+    expect admin.send(
+      Server.catalog.change_details(book.id, Edit.of(book.details, algebra))
+    ) fails e and e.message == "That book is already on the shelf."
   })
 }

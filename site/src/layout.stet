@@ -56,6 +56,10 @@ pub view Shell(children: view()) in Layout {
 // Goes around a short form that a visitor may use.
 pub view Narrow(children: view()) in Layout { <main class="flow narrow">children()</main> }
 
+pub view BackLink(children: view(), ...a) {
+  <a class="back" ...><Icon name={icons.arrow_left}/> children()</a>
+}
+
 view AccountMenu(name: Str) {
   <menus.Menu class="ghost" aria-label="Account menu">
     view label() {

@@ -1,0 +1,93 @@
+// Where a coordinator corrects a book and puts its chapters in order.
+import calls
+import icons { Icon }
+import extra/sortable { Sortable }
+import widgets/dialog
+import ../../src/books { Book, Chapter }
+import ../../src/catalog
+import ./book_forms { ChapterTitleForm, DetailsForm, MoreChaptersForm }
+import ./layout { BackLink, Shell }
+
+view BookEditor(id: Text) at "/books/{id}/edit" in Shell {
+  live book = await Server.catalog.book_to_edit(id)
+
+  <title>"Edit {@book.details.title}"</title>
+  <BackLink href="/books">"The shelf"</BackLink>
+  <h1>"Edit {@book.details.title}"</h1>
+  <div class="columns">
+    <section class="wide">
+      <h2>"Chapters"</h2>
+      <ChapterList book={@book}/>
+      <MoreChaptersForm book_id={id}/>
+    </section>
+    <section>
+      <h2>"Details"</h2>
+      <DetailsForm book={@book}/>
+    </section>
+  </div>
+}
+
+view ChapterList(book: Book) {
+  // A dropped chapter stays where it was put while the move is being saved.
+  live moves =
+    Server.catalog.move_chapter.pending.map(call => (call.args.chapter_id, call.args.before))
+  live chapters = with_moves(book.chapters, @moves)
+
+  <Sortable
+    class="chapter-list"
+    items={@chapters}
+    id={chapter => chapter.id}
+    name={chapter => chapter.title}
+    label="Chapters"
+    by_handle_only
+    on.move={Server.catalog.move_chapter(book.id, value.id, value.before)}
+  >
+    view row(chapter) { <ChapterRow book_id={book.id} chapter={chapter}/> }
+  </Sortable>
+}
+
+fn with_moves(take chapters: List<Chapter>, moves: [(Text, Text?)]) -> List<Chapter> {
+  for (id, before) in moves {
+    from = chapters.find_where(it => it.id == id) else continue
+    moved = chapters.remove(from)
+    chapters.insert(chapters.find_where(it => it.id == before) else chapters.size, moved)
+  }
+
+  chapters
+}
+
+view ChapterRow(book_id: Text, chapter: Chapter) {
+  live decision = calls.deciding_on(chapter.title)
+  var is_renaming = false
+
+  <div class="chapter-row">
+    <span class="muted number">"{chapter.number}"</span>
+    if @is_renaming {
+      <ChapterTitleForm book_id={book_id} chapter={chapter} on.close={@is_renaming = false}/>
+    } else {
+      <span class="chapter-title">{chapter.title}</span>
+      <button
+        class="ghost icon small"
+        aria-label="Rename {chapter.title}"
+        on.click={@is_renaming = true}
+      >
+        <Icon name={icons.pencil}/>
+      </button>
+      <button
+        class="ghost icon small"
+        aria-label="Remove {chapter.title}"
+        on.click={
+          if await dialog.confirm(
+            "Remove “{chapter.title}”?",
+            accept: "Remove",
+            is_destructive: true,
+          ) {
+            await Server.catalog.remove_chapter(book_id, chapter.id, @decision.seen)
+          }
+        }
+      >
+        <Icon name={icons.trash_2}/>
+      </button>
+    }
+  </div>
+}
