@@ -17,6 +17,7 @@ h1, h2, h3 { overflow-wrap: anywhere }
 
 .back { display: flex; align-items: center; gap: 0.35rem; width: fit-content; text-decoration: none }
 .flow > .back + * { margin-top: 0.5rem }
+.with-icon { display: flex; align-items: center; gap: 0.4rem }
 
 /* Cards */
 .cards {
@@ -34,6 +35,11 @@ h1, h2, h3 { overflow-wrap: anywhere }
 
 /* The title's link covers its whole card. */
 .card-title a::after { content: ""; position: absolute; inset: 0; z-index: 1 }
+
+.first-steps li { counter-increment: step }
+.first-steps li::before { content: counter(step); font: 2rem var(--font-heading); color: var(--primary-text) }
+.first-steps p { margin-top: 0.35rem; color: var(--muted-foreground) }
+.child h2 { font-size: 1.5rem }
 
 /* Forms */
 .form-dialog { width: 30rem }

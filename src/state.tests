@@ -11,9 +11,15 @@ fn book_with(chapter_ids: [Str]) -> Book {
   }
 }
 
+fn parent_in(family_id: Str) -> Parent { Parent { family_id, joined: Moment.epoch() } }
+
+// Ann is one of the Oaks, whose child is Wren. Bo is one of the Elms, and Cy has no family.
 fn sample_state() -> State {
   var db = State {}
   db.books.insert("algebra", book_with(["one", "two"]))
+  db.parents.insert("ann", parent_in("oaks"))
+  db.parents.insert("bo", parent_in("elms"))
+  db.children.insert("wren", Private("oaks", Child { label: "Wren" }))
   db
 }
 
@@ -36,4 +42,22 @@ test "only a coordinator can change a book" {
   id = each("algebra", "another")
   expect is_allowed("cy", coordinator, db => db.books.put(id, book_with(["one", "two", "three"])))
   expect not is_allowed("cy", db => db.books.put(id, book_with(["one", "two", "three"])))
+}
+
+test "only its family can change a child" {
+  (id, outsider) = (each("wren", "another"), each("bo", "cy"))
+  robin = Child { label: "Robin" }
+  expect is_allowed("ann", db => db.children.put(id, Private("oaks", robin)))
+  expect not is_allowed(
+    outsider,
+    Role.admin.rank(),
+    db => db.children.put(id, Private("oaks", robin)),
+  )
+  expect not is_allowed(outsider, db => db.children.put("wren", Private("elms", robin)))
+  expect not is_allowed(outsider, db => db.children.remove("wren"))
+}
+
+test "nobody gets into a family uninvited" {
+  expect is_allowed("cy", db => db.parents.put("cy", parent_in("firs")))
+  expect not is_allowed(each("ann", "cy"), db => db.parents.put("cy", parent_in("oaks")))
 }

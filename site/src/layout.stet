@@ -38,6 +38,9 @@ pub view Shell(children: view()) in Layout {
     <header>
       <a class="brand" href="/"><Icon name={icons.mountain}/>"The Slow Chapters"</a>
       <nav>
+        <a href="/" aria-current={if @section == "children" { "page" }}>
+          <Icon name={icons.footprints}/>"Children"
+        </a>
         <a href="/books" aria-current={if @section == "books" { "page" }}>
           <Icon name={icons.library_big}/>"Books"
         </a>

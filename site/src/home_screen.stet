@@ -1,0 +1,81 @@
+// The first screen has the family's children, and how far each is through their books.
+import calls
+import icons { Icon }
+import widgets/dialog
+import widgets/menus
+import ../../src/children { Child }
+import ./child_forms { NewChildDialog, RenameChildDialog }
+import ./layout { Shell }
+
+view HomeScreen() at "/" in Shell {
+  live our_children = await Server.children.list()
+  var is_adding = false
+
+  <title>"Our children"</title>
+  <header>
+    <hgroup>
+      <h1>"Our children"</h1>
+      <p class="with-icon"><Icon name={icons.lock}/>"Only your family can see this page."</p>
+    </hgroup>
+    <button class="primary" on.click={@is_adding = true}>
+      <Icon name={icons.plus}/>"Add a child"
+    </button>
+  </header>
+  if @our_children.is_empty() { <FirstSteps/> }
+  for child in @our_children { <ChildSection child={child}/> }
+  if @is_adding { <NewChildDialog on.close={@is_adding = false}/> }
+}
+
+view FirstSteps() {
+  <ol class="cards first-steps">
+    <li class="card">
+      <h2>"Add a child"</h2>
+      <p>"Give them any label you like, and pick the books that they're working through."</p>
+    </li>
+    <li class="card">
+      <h2>"Report each chapter"</h2>
+      <p>"Say how many study days it took, or that you skipped it."</p>
+    </li>
+    <li class="card">
+      <h2>"See the climbs ahead"</h2>
+      <p>"Other families' reports show where the book gets steep, at your child's own pace."</p>
+    </li>
+  </ol>
+}
+
+view ChildSection(child: Child) {
+  <section class="child">
+    <header>
+      <h2>{child.label}</h2>
+      <ChildMenu child={child}/>
+    </header>
+  </section>
+}
+
+view ChildMenu(child: Child) {
+  live decision = calls.deciding_on(child)
+  var is_renaming = false
+
+  action remove() {
+    skip if running
+
+    detail = "All of their reports will be deleted, and will leave the group's medians."
+    if await dialog.confirm(
+      "Remove {child.label}?",
+      detail: detail,
+      accept: "Remove",
+      is_destructive: true,
+    ) {
+      await Server.children.remove(@decision.seen)
+    }
+  }
+
+  <menus.Menu class="ghost icon" aria-label="More for {child.label}">
+    view label() { <Icon name={icons.ellipsis}/> }
+    <menus.MenuItem on.click={@is_renaming = true}>"Change label"</menus.MenuItem>
+    <menus.MenuItem on.click={remove()}>"Remove child"</menus.MenuItem>
+  </menus.Menu>
+  if @is_renaming {
+    <RenameChildDialog child={child} on.close={@is_renaming = false}/>
+  }
+}

@@ -1,0 +1,46 @@
+// A family's children. Nobody outside the family sees any of this.
+import calls { Edit, Seen }
+import unicode
+import server/backend { Tx, User }
+import server/private_rows { Private }
+import ./access
+import ./rows { Parent }
+import ./state { State }
+
+pub type Label = rows.Label
+
+pub data Child { key id: Text, label: Label }
+
+// Gives them in the order that they were added.
+export query list(user: User, db: State) -> List<Child> {
+  access.child_ids(db, user).map(id => Child { id, label: access.child(db, user, id).label })
+}
+
+export mutation add(user: User, edit db: State, edit tx: Tx, label: Label) -> Text {
+  id = tx.new_id()
+  check_label_is_free(db, user, id, label)
+  family_id = db.family_or_new(edit tx)
+  db.children.insert(id, Private(family_id, rows.Child { label }))
+  id
+}
+
+export mutation rename(user: User, edit db: State, id: Text, change: Edit<Label>) -> Label {
+  label = change.over(access.child(db, user, id).label)
+  check_label_is_free(db, user, id, label)
+  db.children.put(id, Private(access.family_id(db, user), rows.Child { label }))
+  label
+}
+
+export mutation remove(user: User, edit db: State, seen: Seen<Child>) {
+  id = seen.value.id
+  seen.check_unchanged(Child { id, label: access.child(db, user, id).label })
+  db.children.remove(id)
+}
+
+// A child who was added twice would be compared with their own reports.
+fn check_label_is_free(db: State, user: User, id: Str, label: Str) {
+  wanted = unicode.name_key(label)
+  if list(user, db).any(other => other.id != id and unicode.name_key(other.label) == wanted) {
+    fail calls.invalid("Your family already has a child with that label.", field: "label")
+  }
+}

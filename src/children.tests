@@ -1,0 +1,61 @@
+import test_tabs { css }
+import server/scenarios
+import ./account { joined, signed_in }
+import ./main { play }
+
+with scenarios
+
+fn add_by_form(tab: test_tabs.BrowserTab, label: Str) {
+  tab.click("Add a child")
+  tab.type("Label", label)
+  tab.click("Add")
+}
+
+test "a parent adds, renames and removes a child" with test_tabs {
+  play(() => {
+    tab = joined("ann").open_tab("/")
+    expect tab.is_visible("See the climbs ahead")
+    add_by_form(tab, "Wren")
+    add_by_form(tab, "Ash")
+    tab.click("More for Ash")
+    tab.click("Change label")
+    tab.type("Label", "Asher")
+    tab.click("Save")
+    expect tab.texts(css(".child h2")) == ["Wren", "Asher"]
+
+    tab.click("More for Wren")
+    tab.click("Remove child")
+    tab.click("Remove")
+    expect tab.texts(css(".child h2")) == ["Asher"]
+  })
+}
+
+test "a label can't be blank or a sibling's, but may be one that another family uses"
+    with test_tabs {
+  play(() => {
+    _ = joined("bo").send(Server.children.add("Wren"))
+    tab = joined("ann").open_tab("/")
+    add_by_form(tab, "Wren")
+    add_by_form(tab, " wren")
+    expect tab.is_visible("Your family already has a child with that label.")
+    tab.type("Label", " ")
+    tab.click("Add")
+    expect tab.is_visible("Enter a label of up to 40 characters.")
+    tab.click("Cancel")
+    expect tab.texts(css(".child h2")) == ["Wren"]
+  })
+}
+
+test "neither another parent nor an admin can see or change a child" {
+  play(() => {
+    id = joined("ann").send(Server.children.add("Wren"))
+    for outsider in [joined("bo"), signed_in("admin")] {
+      expect outsider.send(Server.children.list()).is_empty()
+      _ = outsider.send(Server.children.add("Kit"))
+      expect outsider.send(Server.children.rename(id, Edit.of("Wren", "Mine"))) fails e
+        and e.kind is :not_found
+      expect outsider.send(Server.children.remove(Seen.of(Child { id, label: "Wren" }))) fails e
+        and e.kind is :not_found
+    }
+  })
+}
