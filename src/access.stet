@@ -3,7 +3,9 @@
 import calls
 import server/backend { User }
 import server/private_rows { Private }
-import ./rows { Book, Child }
+import ../share/study_days { Outcome }
+import ./medians { Figures, Report }
+import ./rows { Book, Child, Climb, ReportKey }
 import ./state { State }
 
 // ## Books
@@ -44,4 +46,30 @@ pub fn child_ids(db: State, user: User) -> List<Text> {
 // Another family's child gets the same answer as one who doesn't exist.
 pub fn child(db: State, user: User, id: Str) -> Child {
   own(db, user, db.children.get(id)) else fail calls.not_found("That child isn't in your family.")
+}
+
+pub fn climb(db: State, user: User, child_id: Str, book_id: Str) -> Climb {
+  label = child(db, user, child_id).label
+  own(db, user, db.climbs.get((child_id, book_id)))
+    else fail calls.not_found("That isn't one of {label}'s books.")
+}
+
+pub fn outcome(db: State, user: User, key: ReportKey) -> Outcome? {
+  own(db, user, db.reports.get(key))
+}
+
+// ## The group's figures
+
+// This reads every family's reports of a chapter, and lets out only their median and their counts.
+pub fn figures(db: State, chapter_id: Str, without_child: Str? = none) -> Figures {
+  reports = db.reports.all_with_key(it => it.chapter, chapter_id).map(row => {
+    stored = row.value()
+    reported = stored.read(private_rows.read_as(stored.owner)) else panic("its owner can read it")
+    Report { child_id: row.key().0, outcome: reported }
+  })
+
+  match without_child {
+    some(child_id) => medians.figures_without(reports, child_id)
+    none => medians.figures(reports)
+  }
 }

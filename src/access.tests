@@ -1,9 +1,15 @@
+import calls { Edit, Seen }
 import server/access_test { Customer }
-import server/scenarios { anonymous }
+import server/scenarios { TestClient, anonymous }
 import server/two_worlds
 import ./account { joined, signed_in }
+import ./books
+import ./children
+import ./climbs
+import ./fixtures { climber, list_book }
 import ./main { play }
 import ./people { invited }
+import ./reports
 
 // This fails if a user can see or change what's another's, or use what's only for staff. It finds
 // each export by itself, so keep it when you replace the example. If the app is meant to share
@@ -13,7 +19,11 @@ test "each route keeps users apart" with scenarios {
   access_test.run(play, set_up_users, [
     :shared("/_calls/account/join"),
     :shared("/_calls/reset/*"),
+
+    // Every family uses the same books and chapters.
     :shared("/_calls/books/*"),
+    :shared_input("/_calls/*", "book_id"),
+    :shared_input("/_calls/reports/*", "chapter_id"),
   ])
 }
 
@@ -46,11 +56,24 @@ fn set_up_users(name: Str) -> Customer {
   expect signed_out.post("/_calls/sign_out", "").status() == 204
   ((clerk, _), (leaver, leaver_id)) =
     (invited("clerk-{name}", :coordinator), invited("left-{name}", :coordinator))
+  use_each_export(user, name, list_book(admin, "Algebra {name.size}", ["Sets", "Lines", "Curves"]))
   Customer {
     people: [user],
-    staff: [copy admin, copy clerk],  // They may see every user's data.
+    staff: [copy admin, copy clerk],
     staff_only: ["/_calls/people/*", "/_calls/catalog/*"],
     refused: [(signed_out, "/_calls/account/my_name"), (clerk, only_for_admins)],
     leavers: [(leaver, admin.new_call(Server.people.set_disabled(leaver_id, true)))],
   }
+}
+
+// The test copies these calls, and has the other user try them.
+fn use_each_export(parent: TestClient, name: Str, book: books.Book) {
+  child = climber(parent, "{name} junior", book, "4 skip 6")
+  _ = parent.send(Server.children.rename(child.child_id, Edit.of("{name} junior", "{name} minor")))
+  parent.send(Server.reports.clear(child.seen(2, :finished(6))))
+  parent.send(Server.climbs.set_days_a_week(child.child_id, book.id, 5))
+  parent.send(Server.climbs.set_aside(child.child_id, book.id, true))
+  parent.send(
+    Server.climbs.remove(climber(parent, "{name} major", book, "").child_id, book.id, Seen.of(0))
+  )
 }

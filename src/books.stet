@@ -3,23 +3,29 @@ import extra/text_order
 import server/backend { User }
 import ../share/book_details { BookDetails, Title }
 import ./access
+import ./medians { Figures, Grade }
 import ./rows
 import ./state { State }
 
-pub data Chapter { key id: Text, number: Int, title: Title }
-pub data Book { key id: Text, details: BookDetails, chapters: List<Chapter> }
+pub data Chapter { key id: Text, number: Int, title: Title, figures: Figures, grade: Grade? }
+pub data Book { key id: Text, details: BookDetails, chapters: List<Chapter>, climbers: Int }
 
 export query shelf(_user: User, db: State) -> List<Book> {
-  var books = access.all_books(db).map(((id, book)) => shown(id, book))
+  var books = access.all_books(db).map(((id, book)) => shown(db, id, book))
   text_order.sort_by(edit books, book => book.details.title)
   books
 }
 
-pub fn shown(id: Str, book: rows.Book) -> Book {
-  var chapters = List<Chapter>()
-  for index, chapter in book.chapters {
-    chapters.push(Chapter { id: chapter.id, number: index + 1, title: chapter.title })
-  }
+pub fn shown(db: State, id: Str, book: rows.Book) -> Book {
+  figures = book.chapters.map(chapter => access.figures(db, chapter.id))
+  grades = medians.grades(figures.map(it => it.median))
+  chapters = List.filled_by(book.chapters.size, index => Chapter {
+    id: book.chapters[index].id,
+    number: index + 1,
+    title: book.chapters[index].title,
+    figures: figures[index],
+    grade: grades[index],
+  })
 
-  Book { id, details: book.details, chapters }
+  Book { id, details: book.details, chapters, climbers: db.climber_count(id) }
 }

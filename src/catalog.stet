@@ -9,7 +9,7 @@ import ./rows { Book, Chapter }
 import ./state { State }
 
 export query book_to_edit(_: Staff, db: State, id: Text) -> books.Book {
-  books.shown(id, access.book(db, id))
+  books.shown(db, id, access.book(db, id))
 }
 
 // `contents` has one chapter's title on each line. Returns the book's id.
@@ -89,6 +89,12 @@ export mutation remove_chapter(
   var book = access.book(db, id)
   index = access.chapter_index(book.chapters, chapter_id)
   seen.check_unchanged(book.chapters[index].title)
+  if db.report_count(chapter_id) > 0 {
+    fail calls.invalid(
+      "That chapter has been reported, so it can be renamed or moved, but not removed."
+    )
+  }
+
   if book.chapters.size == 1 { fail calls.invalid("A book needs at least one chapter.") }
   _ = book.chapters.remove(index)
   db.books.put(id, book)

@@ -34,6 +34,8 @@ export mutation rename(user: User, edit db: State, id: Text, change: Edit<Label>
 export mutation remove(user: User, edit db: State, seen: Seen<Child>) {
   id = seen.value.id
   seen.check_unchanged(Child { id, label: access.child(db, user, id).label })
+  family_id = access.family_id(db, user)
+  for (_, book_id) in db.climbs.all().under(id).keys() { db.remove_climb(family_id, id, book_id) }
   db.children.remove(id)
 }
 

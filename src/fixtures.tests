@@ -1,12 +1,70 @@
 // What the scenes share.
+import calls { Seen }
 import server/scenarios { TestClient }
 import ../share/book_details { BookDetails, Title }
+import ../share/study_days { Outcome }
+import ./account { joined, signed_in }
 import ./books { Book }
 import ./catalog
+import ./children
+import ./climbs
+import ./reports { Entry }
+
+pub data Coop { admin: TestClient, ann: TestClient, bo: TestClient, book: Book, wren: Climber }
+
+// Wren is Ann's child, and Kit and Pip are Bo's.
+//
+//                   Sets  Lines  Slopes  Powers  Factoring  Review
+//     Kit              3      6       5       2         11    skip
+//     Pip              5      8       7       4         14
+//     Wren             6   skip       9
+//     Median           5      7       7       3       12.5
+//     Without Wren     4      7       6       3       12.5
+//
+// Wren's pace is (6 + 9) / (4 + 6) = 1.5. Review is guessed at the middle chapter's 6 days, so Wren
+// needs 1.5 × (3 + 12.5 + 6) = 32.25 days, which rounds up to 33.
+pub fn small_coop() -> Coop {
+  (admin, ann, bo) = (signed_in("admin"), joined("ann"), joined("bo"))
+  book = list_book(admin, "Algebra", ["Sets", "Lines", "Slopes", "Powers", "Factoring", "Review"])
+  _ = climber(bo, "Kit", book, "3 6 5 2 11 skip")
+  _ = climber(bo, "Pip", book, "5 8 7 4 14")
+  wren = climber(ann, "Wren", book, "6 skip 9")
+  Coop { admin, ann, bo, book, wren }
+}
 
 pub fn list_book(coordinator: TestClient, title: Title, chapters: [Str]) -> Book {
   id = coordinator.send(
     Server.catalog.add_book(BookDetails { title, subject: :math }, chapters.join("\n"))
   )
   coordinator.send(Server.catalog.book_to_edit(id))
+}
+
+pub data Climber { child_id: Text, book: Book }
+
+// Adds a child who studies `book` four days a week. `days` has a word for each chapter that they've
+// been through, as in "4 skip 12".
+pub fn climber(parent: TestClient, label: children.Label, book: Book, days: Str) -> Climber {
+  start_book(parent, parent.send(Server.children.add(label)), book, days)
+}
+
+pub fn start_book(parent: TestClient, child_id: Str, book: Book, days: Str) -> Climber {
+  child = Climber { child_id, book }
+  parent.send(Server.climbs.start(child_id, book.id, 4))
+  for index, word in days.words().list() {
+    match word.to_int() {
+      some(count) => parent.send(Server.reports.finish(child.seen(index), count))
+      none => parent.send(Server.reports.skip(child.seen(index)))
+    }
+  }
+
+  child
+}
+
+pub fn Climber.seen(self, index: Int, outcome: Outcome? = none) -> Seen<Entry> {
+  Seen.of(Entry {
+    child_id: @child_id,
+    book_id: @book.id,
+    chapter_id: @book.chapters[index].id,
+    outcome,
+  })
 }

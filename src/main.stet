@@ -17,8 +17,9 @@ import ./people
 import ./routes
 import ./state { database }
 
-// Only `own` can look inside a family's rows, and it does so only for that family's parents.
-claim never uses private_rows.read_as except [access.own]
+// Only these can look inside a family's rows. `own` does so for that family's parents, and
+// `figures` returns nothing but a median and two counts.
+claim never uses private_rows.read_as except [access.own, access.figures]
 
 fn main() {
   system.private_file_modes()  // so that this machine's other users can't read what it saves

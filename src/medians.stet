@@ -42,8 +42,13 @@ fn finished_heights(reports: [Report]) -> List<Height> {
 
 pub type Grade = gentle | steady | steep
 
-// `middle` is the median of the heights of the book's chapters.
-pub fn grade(height: Height, middle: Height) -> Grade {
+// Compares each of a book's chapters with its middle one.
+pub fn grades(heights: [Height?]) -> List<Grade?> {
+  middle = median(heights.filter_map(it => it))
+  heights.map(height => some(grade(try height, try middle)))
+}
+
+fn grade(height: Height, middle: Height) -> Grade {
   if 2 * height >= 3 * middle {
     :steep
   } else if 3 * height <= 2 * middle {

@@ -6,7 +6,10 @@ import ./account_mail
 import ./books
 import ./catalog
 import ./children
+import ./climbs
 import ./people
+import ./progress
+import ./reports
 import ./reset
 import ./state { database }
 
@@ -23,7 +26,10 @@ pub fn add(edit router: backend.Router) {
   books.add_routes(edit router)
   catalog.add_routes(edit router)
   children.add_routes(edit router)
+  climbs.add_routes(edit router)
   people.add_routes(edit router)
+  progress.add_routes(edit router)
+  reports.add_routes(edit router)
   reset.add_routes(edit router)
   backend.add_sign_out(edit router, database)
   router.background(() => account_mail.send_codes(database))

@@ -3,6 +3,7 @@ import unicode
 import server/private_rows { Private }
 import server/store
 import ../share/book_details { BookDetails, max_chapters, Title }
+import ../share/study_days { DaysAWeek, Outcome }
 
 // A report names its chapter by id, so it follows the chapter through a move or a new title.
 pub data Chapter { id: Text, title: Title }
@@ -29,4 +30,25 @@ pub data ChildIndexes { family: store.Index<Text> }
 
 pub ChildIndexes is store.Indexes<Text, Private<Child>> {
   fn add_keys(edit self, _id: Text, child: Private<Child>) { @family.add(child.owner) }
+}
+
+// The ids of a child and a book.
+pub type ClimbKey = (Text, Text)
+
+// One child's way through one book.
+pub data Climb { days_a_week: DaysAWeek, is_set_aside: Bool = false }
+
+pub data ClimbIndexes { book: store.Index<Text> }
+
+pub ClimbIndexes is store.Indexes<ClimbKey, Private<Climb>> {
+  fn add_keys(edit self, key: ClimbKey, _climb: Private<Climb>) { @book.add(key.1) }
+}
+
+// The ids of a child, a book and a chapter. So a child can't have two reports for one chapter.
+pub type ReportKey = (Text, Text, Text)
+
+pub data ReportIndexes { chapter: store.Index<Text> }
+
+pub ReportIndexes is store.Indexes<ReportKey, Private<Outcome>> {
+  fn add_keys(edit self, key: ReportKey, _outcome: Private<Outcome>) { @chapter.add(key.2) }
 }

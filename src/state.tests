@@ -12,6 +12,8 @@ fn book_with(chapter_ids: [Str]) -> Book {
 }
 
 fn parent_in(family_id: Str) -> Parent { Parent { family_id, joined: Moment.epoch() } }
+fn climb_for(family_id: Str) -> Private<Climb> { Private(family_id, Climb { days_a_week: 4 }) }
+fn skip_for(family_id: Str) -> Private<Outcome> { Private(family_id, Outcome.skipped) }
 
 // Ann is one of the Oaks, whose child is Wren. Bo is one of the Elms, and Cy has no family.
 fn sample_state() -> State {
@@ -20,6 +22,8 @@ fn sample_state() -> State {
   db.parents.insert("ann", parent_in("oaks"))
   db.parents.insert("bo", parent_in("elms"))
   db.children.insert("wren", Private("oaks", Child { label: "Wren" }))
+  db.climbs.insert(("wren", "algebra"), climb_for("oaks"))
+  db.reports.insert(("wren", "algebra", "one"), skip_for("oaks"))
   db
 }
 
@@ -60,4 +64,35 @@ test "only its family can change a child" {
 test "nobody gets into a family uninvited" {
   expect is_allowed("cy", db => db.parents.put("cy", parent_in("firs")))
   expect not is_allowed(each("ann", "cy"), db => db.parents.put("cy", parent_in("oaks")))
+}
+
+test "only its family can change a child's books" {
+  slower = Private("oaks", Climb { days_a_week: 1 })
+  expect is_allowed("ann", db => db.climbs.put(("wren", "algebra"), slower))
+  expect not is_allowed("bo", db => db.climbs.put(("wren", "algebra"), slower))
+  expect not is_allowed("bo", db => db.climbs.put(("wren", "algebra"), climb_for("elms")))
+}
+
+test "only its family can report for a child" {
+  key: ReportKey = ("wren", "algebra", "two")
+  expect is_allowed("ann", db => db.reports.put(key, skip_for("oaks")))
+  expect not is_allowed("bo", db => db.reports.put(key, skip_for(each("oaks", "elms"))))
+  expect not is_allowed("bo", coordinator, db => db.reports.remove(("wren", "algebra", "one")))
+}
+
+test "climbs and reports are of books and chapters that exist" {
+  expect not is_allowed("ann", db => db.climbs.put(("wren", "botany"), climb_for("oaks")))
+  expect not is_allowed("ann", db => db.reports.put(("wren", "algebra", "ten"), skip_for("oaks")))
+}
+
+test "no change to a book loses a climb or a report" {
+  expect is_allowed("cy", coordinator, db => db.books.put("algebra", book_with(["one"])))
+  expect not is_allowed("cy", coordinator, db => db.books.put("algebra", book_with(["two"])))
+  expect not is_allowed("cy", coordinator, db => db.books.remove("algebra"))
+}
+
+test "a removed child or climb leaves nothing behind" {
+  expect is_allowed("ann", db => db.remove_climb("oaks", "wren", "algebra"))
+  expect not is_allowed("ann", db => db.climbs.remove(("wren", "algebra")))
+  expect not is_allowed("ann", db => db.children.remove("wren"))
 }

@@ -1,0 +1,63 @@
+// Which books a child is working through. A climb is one child's way through one book.
+import calls { Seen }
+import server/backend { User }
+import server/private_rows { Private }
+import ../share/study_days { DaysAWeek }
+import ./access
+import ./rows { Climb }
+import ./state { State }
+
+export mutation start(
+  user: User,
+  edit db: State,
+  child_id: Text,
+  book_id: Text,
+  days_a_week: DaysAWeek,
+) {
+  child = access.child(db, user, child_id)
+  _ = access.book(db, book_id)
+  if db.climbs.has((child_id, book_id)) {
+    fail calls.invalid("{child.label} has already started that book.")
+  }
+
+  save(user, edit db, child_id, book_id, Climb { days_a_week })
+}
+
+export mutation set_days_a_week(
+  user: User,
+  edit db: State,
+  child_id: Text,
+  book_id: Text,
+  days_a_week: DaysAWeek,
+) {
+  climb = access.climb(db, user, child_id, book_id)
+  save(user, edit db, child_id, book_id, Climb { ..climb, days_a_week })
+}
+
+export mutation set_aside(
+  user: User,
+  edit db: State,
+  child_id: Text,
+  book_id: Text,
+  is_set_aside: Bool,
+) {
+  climb = access.climb(db, user, child_id, book_id)
+  save(user, edit db, child_id, book_id, Climb { ..climb, is_set_aside })
+}
+
+// The parent was told how many reports would go, so this refuses if there are now more or fewer.
+export mutation remove(
+  user: User,
+  edit db: State,
+  child_id: Text,
+  book_id: Text,
+  report_count: Seen<Int>,
+) {
+  _ = access.climb(db, user, child_id, book_id)
+  report_count.check_unchanged(db.reports.count_under((child_id, book_id)))
+  db.remove_climb(access.family_id(db, user), child_id, book_id)
+}
+
+fn save(user: User, edit db: State, child_id: Str, book_id: Str, climb: Climb) {
+  db.climbs.put((child_id, book_id), Private(access.family_id(db, user), climb))
+}
