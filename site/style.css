@@ -30,6 +30,8 @@ h1, h2, h3 { overflow-wrap: anywhere }
 .book-card { position: relative; display: flex; flex-direction: column; gap: 0.25rem }
 .book-card:hover { border-color: var(--primary) }
 .book-card :is(h2, h3) { font-size: 1.15rem }
+.book-card > .muted { margin-bottom: 0.5rem }
+.summary { display: flex; flex-wrap: wrap; justify-content: space-between; gap: 0 0.75rem }
 .card-title { display: flex; align-items: baseline; justify-content: space-between; gap: 0.75rem }
 .card-title a { color: inherit; text-decoration: none }
 
@@ -40,6 +42,9 @@ h1, h2, h3 { overflow-wrap: anywhere }
 .first-steps li::before { content: counter(step); font: 2rem var(--font-heading); color: var(--primary-text) }
 .first-steps p { margin-top: 0.35rem; color: var(--muted-foreground) }
 .child h2 { font-size: 1.5rem }
+
+/* A chapter sorts by its number, but reads as text. */
+.chapters :is(th, td):first-child { text-align: start }
 
 /* Forms */
 .form-dialog { width: 30rem }

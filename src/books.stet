@@ -16,6 +16,8 @@ export query shelf(_user: User, db: State) -> List<Book> {
   books
 }
 
+export query one(_user: User, db: State, id: Text) -> Book { shown(db, id, access.book(db, id)) }
+
 pub fn shown(db: State, id: Str, book: rows.Book) -> Book {
   figures = book.chapters.map(chapter => access.figures(db, chapter.id))
   grades = medians.grades(figures.map(it => it.median))

@@ -1,5 +1,6 @@
 // What the scenes share.
 import calls { Seen }
+import test_tabs { BrowserTab, css }
 import server/scenarios { TestClient }
 import ../share/book_details { BookDetails, Title }
 import ../share/study_days { Outcome }
@@ -67,4 +68,22 @@ pub fn Climber.seen(self, index: Int, outcome: Outcome? = none) -> Seen<Entry> {
     chapter_id: @book.chapters[index].id,
     outcome,
   })
+}
+
+// ## Reading a hill
+
+// How far up the drawing each dot is, in whole percents.
+pub fn dot_percents(tab: BrowserTab) -> List<Int> {
+  dots = List.filled_by(tab.count(css(".strip")), i => css(".strip:nth-child({i + 1}) .dot"))
+  dots.filter(dot => tab.count(dot) == 1).map(dot => {
+    style = tab.attribute(dot, "style") else never
+    (style.cut(':').1 else never).cut('%').0.cut('.').0.trim().to_int() else never
+  })
+}
+
+pub fn grounds(tab: BrowserTab) -> List<Text> {
+  List.filled_by(
+    tab.count(css(".hill rect")),
+    i => tab.attribute(css(".hill rect:nth-child({i + 1})"), "class") else never,
+  )
 }

@@ -12,7 +12,7 @@ view BookEditor(id: Text) at "/books/{id}/edit" in Shell {
   live book = await Server.catalog.book_to_edit(id)
 
   <title>"Edit {@book.details.title}"</title>
-  <BackLink href="/books">"The shelf"</BackLink>
+  <BackLink href="/books/{id}">"Back to the book"</BackLink>
   <h1>"Edit {@book.details.title}"</h1>
   <div class="columns">
     <section class="wide">

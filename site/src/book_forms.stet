@@ -1,5 +1,6 @@
 // The forms with which a coordinator lists a book and corrects it.
 import editing { Draft }
+import router
 import widgets/toasts
 import ../../share/book_details { Subject }
 import ../../src/books { Book, Chapter }
@@ -10,8 +11,8 @@ pub view NewBookDialog(on.close) {
   <FormDialog title="New book" on.close={on.close()}>
     <form
       on.submit={
-        _ = await Server.catalog.add_book(form)
-        on.close()
+        id = await Server.catalog.add_book(form)
+        router.push("/books/{id}")
       }
     >
       <Field label="Title" name="title" required autofocus autocomplete="off"/>

@@ -5,7 +5,10 @@ import ../../src/account
 import ../../src/books { Book }
 import ./badges { SubjectBadge }
 import ./book_forms { NewBookDialog }
+import ./book_profile
+import ./hill { SmallHill }
 import ./layout { Shell }
+import ./words
 
 view ShelfScreen(edit search: Text = "") at "/books" in Shell {
   live shelf = await Server.books.shelf()
@@ -55,6 +58,12 @@ view BookCard(book: Book) {
       <SubjectBadge subject={book.details.subject}/>
     </div>
     <p class="muted">{book.details.edition}</p>
-    <p class="summary">{book.chapters.size.with_noun("chapter", "chapters")}</p>
+    <SmallHill strips={book_profile.strips(book)}/>
+    <p class="summary">
+      <strong>{book_profile.length(book)}</strong>
+      <span class="muted">
+        "{words.chapters(book.chapters.size)} · {words.children(book.climbers)}"
+      </span>
+    </p>
   </li>
 }

@@ -1,0 +1,101 @@
+// One book, as the whole group has found it.
+import fields
+import icons { Icon }
+import extra/data_table
+import ../../src/account
+import ../../src/books { Book }
+import ../../src/medians { Grade }
+import ./badges { GradeBadge, SubjectBadge }
+import ./book_profile
+import ./hill { Hill }
+import ./layout { BackLink, Shell }
+import ./words
+
+view BookScreen(id: Text) at "/books/{id}" in Shell {
+  live book = await Server.books.one(id)
+  live is_coordinator = await Server.account.is_coordinator()
+
+  <title>{@book.details.title}</title>
+  <BackLink href="/books">"The shelf"</BackLink>
+  <header>
+    <hgroup>
+      <h1>{@book.details.title}</h1>
+      <p class="with-icon">
+        <SubjectBadge subject={@book.details.subject}/> {@book.details.edition}
+      </p>
+    </hgroup>
+    if @is_coordinator {
+      <a class="button" href="/books/{id}/edit"><Icon name={icons.pencil}/>"Edit book"</a>
+    }
+  </header>
+  <Totals book={@book}/>
+  <Hill
+    strips={book_profile.strips(@book)}
+    label="The median days for each chapter, as hills. The table below has the same figures."
+    legend={[
+      (:usual, "Median days for a chapter"),
+      (:steep, "Steep"),
+      (:unknown, "Nobody has finished it"),
+    ]}
+  />
+  <section>
+    <hgroup>
+      <h2>"Chapter by chapter"</h2>
+      <p>
+        "A steep chapter takes at least half as long again as the book's middle one. Skips are left out of the medians."
+      </p>
+    </hgroup>
+    <ChapterTable book={@book}/>
+  </section>
+}
+
+view Totals(book: Book) {
+  live mapped = book.chapters.count(it => it.figures.median is not none)
+  live slow = book_profile.slow_chapters(book)
+
+  <dl class="stats">
+    <div>
+      <dt>"The whole book"</dt>
+      <dd>{book_profile.length(book)}</dd>
+      <dd>"{@mapped} of {words.chapters(book.chapters.size)} mapped"</dd>
+    </div>
+    <div>
+      <dt>"Steep chapters"</dt>
+      <dd>"{@slow.size}"</dd>
+      if @slow.first() is some(summit) { <dd>"The slowest is {summit.title}"</dd> }
+    </div>
+    <div><dt>"Started by"</dt><dd>{words.children(book.climbers)}</dd></div>
+  </dl>
+}
+
+data Line { id: Text, number: Int, title: Text, grade: Grade?, median: Int?, evidence: Text }
+
+Line is fields.Fields
+
+view ChapterTable(book: Book) {
+  live lines = book.chapters.map(chapter => Line {
+    id: chapter.id,
+    number: chapter.number,
+    title: chapter.title,
+    grade: chapter.grade,
+    median: chapter.figures.median,
+    evidence: words.evidence(chapter.figures),
+  })
+
+  live columns = [
+    data_table.column("number", "Chapter", cell_class: "wrap"),
+    data_table.column("median", "Median"),
+    data_table.column("evidence", "Reports", sortable: false, numeric: true),
+  ]
+  live table = data_table.table(@lines, line => line.id, @columns, is_paged: false)
+
+  <data_table.Table table={@table} label="Chapters" class="chapters">
+    view cell(line, field) {
+      match field {
+        "number" => <span>"{line.number}. {line.title} " <GradeBadge grade={line.grade}/></span>
+        "median" => "{line.median.map(it => words.days(it)) else "–"}"
+        else => <span class="muted">{line.evidence}</span>
+      }
+    }
+  </data_table.Table>
+}

@@ -1,0 +1,26 @@
+// How the screens word their figures.
+import ../../src/medians { Figures }
+
+// Gives "1 day", "7 days" or "12.5 days".
+pub fn days(tenths: Int) -> Text {
+  if tenths % 10 == 0 {
+    (tenths / 10).with_noun("day", "days")
+  } else {
+    "{(tenths / 10).with_commas()}.{tenths % 10} days"
+  }
+}
+
+pub fn study_days(count: Int) -> Text { count.with_noun("study day", "study days") }
+
+pub fn chapters(count: Int) -> Text { count.with_noun("chapter", "chapters") }
+
+pub fn children(count: Int) -> Text { count.with_noun("child", "children") }
+
+pub fn evidence(figures: Figures) -> Text {
+  match (figures.finished, figures.skipped) {
+    (0, 0) => "No reports"
+    (finished, 0) => "{finished} finished"
+    (0, skipped) => "{skipped} skipped"
+    (finished, skipped) => "{finished} finished, {skipped} skipped"
+  }
+}

@@ -1,0 +1,44 @@
+import test_tabs { css }
+import server/scenarios
+import ./account { signed_in }
+import ./fixtures { climber, list_book, small_coop }
+import ./main { play }
+
+with scenarios
+
+test "a book's totals, table and hill have everyone's medians" with test_tabs {
+  play(() => {
+    tab = small_coop().ann.open_tab("/books")
+    expect tab.texts(css(".summary > *")) == ["Over 34.5 days", "6 chapters · 3 children"]
+    tab.click("Algebra")
+    expect not tab.is_visible("Edit book")
+    expect tab.texts(css(".stats dd"))
+      == ["Over 34.5 days", "5 of 6 chapters mapped", "1", "The slowest is Factoring", "3 children"]
+    expect tab.texts(css(".chapters td")).chunks(3).map(cells => cells.join(" | ")) == [
+      "1. Sets | 5 days | 3 finished",
+      "2. Lines | 7 days | 2 finished, 1 skipped",
+      "3. Slopes | 7 days | 3 finished",
+      "4. Powers Gentle | 3 days | 2 finished",
+      "5. Factoring Steep | 12.5 days | 2 finished",
+      "6. Review | – | 1 skipped",
+    ]
+
+    // The top of the drawing is at 1.3 × 12.5 days.
+    expect fixtures.dot_percents(tab) == [30, 43, 43, 18, 76]
+    expect fixtures.grounds(tab) == ["usual", "usual", "usual", "usual", "steep", "unknown"]
+    expect tab.texts(css(".flag")) == ["Factoring"]
+    expect tab.texts(css(".mark")) == ["5 days", "10 days"]
+  })
+}
+
+test "a book with no reports has no length, and gains one as they come" with test_tabs {
+  play(() => {
+    admin = signed_in("admin")
+    book = list_book(admin, "Algebra", ["Sets", "Lines"])
+    tab = admin.open_tab("/books/{book.id}")
+    expect tab.is_visible("Not mapped yet")
+      and tab.is_visible("The hills will rise as chapters are reported.")
+    _ = climber(admin, "Wren", book, "1 2")
+    expect test_tabs.becomes_true(3s, () => tab.texts(css(".stats dd"))[0] == "3 days")
+  })
+}
