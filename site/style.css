@@ -43,6 +43,11 @@ h1, h2, h3 { overflow-wrap: anywhere }
 .first-steps p { margin-top: 0.35rem; color: var(--muted-foreground) }
 .child h2 { font-size: 1.5rem }
 
+/* A child's book */
+.hard-climbs svg { color: var(--warning) }
+.workings { --gap: 0.5rem }
+.reported { color: var(--primary-text); font-weight: 600 }
+
 /* A chapter sorts by its number, but reads as text. */
 .chapters :is(th, td):first-child { text-align: start }
 

@@ -61,6 +61,8 @@ pub fn start_book(parent: TestClient, child_id: Str, book: Book, days: Str) -> C
   child
 }
 
+pub fn Climber.address(self) -> Text { "/children/{@child_id}/books/{@book.id}" }
+
 pub fn Climber.seen(self, index: Int, outcome: Outcome? = none) -> Seen<Entry> {
   Seen.of(Entry {
     child_id: @child_id,

@@ -1,5 +1,7 @@
+import test_tabs { css, wait }
 import server/scenarios
-import ./fixtures { climber, small_coop }
+import ./account { signed_in }
+import ./fixtures { climber, dot_percents, grounds, list_book, small_coop }
 import ./main { play }
 import ./reports
 
@@ -46,5 +48,69 @@ test "neither another parent nor an admin can read a forecast" {
         and e.message == "That child isn't in your family."
       expect outsider.send(Server.progress.all()).all(it => it.label != "Wren")
     }
+  })
+}
+
+// ## Through the page
+
+test "the page shows the forecast that was worked out by hand" with test_tabs {
+  play(() => {
+    coop = small_coop()
+    tab = coop.ann.open_tab(coop.wren.address())
+
+    // At four days a week, 33 study days take 58 days from March 1.
+    expect tab.texts(css(".stats dd")) == [
+      "33 study days",
+      "Done around Apr 28, 2027",
+      "50% more days",
+      "Compared over 2 chapters",
+      "2 of 6 chapters",
+      "In 15 study days, with 1 skipped",
+    ]
+    expect tab.texts(css(".chapters td:nth-child(-n+3)")).chunks(3).map(cells => cells.join(" | "))
+      == [
+        "1. Sets Gentle | 4 days (2 children) | Took 6 days",
+        "2. Lines | 7 days (2 children) | Skipped",
+        "3. Slopes | 6 days (2 children) | Took 9 days",
+        "4. Powers Gentle | 3 days (2 children) | About 4.5 days",
+        "5. Factoring Steep | 12.5 days (2 children) | About 18.8 days",
+        "6. Review | – | Perhaps 9 days",
+      ]
+    expect tab.texts(css(".hard-climbs :is(small, strong)"))
+      == ["5 study days away", "About 18.8 days"]
+    expect tab.has_text(
+      css(".workings"),
+      "Wren spent 15 days on 2 chapters that took other children 10 days",
+    )
+    expect tab.has_text(css(".workings"), "No other child has finished 1 of the chapters ahead")
+
+    // The top of the drawing is at 1.3 × 18.8 days, and the skipped chapter has no dot.
+    expect dot_percents(tab) == [24, 36, 18, 76, 36]
+    expect grounds(tab) == ["walked", "skipped", "walked", "usual", "steep", "unknown"]
+    expect tab.texts(css(".strip:nth-child(4) .flag")) == ["Next for Wren"]
+    expect tab.attribute(css(".ridge"), "d")?.starts_with("M0 75.5 ") == true
+    expect tab.attribute(css(".compared"), "d")?.starts_with("M0 83.6 ") == true
+  })
+}
+
+test "the first child in a book gets a forecast once another has finished a chapter"
+    with test_tabs {
+  play(() => {
+    admin = signed_in("admin")
+    book = list_book(admin, "Algebra", ["Sets", "Lines"])
+    tab = admin.open_tab(climber(admin, "Wren", book, "9").address())
+    expect tab.is_visible("No forecast yet") and tab.is_visible("No estimate")
+    _ = climber(admin, "Ash", book, "skip 4")
+    wait(3s)
+    expect tab.is_visible("4 study days") and tab.is_visible("Not known yet")
+    expect tab.has_text(css(".workings"), "this goes by the group's pace")
+  })
+}
+
+test "another family that follows a link to a forecast sees nothing of it" with test_tabs {
+  play(() => {
+    coop = small_coop()
+    tab = coop.bo.open_tab(coop.wren.address())
+    expect tab.is_visible("That child isn't in your family.") and not tab.screen().contains("Wren")
   })
 }

@@ -6,6 +6,7 @@ import ./layout { Layout }
 import ./account_screen
 import ./book_editor
 import ./book_screen
+import ./climb_screen
 import ./home_screen
 import ./people_screen
 import ./reset_screens

@@ -1,0 +1,38 @@
+// One child's way through one book.
+import icons { Icon }
+import ../../src/progress
+import ./forecast_summary { ForecastStats, HardClimbs, Workings }
+import ./hill { Hill }
+import ./layout { BackLink, Shell }
+import ./outlook
+import ./stage_table { StageTable }
+
+view ClimbScreen(child_id: Text, book_id: Text) at "/children/{child_id}/books/{book_id}" in Shell {
+  live climb = await Server.progress.one(child_id, book_id)
+
+  <title>{@climb.book.title}</title>
+  <BackLink href="/">"Our children"</BackLink>
+  <header>
+    <hgroup>
+      <h1>"{@climb.label} in {@climb.book.title}"</h1>
+      <p class="with-icon"><Icon name={icons.lock}/>"Only your family can see this forecast."</p>
+    </hgroup>
+  </header>
+  <ForecastStats progress={@climb}/>
+  <Hill
+    strips={outlook.strips(@climb)}
+    label="Each chapter's days at {@climb.label}'s pace, as hills. The table below has the same figures."
+    legend={[
+      (:walked, "Finished"), (:skipped, "Skipped"), (:usual, "Ahead"), (:steep, "Steep"),
+      (:unknown, "Not mapped yet"),
+    ]}
+    compared_label="Other children's median"
+  />
+  if @climb.days_left != 0 {
+    <div class="columns">
+      <section><h2>"Hard climbs ahead"</h2><HardClimbs progress={@climb}/></section>
+      <section><h2>"How it's worked out"</h2><Workings progress={@climb}/></section>
+    </div>
+  }
+  <section><h2>"Chapter by chapter"</h2><StageTable progress={@climb}/></section>
+}

@@ -1,0 +1,124 @@
+// The figures at the top of a child's book, and how they were worked out.
+import icons { Icon }
+import locale
+import ../../src/progress { Progress }
+import ./outlook
+import ./words
+
+// A pace from fewer chapters than this is called an early one.
+const settled_pace = 3
+
+var today = locale.local_date(Clock.now())
+
+// A tab may stay open overnight.
+task follow_date {
+  loop {
+    await sleep(10m)
+    @today = locale.local_date(Clock.now())
+  }
+}
+
+pub view ForecastStats(progress: Progress) {
+  live finished = progress.stages.filter_map(it => it.outcome?.days_spent())
+  live skipped = progress.stages.count(it => it.outcome == :skipped)
+
+  <dl class="stats">
+    <div>
+      <dt>"Still to go"</dt>
+      match progress.days_left {
+        none => <dd>"No forecast yet"</dd>
+        some(0) => <dd>"All done"</dd>
+        some(days) => {
+          <dd>{words.study_days(days)}</dd>
+          <dd><FinishDate progress={progress}/></dd>
+        }
+      }
+    </div>
+    <div>
+      <dt>"Pace"</dt>
+      if progress.pace is some(pace) {
+        <dd>{outlook.pace_words(pace)}</dd>
+        <dd>"Compared over {words.chapters(pace.chapters)}"</dd>
+      } else {
+        <dd>"Not known yet"</dd>
+      }
+    </div>
+    <div>
+      <dt>"Finished"</dt>
+      <dd>"{@finished.size} of {words.chapters(progress.stages.size)}"</dd>
+      <dd>
+        "In {words.study_days(@finished.sum(days => Int(days)))}"
+        if @skipped > 0 { ", with {@skipped} skipped" }
+      </dd>
+    </div>
+  </dl>
+}
+
+pub view FinishDate(progress: Progress) {
+  if progress.is_set_aside {
+    "Set aside for now"
+  } else {
+    days = progress.days_left else return
+    date = outlook.finish_date(@today else return, days, progress.days_a_week) else return
+    "Done around {locale.date(date)}"
+  }
+}
+
+pub view HardClimbs(progress: Progress) {
+  live steep = outlook.hard_climbs(progress)
+
+  if @steep.is_empty() {
+    <p class="muted">"None of the chapters that are left is known to be steep."</p>
+  }
+  <ul class="list hard-climbs">
+    for stage in @steep {
+      estimate = stage.estimate else continue
+      <li>
+        <Icon name={icons.mountain}/>
+        <div>
+          "{stage.number}. {stage.title}"
+          <small>
+            if estimate.days_away == 0 {
+              "Up next"
+            } else {
+              "{words.study_days(estimate.days_away)} away"
+            }
+          </small>
+        </div>
+        <strong>{outlook.own_days(stage)}</strong>
+      </li>
+    }
+  </ul>
+}
+
+pub view Workings(progress: Progress) {
+  live label = progress.label
+  live guessed = progress.stages.count(it => it.estimate is not none and it.others.median is none)
+
+  <div class="stack workings">
+    if progress.pace is some(pace) {
+      <p>
+        "{@label} spent {words.days(pace.own_tenths)} on {words.chapters(pace.chapters)} that took other children {words.days(pace.others_tenths)}, going by their medians. What's left is stretched to match, and rounded up."
+      </p>
+      if pace.chapters < settled_pace {
+        <p>"That isn't much to go on yet, so expect it to move."</p>
+      }
+    } else if progress.days_left is none {
+      <p>
+        "{@label} is first up these hills. A forecast will appear once another child has finished a chapter."
+      </p>
+    } else {
+      <p>
+        "Until {@label} finishes a chapter that another child has, this goes by the group's pace."
+      </p>
+    }
+    if @guessed > 0 {
+      <p>
+        "No other child has finished {@guessed} of the chapters ahead, so the book's middle chapter stands in."
+      </p>
+    }
+    <p class="muted">
+      "Skipped chapters are left out, and {@label}'s own reports aren't in the others' medians."
+    </p>
+  </div>
+}

@@ -1,0 +1,18 @@
+fn worded(own_tenths: Int, others_tenths: Int) -> Text {
+  pace_words(Pace { chapters: 1, own_tenths, others_tenths })
+}
+
+test "a pace is worded as a share of the others' days" {
+  expect worded(150, 100) == "50% more days"
+  expect worded(100, 150) == "33% fewer days"
+  expect worded(100, 300) == "67% fewer days"
+  expect worded(3_000, 3_005) == "Same as others"
+  expect worded(10, 3_650) == "99% fewer days"
+}
+
+test "a finish date spreads the study days over the weeks" {
+  today = time.Date.parse("2027-12-20") else never
+  expect finish_date(today, 10, 5) == time.Date.parse("2028-01-03")
+  expect finish_date(today, 1, 4) == time.Date.parse("2027-12-22")
+  expect finish_date(today, 199 * 365 * 365, 1) is none
+}

@@ -1,0 +1,50 @@
+// Each chapter of a child's book, beside what it took the others.
+import fields
+import extra/data_table
+import ../../src/progress { Progress, Stage }
+import ./badges { GradeBadge }
+import ./outlook
+import ./words
+
+// What the table sorts by.
+data Line { id: Text, number: Int, others: Int?, own: Int? }
+
+Line is fields.Fields
+
+pub view StageTable(progress: Progress) {
+  live lines = progress.stages.map(stage => Line {
+    id: stage.id,
+    number: stage.number,
+    others: stage.others.median,
+    own: outlook.height(stage),
+  })
+
+  live columns = [
+    data_table.column("number", "Chapter", cell_class: "wrap"),
+    data_table.column("others", "Other children"),
+    data_table.column("own", progress.label),
+  ]
+  live table = data_table.table(@lines, line => line.id, @columns, is_paged: false)
+
+  <data_table.Table table={@table} label="Chapters" class="chapters">
+    view cell(line, field) {
+      stage = progress.stages.first_where(it => it.id == line.id) else return
+      match field {
+        "number" => <span>"{stage.number}. {stage.title} " <GradeBadge grade={stage.grade}/></span>
+        "others" => <OthersDays stage={stage}/>
+        else => <span class.reported={stage.outcome is not none}>{outlook.own_days(stage)}</span>
+      }
+    }
+  </data_table.Table>
+}
+
+view OthersDays(stage: Stage) {
+  if stage.others.median is some(median) {
+    <span>
+      "{words.days(median)} "
+      <small class="muted">"({words.children(stage.others.finished)})"</small>
+    </span>
+  } else {
+    "–"
+  }
+}
