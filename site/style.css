@@ -44,6 +44,11 @@ h1, h2, h3 { overflow-wrap: anywhere }
 .child h2 { font-size: 1.5rem }
 
 /* A child's book */
+form.next-chapter { display: flex; flex-flow: row wrap; align-items: center; gap: 0.5rem; max-width: none }
+.next-chapter hgroup { flex: 1 1 18rem }
+.next-chapter > div { flex: 0 1 7.5rem }
+.next-chapter input { width: 100% }
+.next-chapter > :is(small, .form-error) { flex-basis: 100% }
 .hard-climbs svg { color: var(--warning) }
 .workings { --gap: 0.5rem }
 .reported { color: var(--primary-text); font-weight: 600 }

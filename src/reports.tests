@@ -1,13 +1,15 @@
 import tasks
+import test_tabs { css, wait }
 import server/scenarios { TestClient, kill, start }
 import ./account { joined, signed_in }
 import ./books
 import ./catalog
 import ./children
 import ./climbs
-import ./fixtures { climber, list_book }
+import ./fixtures { climber, list_book, small_coop }
 import ./main { play }
 import ./medians { Figures }
+import ./progress
 
 with scenarios
 
@@ -117,5 +119,93 @@ test "a report is saved once through a crash or a failing disk, and outlasts a r
     kill()
     start([])
     expect first_figures(ann) == Figures { median: 60, finished: 1, skipped: 0 }
+  })
+}
+
+// ## Through the page
+
+fn outcomes(parent: TestClient) -> List<Outcome> {
+  parent.send(Server.progress.all())[0].stages.filter_map(it => it.outcome)
+}
+
+test "a parent reports chapter after chapter, and the forecast follows" with test_tabs {
+  play(() => {
+    coop = small_coop()
+    tab = coop.ann.open_tab(coop.wren.address())
+    tab.type("Study days", "0")
+    tab.click("Finished it")
+    expect tab.is_visible("Enter a whole number of days, from 1 to 365.")
+
+    // The pace is now (6 + 9 + 11) / (4 + 6 + 3) = 2, with 12.5 + 6 of the others' days ahead.
+    tab.type("Study days", "11")
+    tab.click("Finished it")
+    expect tab.is_visible("37 study days")
+    expect tab.value("Study days") == "" and tab.is_focused("Study days")
+    wait(1s)
+    tab.click("Skipped it")
+    expect tab.is_visible("12 study days")
+    tab.click("Undo")
+    expect tab.is_visible("37 study days")
+
+    for days in ["20", "3"] {
+      tab.type("Study days", days)
+      tab.press("enter")
+    }
+
+    expect tab.is_visible("All done") and tab.is_visible("In 49 study days, with 1 skipped")
+  })
+}
+
+test "a parent corrects a report, takes one back and plans a skip" with test_tabs {
+  play(() => {
+    coop = small_coop()
+    tab = coop.ann.open_tab(coop.wren.address())
+    tab.click("Change chapter 1")
+    expect tab.value("Study days that Wren spent") == "6"
+    tab.type("Study days that Wren spent", "2")
+    tab.click("Save")
+    tab.click("Change chapter 3")
+    tab.click("Not done yet")
+    tab.click("Report chapter 5")
+    tab.click("Mark skipped")
+
+    // At half the others' days, 6 + 3 + 6 take 7.5.
+    expect tab.is_visible("8 study days") and tab.is_visible("50% fewer days")
+    expect tab.texts(css(".next-chapter h2")) == ["3. Slopes"]
+    expect tab.count(css(".hard-climbs li")) == 0
+  })
+}
+
+test "one press reports one chapter, whatever the network or the finger does" with test_tabs {
+  play(() => {
+    coop = small_coop()
+    tab = coop.ann.open_tab(coop.wren.address())
+    tab.set_network(each(:ok, :lost_reply(1)))
+    tab.double_click("Skipped it")
+    wait(20s)
+    expect outcomes(coop.ann) == [:finished(6), :skipped, :finished(9), :skipped]
+  })
+}
+
+test "a report from another device isn't overwritten unseen, or followed by stale typing"
+    with test_tabs {
+  play(() => {
+    coop = small_coop()
+    tab = coop.ann.open_tab(coop.wren.address())
+    tab.type("Study days", "7")
+    coop.ann.send(Server.reports.finish(coop.wren.seen(3), 8))
+    wait(3s)
+    expect tab.texts(css(".next-chapter h2")) == ["5. Factoring"] and tab.value("Study days") == ""
+
+    tab.click("Change chapter 1")
+    tab.type("Study days that Wren spent", "2")
+    coop.ann.send(Server.reports.finish(coop.wren.seen(0, :finished(6)), 30))
+    wait(3s)
+    tab.click("Save")
+    expect tab.screen().contains("changed since")
+      and tab.is_visible("Your family's report: Took 30 days")
+    expect outcomes(coop.ann)[0] == :finished(30)
+    tab.click("Save")
+    expect outcomes(coop.ann)[0] == :finished(2)
   })
 }

@@ -5,6 +5,7 @@ import ./forecast_summary { ForecastStats, HardClimbs, Workings }
 import ./hill { Hill }
 import ./layout { BackLink, Shell }
 import ./outlook
+import ./report_forms { NextChapterForm }
 import ./stage_table { StageTable }
 
 view ClimbScreen(child_id: Text, book_id: Text) at "/children/{child_id}/books/{book_id}" in Shell {
@@ -28,6 +29,9 @@ view ClimbScreen(child_id: Text, book_id: Text) at "/children/{child_id}/books/{
     ]}
     compared_label="Other children's median"
   />
+  if outlook.next_stage(@climb) is some(stage) {
+    <NextChapterForm progress={@climb} stage={stage} key={stage.id}/>
+  }
   if @climb.days_left != 0 {
     <div class="columns">
       <section><h2>"Hard climbs ahead"</h2><HardClimbs progress={@climb}/></section>

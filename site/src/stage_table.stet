@@ -4,6 +4,7 @@ import extra/data_table
 import ../../src/progress { Progress, Stage }
 import ./badges { GradeBadge }
 import ./outlook
+import ./report_forms { ReportDialog }
 import ./words
 
 // What the table sorts by.
@@ -23,8 +24,10 @@ pub view StageTable(progress: Progress) {
     data_table.column("number", "Chapter", cell_class: "wrap"),
     data_table.column("others", "Other children"),
     data_table.column("own", progress.label),
+    data_table.actions_column("Report", width: 104),
   ]
   live table = data_table.table(@lines, line => line.id, @columns, is_paged: false)
+  var open_id: Text? = none
 
   <data_table.Table table={@table} label="Chapters" class="chapters">
     view cell(line, field) {
@@ -32,10 +35,23 @@ pub view StageTable(progress: Progress) {
       match field {
         "number" => <span>"{stage.number}. {stage.title} " <GradeBadge grade={stage.grade}/></span>
         "others" => <OthersDays stage={stage}/>
-        else => <span class.reported={stage.outcome is not none}>{outlook.own_days(stage)}</span>
+        "own" => <span class.reported={stage.outcome is not none}>{outlook.own_days(stage)}</span>
+        else => {
+          verb = if stage.outcome is none { "Report" } else { "Change" }
+          <button
+            class="small"
+            aria-label="{verb} chapter {stage.number}"
+            on.click={@open_id = stage.id}
+          >
+            {verb}
+          </button>
+        }
       }
     }
   </data_table.Table>
+  if progress.stages.first_where(it => it.id == @open_id) is some(stage) {
+    <ReportDialog progress={progress} stage={stage} key={stage.id} on.close={@open_id = none}/>
+  }
 }
 
 view OthersDays(stage: Stage) {
