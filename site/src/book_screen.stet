@@ -4,11 +4,14 @@ import icons { Icon }
 import extra/data_table
 import ../../src/account
 import ../../src/books { Book }
+import ../../src/children
 import ../../src/medians { Grade }
+import ../../src/progress
 import ./badges { GradeBadge, SubjectBadge }
 import ./book_profile
 import ./hill { Hill }
 import ./layout { BackLink, Shell }
+import ./start_form { StartDialog }
 import ./words
 
 view BookScreen(id: Text) at "/books/{id}" in Shell {
@@ -27,6 +30,7 @@ view BookScreen(id: Text) at "/books/{id}" in Shell {
     if @is_coordinator {
       <a class="button" href="/books/{id}/edit"><Icon name={icons.pencil}/>"Edit book"</a>
     }
+    <OurChildren book={@book}/>
   </header>
   <Totals book={@book}/>
   <Hill
@@ -47,6 +51,28 @@ view BookScreen(id: Text) at "/books/{id}" in Shell {
     </hgroup>
     <ChapterTable book={@book}/>
   </section>
+}
+
+// Links to the forecasts of the family's children who use this book, and offers it to the rest.
+view OurChildren(book: Book) {
+  live our_children = Server.children.list()
+  live our_climbs = Server.progress.all()
+  var is_starting = false
+
+  started = (@our_climbs else return).filter(it => it.book_id == book.id)
+  others = (@our_children else return).filter(child => started.all(it => it.child_id != child.id))
+
+  for climb in started key climb.child_id {
+    <a class="button" href="/children/{climb.child_id}/books/{book.id}">
+      "{climb.label}'s forecast"
+    </a>
+  }
+  if not others.is_empty() {
+    <button class="primary" on.click={@is_starting = true}>"Start this book"</button>
+    if @is_starting {
+      <StartDialog who={others} choices={[book]} on.close={@is_starting = false}/>
+    }
+  }
 }
 
 view Totals(book: Book) {

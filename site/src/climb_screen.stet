@@ -1,6 +1,7 @@
 // One child's way through one book.
 import icons { Icon }
 import ../../src/progress
+import ./climb_controls { ClimbControls }
 import ./forecast_summary { ForecastStats, HardClimbs, Workings }
 import ./hill { Hill }
 import ./layout { BackLink, Shell }
@@ -18,6 +19,7 @@ view ClimbScreen(child_id: Text, book_id: Text) at "/children/{child_id}/books/{
       <h1>"{@climb.label} in {@climb.book.title}"</h1>
       <p class="with-icon"><Icon name={icons.lock}/>"Only your family can see this forecast."</p>
     </hgroup>
+    <ClimbControls progress={@climb}/>
   </header>
   <ForecastStats progress={@climb}/>
   <Hill

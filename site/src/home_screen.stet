@@ -3,12 +3,17 @@ import calls
 import icons { Icon }
 import widgets/dialog
 import widgets/menus
+import ../../src/books
 import ../../src/children { Child }
+import ../../src/progress { Progress }
 import ./child_forms { NewChildDialog, RenameChildDialog }
+import ./climb_card { ClimbCard }
 import ./layout { Shell }
+import ./start_form { StartDialog }
 
 view HomeScreen() at "/" in Shell {
   live our_children = await Server.children.list()
+  live climbs = await Server.progress.all()
   var is_adding = false
 
   <title>"Our children"</title>
@@ -22,7 +27,9 @@ view HomeScreen() at "/" in Shell {
     </button>
   </header>
   if @our_children.is_empty() { <FirstSteps/> }
-  for child in @our_children { <ChildSection child={child}/> }
+  for child in @our_children {
+    <ChildSection child={child} climbs={@climbs.filter(it => it.child_id == child.id)}/>
+  }
   if @is_adding { <NewChildDialog on.close={@is_adding = false}/> }
 }
 
@@ -43,13 +50,38 @@ view FirstSteps() {
   </ol>
 }
 
-view ChildSection(child: Child) {
+view ChildSection(child: Child, climbs: List<Progress>) {
+  live current_first = climbs.sorted_by(it => it.is_set_aside or it.days_left == 0)
+  var is_starting = false
+
   <section class="child">
     <header>
       <h2>{child.label}</h2>
+      <button aria-label="Start a book for {child.label}" on.click={@is_starting = true}>
+        "Start a book"
+      </button>
       <ChildMenu child={child}/>
     </header>
+    if climbs.is_empty() {
+      <p class="muted">"{child.label} hasn't started a book yet."</p>
+    }
+    <ul class="cards">
+      for climb in @current_first key climb.book_id { <ClimbCard progress={climb}/> }
+    </ul>
+    if @is_starting {
+      <BookPicker child={child} climbs={climbs} on.close={@is_starting = false}/>
+    }
   </section>
+}
+
+// This is a view of its own, so that the shelf is only fetched when it's needed.
+view BookPicker(child: Child, climbs: List<Progress>, on.close) {
+  live shelf = Server.books.shelf()
+
+  if @shelf is some(shelf) {
+    choices = shelf.filter(book => climbs.all(it => it.book_id != book.id))
+    <StartDialog who={[child]} choices={choices} on.close={on.close()}/>
+  }
 }
 
 view ChildMenu(child: Child) {

@@ -1,0 +1,36 @@
+// One of a child's books, at a glance.
+import icons { Icon }
+import ../../src/progress { Progress }
+import ./badges { SubjectBadge }
+import ./forecast_summary { FinishDate }
+import ./hill { SmallHill }
+import ./outlook
+import ./words
+
+pub view ClimbCard(progress: Progress) {
+  <li class="card book-card" class.resting={progress.is_set_aside}>
+    <div class="card-title">
+      <h3>
+        <a href="/children/{progress.child_id}/books/{progress.book_id}">{progress.book.title}</a>
+      </h3>
+      <SubjectBadge subject={progress.book.subject}/>
+    </div>
+    <div class="muted whats-next">
+      if outlook.next_stage(progress) is some(next) { <p>"Next: {next.number}. {next.title}"</p> }
+      if outlook.hard_climbs(progress).first() is some(steep) {
+        <p class="warning with-icon"><Icon name={icons.mountain}/>"Steep ahead: {steep.title}"</p>
+      }
+    </div>
+    <SmallHill strips={outlook.strips(progress)}/>
+    <p class="summary">
+      match progress.days_left {
+        none => <strong>"No forecast yet"</strong>
+        some(0) => <strong class="success with-icon"><Icon name={icons.flag}/>"All done"</strong>
+        some(days) => {
+          <strong>"{words.study_days(days)} to go"</strong>
+          <span class="muted"><FinishDate progress={progress}/></span>
+        }
+      }
+    </p>
+  </li>
+}

@@ -1,0 +1,56 @@
+// How often a child studies a book, and the ways to stop.
+import calls
+import icons { Icon }
+import router
+import widgets/dialog
+import widgets/menus
+import ../../src/climbs
+import ../../src/progress { Progress }
+import ./start_form { WeekOptions }
+
+pub view ClimbControls(progress: Progress) {
+  live report_count: Int = progress.stages.count(it => it.outcome is not none)
+  live decision = calls.deciding_on(@report_count)
+
+  action remove() {
+    skip if running
+
+    detail = "That deletes {@report_count.with_noun("report", "reports")}. To stop without deleting any, set the book aside."
+    if await dialog.confirm(
+      "Remove this book for {progress.label}?",
+      detail: detail,
+      accept: "Remove",
+      is_destructive: true,
+    ) {
+      await Server.climbs.remove(progress.child_id, progress.book_id, @decision.seen)
+      router.push("/")
+    }
+  }
+
+  <div class="row">
+    <select
+      aria-label="How often"
+      key={progress.book_id}
+      value={progress.days_a_week}
+      on.change={await Server.climbs.set_days_a_week(progress.child_id, progress.book_id, value)}
+    >
+      <WeekOptions/>
+    </select>
+    <menus.Menu class="icon" aria-label="More">
+      view label() { <Icon name={icons.ellipsis}/> }
+      <menus.MenuLink href="/books/{progress.book_id}">"See the group's hills"</menus.MenuLink>
+      <menus.MenuItem
+        on.click={
+          await Server.climbs.set_aside(
+            progress.child_id,
+            progress.book_id,
+            not progress.is_set_aside,
+          )
+        }
+      >
+        if progress.is_set_aside { "Pick it up again" } else { "Set it aside" }
+      </menus.MenuItem>
+      <menus.MenuItem on.click={remove()}>"Remove it and its reports"</menus.MenuItem>
+    </menus.Menu>
+  </div>
+}
