@@ -11,13 +11,22 @@
 }
 
 h1 { font-size: 2rem }
-h2 { font-size: 1.3rem }
-h1, h2, h3 { overflow-wrap: anywhere }
+h2 { font-size: 1.4rem }
+h1, h2, h3 { font-family: var(--font-heading); overflow-wrap: anywhere }
 .brand { font-family: var(--font-heading); font-size: 1.15rem }
 
 .back { display: flex; align-items: center; gap: 0.35rem; width: fit-content; text-decoration: none }
 .flow > .back + * { margin-top: 0.5rem }
 .with-icon { display: flex; align-items: center; gap: 0.4rem }
+.with-icon > svg { flex: none }
+.flow section { border-top: 1px solid var(--border) }
+.stats { margin-bottom: 1.25rem }
+
+@media (width < 40rem) {
+  .stats { grid-template-columns: 1fr 1fr; row-gap: 0.75rem }
+  .stats > :first-child { grid-column: span 2 }
+  .stats > :not(:first-child) dd:first-of-type { font-size: 1.3rem }
+}
 
 /* Cards */
 .cards {
@@ -29,8 +38,9 @@ h1, h2, h3 { overflow-wrap: anywhere }
 }
 .book-card { position: relative; display: flex; flex-direction: column; gap: 0.25rem }
 .book-card:hover { border-color: var(--primary) }
-.book-card :is(h2, h3) { font-size: 1.15rem }
+.book-card :is(h2, h3) { font-size: 1.25rem }
 .book-card > .muted { margin-bottom: 0.5rem }
+.whats-next p + p { margin-top: 0.15rem }
 .summary { display: flex; flex-wrap: wrap; justify-content: space-between; gap: 0 0.75rem }
 .card-title { display: flex; align-items: baseline; justify-content: space-between; gap: 0.75rem }
 .card-title a { color: inherit; text-decoration: none }
@@ -47,14 +57,18 @@ h1, h2, h3 { overflow-wrap: anywhere }
 form.next-chapter { display: flex; flex-flow: row wrap; align-items: center; gap: 0.5rem; max-width: none }
 .next-chapter hgroup { flex: 1 1 18rem }
 .next-chapter > div { flex: 0 1 7.5rem }
+.next-chapter > button { align-self: center }
 .next-chapter input { width: 100% }
 .next-chapter > :is(small, .form-error) { flex-basis: 100% }
+.hard-climbs { max-height: 22rem; overflow-y: auto }
 .hard-climbs svg { color: var(--warning) }
 .workings { --gap: 0.5rem }
 .reported { color: var(--primary-text); font-weight: 600 }
 
 /* A chapter sorts by its number, but reads as text. */
 .chapters :is(th, td):first-child { text-align: start }
+.chapters th:first-child button { flex-direction: row }
+.chapters td small { display: inline }
 
 /* Forms */
 .form-dialog { width: 30rem }

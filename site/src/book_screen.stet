@@ -46,7 +46,7 @@ view BookScreen(id: Text) at "/books/{id}" in Shell {
     <hgroup>
       <h2>"Chapter by chapter"</h2>
       <p>
-        "A steep chapter takes at least half as long again as the book's middle one. Skips are left out of the medians."
+        "A steep chapter takes at least 1½ times as long as the book's middle one. Skips are left out of the medians."
       </p>
     </hgroup>
     <ChapterTable book={@book}/>

@@ -35,7 +35,7 @@ pub view ForecastStats(progress: Progress) {
       }
     </div>
     <div>
-      <dt>"Pace"</dt>
+      <dt>"Pace, beside the others"</dt>
       if progress.pace is some(pace) {
         <dd>{outlook.pace_words(pace)}</dd>
         <dd>"Compared over {words.chapters(pace.chapters)}"</dd>

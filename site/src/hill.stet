@@ -83,9 +83,12 @@ view Labels(strips: List<Strip>, scale: Scale) {
     for index, strip in strips key index {
       <div class="strip" class.far-half={2 * index >= strips.size} data-tip={strip.tip}>
         if strip.height is some(height) {
-          <span class="dot" style.bottom="{scale.percent(height)}%">
-            if strip.flag is some(flag) { <span class="flag">{flag}</span> }
-          </span>
+          if strip.flag is some(flag) {
+            <span class="pole" style.bottom="{scale.percent(height)}%">
+              <span class="flag">{flag}</span>
+            </span>
+          }
+          <span class="dot" style.bottom="{scale.percent(height)}%"></span>
         }
         if (index + 1) % @step == 0 { <span class="axis-number">"{index + 1}"</span> }
       </div>
