@@ -37,6 +37,7 @@ h1, h2, h3 { font-family: var(--font-heading); overflow-wrap: anywhere }
   list-style: none;
 }
 .book-card { position: relative; display: flex; flex-direction: column; gap: 0.25rem }
+.book-card.resting { background: none; filter: grayscale(1) }
 .book-card:hover { border-color: var(--primary) }
 .book-card :is(h2, h3) { font-size: 1.25rem }
 .book-card > .muted { margin-bottom: 0.5rem }
@@ -76,6 +77,7 @@ form.next-chapter { display: flex; flex-flow: row wrap; align-items: center; gap
 textarea.contents { min-height: 8rem; max-height: 40vh }
 
 /* The book editor */
+.retirement { --gap: 0.5rem; margin-top: 2.5rem }
 .chapter-row { display: flex; flex: 1; align-items: center; gap: 0.5rem; min-width: 0 }
 .chapter-row > .number { min-width: 1.5rem }
 .chapter-row > :is(.chapter-title, form) { flex: 1; margin: 0; overflow-wrap: anywhere }

@@ -8,12 +8,20 @@ import ./rows
 import ./state { State }
 
 pub data Chapter { key id: Text, number: Int, title: Title, figures: Figures, grade: Grade? }
-pub data Book { key id: Text, details: BookDetails, chapters: List<Chapter>, climbers: Int }
 
+pub data Book {
+  key id: Text,
+  details: BookDetails,
+  chapters: List<Chapter>,
+  climbers: Int,
+  is_retired: Bool,
+}
+
+// Gives the books by title, with the retired ones last.
 export query shelf(_user: User, db: State) -> List<Book> {
   var books = access.all_books(db).map(((id, book)) => shown(db, id, book))
   text_order.sort_by(edit books, book => book.details.title)
-  books
+  books.sorted_by(book => book.is_retired)
 }
 
 export query one(_user: User, db: State, id: Text) -> Book { shown(db, id, access.book(db, id)) }
@@ -29,5 +37,11 @@ pub fn shown(db: State, id: Str, book: rows.Book) -> Book {
     grade: grades[index],
   })
 
-  Book { id, details: book.details, chapters, climbers: db.climber_count(id) }
+  Book {
+    id,
+    details: book.details,
+    chapters,
+    climbers: db.climber_count(id),
+    is_retired: book.is_retired,
+  }
 }

@@ -43,6 +43,19 @@ export mutation change_details(
   details
 }
 
+export mutation set_retired(_: Staff, edit db: State, id: Text, is_retired: Bool) {
+  db.books.put(id, Book { ..access.book(db, id), is_retired })
+}
+
+export mutation delete_book(_: Staff, edit db: State, id: Text, seen: Seen<BookDetails>) {
+  seen.check_unchanged(access.book(db, id).details)
+  if db.climber_count(id) > 0 {
+    fail calls.invalid("A child has started that book, so it can only be retired.")
+  }
+
+  db.books.remove(id)
+}
+
 export mutation add_chapters(_: Staff, edit db: State, edit tx: Tx, id: Text, contents: Text) {
   var book = access.book(db, id)
   book.chapters.append(new_chapters(edit tx, contents, room: max_chapters - book.chapters.size))

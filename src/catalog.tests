@@ -2,8 +2,11 @@ import test_tabs { css }
 import server/scenarios { anonymous, wait }
 import ./account { joined, signed_in }
 import ./books
-import ./fixtures { list_book }
+import ./children
+import ./climbs
+import ./fixtures { list_book, small_coop }
 import ./main { play }
+import ./reports
 
 with scenarios
 
@@ -119,5 +122,53 @@ test "an edit can't leave a book empty, too long or listed twice" {
     expect admin.send(
       Server.catalog.change_details(book.id, Edit.of(book.details, algebra))
     ) fails e and e.message == "That book is already on the shelf."
+  })
+}
+
+test "a book that's in use can be retired, which stops only newcomers" with test_tabs {
+  play(() => {
+    coop = small_coop()
+    office = coop.admin.open_tab("/books/{coop.book.id}/edit")
+    expect not office.is_visible("Delete book") and office.is_disabled("Remove Review")
+    expect coop.admin.send(Server.catalog.delete_book(coop.book.id, Seen.of(algebra))) fails e
+      and e.message.contains("can only be retired")
+    office.click("Retire book")
+
+    starting = Server.climbs.start(coop.ann.send(Server.children.add("Ash")), coop.book.id, 4)
+    expect coop.ann.send(starting) fails e and e.message.contains("has been retired")
+    coop.ann.send(Server.reports.skip(coop.wren.seen(3)))
+    tab = coop.ann.open_tab("/")
+    tab.click("Start a book for Ash")
+    expect tab.screen().contains("There's no other book on the shelf.")
+
+    office.click("Bring it back")
+    coop.ann.send(starting)
+  })
+}
+
+test "a book that nobody has started can be deleted" with test_tabs {
+  play(() => {
+    admin = signed_in("admin")
+    tab = admin.open_tab("/books/{list_book(admin, "Algebra", ["Sets"]).id}/edit")
+    tab.click("Delete book")
+    tab.click("Delete")
+    expect tab.is_visible("There are no books yet. A coordinator adds them.")
+  })
+}
+
+test "a parent can't make any of a coordinator's edits" {
+  play(() => {
+    (ann, book) = (joined("ann"), list_book(signed_in("admin"), "Algebra", ["Sets", "Lines"]))
+    sets = book.chapters[0].id
+    replies = [
+      ann.post_call(Server.catalog.change_details(book.id, Edit.of(algebra, algebra))),
+      ann.post_call(Server.catalog.set_retired(book.id, true)),
+      ann.post_call(Server.catalog.delete_book(book.id, Seen.of(algebra))),
+      ann.post_call(Server.catalog.add_chapters(book.id, "Curves")),
+      ann.post_call(Server.catalog.rename_chapter(book.id, sets, Edit.of("Sets", "Logic"))),
+      ann.post_call(Server.catalog.move_chapter(book.id, sets, none)),
+      ann.post_call(Server.catalog.remove_chapter(book.id, sets, Seen.of("Sets"))),
+    ]
+    expect replies.all(reply => reply.status() == 403)
   })
 }

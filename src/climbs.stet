@@ -15,7 +15,10 @@ export mutation start(
   days_a_week: DaysAWeek,
 ) {
   child = access.child(db, user, child_id)
-  _ = access.book(db, book_id)
+  if access.book(db, book_id).is_retired {
+    fail calls.invalid("That book has been retired, so it can't be started.")
+  }
+
   if db.climbs.has((child_id, book_id)) {
     fail calls.invalid("{child.label} has already started that book.")
   }

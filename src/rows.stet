@@ -8,7 +8,7 @@ import ../share/study_days { DaysAWeek, Outcome }
 // A report names its chapter by id, so it follows the chapter through a move or a new title.
 pub data Chapter { id: Text, title: Title }
 
-pub data Book { details: BookDetails, chapters: List<Chapter> }
+pub data Book { details: BookDetails, chapters: List<Chapter>, is_retired: Bool = false }
   where 1 <= chapters.size <= max_chapters
 
 // An account's place in a family. A family is only an id, which owns its children's rows.

@@ -1,6 +1,7 @@
 // Where a coordinator corrects a book and puts its chapters in order.
 import calls
 import icons { Icon }
+import router
 import extra/sortable { Sortable }
 import widgets/dialog
 import ../../src/books { Book, Chapter }
@@ -16,14 +17,52 @@ view BookEditor(id: Text) at "/books/{id}/edit" in Shell {
   <h1>"Edit {@book.details.title}"</h1>
   <div class="columns">
     <section class="wide">
-      <h2>"Chapters"</h2>
+      <hgroup>
+        <h2>"Chapters"</h2>
+        <p>
+          "Reports follow their chapter when it's renamed or moved. One that has reports can't be removed."
+        </p>
+      </hgroup>
       <ChapterList book={@book}/>
       <MoreChaptersForm book_id={id}/>
     </section>
     <section>
       <h2>"Details"</h2>
       <DetailsForm book={@book}/>
+      <Retirement book={@book}/>
     </section>
+  </div>
+}
+
+view Retirement(book: Book) {
+  live decision = calls.deciding_on(book.details)
+
+  action delete() {
+    skip if running
+
+    if await dialog.confirm(
+      "Delete {book.details.title}?",
+      accept: "Delete",
+      is_destructive: true,
+    ) {
+      await Server.catalog.delete_book(book.id, @decision.seen)
+      router.push("/books")
+    }
+  }
+
+  <div class="stack retirement">
+    <h2>"No longer using it?"</h2>
+    <p class="muted">
+      "Nobody can start a retired book, but children who have started it carry on."
+    </p>
+    <div class="row">
+      <button on.click={await Server.catalog.set_retired(book.id, not book.is_retired)}>
+        if book.is_retired { "Bring it back" } else { "Retire book" }
+      </button>
+      if book.climbers == 0 {
+        <button class="ghost danger" on.click={delete()}>"Delete book"</button>
+      }
+    </div>
   </div>
 }
 
@@ -76,6 +115,7 @@ view ChapterRow(book_id: Text, chapter: Chapter) {
       <button
         class="ghost icon small"
         aria-label="Remove {chapter.title}"
+        disabled={chapter.figures.finished + chapter.figures.skipped > 0}
         on.click={
           if await dialog.confirm(
             "Remove “{chapter.title}”?",

@@ -24,7 +24,9 @@ view BookScreen(id: Text) at "/books/{id}" in Shell {
     <hgroup>
       <h1>{@book.details.title}</h1>
       <p class="with-icon">
-        <SubjectBadge subject={@book.details.subject}/> {@book.details.edition}
+        <SubjectBadge subject={@book.details.subject}/>
+        if @book.is_retired { <span class="badge">"Retired"</span> }
+        {@book.details.edition}
       </p>
     </hgroup>
     if @is_coordinator {
@@ -67,7 +69,7 @@ view OurChildren(book: Book) {
       "{climb.label}'s forecast"
     </a>
   }
-  if not others.is_empty() {
+  if not others.is_empty() and not book.is_retired {
     <button class="primary" on.click={@is_starting = true}>"Start this book"</button>
     if @is_starting {
       <StartDialog who={others} choices={[book]} on.close={@is_starting = false}/>

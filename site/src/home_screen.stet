@@ -79,7 +79,7 @@ view BookPicker(child: Child, climbs: List<Progress>, on.close) {
   live shelf = Server.books.shelf()
 
   if @shelf is some(shelf) {
-    choices = shelf.filter(book => climbs.all(it => it.book_id != book.id))
+    choices = shelf.filter(book => not book.is_retired and climbs.all(it => it.book_id != book.id))
     <StartDialog who={[child]} choices={choices} on.close={on.close()}/>
   }
 }

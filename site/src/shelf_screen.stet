@@ -52,10 +52,14 @@ fn matches(book: Book, search: Str) -> Bool {
 }
 
 view BookCard(book: Book) {
-  <li class="card book-card">
+  <li class="card book-card" class.resting={book.is_retired}>
     <div class="card-title">
       <h2><a href="/books/{book.id}">{book.details.title}</a></h2>
-      <SubjectBadge subject={book.details.subject}/>
+      if book.is_retired {
+        <span class="badge">"Retired"</span>
+      } else {
+        <SubjectBadge subject={book.details.subject}/>
+      }
     </div>
     <p class="muted">{book.details.edition}</p>
     <SmallHill strips={book_profile.strips(book)}/>
