@@ -5,7 +5,7 @@ import server/backend { User }
 import server/private_rows { Private }
 import ../share/study_days { Outcome }
 import ./medians { Figures, Report }
-import ./rows { Book, Child, Climb, ReportKey }
+import ./rows { Book, Child, Climb, Invitation, InvitationKey, ReportKey }
 import ./state { State }
 
 // ## Books
@@ -22,8 +22,55 @@ pub fn chapter_index(chapters: [rows.Chapter], id: Str) -> Size {
     else fail calls.not_found("That chapter is no longer in the book.")
 }
 
+// ## Families
+// From here on, a role makes no difference.
+
+pub fn family_id(db: State, user: User) -> Text {
+  db.family_of(user.id) else fail calls.not_found("You aren't in a family.")
+}
+
+// The user and those who share their children, in the order that they joined.
+pub fn parent_ids(db: State, user: User) -> List<Text> {
+  family = db.family_of(user.id) else return [user.id]
+  parents = db.parents.all_with_key(it => it.family, family).to_list()
+  parents.sorted_by(((_, parent)) => parent.joined).map(((id, _)) => id)
+}
+
+// Returns why the user may not take this parent out of their family, or none if they may.
+pub fn removal_refusal(db: State, user: User, parent_id: Str) -> Text? {
+  not_ours = "They aren't in your family."
+  remover = db.parents.get(user.id) else return not_ours
+  parent = db.parents.get(parent_id) else return not_ours
+  if parent.family_id != remover.family_id { return not_ours }
+  if db.parent_count(parent.family_id) == 1 { return "You're the family's only parent." }
+
+  // Someone who was invited by mistake mustn't be able to take the family over.
+  if parent_id != user.id and parent.joined <= remover.joined {
+    return "You can only remove a parent who joined after you."
+  }
+
+  none
+}
+
+pub fn invited_addresses(db: State, user: User) -> List<Text> {
+  family = db.family_of(user.id) else return []
+  db.invitations.all_with_key(it => it.family, family).keys().map(((address, _)) => address)
+}
+
+pub fn invitations_to(db: State, user: User) -> List<(InvitationKey, Invitation)> {
+  address = db.address_of(user.id) else return []
+  db.invitations.all().under(address).to_list()
+}
+
+pub fn invitation_key(db: State, user: User, family: Str) -> InvitationKey {
+  if db.address_of(user.id) is some(address) and db.invitations.has((address, family)) {
+    return (address, family)
+  }
+
+  fail calls.not_found("That invitation is no longer open.")
+}
+
 // ## Children
-// A role makes no difference here.
 
 // Returns none if the row is another family's.
 pub fn own<T: Copy + Owned>(db: State, user: User, stored: Private<T>?) -> T? {
@@ -32,10 +79,6 @@ pub fn own<T: Copy + Owned>(db: State, user: User, stored: Private<T>?) -> T? {
 
   row = try stored
   copy try row.read(private_rows.read_as(try db.family_of(user.id)))
-}
-
-pub fn family_id(db: State, user: User) -> Text {
-  db.family_of(user.id) else fail calls.not_found("You aren't in a family.")
 }
 
 pub fn child_ids(db: State, user: User) -> List<Text> {

@@ -4,11 +4,12 @@ import server/backend { Password, Session, User }
 import ../share/joining { anyone_may_join }
 import ./account_mail
 import ./roles { Role }
+import ./rows { Profile }
 import ./state { database, State }
 
-pub type UserName = state.UserName
+pub type UserName = rows.UserName
 
-pub fn name_of(db: State, user_id: Str) -> Text { db.names.get(user_id) else "" }
+pub fn name_of(db: State, user_id: Str) -> Text { db.profiles.get(user_id)?.name else "" }
 
 export query my_name(user: User, db: State) -> Text { name_of(db, user.id) }
 
@@ -31,7 +32,7 @@ export mutation join(
   if not anyone_may_join { fail calls.forbidden("You need an invitation to join.") }
   account_mail.check_can_send()
   backend.sign_up_with_code(edit session, email, password, code, database, (draft, user) => {
-    draft.state.names.insert(user.id, name)
+    draft.state.profiles.insert(user.id, Profile(name, email))
   })
 }
 

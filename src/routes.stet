@@ -7,6 +7,7 @@ import ./books
 import ./catalog
 import ./children
 import ./climbs
+import ./family
 import ./people
 import ./progress
 import ./reports
@@ -27,6 +28,7 @@ pub fn add(edit router: backend.Router) {
   catalog.add_routes(edit router)
   children.add_routes(edit router)
   climbs.add_routes(edit router)
+  family.add_routes(edit router)
   people.add_routes(edit router)
   progress.add_routes(edit router)
   reports.add_routes(edit router)

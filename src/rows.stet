@@ -11,6 +11,19 @@ pub data Chapter { id: Text, title: Title }
 pub data Book { details: BookDetails, chapters: List<Chapter>, is_retired: Bool = false }
   where 1 <= chapters.size <= max_chapters
 
+// A form shows the message that follows each `where`.
+pub type UserName = Text
+  where not it.is_blank() and it.char_count() <= 100, "Enter a name of up to 100 characters."
+
+// Others are shown the name. The address is for finding this person's invitations.
+pub data Profile { name: UserName, address: Text }
+
+pub fn Profile.new(name: UserName, email: Str) -> Profile {
+  Profile { name, address: address_key(email) }
+}
+
+pub fn address_key(email: Str) -> Text { email.trim().lower_ascii() }
+
 // An account's place in a family. A family is only an id, which owns its children's rows.
 pub data Parent { family_id: Text, joined: Moment }
 
@@ -18,6 +31,20 @@ pub data ParentIndexes { family: store.Index<Text> }
 
 pub ParentIndexes is store.Indexes<Text, Parent> {
   fn add_keys(edit self, _id: Text, parent: Parent) { @family.add(parent.family_id) }
+}
+
+// The address that's invited, and the id of the family that it's invited to.
+pub type InvitationKey = (Text, Text)
+
+pub data Invitation { sender_id: Text }
+
+pub data InvitationIndexes { family: store.Index<Text>, sender: store.Index<Text> }
+
+pub InvitationIndexes is store.Indexes<InvitationKey, Invitation> {
+  fn add_keys(edit self, key: InvitationKey, invitation: Invitation) {
+    @family.add(key.1)
+    @sender.add(invitation.sender_id)
+  }
 }
 
 pub type Label = Text

@@ -1,5 +1,7 @@
 // What the server saves, and the rules that it follows. Rows are held in memory, and each change is
 // synced to a log on disk before the reply is sent.
+part relations
+
 import server/members
 import server/private_rows { Private }
 import server/saved_state
@@ -7,21 +9,19 @@ import server/store
 import ../share/study_days { Outcome }
 import ./roles { Role }
 import ./rows {
-  Book, Child, ChildIndexes, Climb, ClimbIndexes, ClimbKey, Parent, ParentIndexes, ReportIndexes,
-  ReportKey,
+  Book, Child, ChildIndexes, Climb, ClimbIndexes, ClimbKey, Invitation, InvitationIndexes,
+  InvitationKey, Parent, ParentIndexes, Profile, ReportIndexes, ReportKey,
 }
 
-// A form shows the message that follows each `where`.
-pub type UserName = Text
-  where not it.is_blank() and it.char_count() <= 100, "Enter a name of up to 100 characters."
-
 pub type State {
-  // By user id. Show these to others, and not email addresses.
-  pub names: store.Table<Text, UserName> = store.Table(),
   pub books: store.Table<Text, Book> = store.Table(),  // by id
 
-  // By user id.
+  // These two are by user id.
+  pub profiles: store.Table<Text, Profile> = store.Table(),
   pub parents: store.Table<Text, Parent, store.InMemory, ParentIndexes> = store.Table(),
+
+  pub invitations: store.Table<InvitationKey, Invitation, store.InMemory, InvitationIndexes> =
+    store.Table(),
 
   // The owner of each of these rows is a family. Children are by id.
   pub children: store.Table<Text, Private<Child>, store.InMemory, ChildIndexes> = store.Table(),
@@ -54,12 +54,19 @@ pub State is saved_state.Stored {
   // nothing is saved. To add a rule, copy one of these, and test it in state.tests.
   fn rules(before: State, after: State, edit tx: saved_state.Tx) {
     // A new table won't compile until it's listed here. Give it a rule, or write `name: _`.
-    State { names, books, parents, children, climbs, reports } = after
+    State { books, profiles, parents, invitations, children, climbs, reports } = after
 
     is_coordinator = tx.role >= Role.coordinator.rank()
 
-    only_own_name = names.all_changes(before.names, (member_id, _, _) => member_id == tx.user_id)
+    only_own_name = profiles.all_changes(before.profiles, (id, _, _) => id == tx.user_id)
     tx.guard_rule("only a coordinator can set someone else's name", only_own_name or is_coordinator)
+
+    // Otherwise someone could take over an invitation to a family.
+    same_addresses = profiles.all_changes(
+      before.profiles,
+      (_, was, now) => was is none or now is none or was?.address == now?.address,
+    )
+    tx.guard_rule("an account's address never changes", same_addresses)
 
     same_books = books.all_changes(before.books, (_, _, _) => false)
     kept_books = tx.keeps_rule("only a coordinator can change a book", same_books or is_coordinator)
@@ -83,16 +90,41 @@ pub State is saved_state.Stored {
 
     only_welcome = parents.all_changes(before.parents, (id, _, parent) => {
       joined = parent else return true
-      id == tx.user_id and before.parent_count(joined.family_id) == 0
+      id == tx.user_id
+        and (before.parent_count(joined.family_id) == 0 or before.is_invited(id, joined.family_id))
     })
 
     kept_families = tx.keeps_rule("nobody gets into a family uninvited", only_welcome)
     proved require kept_families
+
+    only_own_invitations = invitations.all_changes(
+      before.invitations,
+      ((_, family_id), _, sent) => sent is none or family_id == family,
+    )
+    kept_invitations =
+      tx.keeps_rule("only its parents can invite to a family", only_own_invitations)
+    proved require kept_invitations
+
+    only_own_parents =
+      parents.all_old_rows(before.parents, it => it.family_id == before.family_of(tx.user_id))
+    kept_parents = tx.keeps_rule("only their family can remove a parent", only_own_parents)
+    proved require kept_parents
   }
 
   // A reference takes two rules, since it can be broken from either end.
   fn invariants(before: State, after: State, edit checks: saved_state.Checks) {
-    State { books, children, climbs, reports, .. } = after
+    State { books, parents, children, climbs, reports, .. } = after
+
+    no_orphans = children.all_new_values(
+      before.children,
+      it => it.owner,
+      id => after.parent_count(id) > 0,
+    )
+      and parents.all_old_rows(before.parents, it => {
+        after.parent_count(it.family_id) > 0 or after.child_count(it.family_id) == 0
+      })
+
+    checks.guard_rule("a family that has children has a parent", no_orphans)
 
     climbs_belong = climbs.all_changes(before.climbs, ((child_id, book_id), _, climb) => {
       climb is none or (books.has(book_id) and children.get(child_id)?.owner == climb?.owner)
@@ -130,44 +162,4 @@ pub State is saved_state.Stored {
       )
     checks.guard_rule("a removed child or climb leaves nothing behind", nothing_left_behind)
   }
-}
-
-fn State.has_chapter(self, book_id: Str, chapter_id: Str) -> Bool {
-  @books.read(book_id, book => book.chapters.any(it => it.id == chapter_id)) == true
-}
-
-pub fn State.climber_count(self, book_id: Str) -> Int { @climbs.count_by(it => it.book, book_id) }
-
-pub fn State.report_count(self, chapter_id: Str) -> Int {
-  @reports.count_by(it => it.chapter, chapter_id)
-}
-
-// Someone has no family until they first need one.
-pub fn State.family_of(self, user_id: Str) -> Text? { @parents.get(user_id)?.family_id }
-
-pub fn State.parent_count(self, family_id: Str) -> Int {
-  @parents.count_by(it => it.family, family_id)
-}
-
-// Returns the family of whoever is making this change, and starts one if they have none.
-pub fn State.family_or_new(edit self, edit tx: saved_state.Tx) -> Text {
-  if @family_of(tx.user_id) is some(existing) { return existing }
-  family_id = tx.new_id()
-  if @parent_count(family_id) != 0 { panic("a new id is never in use") }
-  @parents.put(tx.user_id, Parent { family_id, joined: tx.now })
-  family_id
-}
-
-// Removes one of this family's climbs, along with its reports.
-pub fn State.remove_climb(edit self, family_id: Str, child_id: Str, book_id: Str) {
-  for key in @reports.all().under((child_id, book_id)).keys() {
-    if @reports.get(key)?.owner != family_id { panic("a report belongs to its child's family") }
-    @reports.remove(key)
-  }
-
-  if @climbs.get((child_id, book_id))?.owner != family_id {
-    panic("a climb belongs to its child's family")
-  }
-
-  @climbs.remove((child_id, book_id))
 }

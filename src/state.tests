@@ -16,11 +16,14 @@ fn climb_for(family_id: Str) -> Private<Climb> { Private(family_id, Climb { days
 fn skip_for(family_id: Str) -> Private<Outcome> { Private(family_id, Outcome.skipped) }
 
 // Ann is one of the Oaks, whose child is Wren. Bo is one of the Elms, and Cy has no family.
+// Di has been invited to the Oaks.
 fn sample_state() -> State {
   var db = State {}
   db.books.insert("algebra", book_with(["one", "two"]))
   db.parents.insert("ann", parent_in("oaks"))
   db.parents.insert("bo", parent_in("elms"))
+  db.profiles.insert("di", Profile("Di", "di@example.com"))
+  db.invitations.insert(("di@example.com", "oaks"), Invitation { sender_id: "ann" })
   db.children.insert("wren", Private("oaks", Child { label: "Wren" }))
   db.climbs.insert(("wren", "algebra"), climb_for("oaks"))
   db.reports.insert(("wren", "algebra", "one"), skip_for("oaks"))
@@ -37,9 +40,13 @@ fn is_allowed(user_id: Str, role: Int = 0, make_edit: fn(edit State)) -> Bool {
 }
 
 test "only a coordinator can set someone else's name" {
-  expect is_allowed("ann", current => current.names.put("ann", "Ann"))
-  expect not is_allowed("bo", current => current.names.put("ann", "Ann"))
-  expect is_allowed("bo", Role.coordinator.rank(), current => current.names.put("ann", "Ann"))
+  expect is_allowed("ann", db => db.profiles.put("ann", Profile("Ann", "ann@example.com")))
+  expect not is_allowed("bo", db => db.profiles.put("ann", Profile("Ann", "ann@example.com")))
+  expect is_allowed(
+    "bo",
+    Role.coordinator.rank(),
+    db => db.profiles.put("ann", Profile("Ann", "ann@example.com")),
+  )
 }
 
 test "only a coordinator can change a book" {
@@ -62,6 +69,9 @@ test "only its family can change a child" {
 }
 
 test "nobody gets into a family uninvited" {
+  expect is_allowed("di", db => db.parents.put("di", parent_in("oaks")))
+  expect not is_allowed("di", db => db.parents.put("di", parent_in("elms")))
+  expect not is_allowed("ann", db => db.parents.put("di", parent_in("oaks")))
   expect is_allowed("cy", db => db.parents.put("cy", parent_in("firs")))
   expect not is_allowed(each("ann", "cy"), db => db.parents.put("cy", parent_in("oaks")))
 }
@@ -95,4 +105,23 @@ test "a removed child or climb leaves nothing behind" {
   expect is_allowed("ann", db => db.remove_climb("oaks", "wren", "algebra"))
   expect not is_allowed("ann", db => db.climbs.remove(("wren", "algebra")))
   expect not is_allowed("ann", db => db.children.remove("wren"))
+}
+
+test "an account's address never changes" {
+  expect not is_allowed(
+    "di",
+    coordinator,
+    db => db.profiles.put("di", Profile("Di", "ed@example.com")),
+  )
+}
+
+test "only its parents can invite to a family" {
+  sent = Invitation { sender_id: "bo" }
+  expect is_allowed("bo", db => db.invitations.put(("cy@example.com", "elms"), sent))
+  expect not is_allowed("bo", db => db.invitations.put(("cy@example.com", "oaks"), sent))
+}
+
+test "only their family can remove a parent, and not if its children would have none" {
+  expect is_allowed("bo", db => db.parents.remove("bo"))
+  expect not is_allowed("ann", db => db.parents.remove(each("ann", "bo")))
 }

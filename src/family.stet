@@ -1,0 +1,84 @@
+// The parents who share a family's children, and how one joins or leaves.
+import calls
+import email { Email }
+import server/backend { Tx, User }
+import ./access
+import ./account
+import ./state { State }
+import ./rows
+
+pub data Parent { key id: Text, name: Text, is_you: Bool, may_remove: Bool }
+
+// `invited` has the addresses of those who haven't answered yet.
+pub data Family { parents: List<Parent>, invited: List<Text> }
+
+pub data Invitation { key family_id: Text, sender: Text }
+
+export query ours(user: User, db: State) -> Family {
+  parents = access.parent_ids(db, user).map(id => Parent {
+    id,
+    name: account.name_of(db, id),
+    is_you: id == user.id,
+    may_remove: access.removal_refusal(db, user, id) is none,
+  })
+
+  Family { parents, invited: access.invited_addresses(db, user) }
+}
+
+export query invitations(user: User, db: State) -> List<Invitation> {
+  access.invitations_to(db, user).map(((key, invitation)) => {
+    Invitation { family_id: key.1, sender: account.name_of(db, invitation.sender_id) }
+  })
+}
+
+// This works whether or not the address has an account, so it can't be used to look for members.
+export mutation invite(user: User, edit db: State, edit tx: Tx, to: Email) {
+  address = rows.address_key("{to}")
+  if access.parent_ids(db, user).any(id => db.address_of(id) == address) {
+    fail calls.invalid("They're already in your family.", field: "to")
+  }
+
+  family_id = db.family_or_new(edit tx)
+  db.invitations.put((address, family_id), rows.Invitation { sender_id: user.id })
+}
+
+export mutation withdraw(user: User, edit db: State, address: Text) {
+  key: rows.InvitationKey = (address, access.family_id(db, user))
+  if not db.invitations.has(key) {
+    fail calls.not_found("That invitation has already been answered or withdrawn.")
+  }
+
+  db.invitations.remove(key)
+}
+
+export mutation accept(user: User, edit db: State, edit tx: Tx, family_id: Text) {
+  key = access.invitation_key(db, user, family_id)
+  if db.family_of(user.id) is some(previous) {
+    if db.parent_count(previous) > 1 {
+      fail calls.invalid("Leave the family that you're in first.")
+    }
+
+    if db.child_count(previous) > 0 {
+      fail calls.invalid(
+        "Remove the children that you've added first, or invite the sender to your family instead."
+      )
+    }
+  }
+
+  db.remove_parent(user.id)
+  db.invitations.remove(key)
+  db.parents.put(user.id, rows.Parent { family_id, joined: tx.now })
+}
+
+export mutation decline(user: User, edit db: State, family_id: Text) {
+  db.invitations.remove(access.invitation_key(db, user, family_id))
+}
+
+// A parent leaves by removing themselves.
+export mutation remove_parent(user: User, edit db: State, edit tx: Tx, id: Text) {
+  if access.removal_refusal(db, user, id) is some(reason) { fail calls.forbidden(reason) }
+  db.remove_parent(id)
+
+  // The server keeps its replies for calls that are sent again, and those may have a label.
+  if id != user.id { tx.withhold_stored_responses(id) }
+}

@@ -1,0 +1,101 @@
+import tasks
+import server/scenarios { TestClient }
+import ./account { joined }
+import ./children
+import ./fixtures { small_coop }
+import ./main { play }
+import ./progress
+import ./reports
+
+with scenarios
+
+pub fn address(name: Str) -> Email { Email.read("{name}@example.com") else never }
+
+// Returns the family's id.
+fn send_invitation(sender: TestClient, name: Str, invitee: TestClient) -> Text {
+  sender.send(Server.family.invite(address(name)))
+  (invitee.send(Server.family.invitations()).last() else never).family_id
+}
+
+// Returns a new member who has joined the sender's family.
+pub fn other_parent(sender: TestClient, name: Str) -> TestClient {
+  invitee = joined(name)
+  invitee.send(Server.family.accept(send_invitation(sender, name, invitee)))
+  invitee
+}
+
+pub fn own_id(parent: TestClient) -> Text {
+  (parent.send(Server.family.ours()).parents.first_where(it => it.is_you) else never).id
+}
+
+test "a second parent shares the children from when they accept until they're removed" {
+  play(() => {
+    (coop, cy) = (small_coop(), joined("cy"))
+    reading = Server.progress.one(coop.wren.child_id, coop.book.id)
+    accepting = Server.family.accept(send_invitation(coop.ann, "CY", cy))
+    expect cy.send(reading) fails e and e.kind is :not_found
+    cy.send(accepting)
+    expect cy.send(reading).days_left == 33
+    cy.send(Server.reports.skip(coop.wren.seen(3)))
+    expect coop.ann.send(Server.reports.finish(coop.wren.seen(3), 2)) fails e
+      and e.code == "changed_elsewhere"
+
+    coop.ann.send(Server.family.remove_parent(own_id(cy)))
+    expect cy.send(reading) fails e and e.kind is :not_found
+    expect cy.send(accepting) fails e and e.message == "That invitation is no longer open."
+  })
+}
+
+test "an invitation is only for its address, and goes with its sender" {
+  play(() => {
+    (ann, di, stranger) = (joined("ann"), joined("di"), account.signed_in("admin"))
+    cy = other_parent(ann, "cy")
+    accepting = Server.family.accept(send_invitation(cy, "di", di))
+    expect stranger.send(accepting) fails e and e.kind is :not_found
+    ann.send(Server.family.remove_parent(own_id(cy)))
+    expect di.send(accepting) fails e and e.kind is :not_found
+  })
+}
+
+test "neither a newer parent nor an admin can remove a parent" {
+  play(() => {
+    ann = joined("ann")
+    for other in [other_parent(ann, "cy"), account.signed_in("admin")] {
+      expect other.send(Server.family.remove_parent(own_id(ann))) fails e and e.kind is :forbidden
+    }
+  })
+}
+
+test "nobody leaves children or a partner behind by accepting an invitation" {
+  play(() => {
+    (ann, bo) = (joined("ann"), joined("bo"))
+    _ = bo.send(Server.children.add("Kit"))
+    accepting = Server.family.accept(send_invitation(ann, "bo", bo))
+    expect bo.send(accepting) fails e and e.message.starts_with("Remove the children")
+    _ = other_parent(bo, "cy")
+    expect bo.send(accepting) fails e and e.message == "Leave the family that you're in first."
+  })
+}
+
+test "two parents who have invited each other end up in one family" {
+  play(() => {
+    (ann, bo) = (joined("ann"), joined("bo"))
+    _ = send_invitation(bo, "ann", ann)
+    bo.send(Server.family.accept(send_invitation(ann, "bo", bo)))
+    expect ann.send(Server.family.invitations()).is_empty()
+    expect ann.send(Server.family.ours()).parents.map(it => it.name) == ["ann", "bo"]
+  })
+}
+
+test "if both parents leave at once, one of them stays with the children" {
+  play(() => {
+    ann = joined("ann")
+    _ = ann.send(Server.children.add("Wren"))
+    parents = [other_parent(ann, "cy"), ann]
+    ids = parents.map(parent => own_id(parent))
+    simulate(only: [], () => {
+      _ = tasks.map_index(2, i => parents[i].post_call(Server.family.remove_parent(ids[i])))
+      expect parents.count(parent => parent.send(Server.children.list()).size == 1) == 1
+    })
+  })
+}

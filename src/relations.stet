@@ -1,0 +1,58 @@
+// How the rows refer to one another, and the changes that take several tables.
+part of state
+
+fn State.has_chapter(self, book_id: Str, chapter_id: Str) -> Bool {
+  @books.read(book_id, book => book.chapters.any(it => it.id == chapter_id)) == true
+}
+
+pub fn State.climber_count(self, book_id: Str) -> Int { @climbs.count_by(it => it.book, book_id) }
+
+pub fn State.report_count(self, chapter_id: Str) -> Int {
+  @reports.count_by(it => it.chapter, chapter_id)
+}
+
+// Someone has no family until they first need one.
+pub fn State.family_of(self, user_id: Str) -> Text? { @parents.get(user_id)?.family_id }
+
+pub fn State.parent_count(self, family_id: Str) -> Int {
+  @parents.count_by(it => it.family, family_id)
+}
+
+pub fn State.child_count(self, family_id: Str) -> Int {
+  @children.count_by(it => it.family, family_id)
+}
+
+pub fn State.address_of(self, user_id: Str) -> Text? { @profiles.get(user_id)?.address }
+
+fn State.is_invited(self, user_id: Str, family_id: Str) -> Bool {
+  @address_of(user_id) is some(address) and @invitations.has((address, family_id))
+}
+
+// Their invitations go too, or they could get back in through someone whom they had invited.
+pub fn State.remove_parent(edit self, user_id: Str) {
+  for key in @invitations.all_with_key(it => it.sender, user_id).keys() { @invitations.remove(key) }
+  @parents.remove(user_id)
+}
+
+// Returns the family of whoever is making this change, and starts one if they have none.
+pub fn State.family_or_new(edit self, edit tx: saved_state.Tx) -> Text {
+  if @family_of(tx.user_id) is some(existing) { return existing }
+  family_id = tx.new_id()
+  if @parent_count(family_id) != 0 { panic("a new id is never in use") }
+  @parents.put(tx.user_id, Parent { family_id, joined: tx.now })
+  family_id
+}
+
+// Removes one of this family's climbs, along with its reports.
+pub fn State.remove_climb(edit self, family_id: Str, child_id: Str, book_id: Str) {
+  for key in @reports.all().under((child_id, book_id)).keys() {
+    if @reports.get(key)?.owner != family_id { panic("a report belongs to its child's family") }
+    @reports.remove(key)
+  }
+
+  if @climbs.get((child_id, book_id))?.owner != family_id {
+    panic("a climb belongs to its child's family")
+  }
+
+  @climbs.remove((child_id, book_id))
+}
