@@ -52,6 +52,8 @@ h1, h2, h3 { font-family: var(--font-heading); overflow-wrap: anywhere }
 .first-steps li { counter-increment: step }
 .first-steps li::before { content: counter(step); font: 2rem var(--font-heading); color: var(--primary-text) }
 .first-steps p { margin-top: 0.35rem; color: var(--muted-foreground) }
+.invitation { border-color: var(--primary) }
+.invitation p { flex: 1 1 16rem }
 .child h2 { font-size: 1.5rem }
 
 /* A child's book */

@@ -1,6 +1,7 @@
 import tasks
+import test_tabs { css, wait }
 import server/scenarios { TestClient }
-import ./account { joined }
+import ./account { joined, signed_in }
 import ./children
 import ./fixtures { small_coop }
 import ./main { play }
@@ -48,7 +49,7 @@ test "a second parent shares the children from when they accept until they're re
 
 test "an invitation is only for its address, and goes with its sender" {
   play(() => {
-    (ann, di, stranger) = (joined("ann"), joined("di"), account.signed_in("admin"))
+    (ann, di, stranger) = (joined("ann"), joined("di"), signed_in("admin"))
     cy = other_parent(ann, "cy")
     accepting = Server.family.accept(send_invitation(cy, "di", di))
     expect stranger.send(accepting) fails e and e.kind is :not_found
@@ -60,7 +61,7 @@ test "an invitation is only for its address, and goes with its sender" {
 test "neither a newer parent nor an admin can remove a parent" {
   play(() => {
     ann = joined("ann")
-    for other in [other_parent(ann, "cy"), account.signed_in("admin")] {
+    for other in [other_parent(ann, "cy"), signed_in("admin")] {
       expect other.send(Server.family.remove_parent(own_id(ann))) fails e and e.kind is :forbidden
     }
   })
@@ -97,5 +98,55 @@ test "if both parents leave at once, one of them stays with the children" {
       _ = tasks.map_index(2, i => parents[i].post_call(Server.family.remove_parent(ids[i])))
       expect parents.count(parent => parent.send(Server.children.list()).size == 1) == 1
     })
+  })
+}
+
+// ## Through the page
+
+test "an invitation waits for a new member, who joins and later leaves" with test_tabs {
+  play(() => {
+    ann = small_coop().ann.open_tab("/family")
+    expect not ann.is_visible("Leave the family")
+    ann.type("Their email", "cy@example.com")
+    ann.click("Invite to our family")
+
+    cy = joined("cy").open_tab("/")
+    cy.click("Join ann")
+    expect cy.is_visible("33 study days to go")
+    cy.click("Family")
+    expect cy.texts(css(".parents .name")) == ["ann", "cy"] and not cy.is_visible("Remove ann")
+    cy.click("Leave the family")
+    cy.click("Leave")
+    cy.click("Children")
+    expect not cy.screen().contains("Wren")
+  })
+}
+
+test "an invitation can be declined or withdrawn, but not sent to oneself" with test_tabs {
+  play(() => {
+    (ann, cy) = (joined("ann").open_tab("/family"), joined("cy"))
+    for name in ["cy", "di", "ann"] {
+      ann.type("Their email", "{name}@example.com")
+      ann.click("Invite to our family")
+    }
+
+    expect ann.is_visible("They're already in your family.")
+    ann.click("Withdraw di@example.com")
+    cy.open_tab("/").click("Decline ann")
+    wait(3s)
+    expect ann.count(css(".parents li")) == 1
+  })
+}
+
+test "a forecast goes from the screen of a parent who is removed" with test_tabs {
+  play(() => {
+    coop = small_coop()
+    cy = other_parent(coop.ann, "cy").open_tab(coop.wren.address())
+    expect cy.is_visible("33 study days")
+    ann = coop.ann.open_tab("/family")
+    ann.click("Remove cy")
+    ann.click("Remove them")
+    wait(3s)
+    expect not cy.screen().contains("Wren")
   })
 }

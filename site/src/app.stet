@@ -7,6 +7,7 @@ import ./account_screen
 import ./book_editor
 import ./book_screen
 import ./climb_screen
+import ./family_screen
 import ./home_screen
 import ./people_screen
 import ./reset_screens

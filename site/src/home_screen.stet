@@ -8,6 +8,7 @@ import ../../src/children { Child }
 import ../../src/progress { Progress }
 import ./child_forms { NewChildDialog, RenameChildDialog }
 import ./climb_card { ClimbCard }
+import ./invitations { Invitations }
 import ./layout { Shell }
 import ./start_form { StartDialog }
 
@@ -26,6 +27,7 @@ view HomeScreen() at "/" in Shell {
       <Icon name={icons.plus}/>"Add a child"
     </button>
   </header>
+  <Invitations/>
   if @our_children.is_empty() { <FirstSteps/> }
   for child in @our_children {
     <ChildSection child={child} climbs={@climbs.filter(it => it.child_id == child.id)}/>

@@ -44,6 +44,9 @@ pub view Shell(children: view()) in Layout {
         <a href="/books" aria-current={if @section == "books" { "page" }}>
           <Icon name={icons.library_big}/>"Books"
         </a>
+        <a href="/family" aria-current={if @section == "family" { "page" }}>
+          <Icon name={icons.house}/>"Family"
+        </a>
         if @is_coordinator {
           <a href="/people" aria-current={if @section == "people" { "page" }}>
             <Icon name={icons.users}/>"People"

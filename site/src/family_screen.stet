@@ -1,0 +1,87 @@
+// Who can see the family's children.
+import avatar { Avatar }
+import widgets/dialog
+import ../../src/family { Parent }
+import ./forms { Field }
+import ./invitations { Invitations }
+import ./layout { Shell }
+
+view FamilyScreen() at "/family" in Shell {
+  live ours = await Server.family.ours()
+
+  <title>"Our family"</title>
+  <header>
+    <hgroup>
+      <h1>"Our family"</h1>
+      <p>"Only these people can see your children's labels and forecasts, or report for them."</p>
+    </hgroup>
+  </header>
+  <Invitations/>
+  <div class="columns">
+    <section>
+      <h2>"Parents"</h2>
+      <ul class="list parents">
+        for parent in @ours.parents { <ParentRow parent={parent}/> }
+        for address in @ours.invited {
+          <li>
+            <div>{address} <small>"Invited"</small></div>
+            <button
+              aria-label="Withdraw {address}"
+              on.click={await Server.family.withdraw(address)}
+            >
+              "Withdraw"
+            </button>
+          </li>
+        }
+      </ul>
+    </section>
+    <section><h2>"Add a parent"</h2><InviteForm/></section>
+  </div>
+}
+
+view ParentRow(parent: Parent) {
+  action remove(question: Text, verb: Text) {
+    skip if running
+
+    if await dialog.confirm(
+      question,
+      detail: "The children and their reports stay with the family.",
+      accept: verb,
+      is_destructive: true,
+    ) {
+      await Server.family.remove_parent(parent.id)
+    }
+  }
+
+  <li>
+    <Avatar name={parent.name}/>
+    <div>
+      <span class="name">{parent.name}</span> if parent.is_you { <small>"You"</small> }
+    </div>
+    if parent.may_remove and parent.is_you {
+      <button on.click={remove("Leave this family?", "Leave")}>"Leave the family"</button>
+    } else if parent.may_remove {
+      <button
+        aria-label="Remove {parent.name}"
+        on.click={remove("Remove {parent.name}?", "Remove them")}
+      >
+        "Remove"
+      </button>
+    }
+  </li>
+}
+
+view InviteForm() {
+  <form
+    on.submit={
+      await Server.family.invite(form)
+      form.reset()
+    }
+  >
+    <p class="muted">
+      "They need their own account, from a coordinator. Your invitation will be waiting when they sign in."
+    </p>
+    <Field label="Their email" name="to" type="email" required autocomplete="off"/>
+    <button class="primary">"Invite to our family"</button>
+  </form>
+}

@@ -1,0 +1,25 @@
+// The invitations to other families that the user hasn't answered.
+import ../../src/family
+
+pub view Invitations() {
+  live waiting = Server.family.invitations()
+
+  for invitation in @waiting else [] {
+    <div class="card row invitation">
+      <p>"{invitation.sender} has invited you to share their family's children and forecasts."</p>
+      <button
+        class="primary"
+        aria-label="Join {invitation.sender}"
+        on.click={await Server.family.accept(invitation.family_id)}
+      >
+        "Join"
+      </button>
+      <button
+        aria-label="Decline {invitation.sender}"
+        on.click={await Server.family.decline(invitation.family_id)}
+      >
+        "Decline"
+      </button>
+    </div>
+  }
+}
