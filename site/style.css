@@ -85,6 +85,20 @@ textarea.contents { min-height: 8rem; max-height: 40vh }
 .chapter-row > :is(.chapter-title, form) { flex: 1; margin: 0; overflow-wrap: anywhere }
 
 /* Signing in */
+.welcome {
+  --hill-height: clamp(6rem, 16vw, 12rem);
+  display: grid;
+  grid-template-columns: repeat(auto-fit, minmax(min(20rem, 100%), 1fr));
+  place-content: center;
+  align-items: center;
+  gap: 2rem 3rem;
+  max-width: 64rem;
+  min-height: 100dvh;
+  margin-inline: auto;
+  padding: 1.5rem;
+}
+.welcome > :first-child h1 { font-size: clamp(2.2rem, 5vw, 3.2rem) }
+.welcome > :first-child p { font-size: 1.1rem; color: var(--muted-foreground) }
 .sign-in { width: 100%; max-width: 24rem; margin-inline: auto }
 .signed-out { visibility: hidden }
 .sign-in-again { width: 26rem; border: 0; background: none; box-shadow: none }

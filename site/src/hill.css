@@ -1,6 +1,6 @@
 .hill { margin-inline: 0; padding: 0; overflow: hidden }
 .plot { position: relative; height: clamp(13rem, 26vw, 19rem); margin: 0 0 1.75rem 3.75rem }
-.small-hill { height: 5.5rem; margin-block: auto 0.5rem; border-radius: 6px; overflow: hidden }
+.small-hill { height: var(--hill-height, 5.5rem); margin-block: auto 0.5rem; border-radius: 6px; overflow: hidden }
 svg { display: block; width: 100%; height: 100% }
 
 .usual { --ground: light-dark(#b4cf9b, #55744a) }
