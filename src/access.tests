@@ -6,14 +6,14 @@ import ./account { joined, signed_in }
 import ./books
 import ./children
 import ./climbs
+import ./family { address, own_id, send_invitation }
 import ./fixtures { climber, list_book }
 import ./main { play }
 import ./people { invited }
 import ./reports
 
-// This fails if a user can see or change what's another's, or use what's only for staff. It finds
-// each export by itself, so keep it when you replace the example. If the app is meant to share
-// something, list that here.
+// This fails if a user can see or change what's another's, or use what's only for coordinators. It
+// finds each export by itself.
 test "each route keeps users apart" with scenarios {
   set_time_limit(5m)
   access_test.run(play, set_up_users, [
@@ -27,10 +27,9 @@ test "each route keeps users apart" with scenarios {
   ])
 }
 
-// The test above lets a `:shared` route send anything. This one plays a scene twice, changing only
-// a secret, and fails if any route then sends an outsider something different. Copy it for each
-// thing that your app hides, such as a private title or a bid.
-test "only staff can tell what a member's email address is" with scenarios {
+// The test above lets a `:shared` route send anything. The next two play a scene twice, changing
+// only a secret, and fail if any route then sends an outsider something different.
+test "only a coordinator can tell what a member's email address is" with scenarios {
   set_time_limit(5m)
   two_worlds.run(play, worlds => {
     (admin, (bo, _)) = (signed_in("admin"), invited("bo"))
@@ -39,6 +38,29 @@ test "only staff can tell what a member's email address is" with scenarios {
       outsiders: [bo, anonymous()],
       () => admin.post_call(Server.people.invite("Ann", "ann@example.com", :parent)),
       () => admin.post_call(Server.people.invite("Ann", "amy@example.com", :parent)),
+    )
+  })
+}
+
+test "nothing that another family or an admin is sent depends on a child's label or plan"
+    with scenarios {
+  set_time_limit(5m)
+  two_worlds.run(play, worlds => {
+    (admin, ann, bo) = (signed_in("admin"), joined("ann"), joined("bo"))
+    book = list_book(admin, "Algebra", ["Sets", "Lines"])
+    id = climber(ann, "Wren", book, "4").child_id
+    _ = climber(bo, "Kit", book, "")
+    _ = worlds.secretly_either(
+      owner: ann,
+      outsiders: [bo, admin, anonymous()],
+      () => {
+        ann.send(Server.climbs.set_days_a_week(id, book.id, 2))
+        ann.post_call(Server.children.rename(id, Edit.of("Wren", "Kit")))
+      },
+      () => {
+        ann.send(Server.climbs.set_aside(id, book.id, true))
+        ann.post_call(Server.children.rename(id, Edit.of("Wren", "Juniper")))
+      },
     )
   })
 }
@@ -56,7 +78,14 @@ fn set_up_users(name: Str) -> Customer {
   expect signed_out.post("/_calls/sign_out", "").status() == 204
   ((clerk, _), (leaver, leaver_id)) =
     (invited("clerk-{name}", :coordinator), invited("left-{name}", :coordinator))
-  use_each_export(user, name, list_book(admin, "Algebra {name.size}", ["Sets", "Lines", "Curves"]))
+  use_family_exports(user, name)
+  use_child_exports(
+    user,
+    name,
+    list_book(admin, "Algebra {access_test.names.find(name) else never}", [
+      "Sets", "Lines", "Curves",
+    ]),
+  )
   Customer {
     people: [user],
     staff: [copy admin, copy clerk],
@@ -67,7 +96,7 @@ fn set_up_users(name: Str) -> Customer {
 }
 
 // The test copies these calls, and has the other user try them.
-fn use_each_export(parent: TestClient, name: Str, book: books.Book) {
+fn use_child_exports(parent: TestClient, name: Str, book: books.Book) {
   child = climber(parent, "{name} junior", book, "4 skip 6")
   _ = parent.send(Server.children.rename(child.child_id, Edit.of("{name} junior", "{name} minor")))
   parent.send(Server.reports.clear(child.seen(2, :finished(6))))
@@ -76,4 +105,14 @@ fn use_each_export(parent: TestClient, name: Str, book: books.Book) {
   parent.send(
     Server.climbs.remove(climber(parent, "{name} major", book, "").child_id, book.id, Seen.of(0))
   )
+}
+
+fn use_family_exports(parent: TestClient, name: Str) {
+  partner = joined("partner-{name}")
+  parent.send(Server.family.accept(send_invitation(partner, name, parent)))
+  parent.send(Server.family.remove_parent(own_id(parent)))
+  parent.send(Server.family.decline(send_invitation(partner, name, parent)))
+  _ = send_invitation(partner, name, parent)
+  parent.send(Server.family.invite(address("friend-{name}")))
+  parent.send(Server.family.withdraw("friend-{name}@example.com"))
 }

@@ -13,7 +13,7 @@ with scenarios
 pub fn address(name: Str) -> Email { Email.read("{name}@example.com") else never }
 
 // Returns the family's id.
-fn send_invitation(sender: TestClient, name: Str, invitee: TestClient) -> Text {
+pub fn send_invitation(sender: TestClient, name: Str, invitee: TestClient) -> Text {
   sender.send(Server.family.invite(address(name)))
   (invitee.send(Server.family.invitations()).last() else never).family_id
 }
