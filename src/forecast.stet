@@ -46,6 +46,15 @@ pub fn days_left(legs: [Leg]) -> Int? {
   spec is_done = legs.all(leg => leg.outcome is not none)
   claim (result is none) == (not is_done and legs.all(leg => leg.others is none))
 
+  // Every chapter with no report is counted, and no other.
+  claim if result is some(days) and middle_height(legs) is some(guess) {
+    is_stretched(
+      days,
+      legs.sum(leg => if leg.outcome is none { leg.others else guess } else { 0 }),
+      pace_of(legs),
+    )
+  }
+
   // A child who has chapters left is never told that they need no more days.
   claim if result is some(days) {
     if is_done { days == 0 } else { days >= 1 }
@@ -60,16 +69,15 @@ pub fn days_left(legs: [Leg]) -> Int? {
 // Stretches the group's time to the child's pace, and rounds it up. With no pace, it's the group's.
 pub fn whole_days(group_tenths: Int, pace: Pace?) -> Int {
   require group_tenths >= 0
-  claim if pace is some(known) {
-    (result - 1) * 10 * known.others_tenths
-      < group_tenths * known.own_tenths
-      <= result * 10 * known.others_tenths
-  } else {
-    (result - 1) * 10 < group_tenths <= result * 10
-  }
+  claim is_stretched(result, group_tenths, pace)
 
   known = pace else return group_tenths.ceil_div(10)
   (group_tenths * known.own_tenths).ceil_div(10 * known.others_tenths)
+}
+
+spec fn is_stretched(days: Int, group_tenths: Int, pace: Pace?) -> Bool {
+  (own, others) = (pace?.own_tenths else 1, pace?.others_tenths else 1)
+  (days - 1) * 10 * others < group_tenths * own <= days * 10 * others
 }
 
 // Stretches one chapter, to the nearest tenth of a day that isn't zero.

@@ -13,6 +13,17 @@ pub fn median(heights: [Height]) -> Height? {
       and 2 * heights.count(it => it >= middle) >= heights.size
   }
 
+  claim if result is some(middle) {
+    in_order = heights.sorted()
+    half = heights.size / 2
+    middle
+      == if heights.size % 2 == 1 {
+        in_order[half]
+      } else {
+        (in_order[half - 1] + in_order[half]) / 2
+      }
+  }
+
   if heights.is_empty() { return none }
   sorted = heights.sorted()
   (sorted[(sorted.size - 1) / 2] + sorted[sorted.size / 2]) / 2
@@ -22,6 +33,11 @@ pub fn figures(reports: [Report]) -> Figures {
   claim result.finished == reports.count(it => it.outcome is :finished(_))
   claim result.skipped == reports.count(it => it.outcome is :skipped)
   claim (result.median is none) == (result.finished == 0)
+  claim result.median == median(reports.filter_map(it => if it.outcome is :finished(days) {
+    some(height_of(days))
+  } else {
+    none
+  }))
 
   heights = finished_heights(reports)
   Figures {
@@ -33,6 +49,8 @@ pub fn figures(reports: [Report]) -> Figures {
 
 // The figures that this child's pace is judged by.
 pub fn figures_without(reports: [Report], child_id: Str) -> Figures {
+  claim if reports.all(it => it.child_id != child_id) { result == figures(reports) }
+
   figures(reports.filter(it => it.child_id != child_id))
 }
 

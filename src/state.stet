@@ -124,7 +124,8 @@ pub State is saved_state.Stored {
         after.parent_count(it.family_id) > 0 or after.child_count(it.family_id) == 0
       })
 
-    checks.guard_rule("a family that has children has a parent", no_orphans)
+    kept_no_orphans = checks.keeps_rule("a family that has children has a parent", no_orphans)
+    proved require kept_no_orphans
 
     climbs_belong = climbs.all_changes(before.climbs, ((child_id, book_id), _, climb) => {
       climb is none or (books.has(book_id) and children.get(child_id)?.owner == climb?.owner)

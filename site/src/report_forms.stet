@@ -52,9 +52,11 @@ fn finish_next(entry: Entry, number: Int, days: StudyDays) {
 }
 
 fn report_next(entry: Entry, number: Int, outcome: Outcome) {
+  // allow(unchecked-edit): The form is keyed by its chapter, so its entry never changes.
+  seen = Seen.of(entry)
   match outcome {
-    :finished(days) => await Server.reports.finish(Seen.of(entry), days)
-    :skipped => await Server.reports.skip(Seen.of(entry))
+    :finished(days) => await Server.reports.finish(seen, days)
+    :skipped => await Server.reports.skip(seen)
   }
 
   offer_undo(Entry { ..entry, outcome }, number)
@@ -66,6 +68,7 @@ action offer_undo(saved: Entry, number: Int) {
 
   Window.focus("next-days")  // A parent who is catching up can then type the next chapter's days.
   if await toasts.show_with_button("Chapter {number} reported", "Undo", kind: :success) {
+    // allow(unchecked-edit): This is the report that was just saved, and no refresh changes it.
     await Server.reports.clear(Seen.of(saved))
   }
 }
