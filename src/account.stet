@@ -1,5 +1,5 @@
 // Joining, signing in, and a user's own account.
-import calls
+import calls { Edit }
 import server/backend { Password, Session, User }
 import ../share/joining { anyone_may_join }
 import ./account_mail
@@ -11,7 +11,18 @@ pub type UserName = rows.UserName
 
 pub fn name_of(db: State, user_id: Str) -> Text { db.profiles.get(user_id)?.name else "" }
 
-export query my_name(user: User, db: State) -> Text { name_of(db, user.id) }
+export query my_name(user: User, db: State) -> UserName { own_profile(db, user).name }
+
+export mutation rename(user: User, edit db: State, change: Edit<UserName>) -> UserName {
+  profile = own_profile(db, user)
+  name = change.over(profile.name)
+  db.profiles.put(user.id, Profile { ..profile, name })
+  name
+}
+
+fn own_profile(db: State, user: User) -> Profile {
+  db.profiles.get(user.id) else panic("an account is saved with its profile")
+}
 
 export query is_coordinator(user: User) -> Bool { user.role >= Role.coordinator.rank() }
 export query is_admin(user: User) -> Bool { user.role >= Role.admin.rank() }

@@ -12,7 +12,8 @@ pub data Parent { key id: Text, name: Text, is_you: Bool, may_remove: Bool }
 // `invited` has the addresses of those who haven't answered yet.
 pub data Family { parents: List<Parent>, invited: List<Text> }
 
-pub data Invitation { key family_id: Text, sender: Text }
+// Anyone can take any name, so it's the sender's address that shows who is asking.
+pub data Invitation { key family_id: Text, sender: Text, sender_address: Text }
 
 export query ours(user: User, db: State) -> Family {
   parents = access.parent_ids(db, user).map(id => Parent {
@@ -27,7 +28,11 @@ export query ours(user: User, db: State) -> Family {
 
 export query invitations(user: User, db: State) -> List<Invitation> {
   access.invitations_to(db, user).map(((key, invitation)) => {
-    Invitation { family_id: key.1, sender: account.name_of(db, invitation.sender_id) }
+    Invitation {
+      family_id: key.1,
+      sender: account.name_of(db, invitation.sender_id),
+      sender_address: db.address_of(invitation.sender_id) else panic("a sender has a profile"),
+    }
   })
 }
 

@@ -111,6 +111,7 @@ test "an invitation waits for a new member, who joins and later leaves" with tes
     ann.click("Invite to our family")
 
     cy = joined("cy").open_tab("/")
+    expect cy.has_text(css(".invitation"), "ann (ann@example.com) has invited you")
     cy.click("Join ann")
     expect cy.is_visible("33 study days to go")
     cy.click("Family")

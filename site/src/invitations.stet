@@ -6,7 +6,9 @@ pub view Invitations() {
 
   for invitation in @waiting else [] {
     <div class="card row invitation">
-      <p>"{invitation.sender} has invited you to share their family's children and forecasts."</p>
+      <p>
+        "{invitation.sender} ({invitation.sender_address}) has invited you into their family. You'd see its children, and they'd see any that you add."
+      </p>
       <button
         class="primary"
         aria-label="Join {invitation.sender}"
