@@ -209,3 +209,16 @@ test "a report from another device isn't overwritten unseen, or followed by stal
     expect outcomes(coop.ann)[0] == :finished(2)
   })
 }
+
+test "the last chapter of the longest book can be reached and reported" with test_tabs {
+  set_time_limit(2m)
+  play(() => {
+    admin = signed_in("admin")
+    titles: List<Str> = List.filled(200, "A lesson")
+    tab = admin.open_tab(climber(admin, "Wren", list_book(admin, "Latin", titles), "").address())
+    tab.scroll_by(css("html"), 0.0, 100_000.0)
+    tab.click("Report chapter 200")
+    tab.click("Mark skipped")
+    expect admin.send(Server.progress.all())[0].stages[199].outcome == :skipped
+  })
+}

@@ -1,0 +1,93 @@
+#!/usr/bin/env python3
+"""Fills the longest allowed book on the built server, and checks each forecast against a plain
+model that uses exact fractions."""
+import json
+import math
+import os
+import random
+import subprocess
+import time
+import urllib.request
+import uuid
+from concurrent.futures import ThreadPoolExecutor
+from fractions import Fraction
+from statistics import median
+
+URL = os.environ["URL"].rstrip("/")
+ADMIN = {"ADMIN_EMAIL": "admin@example.com", "ADMIN_PASSWORD": "a-long-password"}
+CHAPTERS, CHILDREN = 200, 16
+SKIPPED = None
+
+browser = urllib.request.build_opener(
+    urllib.request.ProxyHandler({}), urllib.request.HTTPCookieProcessor()
+)
+
+
+def call(export, **arguments):
+    headers = {"Content-Type": "application/json", "Origin": URL, "Idempotency-Key": uuid.uuid4().hex}
+    request = urllib.request.Request(f"{URL}/_calls/{export}", json.dumps(arguments).encode(), headers)
+    with browser.open(request, timeout=60) as reply:
+        return json.load(reply)
+
+
+def wait_for_server():
+    for _ in range(300):
+        try:
+            return browser.open(f"{URL}/healthz", timeout=5).close()
+        except OSError:
+            time.sleep(0.1)
+    raise TimeoutError("The server didn't start.")
+
+
+def add_child(book, label, log):
+    child_id = call("children/add", label=label)
+    call("climbs/start", child_id=child_id, book_id=book["id"], days_a_week=5)
+    for chapter, days in zip(book["chapters"], log):
+        seen = {"child_id": child_id, "book_id": book["id"], "chapter_id": chapter["id"]}
+        if days is SKIPPED:
+            call("reports/skip", seen=seen)
+        else:
+            call("reports/finish", seen=seen, days=days)
+    return child_id
+
+
+def expected_days_left(own, others):
+    medians = {}
+    for chapter in range(CHAPTERS):
+        reported = [log[chapter] for log in others if chapter < len(log)]
+        finished = [Fraction(days) for days in reported if days is not SKIPPED]
+        if finished:
+            medians[chapter] = median(finished)
+
+    shared = [chapter for chapter, days in enumerate(own) if days is not SKIPPED and chapter in medians]
+    pace = sum(own[it] for it in shared) / sum(medians[it] for it in shared) if shared else 1
+    guess = Fraction(math.floor(10 * median(medians.values())), 10)
+    return math.ceil(pace * sum(medians.get(it, guess) for it in range(len(own), CHAPTERS)))
+
+
+def check_forecasts():
+    call("account/sign_in", email=ADMIN["ADMIN_EMAIL"], password=ADMIN["ADMIN_PASSWORD"])
+    details = {"title": "é" * 120, "subject": "math", "edition": "é" * 80}
+    book_id = call("catalog/add_book", details=details, contents=("é" * 120 + "\n") * CHAPTERS)
+    book = call("books/one", id=book_id)
+
+    # The first child hasn't begun, and nobody has reached the last chapters.
+    draw = random.Random(1)
+    choices = [SKIPPED, SKIPPED, 365, *range(1, 15)]
+    logs = [draw.choices(choices, k=12 * child) for child in range(CHILDREN)]
+    with ThreadPoolExecutor(8) as pool:
+        ids = list(pool.map(lambda child: add_child(book, f"Child {child}", logs[child]), range(CHILDREN)))
+
+    for child, child_id in enumerate(ids):
+        found = call("progress/one", child_id=child_id, book_id=book_id)["days_left"]
+        expected = expected_days_left(logs[child], logs[:child] + logs[child + 1:])
+        assert found == expected, f"Child {child} needs {expected} days, but was told {found}."
+
+
+server = subprocess.Popen([os.environ["PROGRAM"]], env=os.environ | ADMIN, stderr=subprocess.DEVNULL)
+try:
+    wait_for_server()
+    check_forecasts()
+finally:
+    server.terminate()
+    server.wait()
