@@ -42,3 +42,20 @@ test "a book with no reports has no length, and gains one as they come" with tes
     expect test_tabs.becomes_true(3s, () => tab.texts(css(".stats dd"))[0] == "3 days")
   })
 }
+
+test "the slowest of several steep chapters is flagged, and sorts last" with test_tabs {
+  play(() => {
+    coop = small_coop()
+    book = list_book(coop.admin, "Botany", ["Seeds", "Roots", "Stems", "Leaves", "Fruit"])
+    _ = climber(coop.bo, "Fern", book, "9 2 20 3 4")
+    tab = coop.ann.open_tab("/books/{book.id}")
+    expect tab.texts(css(".flag")) == ["Stems"] and tab.is_visible("The slowest is Stems")
+    expect tab.texts(css(".axis-number")) == ["1", "2", "3", "4", "5"]
+    expect tab.attribute(css(".strip:nth-child(3)"), "data-tip") == "3. Stems: 20 days"
+    expect not tab.is_visible("Wren's forecast")
+
+    tab.click(css(".chapters th:nth-child(2) button"))
+    expect tab.texts(css(".chapters td:nth-child(2)"))
+      == ["2 days", "3 days", "4 days", "9 days", "20 days"]
+  })
+}

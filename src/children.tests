@@ -19,6 +19,9 @@ test "a parent adds, renames and removes a child" with test_tabs {
     add_by_form(tab, "Ash")
     tab.click("More for Ash")
     tab.click("Change label")
+    tab.type("Label", "Wren")
+    tab.click("Save")
+    expect tab.screen().contains("Your family already has a child with that label.")
     tab.type("Label", "Asher")
     tab.click("Save")
     expect tab.texts(css(".child h2")) == ["Wren", "Asher"]

@@ -114,3 +114,20 @@ test "another family that follows a link to a forecast sees nothing of it" with 
     expect tab.is_visible("That child isn't in your family.") and not tab.screen().contains("Wren")
   })
 }
+
+test "a steep chapter stops being ahead once it's reported" with test_tabs {
+  play(() => {
+    coop = small_coop()
+    coop.ann.send(Server.reports.finish(coop.wren.seen(4), 30))
+    tab = coop.ann.open_tab("/")
+    expect tab.texts(css(".whats-next p")) == ["Next: 4. Powers"]
+    tab.click("Algebra")
+    expect tab.is_visible("None of the chapters that are left is known to be steep.")
+
+    // The pace is now (6 + 9 + 30) / (4 + 6 + 12.5) = 2.
+    tab.click(css(".chapters th:nth-child(3) button"))
+    expect tab.texts(css(".chapters td:nth-child(3)")) == [
+      "Took 6 days", "About 6 days", "Took 9 days", "Perhaps 12 days", "Took 30 days", "Skipped",
+    ]
+  })
+}
