@@ -1,6 +1,6 @@
 .hill { margin-inline: 0; padding: 0; overflow: hidden }
 .plot { position: relative; height: clamp(13rem, 26vw, 19rem); margin: 0 0 1.75rem 3.75rem }
-.small-hill { height: var(--hill-height, 5.5rem); margin-block: auto 0.5rem; border-radius: 6px; overflow: hidden }
+.small-hill { position: relative; height: var(--hill-height, 5.5rem); margin-block: auto 0.5rem; border-radius: 6px; overflow: hidden }
 svg { display: block; width: 100%; height: 100% }
 
 .usual { --ground: light-dark(#b4cf9b, #55744a) }
@@ -20,7 +20,7 @@ rect { fill: var(--ground); shape-rendering: crispEdges }
 .mark, .axis-number, figcaption { color: var(--muted-foreground); font-size: clamp(0.65rem, 2vw, 0.8rem) }
 .mark { position: absolute; inset-inline: 0; border-bottom: 1px solid light-dark(#0001, #fff2) }
 .mark span { position: absolute; right: calc(100% + 0.35rem); translate: 0 -50%; white-space: nowrap }
-.unmapped { position: absolute; inset: 45% 1rem auto; text-align: center; color: var(--muted-foreground) }
+.unmapped { position: absolute; inset: 0 1rem; align-content: center; text-align: center; color: var(--muted-foreground) }
 
 .strips { position: absolute; inset: 0; display: flex }
 .strip { position: relative; flex: 1 }

@@ -53,7 +53,12 @@ pub view Hill(
 
 // The land alone, for a card.
 pub view SmallHill(strips: List<Strip>) {
-  <div class="small-hill"><Land strips={strips} scale={scale_of(strips)}/></div>
+  <div class="small-hill">
+    <Land strips={strips} scale={scale_of(strips)}/>
+    if strips.all(it => it.height is none) {
+      <p class="unmapped">"Nobody has been this way yet."</p>
+    }
+  </div>
 }
 
 fn scale_of(strips: [Strip]) -> Scale {
