@@ -16,4 +16,8 @@ pub fn Outcome.days_spent(self) -> StudyDays? {
 // How long a chapter takes, in tenths of a study day, since a median can fall between two days.
 pub type Height = Int where 10 <= it <= 3_650
 
-pub fn height_of(days: StudyDays) -> Height { days * 10 }
+pub fn height_of(days: StudyDays) -> Height {
+  claim result / 10 == days and result % 10 == 0
+
+  days * 10
+}

@@ -12,7 +12,16 @@ pub fn State.report_count(self, chapter_id: Str) -> Int {
 }
 
 // Someone has no family until they first need one.
-pub fn State.family_of(self, user_id: Str) -> Text? { @parents.get(user_id)?.family_id }
+pub fn State.family_of(self, user_id: Str) -> Text? {
+  // The rules and the mutations both call this, so only its own claim would notice a slip in it.
+  claim if @parents.row(user_id) is some(parent) {
+    result == parent.family_id
+  } else {
+    result is none
+  }
+
+  @parents.get(user_id)?.family_id
+}
 
 pub fn State.parent_count(self, family_id: Str) -> Int {
   @parents.count_by(it => it.family, family_id)

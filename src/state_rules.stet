@@ -1,0 +1,105 @@
+// What each rule in state.stet means. Each function compares the State before a change with the
+// one after it.
+part of state
+
+fn only_own_profile(before: State, after: State, user_id: Str) -> Bool {
+  after.profiles.all_changes(before.profiles, (id, _, _) => id == user_id)
+}
+
+// If an address could change, someone could take over an invitation to a family.
+fn same_addresses(before: State, after: State) -> Bool {
+  after.profiles.all_changes(
+    before.profiles,
+    (_, was, now) => was is none or now is none or was?.address == now?.address,
+  )
+}
+
+fn same_books(before: State, after: State) -> Bool {
+  after.books.all_changes(before.books, (_, _, _) => false)
+}
+
+fn only_own_children(before: State, after: State, family: Text?) -> Bool {
+  after.children.all_old_rows(before.children, row => row.owner == family)
+    and after.children.all_new_values(before.children, row => row.owner, owner => owner == family)
+}
+
+fn only_own_climbs(before: State, after: State, family: Text?) -> Bool {
+  after.climbs.all_old_rows(before.climbs, row => row.owner == family)
+    and after.climbs.all_new_values(before.climbs, row => row.owner, owner => owner == family)
+}
+
+fn only_own_reports(before: State, after: State, family: Text?) -> Bool {
+  after.reports.all_old_rows(before.reports, row => row.owner == family)
+    and after.reports.all_new_values(before.reports, row => row.owner, owner => owner == family)
+}
+
+// A family that had no parents is a new one, which needs no invitation.
+fn only_invited_join(before: State, after: State, user_id: Str) -> Bool {
+  after.parents.all_changes(before.parents, (id, _, parent) => {
+    joined = parent else return true
+    id == user_id
+      and (before.parent_count(joined.family_id) == 0 or before.is_invited(id, joined.family_id))
+  })
+}
+
+fn only_own_invitations(before: State, after: State, family: Text?) -> Bool {
+  after.invitations.all_changes(
+    before.invitations,
+    ((_, family_id), _, sent) => sent is none or family_id == family,
+  )
+}
+
+fn only_own_parents(before: State, after: State, user_id: Str) -> Bool {
+  after.parents.all_old_rows(before.parents, it => it.family_id == before.family_of(user_id))
+}
+
+// ## Invariants
+
+fn children_have_parents(before: State, after: State) -> Bool {
+  added_to_family =
+    after.children.all_new_values(before.children, it => it.owner, id => after.parent_count(id) > 0)
+  none_abandoned = after.parents.all_old_rows(before.parents, it => {
+    after.parent_count(it.family_id) > 0 or after.child_count(it.family_id) == 0
+  })
+
+  added_to_family and none_abandoned
+}
+
+fn climbs_belong(before: State, after: State) -> Bool {
+  after.climbs.all_changes(before.climbs, ((child_id, book_id), _, saved) => {
+    climb = saved else return true
+    after.books.has(book_id) and after.children.get(child_id)?.owner == climb.owner
+  })
+}
+
+fn reports_belong(before: State, after: State) -> Bool {
+  after.reports.all_changes(before.reports, ((child_id, book_id, chapter_id), _, saved) => {
+    report = saved else return true
+    after.has_chapter(book_id, chapter_id)
+      and after.climbs.get((child_id, book_id))?.owner == report.owner
+  })
+}
+
+fn books_keep_reports(before: State, after: State) -> Bool {
+  after.books.all_changes(before.books, (id, old_book, _) => {
+    previous = old_book else return true
+    (after.books.has(id) or after.climber_count(id) == 0)
+      and previous.chapters.all(
+        it => after.report_count(it.id) == 0 or after.has_chapter(id, it.id)
+      )
+  })
+}
+
+fn no_climbs_left(before: State, after: State) -> Bool {
+  after.children.all_changes(
+    before.children,
+    (id, _, child) => child is not none or after.climbs.count_under(id) == 0,
+  )
+}
+
+fn no_reports_left(before: State, after: State) -> Bool {
+  after.climbs.all_changes(
+    before.climbs,
+    (key, _, climb) => climb is not none or after.reports.count_under(key) == 0,
+  )
+}
