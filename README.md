@@ -2,9 +2,9 @@
 
 A web app for one homeschooling cooperative. A coordinator lists the shared textbooks, and parents report the study days that each chapter took, or that it was skipped. Each book is drawn as a range of hills, from each chapter's median. Each family sees its own children's pace, the hard climbs ahead and the study days still to go.
 
-    ADMIN_EMAIL=you@example.com ADMIN_PASSWORD=choose-one stet run --watch
+    ADMIN_EMAIL=you@example.com ADMIN_PASSWORD=choose-one stet run
 
-Open http://127.0.0.1:8081 and sign in with those. Add a book under Books, and invite parents under People. Their links are printed in place of mail. Two parents can share their children under Family. This needs Node 22.15 or later.
+Open http://127.0.0.1:8080 and sign in with those. Add a book under Books, and invite parents under People. Their links are printed in place of mail. Two parents can share their children under Family. This needs Node 22.15 or later.
 
 Admins give out roles, and can demote or disable each other. No role can see another family's children, but whoever runs the server can read its files.
 
