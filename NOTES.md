@@ -33,6 +33,7 @@ Books:
 ## Other rules
 - A finished chapter took from 1 to 365 whole study days. Chapters can be reported in any order, and a skip can be reported ahead of time.
 - A book has from 1 to 200 chapters. No two books have the same title and edition, whatever their capitals.
+- A book's middle chapter is the median of its chapters' medians, rounded down to a tenth of a day.
 - A hill bridges a chapter that was skipped or has no median, and doesn't dip there.
 - A chapter that has a report can be renamed or moved, but not removed.
 - A book that a child has started can't be deleted. It can be retired, and then nobody new can start it, while those who have started carry on.

@@ -36,7 +36,14 @@ pub fn pace_of(legs: [Leg]) -> Pace? {
 
 // The height that stands in for a chapter that nobody else has finished.
 pub fn middle_height(legs: [Leg]) -> Height? {
+  spec known = legs.filter_map(leg => leg.others)
   claim (result is none) == legs.all(leg => leg.others is none)
+  claim result == medians.median(known)
+
+  // A guess is never shorter, or longer, than all the chapters that are known.
+  claim if result is some(guess) {
+    known.any(it => it <= guess) and known.any(it => it >= guess)
+  }
 
   medians.median(legs.filter_map(leg => leg.others))
 }
@@ -47,12 +54,9 @@ pub fn days_left(legs: [Leg]) -> Int? {
   claim (result is none) == (not is_done and legs.all(leg => leg.others is none))
 
   // Every chapter with no report is counted, and no other.
-  claim if result is some(days) and middle_height(legs) is some(guess) {
-    is_stretched(
-      days,
-      legs.sum(leg => if leg.outcome is none { leg.others else guess } else { 0 }),
-      pace_of(legs),
-    )
+  claim if result is some(days)
+      and medians.median(legs.filter_map(leg => leg.others)) is some(guess) {
+    is_stretched(days, unreported_tenths(legs, guess), pace_of(legs))
   }
 
   // A child who has chapters left is never told that they need no more days.
@@ -64,6 +68,10 @@ pub fn days_left(legs: [Leg]) -> Int? {
   if ahead.is_empty() { return 0 }
   middle = try middle_height(legs)
   whole_days(ahead.sum(leg => leg.others else middle), pace_of(legs))
+}
+
+spec fn unreported_tenths(legs: [Leg], guess: Height) -> Int {
+  legs.sum(leg => if leg.outcome is none { leg.others else guess } else { 0 })
 }
 
 // Stretches the group's time to the child's pace, and rounds it up. With no pace, it's the group's.
@@ -82,7 +90,13 @@ spec fn is_stretched(days: Int, group_tenths: Int, pace: Pace?) -> Bool {
 
 // Stretches one chapter, to the nearest tenth of a day that isn't zero.
 pub fn chapter_tenths(height: Height, pace: Pace?) -> Int {
+  spec own = pace?.own_tenths else 1
+  spec others = pace?.others_tenths else 1
   claim result >= 1
+
+  // It's within half a tenth of height × own / others, and a half is rounded up.
+  claim 2 * height * own < (2 * result + 1) * others
+  claim result == 1 or (2 * result - 1) * others <= 2 * height * own
 
   known = pace else return height
   max(1, (height * known.own_tenths + known.others_tenths / 2) / known.others_tenths)

@@ -29,6 +29,16 @@ test "a chapter that nobody else has finished is as long as the middle one" {
   expect days_left([finished(4, 20), ahead(50), ahead(300), ahead(none)]) == 2 * (5 + 30 + 5)
 }
 
+test "the middle of an even number of chapters is rounded down to a tenth of a day" {
+  expect middle_height([ahead(25), ahead(none), skipped(20)]) == 22
+}
+
+test "a chapter's estimate is the nearest tenth of a day, and never zero" {
+  quarter = Pace { chapters: 1, own_tenths: 10, others_tenths: 40 }
+  expect chapter_tenths(45, quarter) == 11 and chapter_tenths(50, quarter) == 13
+  expect chapter_tenths(10, Pace { ..quarter, others_tenths: 3_650 }) == 1
+}
+
 test "the first child in a book has no forecast until they've reached its end" {
   expect days_left([finished(4, none), ahead(none)]) is none
   expect days_left([finished(4, none), skipped(none)]) == 0

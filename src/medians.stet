@@ -62,6 +62,26 @@ pub type Grade = gentle | steady | steep
 
 // Compares each of a book's chapters with its middle one.
 pub fn grades(heights: [Height?]) -> List<Grade?> {
+  claim result.size == heights.size
+  claim every i in 0..heights.size { (result[i] is none) == (heights[i] is none) }
+  claim every i in 0..heights.size {
+    if heights[i] is some(height) and median(heights.filter_map(it => it)) is some(usual) {
+      (result[i] == :steep) == (2 * height >= 3 * usual)
+        and (result[i] == :gentle) == (3 * height <= 2 * usual)
+    }
+  }
+
+  // Nobody is warned of one chapter and not of a longer one, or told that the longer is the
+  // gentler.
+  claim every i in 0..heights.size {
+    every j in 0..heights.size {
+      if heights[i] is some(shorter) and heights[j] is some(longer) and shorter <= longer {
+        (result[i] != :steep or result[j] == :steep)
+          and (result[j] != :gentle or result[i] == :gentle)
+      }
+    }
+  }
+
   middle = median(heights.filter_map(it => it))
   heights.map(height => some(grade(try height, try middle)))
 }

@@ -39,3 +39,9 @@ test "a chapter is steep from one and a half times the middle one, and gentle up
   heights: List<Height> = [40, 45, 85, 90]
   expect heights.map(it => grade(it, 60)) == [:gentle, :steady, :steady, :steep]
 }
+
+test "a book's grades leave out its unmapped chapters, and a level book has no steep ones" {
+  expect grades([none, 90, 60, none, 40]) == [none, :steep, :steady, none, :gentle]
+  expect grades([3_650, 3_650]) == [:steady, :steady]
+  expect grades([none]) == [none]
+}
