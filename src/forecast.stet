@@ -70,6 +70,52 @@ pub fn days_left(legs: [Leg]) -> Int? {
   whole_days(ahead.sum(leg => leg.others else middle), pace_of(legs))
 }
 
+// What's expected of a chapter that the child hasn't done. `days_away` is the study days that the
+// unreported chapters before it will take.
+pub data Estimate { tenths: Int, days_away: Int }
+
+pub fn estimates(legs: [Leg]) -> List<Estimate?> {
+  claim result.size == legs.size
+  claim every i in 0..legs.size { is_estimate_for(result[i], legs, i) }
+
+  // No chapter is said to be up next while an earlier one is left.
+  claim every i in 0..legs.size {
+    if result[i] is some(estimate) {
+      (estimate.days_away == 0) == legs[..i].all(leg => leg.outcome is not none)
+    }
+  }
+
+  (pace, middle) = (pace_of(legs), middle_height(legs))
+  var found = List<Estimate?>(), tenths_before = 0
+  for done, leg in legs {
+    invariant found.size == done and tenths_before >= 0
+    invariant if middle is some(guess) { tenths_before == unreported_tenths(legs[..done], guess) }
+    invariant every i in 0..done { is_estimate_for(found[i], legs, i) }
+
+    if leg.outcome is none and middle is some(guess) {
+      height = leg.others else guess
+      found.push(Estimate {
+        tenths: chapter_tenths(height, pace),
+        days_away: whole_days(tenths_before, pace),
+      })
+
+      tenths_before += height
+    } else {
+      found.push(none)
+    }
+  }
+
+  found
+}
+
+spec fn is_estimate_for(found: Estimate?, legs: [Leg], index: Int) -> Bool {
+  guess = middle_height(legs) else return found is none
+  if legs[index].outcome is not none { return found is none }
+  found is some(estimate)
+    and is_nearest_tenth(estimate.tenths, legs[index].others else guess, pace_of(legs))
+    and is_stretched(estimate.days_away, unreported_tenths(legs[..index], guess), pace_of(legs))
+}
+
 spec fn unreported_tenths(legs: [Leg], guess: Height) -> Int {
   legs.sum(leg => if leg.outcome is none { leg.others else guess } else { 0 })
 }
@@ -90,16 +136,19 @@ spec fn is_stretched(days: Int, group_tenths: Int, pace: Pace?) -> Bool {
 
 // Stretches one chapter, to the nearest tenth of a day that isn't zero.
 pub fn chapter_tenths(height: Height, pace: Pace?) -> Int {
-  spec own = pace?.own_tenths else 1
-  spec others = pace?.others_tenths else 1
   claim result >= 1
-
-  // It's within half a tenth of height × own / others, and a half is rounded up.
-  claim 2 * height * own < (2 * result + 1) * others
-  claim result == 1 or (2 * result - 1) * others <= 2 * height * own
+  claim is_nearest_tenth(result, height, pace)
 
   known = pace else return height
   max(1, (height * known.own_tenths + known.others_tenths / 2) / known.others_tenths)
+}
+
+// Whether `tenths` is within a half of height × own / others. A half is rounded up, and so is zero.
+spec fn is_nearest_tenth(tenths: Int, height: Int, pace: Pace?) -> Bool {
+  (own, others) = (pace?.own_tenths else 1, pace?.others_tenths else 1)
+  tenths >= 1
+    and 2 * height * own < (2 * tenths + 1) * others
+    and (tenths == 1 or (2 * tenths - 1) * others <= 2 * height * own)
 }
 
 // Nothing calls this. It states a rule, which is proved for all its arguments.
@@ -107,4 +156,35 @@ pub fn a_skip_moves_no_pace(earlier: List<Leg>, later: List<Leg>, others: Height
   claim result
 
   pace_of(earlier + [Leg { outcome: :skipped, others }] + later) == pace_of(earlier + later)
+}
+
+// No hard climb is said to be further away than the end of the book.
+pub proof fn no_chapter_is_past_the_end(legs: [Leg], index: Int, estimate: Estimate, days: Int) {
+  require 0 <= index < legs.size and is_estimate_for(estimate, legs, index)
+  require days_left(legs) == days
+
+  claim estimate.days_away <= days
+
+  guess = middle_height(legs) else return
+  prove unreported_tenths(legs[..index], guess) <= unreported_tenths(legs, guess)
+  stretching_keeps_order(
+    estimate.days_away,
+    unreported_tenths(legs[..index], guess),
+    days,
+    unreported_tenths(legs, guess),
+    pace_of(legs),
+  )
+}
+
+proof fn stretching_keeps_order(
+  days: Int,
+  tenths: Int,
+  more_days: Int,
+  more_tenths: Int,
+  pace: Pace?,
+) {
+  require is_stretched(days, tenths, pace) and is_stretched(more_days, more_tenths, pace)
+  require tenths <= more_tenths
+
+  claim days <= more_days
 }

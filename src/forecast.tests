@@ -39,6 +39,12 @@ test "a chapter's estimate is the nearest tenth of a day, and never zero" {
   expect chapter_tenths(10, Pace { ..quarter, others_tenths: 3_650 }) == 1
 }
 
+test "a chapter is as far away as the unreported ones before it, whatever the order of reports" {
+  found = estimates([skipped(90), ahead(25), finished(8, 40), ahead(none), skipped(10), ahead(60)])
+  expect found.map(it => it?.days_away) == [none, 0, none, 5, none, 13]
+  expect found.map(it => it?.tenths) == [none, 50, none, 80, none, 120]
+}
+
 test "the first child in a book has no forecast until they've reached its end" {
   expect days_left([finished(4, none), ahead(none)]) is none
   expect days_left([finished(4, none), skipped(none)]) == 0

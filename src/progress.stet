@@ -3,14 +3,10 @@ import server/backend { User }
 import ../share/book_details { BookDetails }
 import ../share/study_days { DaysAWeek, Outcome }
 import ./access
-import ./forecast { Leg, Pace }
+import ./forecast { Estimate, Leg, Pace }
 import ./medians { Figures, Grade }
 import ./rows { Chapter }
 import ./state { State }
-
-// What's expected of a chapter that the child hasn't done. `days_away` is the study days that the
-// unreported chapters before it will take.
-pub data Estimate { tenths: Int, days_away: Int }
 
 // One chapter. `others` and `grade` leave this child out.
 pub data Stage {
@@ -64,7 +60,7 @@ export query all(user: User, db: State) -> List<Progress> {
 }
 
 fn stages(chapters: [Chapter], others: [Figures], legs: [Leg]) -> List<Stage> {
-  (grades, expected) = (medians.grades(others.map(it => it.median)), estimates(legs))
+  (grades, expected) = (medians.grades(others.map(it => it.median)), forecast.estimates(legs))
   List.filled_by(chapters.size, index => Stage {
     id: chapters[index].id,
     number: index + 1,
@@ -74,24 +70,4 @@ fn stages(chapters: [Chapter], others: [Figures], legs: [Leg]) -> List<Stage> {
     grade: grades[index],
     estimate: expected[index],
   })
-}
-
-fn estimates(legs: [Leg]) -> List<Estimate?> {
-  (pace, middle) = (forecast.pace_of(legs), forecast.middle_height(legs))
-  var found = List<Estimate?>(), tenths_before = 0
-  for leg in legs {
-    if leg.outcome is none and middle is some(guess) {
-      height = leg.others else guess
-      found.push(Estimate {
-        tenths: forecast.chapter_tenths(height, pace),
-        days_away: forecast.whole_days(tenths_before, pace),
-      })
-
-      tenths_before += height
-    } else {
-      found.push(none)
-    }
-  }
-
-  found
 }

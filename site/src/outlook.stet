@@ -48,6 +48,11 @@ pub fn next_stage(progress: Progress) -> Stage? {
 }
 
 pub fn hard_climbs(progress: Progress) -> List<Stage> {
+  // No steep chapter that's still ahead goes without a warning, and no other chapter gets one.
+  claim every stage in progress.stages {
+    result.has(stage) == (stage.outcome is none and stage.grade == :steep)
+  }
+
   progress.stages.filter(it => it.outcome is none and it.grade == :steep)
 }
 
@@ -62,5 +67,22 @@ pub fn pace_words(pace: Pace) -> Text {
 }
 
 pub fn finish_date(today: time.Date, days_left: Int, days_a_week: DaysAWeek) -> time.Date? {
+  spec last_day = time.Date { year: 9999, month: 12, day: 31 }
+
+  // It's the first date by which that many study days have fitted in.
+  claim if result is some(finish) {
+    days = finish.day_number() - today.day_number()
+    (days - 1) * days_a_week < 7 * days_left <= days * days_a_week
+  }
+
+  claim if days_left >= 0 {
+    (result is none) == ((last_day.day_number() - today.day_number()) * days_a_week < 7 * days_left)
+  }
+
+  // Nobody is given a date that they couldn't meet by studying every day.
+  claim if days_left >= 0 and result is some(finish) {
+    finish.day_number() >= today.day_number() + days_left
+  }
+
   today.plus_days((7 * days_left).ceil_div(days_a_week))
 }
