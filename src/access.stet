@@ -76,6 +76,7 @@ pub fn invitation_key(db: State, user: User, family: Str) -> InvitationKey {
 pub fn own<T: Copy + Owned>(db: State, user: User, stored: Private<T>?) -> T? {
   claim (result is not none)
     == (stored is some(kept) and db.parents.row(user.id)?.family_id == kept.owner)
+  claim if result is some(row) and stored is some(kept) { identical(row, inside(kept)) }
 
   row = try stored
   copy try row.read(private_rows.read_as(try db.family_of(user.id)))
@@ -103,16 +104,50 @@ pub fn outcome(db: State, user: User, key: ReportKey) -> Outcome? {
 
 // ## The group's figures
 
+// Whose reports are counted. A pace is judged by `all_but` the child.
+pub type Group = everyone | all_but(child_id: Str)
+
 // This reads every family's reports of a chapter, and lets out only their median and their counts.
-pub fn figures(db: State, chapter_id: Str, without_child: Str? = none) -> Figures {
-  reports = db.reports.all_with_key(it => it.chapter, chapter_id).map(row => {
-    stored = row.value()
+pub fn figures(db: State, chapter_id: Str, group: Group) -> Figures {
+  claim medians.are_figures_of(result, saved_reports(db, chapter_id, group))
+
+  found = db.reports.all_with_key(it => it.chapter, chapter_id).to_list()
+  spec wanted = db.reports.entries().filter(row => row.0.2 == chapter_id)
+  prove every row in found { row.0.2 == chapter_id }
+  prove found.all_distinct(row => row.0)
+  prove every i in 1..found.size { found[i - 1].0 < found[i].0 }
+  prove found.strictly_sorted((a, b) => a.0 < b.0)
+  prove db.reports.entries().strictly_sorted((a, b) => a.0 < b.0)
+  prove wanted.strictly_sorted((a, b) => a.0 < b.0)
+  prove every row in wanted {
+    any other in found { identical(row, other) }
+  }
+
+  prove every row in found {
+    any other in wanted { identical(row, other) }
+  }
+
+  proof same_members_sorted(found, wanted, (a, b) => a.0 < b.0)
+  reports = found.map(((key, stored)) => {
     reported = stored.read(private_rows.read_as(stored.owner)) else panic("its owner can read it")
-    Report { child_id: row.key().0, outcome: reported }
+    Report { child_id: key.0, outcome: reported }
   })
 
-  match without_child {
-    some(child_id) => medians.figures_without(reports, child_id)
-    none => medians.figures(reports)
+  match group {
+    :everyone => medians.figures(reports)
+    :all_but(child_id) => medians.figures_without(reports, child_id)
   }
+}
+
+// This goes through the whole table, so it doesn't share a mistake in the index.
+pub spec fn saved_reports(db: State, chapter_id: Str, group: Group) -> List<Report> {
+  db.reports.entries()
+    .filter(row => row.0.2 == chapter_id)
+    .map(((key, stored)) => Report { child_id: key.0, outcome: inside(stored) })
+    .filter(report => group != :all_but(report.child_id))
+}
+
+// What a row holds. Only claims can call this.
+pub spec fn inside<T>(stored: Private<T>) -> T {
+  stored.read(private_rows.read_as(stored.owner)) else never
 }

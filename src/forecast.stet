@@ -38,7 +38,7 @@ pub fn pace_of(legs: [Leg]) -> Pace? {
 pub fn middle_height(legs: [Leg]) -> Height? {
   spec known = legs.filter_map(leg => leg.others)
   claim (result is none) == legs.all(leg => leg.others is none)
-  claim result == medians.median(known)
+  claim result == medians.median_of(known)
 
   // A guess is never shorter, or longer, than all the chapters that are known.
   claim if result is some(guess) {
@@ -55,7 +55,7 @@ pub fn days_left(legs: [Leg]) -> Int? {
 
   // Every chapter with no report is counted, and no other.
   claim if result is some(days)
-      and medians.median(legs.filter_map(leg => leg.others)) is some(guess) {
+      and medians.median_of(legs.filter_map(leg => leg.others)) is some(guess) {
     is_stretched(days, unreported_tenths(legs, guess), pace_of(legs))
   }
 

@@ -13,31 +13,22 @@ pub fn median(heights: [Height]) -> Height? {
       and 2 * heights.count(it => it >= middle) >= heights.size
   }
 
-  claim if result is some(middle) {
-    in_order = heights.sorted()
-    half = heights.size / 2
-    middle
-      == if heights.size % 2 == 1 {
-        in_order[half]
-      } else {
-        (in_order[half - 1] + in_order[half]) / 2
-      }
-  }
+  claim result == median_of(heights)
 
   if heights.is_empty() { return none }
   sorted = heights.sorted()
   (sorted[(sorted.size - 1) / 2] + sorted[sorted.size / 2]) / 2
 }
 
+pub spec fn median_of(heights: [Height]) -> Height? {
+  // Only a proof's list can be too long to sort.
+  if heights.is_empty() or heights.size > Size.max_items() { return none }
+  (in_order, half) = (heights.sorted(), heights.size / 2)
+  if heights.size % 2 == 1 { in_order[half] } else { (in_order[half - 1] + in_order[half]) / 2 }
+}
+
 pub fn figures(reports: [Report]) -> Figures {
-  claim result.finished == reports.count(it => it.outcome is :finished(_))
-  claim result.skipped == reports.count(it => it.outcome is :skipped)
-  claim (result.median is none) == (result.finished == 0)
-  claim result.median == median(reports.filter_map(it => if it.outcome is :finished(days) {
-    some(height_of(days))
-  } else {
-    none
-  }))
+  claim are_figures_of(result, reports)
 
   heights = finished_heights(reports)
   Figures {
@@ -47,8 +38,22 @@ pub fn figures(reports: [Report]) -> Figures {
   }
 }
 
+pub spec fn are_figures_of(found: Figures, reports: [Report]) -> Bool {
+  heights = reports.filter_map(it => if it.outcome is :finished(days) {
+    some(height_of(days))
+  } else {
+    none
+  })
+
+  found.finished == reports.count(it => it.outcome is :finished(_))
+    and found.skipped == reports.count(it => it.outcome is :skipped)
+    and (found.median is none) == (found.finished == 0)
+    and found.median == median_of(heights)
+}
+
 // The figures that this child's pace is judged by.
 pub fn figures_without(reports: [Report], child_id: Str) -> Figures {
+  claim are_figures_of(result, reports.filter(it => it.child_id != child_id))
   claim if reports.all(it => it.child_id != child_id) { result == figures(reports) }
 
   figures(reports.filter(it => it.child_id != child_id))
@@ -62,14 +67,7 @@ pub type Grade = gentle | steady | steep
 
 // Compares each of a book's chapters with its middle one.
 pub fn grades(heights: [Height?]) -> List<Grade?> {
-  claim result.size == heights.size
-  claim every i in 0..heights.size { (result[i] is none) == (heights[i] is none) }
-  claim every i in 0..heights.size {
-    if heights[i] is some(height) and median(heights.filter_map(it => it)) is some(usual) {
-      (result[i] == :steep) == (2 * height >= 3 * usual)
-        and (result[i] == :gentle) == (3 * height <= 2 * usual)
-    }
-  }
+  claim are_grades_of(result, heights)
 
   // Nobody is warned of one chapter and not of a longer one, or told that the longer is the
   // gentler.
@@ -84,6 +82,17 @@ pub fn grades(heights: [Height?]) -> List<Grade?> {
 
   middle = median(heights.filter_map(it => it))
   heights.map(height => some(grade(try height, try middle)))
+}
+
+pub spec fn are_grades_of(found: [Grade?], heights: [Height?]) -> Bool {
+  found.size == heights.size and every i in 0..heights.size {
+    (found[i] is none) == (heights[i] is none)
+      and if heights[i] is some(height)
+          and median_of(heights.filter_map(it => it)) is some(middle) {
+            (found[i] == :steep) == (2 * height >= 3 * middle)
+              and (found[i] == :gentle) == (3 * height <= 2 * middle)
+          }
+  }
 }
 
 fn grade(height: Height, middle: Height) -> Grade {

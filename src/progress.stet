@@ -34,7 +34,7 @@ pub data Progress {
 export query one(user: User, db: State, child_id: Text, book_id: Text) -> Progress {
   climb = access.climb(db, user, child_id, book_id)
   book = access.book(db, book_id)
-  others = book.chapters.map(chapter => access.figures(db, chapter.id, without_child: child_id))
+  others = book.chapters.map(chapter => access.figures(db, chapter.id, :all_but(child_id)))
   legs = List.filled_by(book.chapters.size, index => Leg {
     outcome: access.outcome(db, user, (child_id, book_id, book.chapters[index].id)),
     others: others[index].median,
