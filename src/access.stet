@@ -83,6 +83,12 @@ pub fn own<T: Copy + Owned>(db: State, user: User, stored: Private<T>?) -> T? {
 }
 
 pub fn child_ids(db: State, user: User) -> List<Text> {
+  claim every id: Text {
+    result.has(id)
+      == (db.parents.row(user.id) is some(parent)
+        and db.children.row(id)?.owner == parent.family_id)
+  }
+
   family = db.family_of(user.id) else return []
   db.children.all_with_key(it => it.family, family).keys()
 }

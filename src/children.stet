@@ -35,7 +35,7 @@ export mutation remove(user: User, edit db: State, seen: Seen<Child>) {
   id = seen.value.id
   seen.check_unchanged(Child { id, label: access.child(db, user, id).label })
   family_id = access.family_id(db, user)
-  for (_, book_id) in db.climbs.all().under(id).keys() { db.remove_climb(family_id, id, book_id) }
+  for (_, book_id) in db.climb_keys(id) { db.remove_climb(family_id, id, book_id) }
   db.children.remove(id)
 }
 

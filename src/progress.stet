@@ -5,7 +5,7 @@ import ../share/study_days { DaysAWeek, Outcome }
 import ./access
 import ./forecast { Estimate, Leg, Pace }
 import ./medians { Figures, Grade }
-import ./rows { Chapter }
+import ./rows { Chapter, ClimbKey }
 import ./state { State }
 
 // One chapter. `others` and `grade` leave this child out.
@@ -32,6 +32,11 @@ pub data Progress {
 }
 
 export query one(user: User, db: State, child_id: Text, book_id: Text) -> Progress {
+  claim succeeds == may_see(user, db, child_id, book_id)
+  claim if succeeds {
+    result.child_id == child_id and result.book_id == book_id and is_right(result, db)
+  }
+
   climb = access.climb(db, user, child_id, book_id)
   book = access.book(db, book_id)
   others = book.chapters.map(chapter => access.figures(db, chapter.id, :all_but(child_id)))
@@ -55,11 +60,34 @@ export query one(user: User, db: State, child_id: Text, book_id: Text) -> Progre
 
 // Has every book of each of the family's children.
 export query all(user: User, db: State) -> List<Progress> {
-  climbs = access.child_ids(db, user).flat_map(id => db.climbs.all().under(id).keys())
+  claim if succeeds {
+    every it in result {
+      may_see(user, db, it.child_id, it.book_id) and is_right(it, db)
+    }
+  }
+
+  claim if succeeds {
+    every key: ClimbKey {
+      if may_see(user, db, key.0, key.1) { result.any(it => (it.child_id, it.book_id) == key) }
+    }
+  }
+
+  climbs = access.child_ids(db, user).flat_map(id => db.climb_keys(id))
+  prove every key: ClimbKey {
+    if may_see(user, db, key.0, key.1) { climbs.has(key) }
+  }
+
   climbs.map(((child_id, book_id)) => one(user, db, child_id, book_id))
 }
 
 fn stages(chapters: [Chapter], others: [Figures], legs: [Leg]) -> List<Stage> {
+  proved require chapters.size == others.size
+  proved require legs.map(it => it.others) == others.map(it => it.median)
+  claim result.map(it => it.id) == chapters.map(it => it.id)
+  claim result.map(it => it.others) == others and legs_of(result) == legs
+  claim result.map(it => it.estimate) == forecast.estimates(legs)
+  claim medians.are_grades_of(result.map(it => it.grade), legs.map(it => it.others))
+
   (grades, expected) = (medians.grades(others.map(it => it.median)), forecast.estimates(legs))
   List.filled_by(chapters.size, index => Stage {
     id: chapters[index].id,
@@ -70,4 +98,55 @@ fn stages(chapters: [Chapter], others: [Figures], legs: [Leg]) -> List<Stage> {
     grade: grades[index],
     estimate: expected[index],
   })
+}
+
+// ## What the claims mean
+
+spec fn may_see(user: User, db: State, child_id: Text, book_id: Text) -> Bool {
+  parent = db.parents.row(user.id) else return false
+  db.children.row(child_id)?.owner == parent.family_id
+    and db.climbs.row((child_id, book_id))?.owner == parent.family_id
+    and db.books.row(book_id) is not none
+}
+
+spec fn is_right(served: Progress, db: State) -> Bool {
+  has_own_plan(served, db) and has_saved_reports(served, db) and follows_from_stages(served)
+}
+
+spec fn has_own_plan(served: Progress, db: State) -> Bool {
+  child = db.children.row(served.child_id) else return false
+  climb = db.climbs.row((served.child_id, served.book_id)) else return false
+  served.label == access.inside(child).label
+    and served.days_a_week == access.inside(climb).days_a_week
+    and served.is_set_aside == access.inside(climb).is_set_aside
+}
+
+// Whether it has the book's chapters in order, each with this child's report and the figures of
+// everyone else's.
+spec fn has_saved_reports(served: Progress, db: State) -> Bool {
+  family_id = db.children.row(served.child_id)?.owner else return false
+  book = db.books.row(served.book_id) else return false
+  served.stages.map(it => it.id) == book.chapters.map(it => it.id)
+    and every stage in served.stages {
+      own = db.reports.row((served.child_id, served.book_id, stage.id))
+      others = access.saved_reports(db, stage.id, :all_but(served.child_id))
+      medians.are_figures_of(stage.others, others)
+        and if own is some(report) and report.owner == family_id {
+          stage.outcome == access.inside(report)
+        } else {
+          stage.outcome is none
+        }
+    }
+}
+
+spec fn follows_from_stages(served: Progress) -> Bool {
+  legs = legs_of(served.stages)
+  served.pace == forecast.pace_of(legs)
+    and served.days_left == forecast.days_left(legs)
+    and served.stages.map(it => it.estimate) == forecast.estimates(legs)
+    and medians.are_grades_of(served.stages.map(it => it.grade), legs.map(it => it.others))
+}
+
+spec fn legs_of(served: [Stage]) -> List<Leg> {
+  served.map(it => Leg { outcome: it.outcome, others: it.others.median })
 }

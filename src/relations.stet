@@ -7,6 +7,14 @@ fn State.has_chapter(self, book_id: Str, chapter_id: Str) -> Bool {
 
 pub fn State.climber_count(self, book_id: Str) -> Int { @climbs.count_by(it => it.book, book_id) }
 
+pub fn State.climb_keys(self, child_id: Str) -> List<ClimbKey> {
+  claim every key: ClimbKey {
+    result.has(key) == (key.0 == child_id and @climbs.row(key) is not none)
+  }
+
+  @climbs.all().under(child_id).keys()
+}
+
 pub fn State.report_count(self, chapter_id: Str) -> Int {
   @reports.count_by(it => it.chapter, chapter_id)
 }
