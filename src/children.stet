@@ -34,9 +34,7 @@ export mutation rename(user: User, edit db: State, id: Text, change: Edit<Label>
 export mutation remove(user: User, edit db: State, seen: Seen<Child>) {
   id = seen.value.id
   seen.check_unchanged(Child { id, label: access.child(db, user, id).label })
-  family_id = access.family_id(db, user)
-  for (_, book_id) in db.climb_keys(id) { db.remove_climb(family_id, id, book_id) }
-  db.children.remove(id)
+  db.remove_child(id)
 }
 
 // A child who was added twice would be compared with their own reports.

@@ -58,7 +58,7 @@ export mutation remove(
 ) {
   _ = access.climb(db, user, child_id, book_id)
   report_count.check_unchanged(db.reports.count_under((child_id, book_id)))
-  db.remove_climb(access.family_id(db, user), child_id, book_id)
+  db.remove_climb(child_id, book_id)
 }
 
 fn save(user: User, edit db: State, child_id: Str, book_id: Str, climb: Climb) {

@@ -33,9 +33,8 @@ pub data Progress {
 
 export query one(user: User, db: State, child_id: Text, book_id: Text) -> Progress {
   claim succeeds == may_see(user, db, child_id, book_id)
-  claim if succeeds {
-    result.child_id == child_id and result.book_id == book_id and is_right(result, db)
-  }
+  claim if succeeds { result.child_id == child_id and result.book_id == book_id }
+  claim if succeeds and db.is_valid() { is_right(result, db) }
 
   climb = access.climb(db, user, child_id, book_id)
   book = access.book(db, book_id)
@@ -60,12 +59,9 @@ export query one(user: User, db: State, child_id: Text, book_id: Text) -> Progre
 
 // Has every book of each of the family's children.
 export query all(user: User, db: State) -> List<Progress> {
-  claim if succeeds {
-    every it in result {
-      may_see(user, db, it.child_id, it.book_id) and is_right(it, db)
-    }
-  }
-
+  claim if db.is_valid() { succeeds }
+  claim if succeeds and db.is_valid() { result.all(it => is_right(it, db)) }
+  claim if succeeds { result.all(it => may_see(user, db, it.child_id, it.book_id)) }
   claim if succeeds {
     every key: ClimbKey {
       if may_see(user, db, key.0, key.1) { result.any(it => (it.child_id, it.book_id) == key) }
@@ -77,7 +73,20 @@ export query all(user: User, db: State) -> List<Progress> {
     if may_see(user, db, key.0, key.1) { climbs.has(key) }
   }
 
-  climbs.map(((child_id, book_id)) => one(user, db, child_id, book_id))
+  prove every key in climbs {
+    if db.is_valid() { may_see(user, db, key.0, key.1) }
+  }
+
+  var found = List<Progress>()
+  for done, (child_id, book_id) in climbs {
+    invariant found.map(it => (it.child_id, it.book_id)) == climbs[..done]
+    invariant found.all(it => may_see(user, db, it.child_id, it.book_id))
+    invariant if db.is_valid() { found.all(it => is_right(it, db)) }
+
+    found.push(one(user, db, child_id, book_id))
+  }
+
+  found
 }
 
 fn stages(chapters: [Chapter], others: [Figures], legs: [Leg]) -> List<Stage> {
@@ -124,14 +133,13 @@ spec fn has_own_plan(served: Progress, db: State) -> Bool {
 // Whether it has the book's chapters in order, each with this child's report and the figures of
 // everyone else's.
 spec fn has_saved_reports(served: Progress, db: State) -> Bool {
-  family_id = db.children.row(served.child_id)?.owner else return false
   book = db.books.row(served.book_id) else return false
   served.stages.map(it => it.id) == book.chapters.map(it => it.id)
     and every stage in served.stages {
       own = db.reports.row((served.child_id, served.book_id, stage.id))
       others = access.saved_reports(db, stage.id, :all_but(served.child_id))
       medians.are_figures_of(stage.others, others)
-        and if own is some(report) and report.owner == family_id {
+        and if own is some(report) {
           stage.outcome == access.inside(report)
         } else {
           stage.outcome is none

@@ -2,6 +2,9 @@
 part of state
 
 fn State.has_chapter(self, book_id: Str, chapter_id: Str) -> Bool {
+  claim result
+    == (@books.row(book_id) is some(book) and book.chapters.any(it => it.id == chapter_id))
+
   @books.read(book_id, book => book.chapters.any(it => it.id == chapter_id)) == true
 }
 
@@ -60,16 +63,15 @@ pub fn State.family_or_new(edit self, edit tx: saved_state.Tx) -> Text {
   family_id
 }
 
-// Removes one of this family's climbs, along with its reports.
-pub fn State.remove_climb(edit self, family_id: Str, child_id: Str, book_id: Str) {
-  for key in @reports.all().under((child_id, book_id)).keys() {
-    if @reports.get(key)?.owner != family_id { panic("a report belongs to its child's family") }
-    @reports.remove(key)
-  }
-
-  if @climbs.get((child_id, book_id))?.owner != family_id {
-    panic("a climb belongs to its child's family")
-  }
-
+// Removes a climb, along with its reports.
+pub fn State.remove_climb(edit self, child_id: Str, book_id: Str) {
+  _ = @reports.remove_range(:under((child_id, book_id)))
   @climbs.remove((child_id, book_id))
+}
+
+// Removes a child, along with their climbs and reports.
+pub fn State.remove_child(edit self, child_id: Str) {
+  _ = @reports.remove_range(:under(child_id))
+  _ = @climbs.remove_range(:under(child_id))
+  @children.remove(child_id)
 }

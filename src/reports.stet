@@ -29,14 +29,9 @@ fn save(user: User, edit db: State, seen: Seen<Entry>, outcome: Outcome?) {
   _ = access.chapter_index(access.book(db, book_id).chapters, chapter_id)
 
   key: rows.ReportKey = (child_id, book_id, chapter_id)
-  family_id = access.family_id(db, user)
-  if db.reports.get(key) is some(saved) and saved.owner != family_id {
-    panic("a report belongs to its child's family")
-  }
-
   seen.check_unchanged(Entry { ..seen.value, outcome: access.outcome(db, user, key) })
   match outcome {
-    some(reported) => db.reports.put(key, Private(family_id, reported))
+    some(reported) => db.reports.put(key, Private(access.family_id(db, user), reported))
     none => db.reports.remove(key)
   }
 }

@@ -2,6 +2,7 @@
 // synced to a log on disk before the reply is sent.
 part relations
 part state_rules
+part valid_state
 
 import server/members
 import server/private_rows { Private }
@@ -84,16 +85,6 @@ pub State is saved_state.Stored {
       tx.keeps_rule("only its family can change a child", only_own_children(before, after, family))
     proved require kept_children
 
-    kept_climbs =
-      tx.keeps_rule("only its family can change a climb", only_own_climbs(before, after, family))
-    proved require kept_climbs
-
-    kept_reports = tx.keeps_rule(
-      "only its family can report for a child",
-      only_own_reports(before, after, family),
-    )
-    proved require kept_reports
-
     kept_joining =
       tx.keeps_rule("nobody joins a family uninvited", only_invited_join(before, after, tx.user_id))
     proved require kept_joining
@@ -109,6 +100,17 @@ pub State is saved_state.Stored {
       only_own_parents(before, after, tx.user_id),
     )
     proved require kept_parents
+
+    own_climbs = only_own_climbs(before, after, family)
+    tx.guard_rule("only its family can change a climb", own_climbs)
+    own_reports = only_own_reports(before, after, family)
+    tx.guard_rule("only its family can report for a child", own_reports)
+
+    // Those two are proved from valid rows, which every mutation leaves without a guard's help.
+    if not tx.skips_proof {
+      proved require if before.is_valid() { own_climbs and own_reports }
+      proved require if before.is_valid() { after.is_valid() }
+    }
   }
 
   // These are also tested on the rows that a new release starts with.
@@ -121,5 +123,13 @@ pub State is saved_state.Stored {
     checks.guard_rule("a book keeps its climbs and reports", books_keep_reports(before, after))
     checks.guard_rule("a removed child leaves no climbs", no_climbs_left(before, after))
     checks.guard_rule("a removed climb leaves no reports", no_reports_left(before, after))
+
+    // Invalid rows can't come from an earlier release or a backup either. At a start `before` is
+    // empty, so the guards above test every row, but the prover can only see that from a walk.
+    starts_valid = before.children.size() > 0 or after.all_rows_fit()
+    checks.guard_rule("its first rows are valid", starts_valid)
+    proved require if before.is_valid() and checks.have_passed() and starts_valid {
+      after.is_valid()
+    }
   }
 }

@@ -95,6 +95,18 @@ test "climbs and reports are of books and chapters that exist" {
   expect not is_allowed("ann", db => db.reports.put(("wren", "algebra", "ten"), skip_for("oaks")))
 }
 
+test "a start finds a climb or a report that has lost what it belongs to" {
+  var db = sample_state()
+  expect db.all_rows_fit()
+  match each("child", "climb", "chapter") {
+    "child" => db.children.remove("wren")
+    "climb" => db.climbs.remove(("wren", "algebra"))
+    else => db.books.put("algebra", book_with(["two"]))
+  }
+
+  expect not db.all_rows_fit()
+}
+
 test "no change to a book loses a climb or a report" {
   expect is_allowed("cy", coordinator, db => db.books.put("algebra", book_with(["one"])))
   expect not is_allowed("cy", coordinator, db => db.books.put("algebra", book_with(["two"])))
@@ -102,7 +114,8 @@ test "no change to a book loses a climb or a report" {
 }
 
 test "a removed child or climb leaves nothing behind" {
-  expect is_allowed("ann", db => db.remove_climb("oaks", "wren", "algebra"))
+  expect is_allowed("ann", db => db.remove_climb("wren", "algebra"))
+  expect is_allowed("ann", db => db.remove_child("wren"))
   expect not is_allowed("ann", db => db.climbs.remove(("wren", "algebra")))
   expect not is_allowed("ann", db => db.children.remove("wren"))
 }

@@ -66,18 +66,34 @@ fn children_have_parents(before: State, after: State) -> Bool {
 }
 
 fn climbs_belong(before: State, after: State) -> Bool {
-  after.climbs.all_changes(before.climbs, ((child_id, book_id), _, saved) => {
-    climb = saved else return true
-    after.books.has(book_id) and after.children.get(child_id)?.owner == climb.owner
-  })
+  after.climbs.all_changes(
+    before.climbs,
+    (key, _, climb) => after.fits_climb(key, climb else return true),
+  )
 }
 
 fn reports_belong(before: State, after: State) -> Bool {
-  after.reports.all_changes(before.reports, ((child_id, book_id, chapter_id), _, saved) => {
-    report = saved else return true
-    after.has_chapter(book_id, chapter_id)
-      and after.climbs.get((child_id, book_id))?.owner == report.owner
-  })
+  after.reports.all_changes(
+    before.reports,
+    (key, _, report) => after.fits_report(key, report else return true),
+  )
+}
+
+fn State.all_rows_fit(self) -> Bool {
+  claim if result { @is_valid() }
+
+  @climbs.all().to_list().all(((key, climb)) => @fits_climb(key, climb))
+    and @reports.all().to_list().all(((key, report)) => @fits_report(key, report))
+}
+
+fn State.fits_climb(self, key: ClimbKey, climb: Private<Climb>) -> Bool {
+  (child_id, book_id) = key
+  @books.has(book_id) and @children.get(child_id)?.owner == climb.owner
+}
+
+fn State.fits_report(self, key: ReportKey, report: Private<Outcome>) -> Bool {
+  (child_id, book_id, chapter_id) = key
+  @has_chapter(book_id, chapter_id) and @climbs.get((child_id, book_id))?.owner == report.owner
 }
 
 fn books_keep_reports(before: State, after: State) -> Bool {
