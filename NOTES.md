@@ -40,7 +40,7 @@ Books:
 - Two children in a family can't have the same label.
 - A finish date counts from today, at the study days a week that the family chose for that book, with no holidays.
 - An account is in one family at a time. To accept an invitation, a parent first has to leave any family that they share, or remove the children that they added alone.
-- A parent can leave a family that has another parent, and can remove a parent who joined after them. The children stay, and the invitations that the leaver sent are withdrawn.
+- A parent can leave a family that has another parent, and can remove a parent who joined after them, whatever the server's clock said at the time. The children stay, and the invitations that the leaver sent are withdrawn.
 - An invitation to a family isn't mailed. It shows when the person with that address signs in, and its sender isn't told whether the address is a member's.
 - Members can change their own name, but not their address. An invitation to a family shows both.
 - A disabled parent's reports stay in the medians.

@@ -72,7 +72,7 @@ export mutation accept(user: User, edit db: State, edit tx: Tx, family_id: Text)
 
   db.remove_parent(user.id)
   db.invitations.remove(key)
-  db.parents.put(user.id, rows.Parent { family_id, joined: tx.now })
+  db.parents.put(user.id, rows.Parent { family_id, joined: db.joining_time(family_id, tx.now) })
 }
 
 export mutation decline(user: User, edit db: State, family_id: Text) {
@@ -85,5 +85,5 @@ export mutation remove_parent(user: User, edit db: State, edit tx: Tx, id: Text)
   db.remove_parent(id)
 
   // The server keeps its replies for calls that are sent again, and those may have a label.
-  if id != user.id { tx.withhold_stored_responses(id) }
+  tx.withhold_stored_responses(id)
 }

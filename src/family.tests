@@ -67,6 +67,32 @@ test "neither a newer parent nor an admin can remove a parent" {
   })
 }
 
+test "a newer parent can't take the family over, even if the server's clock was put back" {
+  play(() => {
+    ann = joined("ann")
+    _ = ann.send(Server.children.add("Wren"))
+    scenarios.move_clock(-1h)
+    cy = other_parent(ann, "cy")
+    expect cy.send(Server.family.remove_parent(own_id(ann))) fails e and e.kind is :forbidden
+    expect cy.send(Server.family.ours()).parents.map(it => it.name) == ["ann", "cy"]
+    ann.send(Server.family.remove_parent(own_id(cy)))
+  })
+}
+
+test "someone who has gone from a family can't get a label by repeating an old call" {
+  is_removed = each(true, false)
+  play(() => {
+    ann = joined("ann")
+    (id, cy) = (ann.send(Server.children.add("Wren")), other_parent(ann, "cy"))
+    repeater = cy.with_header("idempotency-key", "renaming")
+    renaming = Server.children.rename(id, calls.Edit.of("Wren", "Juniper"))
+    expect repeater.post_call(renaming).contains("Juniper")
+    remover = if is_removed { ann } else { cy }
+    remover.send(Server.family.remove_parent(own_id(cy)))
+    expect not repeater.post_call(renaming).contains("Juniper")
+  })
+}
+
 test "nobody leaves children or a partner behind by accepting an invitation" {
   play(() => {
     (ann, bo) = (joined("ann"), joined("bo"))
@@ -117,7 +143,11 @@ test "an invitation waits for a new member, who joins and later leaves" with tes
     cy.click("Family")
     expect cy.texts(css(".parents .name")) == ["ann", "cy"] and not cy.is_visible("Remove ann")
     cy.click("Leave the family")
+    cy.set_network(each(:ok, :lost_reply(1)))
     cy.click("Leave")
+    wait(20s)
+    expect cy.texts(css(".parents .name")) == ["cy"]
+      and cy.texts(css("[role=alert]")).all(it => it == "")
     cy.click("Children")
     expect not cy.screen().contains("Wren")
   })

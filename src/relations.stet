@@ -48,6 +48,23 @@ fn State.is_invited(self, user_id: Str, family_id: Str) -> Bool {
   @address_of(user_id) is some(address) and @invitations.has((address, family_id))
 }
 
+// A parent can remove those who joined later, so a newcomer has to come last even if the clock has
+// been put back.
+pub fn State.joining_time(self, family_id: Str, now: Moment) -> Moment {
+  claim every id: Text {
+    if @parents.row(id) is some(parent) and parent.family_id == family_id {
+      parent.joined <= result
+    }
+  }
+
+  latest = @parents_of(family_id).map(it => it.joined).max() else return now
+  max(now, latest + 1ms)
+}
+
+fn State.parents_of(self, family_id: Str) -> List<Parent> {
+  @parents.all_with_key(it => it.family, family_id).values()
+}
+
 // Their invitations go too, or they could get back in through someone whom they had invited.
 pub fn State.remove_parent(edit self, user_id: Str) {
   for key in @invitations.all_with_key(it => it.sender, user_id).keys() { @invitations.remove(key) }

@@ -101,6 +101,12 @@ pub State is saved_state.Stored {
     )
     proved require kept_parents
 
+    kept_seniority = tx.keeps_rule(
+      "a newer parent can't take a family over",
+      only_later_parents(before, after, tx.user_id) and newcomers_come_last(before, after),
+    )
+    proved require kept_seniority
+
     own_climbs = only_own_climbs(before, after, family)
     tx.guard_rule("only its family can change a climb", own_climbs)
     own_reports = only_own_reports(before, after, family)

@@ -16,12 +16,14 @@ fn climb_for(family_id: Str) -> Private<Climb> { Private(family_id, Climb { days
 fn skip_for(family_id: Str) -> Private<Outcome> { Private(family_id, Outcome.skipped) }
 
 // Ann is one of the Oaks, whose child is Wren. Bo is one of the Elms, and Cy has no family.
-// Di has been invited to the Oaks.
+// Di has been invited to the Oaks. Flo joined the Yews after Ed.
 fn sample_state() -> State {
   var db = State {}
   db.books.insert("algebra", book_with(["one", "two"]))
   db.parents.insert("ann", parent_in("oaks"))
   db.parents.insert("bo", parent_in("elms"))
+  db.parents.insert("ed", parent_in("yews"))
+  db.parents.insert("flo", Parent { family_id: "yews", joined: Moment.epoch() + 1h })
   db.profiles.insert("di", Profile("Di", "di@example.com"))
   db.invitations.insert(("di@example.com", "oaks"), Invitation { sender_id: "ann" })
   db.children.insert("wren", Private("oaks", Child { label: "Wren" }))
@@ -137,4 +139,11 @@ test "only its parents can invite to a family" {
 test "only their family can remove a parent, and not if its children would have none" {
   expect is_allowed("bo", db => db.parents.remove("bo"))
   expect not is_allowed("ann", db => db.parents.remove(each("ann", "bo")))
+}
+
+test "a parent can't join ahead of the others, or remove one who came first" {
+  early = Parent { family_id: "oaks", joined: Moment.epoch() - 1h }
+  expect not is_allowed("di", db => db.parents.put("di", early))
+  expect is_allowed(each("ed", "flo"), db => db.parents.remove("flo"))
+  expect not is_allowed("flo", db => db.parents.remove("ed"))
 }

@@ -53,6 +53,20 @@ fn only_own_parents(before: State, after: State, user_id: Str) -> Bool {
   after.parents.all_old_rows(before.parents, it => it.family_id == before.family_of(user_id))
 }
 
+fn only_later_parents(before: State, after: State, user_id: Str) -> Bool {
+  after.parents.all_changes(before.parents, (id, was, _) => {
+    gone = was else return true
+    id == user_id or (before.parents.get(user_id) is some(remover) and remover.joined < gone.joined)
+  })
+}
+
+fn newcomers_come_last(before: State, after: State) -> Bool {
+  after.parents.all_changes(before.parents, (_, _, parent) => {
+    newcomer = parent else return true
+    after.parents_of(newcomer.family_id).all(it => it.joined <= newcomer.joined)
+  })
+}
+
 // ## Invariants
 
 fn children_have_parents(before: State, after: State) -> Bool {
