@@ -153,6 +153,8 @@ pub spec fn saved_reports(db: State, chapter_id: Str, group: Group) -> List<Repo
     .filter(report => group != :all_but(report.child_id))
 }
 
+pub spec fn saved_outcome(db: State, key: ReportKey) -> Outcome? { inside(try db.reports.row(key)) }
+
 // What a row holds. Only claims can call this.
 pub spec fn inside<T>(stored: Private<T>) -> T {
   stored.read(private_rows.read_as(stored.owner)) else never

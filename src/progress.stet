@@ -136,14 +136,9 @@ spec fn has_saved_reports(served: Progress, db: State) -> Bool {
   book = db.books.row(served.book_id) else return false
   served.stages.map(it => it.id) == book.chapters.map(it => it.id)
     and every stage in served.stages {
-      own = db.reports.row((served.child_id, served.book_id, stage.id))
+      own = access.saved_outcome(db, (served.child_id, served.book_id, stage.id))
       others = access.saved_reports(db, stage.id, :all_but(served.child_id))
-      medians.are_figures_of(stage.others, others)
-        and if own is some(report) {
-          stage.outcome == access.inside(report)
-        } else {
-          stage.outcome is none
-        }
+      stage.outcome == own and medians.are_figures_of(stage.others, others)
     }
 }
 

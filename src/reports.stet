@@ -12,14 +12,27 @@ import ./rows
 pub data Entry { child_id: Text, book_id: Text, chapter_id: Text, outcome: Outcome? }
 
 export mutation finish(user: User, edit db: State, seen: Seen<Entry>, days: StudyDays) {
+  claim if (old db).is_valid() { succeeds == may_report(user, old db, seen.value) }
+  claim if succeeds {
+    has_saved(old db, db, Entry { ..seen.value, outcome: :finished(days) })
+  }
+
   save(user, edit db, seen, :finished(days))
 }
 
 export mutation skip(user: User, edit db: State, seen: Seen<Entry>) {
+  claim if (old db).is_valid() { succeeds == may_report(user, old db, seen.value) }
+  claim if succeeds {
+    has_saved(old db, db, Entry { ..seen.value, outcome: :skipped })
+  }
+
   save(user, edit db, seen, :skipped)
 }
 
 export mutation clear(user: User, edit db: State, seen: Seen<Entry>) {
+  claim if (old db).is_valid() { succeeds == may_report(user, old db, seen.value) }
+  claim if succeeds { has_saved(old db, db, Entry { ..seen.value, outcome: none }) }
+
   save(user, edit db, seen, none)
 }
 
@@ -34,4 +47,23 @@ fn save(user: User, edit db: State, seen: Seen<Entry>, outcome: Outcome?) {
     some(reported) => db.reports.put(key, Private(access.family_id(db, user), reported))
     none => db.reports.remove(key)
   }
+}
+
+// ## What the claims mean
+
+// Whether it's a chapter of a book that the user's own child has started, and is as they saw it.
+spec fn may_report(user: User, db: State, entry: Entry) -> Bool {
+  parent = db.parents.row(user.id) else return false
+  book = db.books.row(entry.book_id) else return false
+  db.children.row(entry.child_id)?.owner == parent.family_id
+    and db.climbs.row((entry.child_id, entry.book_id)) is not none
+    and book.chapters.any(it => it.id == entry.chapter_id)
+    and access.saved_outcome(db, (entry.child_id, entry.book_id, entry.chapter_id)) == entry.outcome
+}
+
+// Whether that report is now as `entry` says, and no other has changed.
+spec fn has_saved(before: State, after: State, entry: Entry) -> Bool {
+  key: rows.ReportKey = (entry.child_id, entry.book_id, entry.chapter_id)
+  access.saved_outcome(after, key) == entry.outcome
+    and after.reports.differs_only_at(before.reports, key)
 }
