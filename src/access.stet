@@ -89,6 +89,8 @@ pub fn child_ids(db: State, user: User) -> List<Text> {
         and db.children.row(id)?.owner == parent.family_id)
   }
 
+  claim every i in 1..result.size { result[i - 1] < result[i] }
+
   family = db.family_of(user.id) else return []
   db.children.all_with_key(it => it.family, family).keys()
 }
