@@ -7,10 +7,12 @@ import ./books
 import ./children
 import ./climbs
 import ./family { address, own_id, send_invitation }
-import ./fixtures { climber, list_book }
+import ./fixtures { Climber, climber, list_book }
 import ./main { play }
 import ./people { invited }
 import ./reports
+import ./progress
+import ./catalog
 
 // This fails if a user can see or change what's another's, or use what's only for coordinators. It
 // finds each export by itself.
@@ -27,7 +29,7 @@ test "each route keeps users apart" with scenarios {
   ])
 }
 
-// The test above lets a `:shared` route send anything. The next two play a scene twice, changing
+// The test above lets a `:shared` route send anything. The next three play a scene twice, changing
 // only a secret, and fail if any route then sends an outsider something different.
 test "only a coordinator can tell what a member's email address is" with scenarios {
   set_time_limit(5m)
@@ -48,21 +50,81 @@ test "nothing that another family or an admin is sent depends on a child's label
   two_worlds.run(play, worlds => {
     (admin, ann, bo) = (signed_in("admin"), joined("ann"), joined("bo"))
     book = list_book(admin, "Algebra", ["Sets", "Lines"])
-    id = climber(ann, "Wren", book, "4").child_id
+    wren = climber(ann, "Wren", book, "4")
     _ = climber(bo, "Kit", book, "")
-    _ = worlds.secretly_either(
-      owner: ann,
-      outsiders: [bo, admin, anonymous()],
-      () => {
-        ann.send(Server.climbs.set_days_a_week(id, book.id, 2))
-        ann.post_call(Server.children.rename(id, Edit.of("Wren", "Kit")))
-      },
-      () => {
-        ann.send(Server.climbs.set_aside(id, book.id, true))
-        ann.post_call(Server.children.rename(id, Edit.of("Wren", "Juniper")))
-      },
-    )
+    change_label_and_plan(edit worlds, ann, wren, [copy bo, copy admin, anonymous()])
+    guess_label_and_plan(bo, wren)
+    guess_label_and_plan(admin, wren)
+    edit_chapters(admin, book)
   })
+}
+
+type Outsider = invited | left | removed
+
+test "nothing depends on a label or a plan for someone who is only invited, has left or was removed"
+    with scenarios {
+  set_time_limit(5m)
+  outsider = each(Outsider.invited, :left, :removed)
+  way_in: List<Str> = if outsider is :invited { ["POST /_calls/family/accept"] } else { [] }
+  two_worlds.run(play, except: way_in, worlds => {
+    (admin, ann, cy) = (signed_in("admin"), joined("ann"), joined("cy"))
+    book = list_book(admin, "Algebra", ["Sets", "Lines"])
+    family_id = send_invitation(ann, "cy", cy)
+    if outsider is not :invited { cy.send(Server.family.accept(family_id)) }
+
+    // Whoever goes had added the child themselves, and so knows every id.
+    wren = climber(if outsider is :invited { ann } else { cy }, "Wren", book, "4")
+    match outsider {
+      :invited => {}
+      :left => cy.send(Server.family.remove_parent(own_id(cy)))
+      :removed => ann.send(Server.family.remove_parent(own_id(cy)))
+    }
+
+    change_label_and_plan(edit worlds, ann, wren, [copy cy])
+    guess_label_and_plan(cy, wren)
+    edit_chapters(admin, book)
+  })
+}
+
+fn change_label_and_plan(
+  edit worlds: two_worlds.Worlds,
+  parent: TestClient,
+  child: Climber,
+  outsiders: [TestClient],
+) {
+  _ = worlds.secretly_either(
+    owner: parent,
+    outsiders: outsiders,
+    () => {
+      parent.send(Server.climbs.set_days_a_week(child.child_id, child.book.id, 2))
+      parent.post_call(Server.children.rename(child.child_id, Edit.of("Wren", "Kit")))
+    },
+    () => {
+      parent.send(Server.climbs.set_aside(child.child_id, child.book.id, true))
+      parent.post_call(Server.children.rename(child.child_id, Edit.of("Wren", "Juniper")))
+    },
+  )
+}
+
+// Each of these would be a right guess in one world, or is refused with the label for a parent. The
+// test wouldn't make them up, since several of their inputs have to agree.
+fn guess_label_and_plan(outsider: TestClient, child: Climber) {
+  id = child.child_id
+  _ = outsider.post_call(Server.children.rename(id, Edit.of("Kit", "Mine")))
+  _ = outsider.post_call(Server.children.remove(Seen.of(children.Child { id, label: "Kit" })))
+  _ = outsider.post_call(Server.climbs.start(id, child.book.id, 2))
+  _ = outsider.post_call(Server.climbs.set_days_a_week(id, child.book.id, 2))
+  _ = outsider.post_call(Server.climbs.set_aside(id, child.book.id, true))
+  _ = outsider.post_call(Server.progress.one(id, "no such book"))
+}
+
+fn edit_chapters(coordinator: TestClient, book: books.Book) {
+  (first, second) = (book.chapters[0], book.chapters[1])
+  coordinator.send(Server.catalog.move_chapter(book.id, second.id, first.id))
+  coordinator.send(Server.catalog.remove_chapter(book.id, second.id, Seen.of(second.title)))
+  _ = coordinator.send(
+    Server.catalog.rename_chapter(book.id, first.id, Edit.of(first.title, "Logic"))
+  )
 }
 
 // List what a lower role may use after `except`, so that a route that's added later is refused too.
