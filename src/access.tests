@@ -1,7 +1,8 @@
 import calls { Edit, Seen }
-import server/access_test { Customer }
+import server/access_test { Customer, Exception }
 import server/scenarios { TestClient, anonymous }
 import server/two_worlds
+import ../share/book_details { BookDetails, Subject }
 import ./account { joined, signed_in }
 import ./books
 import ./children
@@ -18,7 +19,20 @@ import ./catalog
 // finds each export by itself.
 test "each route keeps users apart" with scenarios {
   set_time_limit(5m)
-  access_test.run(play, set_up_users, [
+  access_test.run(play, name => set_up_users(name, shares_book: false), for_everyone())
+}
+
+// Only here does a call that names the other's child find a climb to get at.
+test "each route keeps users apart when their children are in the same book" with scenarios {
+  set_time_limit(5m)
+
+  // A forecast has the other family's figures in it. The test above looks at what else it has.
+  exceptions = for_everyone() + [Exception.shared_reply("/_calls/progress/*")]
+  access_test.run(play_with_a_book, name => set_up_users(name, shares_book: true), exceptions)
+}
+
+fn for_everyone() -> List<Exception> {
+  [
     :shared("/_calls/account/join"),
     :shared("/_calls/reset/*"),
 
@@ -26,10 +40,10 @@ test "each route keeps users apart" with scenarios {
     :shared("/_calls/books/*"),
     :shared_input("/_calls/*", "book_id"),
     :shared_input("/_calls/reports/*", "chapter_id"),
-  ])
+  ]
 }
 
-// The test above lets a `:shared` route send anything. The next three play a scene twice, changing
+// The tests above let a `:shared` route send anything. The next three play a scene twice, changing
 // only a secret, and fail if any route then sends an outsider something different.
 test "only a coordinator can tell what a member's email address is" with scenarios {
   set_time_limit(5m)
@@ -133,21 +147,31 @@ const only_for_admins = """
   /_calls/people/set_disabled
   """
 
+fn play_with_a_book(scene: fn()) {
+  play(() => {
+    _ = list_book(signed_in("admin"), "Algebra", ["Sets", "Lines", "Curves"])
+    scene()
+  })
+}
+
 // This is called for each of two users, on one server. If the test can't make an export work, it
 // prints a line to add here, and a release waits for that.
-fn set_up_users(name: Str) -> Customer {
+fn set_up_users(name: Str, shares_book: Bool) -> Customer {
   (user, signed_out, admin) = (joined(name), joined("old-{name}"), signed_in("admin"))
   expect signed_out.post("/_calls/sign_out", "").status() == 204
   ((clerk, _), (leaver, leaver_id)) =
     (invited("clerk-{name}", :coordinator), invited("left-{name}", :coordinator))
   use_family_exports(user, name)
-  use_child_exports(
-    user,
-    name,
+  book = if shares_book {
+    admin.send(Server.books.shelf()).first_where(it => it.details.title == "Algebra") else never
+  } else {
     list_book(admin, "Algebra {access_test.names.find(name) else never}", [
       "Sets", "Lines", "Curves",
-    ]),
-  )
+    ])
+  }
+
+  use_child_exports(user, name, book)
+  use_catalog_exports(admin, name)
   Customer {
     people: [user],
     staff: [copy admin, copy clerk],
@@ -157,13 +181,12 @@ fn set_up_users(name: Str) -> Customer {
   }
 }
 
-// The test copies these calls, and has the other user try them.
+// The test copies these calls, and has the other user try them. Leave set_days_a_week and set_aside
+// for it to find by itself, since it would try a copy of those on a new child, who has no books.
 fn use_child_exports(parent: TestClient, name: Str, book: books.Book) {
   child = climber(parent, "{name} junior", book, "4 skip 6")
   _ = parent.send(Server.children.rename(child.child_id, Edit.of("{name} junior", "{name} minor")))
   parent.send(Server.reports.clear(child.seen(2, :finished(6))))
-  parent.send(Server.climbs.set_days_a_week(child.child_id, book.id, 5))
-  parent.send(Server.climbs.set_aside(child.child_id, book.id, true))
   parent.send(
     Server.climbs.remove(climber(parent, "{name} major", book, "").child_id, book.id, Seen.of(0))
   )
@@ -177,4 +200,17 @@ fn use_family_exports(parent: TestClient, name: Str) {
   _ = send_invitation(partner, name, parent)
   parent.send(Server.family.invite(address("friend-{name}")))
   parent.send(Server.family.withdraw("friend-{name}@example.com"))
+}
+
+// Without these, the test finds no title that's free for each subject, and no chapter to move ahead
+// of.
+fn use_catalog_exports(coordinator: TestClient, name: Str) {
+  number = access_test.names.find(name) else never
+  for subject in Subject.all {
+    details = BookDetails { title: "{subject.label} {number}", subject }
+    _ = coordinator.send(Server.catalog.add_book(details, "Basics"))
+  }
+
+  book = list_book(coordinator, "Geometry {number}", ["Points", "Angles"])
+  coordinator.send(Server.catalog.move_chapter(book.id, book.chapters[1].id, book.chapters[0].id))
 }
