@@ -1,0 +1,137 @@
+// These call several mutations at once on the real store, with its rules. With no server to start,
+// each run is short, so they try far more orders than the races in family.tests and reports.tests.
+import calls { CallError, Seen }
+import cores
+import error
+import sim
+import system
+import server/backend { fake_user, Tx, User }
+import server/members
+import server/rules
+import server/saved_state
+import ../share/book_details { BookDetails }
+import ../share/study_days { StudyDays }
+import ./books
+import ./children
+import ./climbs
+import ./family
+import ./medians { Figures }
+import ./reports { Entry }
+import ./roles
+import ./rows
+import ./state { database, State }
+
+with system, Env = system.FakeEnv(), saved_state.Store = database.open(state.store_options)
+
+type Mutation = fn(User, edit State, edit Tx) fails CallError | error.Error
+
+// Returns false if the mutation refuses. If it breaks a rule, the test fails.
+fn is_saved(name: Str, mutate: Mutation) -> Bool {
+  database.change(rules.no_caller(), (db, tx) => {
+    saved_state.act_as(edit tx, name)
+    mutate(fake_user(name), edit db, edit tx)
+  }) catch CallError(_) {
+    return false
+  }
+
+  true
+}
+
+data Ids { family: Text, wren: Text }
+
+// Ann and Bo are Wren's parents, and Bo has invited Cy.
+fn start_family() -> Ids {
+  for name in ["ann", "bo", "cy"] {
+    expect is_saved(
+      name,
+      (_, db, _) => db.profiles.put(name, rows.Profile(name, "{name}@example.com")),
+    )
+  }
+
+  expect is_saved("ann", (ann, db, tx) => { _ = children.add(ann, edit db, edit tx, "Wren") })
+  ids = Ids { family: database.state().family_of("ann") else never, wren: children_of("ann")[0].id }
+
+  expect is_saved(
+    "ann",
+    (ann, db, tx) => family.invite(ann, edit db, edit tx, family.address("bo")),
+  )
+  expect is_saved("bo", (bo, db, tx) => family.accept(bo, edit db, edit tx, ids.family))
+  expect is_saved("bo", (bo, db, tx) => family.invite(bo, edit db, edit tx, family.address("cy")))
+  ids
+}
+
+fn children_of(name: Str) -> List<children.Child> {
+  children.list(fake_user(name), database.state())
+}
+
+test "if three parents leave at once, just one of them stays with the children" {
+  ids = start_family()
+  expect is_saved("cy", (cy, db, tx) => family.accept(cy, edit db, edit tx, ids.family))
+  names = ["ann", "bo", "cy"]
+  has_left = simulate(only: [], () => cores.map(names, name => {
+    is_saved(name, (user, db, tx) => family.remove_parent(user, edit db, edit tx, name))
+  }))
+
+  expect has_left.count(it => it) == 2
+  expect names.map(name => children_of(name).is_empty()) == has_left
+}
+
+test "if an invitation is accepted as it's withdrawn, just one of those happens" {
+  ids = start_family()
+  saved = simulate(only: [], () => cores.map(["cy", "ann"], name => {
+    is_saved(name, (user, db, tx) => if name == "cy" {
+      family.accept(user, edit db, edit tx, ids.family)
+    } else {
+      family.withdraw(user, edit db, "cy@example.com")
+    })
+  }))
+
+  expect saved[0] != saved[1]
+  expect children_of("cy").is_empty() == saved[1]
+}
+
+test "if both parents add the same child at once, the family has them once" {
+  _ = start_family()
+  saved = simulate(only: [], () => cores.map(["ann", "bo"], name => {
+    is_saved(name, (user, db, tx) => { _ = children.add(user, edit db, edit tx, "Ash") })
+  }))
+
+  expect saved.count(it => it) == 1
+  expect children_of("bo").map(it => it.label) == ["Wren", "Ash"]
+}
+
+test "if both parents report a chapter at once, the median has just the report that was accepted" {
+  ids = start_family()
+  list_algebra()
+  expect is_saved("ann", (ann, db, _) => climbs.start(ann, edit db, ids.wren, "algebra", 4))
+  seen =
+    Seen.of(Entry { child_id: ids.wren, book_id: "algebra", chapter_id: "sets", outcome: none })
+  attempts: List<(Text, StudyDays)> = [("ann", 3), ("bo", 5), ("ann", 7)]
+  saved = simulate(only: [], () => cores.map(attempts, ((name, days)) => {
+    is_saved(name, (user, db, _) => reports.finish(user, edit db, seen, days))
+  }))
+
+  expect saved.count(it => it) == 1
+  (_, winning_days) = attempts[saved.find(true) else never]
+  expect books.one(fake_user("cy"), database.state(), "algebra").chapters[0].figures
+    == Figures { median: 10 * winning_days, finished: 1, skipped: 0 }
+}
+
+fn list_algebra() {
+  book = rows.Book {
+    details: BookDetails { title: "Algebra", subject: :math },
+    chapters: [rows.Chapter { id: "sets", title: "Sets" }],
+  }
+
+  // Adding the first admin is a change that has an admin's role, and needs no request.
+  Env.vars["ADMIN_EMAIL"] = "admin@example.com"
+  Env.vars["ADMIN_PASSWORD"] = "a-password"
+  sim.fast_hashes()
+  members.add_admin_from_env_with(
+    "ADMIN_EMAIL",
+    "ADMIN_PASSWORD",
+    database,
+    roles.Role.admin.rank(),
+    (draft, _) => { draft.state.books.insert("algebra", book) },
+  )
+}
