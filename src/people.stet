@@ -67,7 +67,8 @@ Invitation is backend.Change {
     if @role is not :parent { roles.check_at_least(staff.role, :admin) }
     member = password_reset.invite(edit tx, @email, members.as_staff(staff), database)
     members.set_role(edit tx, member.id, @role.rank(), members.as_staff(staff), database)
-    db.profiles.put(member.id, Profile(@name, member.name))
+    is_known = db.profiles.update(member.id, profile => { profile.name = @name })
+    if not is_known { db.profiles.insert(member.id, Profile(@name, member.name)) }
   }
 }
 

@@ -61,3 +61,12 @@ test "an admin can disable another, even the first, but not themselves" with sce
     expect ann.send(Server.people.set_disabled(ann_id, true)) fails e and e.kind is :forbidden
   })
 }
+
+test "inviting someone again corrects their name" with scenarios {
+  play(() => {
+    admin = signed_in("admin")
+    admin.send(Server.people.invite("Anne", "ann@example.com", :parent))
+    scenarios.wait(1m)
+    expect invited("ann").0.send(Server.account.my_name()) == "ann"
+  })
+}

@@ -52,7 +52,7 @@ pub State is saved_state.Stored {
   staff_role = Role.coordinator.rank()  // The lowest rank for an export that takes `Staff`.
 
   // This runs after every change, whichever mutation, job or sign-up made it. If a rule is broken,
-  // nothing is saved.
+  // nothing is saved. Each `proved require` is also proved for every mutation.
   fn rules(before: State, after: State, edit tx: saved_state.Tx) {
     // A new table won't compile until it's listed here, as a reminder to give it a rule.
     State {
@@ -68,13 +68,16 @@ pub State is saved_state.Stored {
     is_coordinator = tx.role >= Role.coordinator.rank()
     family = after.family_of(tx.user_id)
 
-    tx.guard_rule(
+    kept_names = tx.keeps_rule(
       "only a coordinator can set someone else's name",
       only_own_profile(before, after, tx.user_id) or is_coordinator,
     )
-    tx.guard_rule("an account's address never changes", same_addresses(before, after))
+    proved require kept_names
 
-    // The rest are also proved for every mutation.
+    kept_addresses =
+      tx.keeps_rule("an account's address never changes", same_addresses(before, after))
+    proved require kept_addresses
+
     kept_books = tx.keeps_rule(
       "only a coordinator can change a book",
       same_books(before, after) or is_coordinator,
@@ -106,6 +109,8 @@ pub State is saved_state.Stored {
       only_later_parents(before, after, tx.user_id) and newcomers_come_last(before, after),
     )
     proved require kept_seniority
+
+    tx.guard_rule("an invitation goes with its sender", senders_are_parents(before, after))
 
     own_climbs = only_own_climbs(before, after, family)
     tx.guard_rule("only its family can change a climb", own_climbs)

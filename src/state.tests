@@ -16,7 +16,7 @@ fn climb_for(family_id: Str) -> Private<Climb> { Private(family_id, Climb { days
 fn skip_for(family_id: Str) -> Private<Outcome> { Private(family_id, Outcome.skipped) }
 
 // Ann is one of the Oaks, whose child is Wren. Bo is one of the Elms, and Cy has no family.
-// Di has been invited to the Oaks. Flo joined the Yews after Ed.
+// Di has been invited to the Oaks. Flo joined the Yews after Ed, who has invited Cy.
 fn sample_state() -> State {
   var db = State {}
   db.books.insert("algebra", book_with(["one", "two"]))
@@ -26,6 +26,7 @@ fn sample_state() -> State {
   db.parents.insert("flo", Parent { family_id: "yews", joined: Moment.epoch() + 1h })
   db.profiles.insert("di", Profile("Di", "di@example.com"))
   db.invitations.insert(("di@example.com", "oaks"), Invitation { sender_id: "ann" })
+  db.invitations.insert(("cy@example.com", "yews"), Invitation { sender_id: "ed" })
   db.children.insert("wren", Private("oaks", Child { label: "Wren" }))
   db.climbs.insert(("wren", "algebra"), climb_for("oaks"))
   db.reports.insert(("wren", "algebra", "one"), skip_for("oaks"))
@@ -145,5 +146,12 @@ test "a parent can't join ahead of the others, or remove one who came first" {
   early = Parent { family_id: "oaks", joined: Moment.epoch() - 1h }
   expect not is_allowed("di", db => db.parents.put("di", early))
   expect is_allowed(each("ed", "flo"), db => db.parents.remove("flo"))
-  expect not is_allowed("flo", db => db.parents.remove("ed"))
+  expect not is_allowed("flo", db => db.remove_parent("ed"))
+}
+
+test "an invitation can't name an outsider as its sender, or outlast its sender" {
+  key: InvitationKey = ("cy@example.com", "yews")
+  expect not is_allowed("ed", db => db.invitations.put(key, Invitation { sender_id: "bo" }))
+  expect is_allowed("ed", db => db.remove_parent("ed"))
+  expect not is_allowed("ed", db => db.parents.remove("ed"))
 }

@@ -49,6 +49,19 @@ fn only_own_invitations(before: State, after: State, family: Text?) -> Bool {
   )
 }
 
+// If an invitation outlasted its sender, they could get back in through whoever accepted it.
+fn senders_are_parents(before: State, after: State) -> Bool {
+  sent_by_parents = after.invitations.all_changes(before.invitations, ((_, family_id), _, sent) => {
+    after.family_of((sent else return true).sender_id) == family_id
+  })
+
+  none_left_behind = after.parents.all_changes(before.parents, (id, was, _) => {
+    was is none or after.invitations.count_by(it => it.sender, id) == 0
+  })
+
+  sent_by_parents and none_left_behind
+}
+
 fn only_own_parents(before: State, after: State, user_id: Str) -> Bool {
   after.parents.all_old_rows(before.parents, it => it.family_id == before.family_of(user_id))
 }
