@@ -5,15 +5,15 @@ import server/two_worlds
 import ../share/book_details { BookDetails, Subject }
 import ./account { joined, signed_in }
 import ./books
+import ./catalog
 import ./children
 import ./climbs
 import ./family { address, own_id, send_invitation }
 import ./fixtures { Climber, climber, list_book }
 import ./main { play }
 import ./people { invited }
-import ./reports
 import ./progress
-import ./catalog
+import ./reports
 
 // This fails if a user can see or change what's another's, or use what's only for coordinators. It
 // finds each export by itself.

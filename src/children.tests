@@ -1,6 +1,9 @@
 import test_tabs { css }
 import server/scenarios
 import ./account { joined, signed_in }
+import ./climbs
+import ./family { other_parent }
+import ./fixtures { climber, list_book }
 import ./main { play }
 
 with scenarios
@@ -60,5 +63,18 @@ test "neither another parent nor an admin can see or change a child" {
       expect outsider.send(Server.children.remove(Seen.of(Child { id, label: "Wren" }))) fails e
         and e.kind is :not_found
     }
+  })
+}
+
+test "a label isn't logged or mailed, even when a refusal names it" {
+  play(() => {
+    (ann, book) = (joined("ann"), list_book(signed_in("admin"), "Algebra", ["Sets"]))
+    since = scenarios.checkpoint()
+    id = climber(ann, "Juniper", book, "4").child_id
+    expect ann.post_call(Server.climbs.start(id, book.id, 4)).contains("Juniper")
+    _ = other_parent(ann, "cy")
+    scenarios.wait(1m)
+    expect since.places_reached("Juniper").is_empty()
+    expect since.places_reached("/_calls/children/add").has(:log)
   })
 }

@@ -58,6 +58,16 @@ test "an invitation is only for its address, and goes with its sender" {
   })
 }
 
+test "an invitation isn't mailed, and looks the same to its sender whether or not it's to a member" {
+  play(() => {
+    (ann, _) = (joined("ann"), joined("cy"))
+    since = scenarios.checkpoint()
+    for name in ["cy", "di"] { ann.send(Server.family.invite(address(name))) }
+    expect ann.send(Server.family.ours()).invited == ["cy@example.com", "di@example.com"]
+    expect scenarios.consistently(1m, () => since.outgoing_calls("MAIL").is_empty())
+  })
+}
+
 test "neither a newer parent nor an admin can remove a parent" {
   play(() => {
     ann = joined("ann")

@@ -6,9 +6,11 @@ import ./books
 import ./catalog
 import ./children
 import ./climbs
+import ./family
 import ./fixtures { climber, list_book, small_coop }
 import ./main { play }
 import ./medians { Figures }
+import ./people
 import ./progress
 
 with scenarios
@@ -34,6 +36,15 @@ test "a chapter's median follows each report, correction and removal" {
     expect first_figures(bo) == Figures { median: 50, finished: 1, skipped: 0 }
     bo.send(Server.climbs.remove(kit.child_id, book.id, Seen.of(1)))
     expect first_figures(bo) == Figures { median: none, finished: 0, skipped: 0 }
+  })
+}
+
+test "a disabled parent's reports stay in the medians" {
+  play(() => {
+    (admin, ann) = (signed_in("admin"), joined("ann"))
+    _ = climber(ann, "Wren", list_book(admin, "Algebra", ["Sets"]), "4")
+    admin.send(Server.people.set_disabled(family.own_id(ann), true))
+    expect first_figures(admin) == Figures { median: 40, finished: 1, skipped: 0 }
   })
 }
 
