@@ -120,6 +120,8 @@ pub fn figures(db: State, chapter_id: Str, group: Group) -> Figures {
   claim medians.are_figures_of(result, saved_reports(db, chapter_id, group))
 
   found = db.reports.all_with_key(it => it.chapter, chapter_id).to_list()
+
+  // The index gives the same rows as a search of the whole table, and in the same order.
   spec wanted = db.reports.entries().filter(row => row.0.2 == chapter_id)
   prove every row in found { row.0.2 == chapter_id }
   prove found.all_distinct(row => row.0)
@@ -136,6 +138,7 @@ pub fn figures(db: State, chapter_id: Str, group: Group) -> Figures {
   }
 
   proof same_members_sorted(found, wanted, (a, b) => a.0 < b.0)
+
   reports = found.map(((key, stored)) => {
     reported = stored.read(private_rows.read_as(stored.owner)) else panic("its owner can read it")
     Report { child_id: key.0, outcome: reported }

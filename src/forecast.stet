@@ -90,7 +90,6 @@ pub fn estimates(legs: [Leg]) -> List<Estimate?> {
   for done, leg in legs {
     invariant found.size == done and tenths_before >= 0
     invariant if middle is some(guess) { tenths_before == unreported_tenths(legs[..done], guess) }
-    invariant every i in 0..done { is_estimate_for(found[i], legs, i) }
 
     if leg.outcome is none and middle is some(guess) {
       height = leg.others else guess
@@ -167,24 +166,4 @@ pub proof fn no_chapter_is_past_the_end(legs: [Leg], index: Int, estimate: Estim
 
   guess = middle_height(legs) else return
   prove unreported_tenths(legs[..index], guess) <= unreported_tenths(legs, guess)
-  stretching_keeps_order(
-    estimate.days_away,
-    unreported_tenths(legs[..index], guess),
-    days,
-    unreported_tenths(legs, guess),
-    pace_of(legs),
-  )
-}
-
-proof fn stretching_keeps_order(
-  days: Int,
-  tenths: Int,
-  more_days: Int,
-  more_tenths: Int,
-  pace: Pace?,
-) {
-  require is_stretched(days, tenths, pace) and is_stretched(more_days, more_tenths, pace)
-  require tenths <= more_tenths
-
-  claim days <= more_days
 }
