@@ -35,14 +35,22 @@ pub fn State.family_of(self, user_id: Str) -> Text? {
 }
 
 pub fn State.parent_count(self, family_id: Str) -> Int {
+  claim (result == 0) == every id: Text { @parents.row(id)?.family_id != family_id }
+
   @parents.count_by(it => it.family, family_id)
 }
 
 pub fn State.child_count(self, family_id: Str) -> Int {
+  claim (result == 0) == every id: Text { @children.row(id)?.owner != family_id }
+
   @children.count_by(it => it.family, family_id)
 }
 
-pub fn State.address_of(self, user_id: Str) -> Text? { @profiles.get(user_id)?.address }
+pub fn State.address_of(self, user_id: Str) -> Text? {
+  claim result == @profiles.row(user_id)?.address
+
+  @profiles.get(user_id)?.address
+}
 
 fn State.is_invited(self, user_id: Str, family_id: Str) -> Bool {
   @address_of(user_id) is some(address) and @invitations.has((address, family_id))

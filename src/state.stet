@@ -84,6 +84,12 @@ pub State is saved_state.Stored {
     )
     proved require kept_books
 
+    kept_apart = tx.keeps_rule(
+      "a change to a book leaves every report alone",
+      same_books(before, after) or same_reports(before, after),
+    )
+    proved require kept_apart
+
     kept_children =
       tx.keeps_rule("only its family can change a child", only_own_children(before, after, family))
     proved require kept_children

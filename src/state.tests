@@ -116,6 +116,13 @@ test "no change to a book loses a climb or a report" {
   expect not is_allowed("cy", coordinator, db => db.books.remove("algebra"))
 }
 
+test "a coordinator's change to a book can't take even their own child's report with it" {
+  expect not is_allowed("ann", coordinator, db => {
+    db.books.put("algebra", book_with(["two"]))
+    db.reports.remove(("wren", "algebra", "one"))
+  })
+}
+
 test "a removed child or climb leaves nothing behind" {
   expect is_allowed("ann", db => db.remove_climb("wren", "algebra"))
   expect is_allowed("ann", db => db.remove_child("wren"))

@@ -18,6 +18,10 @@ fn same_books(before: State, after: State) -> Bool {
   after.books.all_changes(before.books, (_, _, _) => false)
 }
 
+fn same_reports(before: State, after: State) -> Bool {
+  after.reports.all_changes(before.reports, (_, _, _) => false)
+}
+
 fn only_own_children(before: State, after: State, family: Text?) -> Bool {
   after.children.all_old_rows(before.children, row => row.owner == family)
     and after.children.all_new_values(before.children, row => row.owner, owner => owner == family)
