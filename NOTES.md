@@ -16,6 +16,7 @@ Privacy:
 - A child's label and forecast are visible only to that child's family.
 - Only a child's family can add, change or remove the child, their books or their reports.
 - Nobody gets into a family unless one of its parents invited them, and they accepted.
+- Someone who has left a family, or was removed, is sent nothing more of its children, even if they repeat an old call.
 - A family that has children always has a parent.
 
 Figures:
