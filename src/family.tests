@@ -5,6 +5,7 @@ import ./account { joined, signed_in }
 import ./children
 import ./fixtures { small_coop }
 import ./main { play }
+import ./people
 import ./progress
 import ./reports
 
@@ -55,6 +56,22 @@ test "an invitation is only for its address, and goes with its sender" {
     expect stranger.send(accepting) fails e and e.kind is :not_found
     ann.send(Server.family.remove_parent(own_id(cy)))
     expect di.send(accepting) fails e and e.kind is :not_found
+  })
+}
+
+test "disabling a parent withdraws their invitations for good, and nobody else's" {
+  play(() => {
+    (admin, ann, di) = (signed_in("admin"), joined("ann"), joined("di"))
+    cy = other_parent(ann, "cy")
+    ann.send(Server.family.invite(address("ed")))
+    (cy_id, accepting) = (own_id(cy), Server.family.accept(send_invitation(cy, "di", di)))
+    for is_disabled in [true, false] {
+      admin.send(Server.people.set_disabled(cy_id, is_disabled))
+      expect di.send(accepting) fails e and e.message == "That invitation is no longer open."
+      expect ann.send(Server.family.ours()).invited == ["ed@example.com"]
+    }
+
+    expect ann.send(Server.family.ours()).parents.map(it => it.name) == ["ann", "cy"]
   })
 }
 
