@@ -118,6 +118,13 @@ pub State is saved_state.Stored {
 
     tx.guard_rule("an invitation goes with its sender", senders_are_parents(before, after))
 
+    // Disabling someone withdraws their invitations, but an earlier release may have left some.
+    tx.guard_rule(
+      "a disabled parent lets nobody in",
+      only_active_senders(before, after, tx.members),
+      message: "Whoever sent that invitation is no longer a member.",
+    )
+
     own_climbs = only_own_climbs(before, after, family)
     tx.guard_rule("only its family can change a climb", own_climbs)
     own_reports = only_own_reports(before, after, family)

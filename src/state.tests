@@ -162,3 +162,20 @@ test "an invitation can't name an outsider as its sender, or outlast its sender"
   expect is_allowed("ed", db => db.remove_parent("ed"))
   expect not is_allowed("ed", db => db.parents.remove("ed"))
 }
+
+test "nobody gets in by an invitation whose sender is disabled" {
+  is_disabled = each(true, false)
+  var tx = saved_state.fake_tx("di", Moment.epoch())
+  sender_id = members.add_account(edit tx, "gus@example.com", members.no_password(), database).id
+  if is_disabled {
+    members.disable(edit tx, sender_id, members.allowed_by_app(), database)
+  }
+
+  var before = sample_state()
+  before.parents.insert(sender_id, parent_in("firs"))
+  before.invitations.insert(("di@example.com", "firs"), Invitation { sender_id })
+  var after = copy before
+  after.parents.put("di", parent_in("firs"))
+  saved_state.run_rules(before, after, edit tx)
+  expect (tx.broken_rule is none) == (not is_disabled)
+}

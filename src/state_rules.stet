@@ -66,6 +66,15 @@ fn senders_are_parents(before: State, after: State) -> Bool {
   sent_by_parents and none_left_behind
 }
 
+fn only_active_senders(before: State, after: State, accounts: members.Members) -> Bool {
+  after.parents.all_changes(before.parents, (id, _, parent) => {
+    newcomer = parent else return true
+    address = before.address_of(id) else return true
+    invitation = before.invitations.get((address, newcomer.family_id)) else return true
+    accounts.get(invitation.sender_id)?.disabled != true
+  })
+}
+
 fn only_own_parents(before: State, after: State, user_id: Str) -> Bool {
   after.parents.all_old_rows(before.parents, it => it.family_id == before.family_of(user_id))
 }
