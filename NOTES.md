@@ -15,7 +15,7 @@ Who may see and do what:
 Privacy:
 - A child's label and forecast are visible only to that child's family.
 - Only a child's family can add, change or remove the child, their books or their reports.
-- Nobody gets into a family unless one of its parents invited them, and they accepted.
+- Nobody gets into a family unless one of its parents invited them, and they accepted while that parent was still in it and wasn't disabled.
 - Someone who has left a family, or was removed, is sent nothing more of its children, even if they repeat an old call.
 - A family that has children always has a parent.
 
@@ -44,4 +44,4 @@ Books:
 - A parent can leave a family that has another parent, and can remove a parent who joined after them, whatever the server's clock said at the time. The children stay, and the invitations that the leaver sent are withdrawn.
 - An invitation to a family isn't mailed. It shows when the person with that address signs in, and its sender isn't told whether the address is a member's.
 - Members can change their own name, but not their address. An invitation to a family shows both.
-- A disabled parent's reports stay in the medians.
+- A disabled parent stays in their family, and their reports stay in the medians. The invitations to the family that they sent are withdrawn, and don't come back if they're enabled.

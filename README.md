@@ -24,7 +24,7 @@ With no chapter to compare yet, a child goes at the group's pace. If no other ch
 - **Nothing is stranded** (src/valid_state.stet). After every mutation, each plan has its book and its child, and each report has its plan and its chapter, all in one family. The proofs above about plans and reports rest on this. Rows that come from another release or a backup are checked for it when the server starts.
 - **On the page** (site/src/outlook.stet). The hard climbs are just the steep chapters that have no report. The finish date is 7 calendar days on for each week's worth of study days, rounded up, and there's one unless it would be after the year 9999. That the page passes these the right figures, and shows their answers, is only tested.
 
-That an invitation to a family is from one of its parents, and goes when they do, is checked on every save, and not proved.
+That an invitation to a family is from one of its parents, goes when they do, and lets nobody in if they're disabled, is checked on every save, and not proved.
 
 The rest is only tested, by `stet test --scripts`:
 - No reply by any route depends on a label or a plan, for another family, an admin, a visitor, or someone who is only invited, has left or was removed. Each export also keeps two families apart (src/access.tests).

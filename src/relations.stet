@@ -73,9 +73,13 @@ fn State.parents_of(self, family_id: Str) -> List<Parent> {
   @parents.all_with_key(it => it.family, family_id).values()
 }
 
-// Their invitations go too, or they could get back in through someone whom they had invited.
-pub fn State.remove_parent(edit self, user_id: Str) {
+// Whoever loses their access could otherwise get back in through someone whom they had invited.
+pub fn State.withdraw_invitations_from(edit self, user_id: Str) {
   for key in @invitations.all_with_key(it => it.sender, user_id).keys() { @invitations.remove(key) }
+}
+
+pub fn State.remove_parent(edit self, user_id: Str) {
+  @withdraw_invitations_from(user_id)
   @parents.remove(user_id)
 }
 
