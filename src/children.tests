@@ -52,6 +52,20 @@ test "a label can't be blank or a sibling's, but may be one that another family 
   })
 }
 
+test "a family can have 30 children between its parents, and no more" {
+  play(() => {
+    ann = joined("ann")
+    ids = List.filled_by(30, i => ann.send(Server.children.add("Child {i}")))
+    expect other_parent(ann, "cy").send(Server.children.add("Wren")) fails e
+      and e.message == "A family can have up to 30 children."
+    _ = joined("bo").send(Server.children.add("Kit"))
+
+    _ = ann.send(Server.children.rename(ids[0], Edit.of("Child 0", "Ash")))
+    ann.send(Server.children.remove(Seen.of(Child { id: ids[0], label: "Ash" })))
+    _ = ann.send(Server.children.add("Wren"))
+  })
+}
+
 test "neither another parent nor an admin can see or change a child" {
   play(() => {
     id = joined("ann").send(Server.children.add("Wren"))

@@ -75,6 +75,22 @@ test "disabling a parent withdraws their invitations for good, and nobody else's
   })
 }
 
+test "a parent can leave no more than 20 invitations open, and can then still be removed" {
+  play(() => {
+    ann = joined("ann")
+    cy = other_parent(ann, "cy")
+    for i in 0..20 { cy.send(Server.family.invite(address("friend{i}"))) }
+    expect cy.send(Server.family.invite(address("di"))) fails e
+      and e.message == "A family can have up to 20 open invitations."
+    cy.send(Server.family.invite(address("friend0")))
+    joined("bo").send(Server.family.invite(address("di")))
+
+    ann.send(Server.family.remove_parent(own_id(cy)))
+    ann.send(Server.family.invite(address("di")))
+    expect ann.send(Server.family.ours()).invited == ["di@example.com"]
+  })
+}
+
 test "an invitation isn't mailed, and looks the same to its sender whether or not it's to a member" {
   play(() => {
     (ann, _) = (joined("ann"), joined("cy"))
