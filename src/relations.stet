@@ -46,6 +46,10 @@ pub fn State.child_count(self, family_id: Str) -> Int {
   @children.count_by(it => it.family, family_id)
 }
 
+pub fn State.invitation_count(self, family_id: Str) -> Int {
+  @invitations.count_by(it => it.family, family_id)
+}
+
 pub fn State.address_of(self, user_id: Str) -> Text? {
   claim result == @profiles.row(user_id)?.address
 
@@ -75,7 +79,20 @@ fn State.parents_of(self, family_id: Str) -> List<Parent> {
 
 // Whoever loses their access could otherwise get back in through someone whom they had invited.
 pub fn State.withdraw_invitations_from(edit self, user_id: Str) {
-  for key in @invitations.all_with_key(it => it.sender, user_id).keys() { @invitations.remove(key) }
+  claim every key: InvitationKey {
+    was = (old @invitations).row(key)
+    @invitations.row(key) == if was?.sender_id == user_id { none } else { was }
+  }
+
+  sent = @invitations.all_with_key(it => it.sender, user_id).keys()
+  for done, withdrawn in sent {
+    invariant every key: InvitationKey {
+      @invitations.row(key)
+        == if sent[..done].has(key) { none } else { (old @invitations).row(key) }
+    }
+
+    @invitations.remove(withdrawn)
+  }
 }
 
 pub fn State.remove_parent(edit self, user_id: Str) {

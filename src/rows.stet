@@ -24,6 +24,11 @@ pub fn Profile.new(name: UserName, email: Str) -> Profile {
 
 pub fn address_key(email: Str) -> Text { email.trim().lower_ascii() }
 
+// These are far more than a real family needs. Without them, one account could make its forecasts
+// slow enough to hold up everyone's, or send so many invitations that it couldn't be removed.
+pub const max_children = 30
+pub const max_invitations = 20
+
 // An account's place in a family. A family is only an id, which owns its children's rows.
 pub data Parent { family_id: Text, joined: Moment }
 

@@ -116,6 +116,14 @@ pub State is saved_state.Stored {
     )
     proved require kept_seniority
 
+    kept_few_children =
+      tx.keeps_rule("a family's children are limited", few_children(before, after))
+    proved require kept_few_children
+
+    kept_few_invitations =
+      tx.keeps_rule("a family's invitations are limited", few_invitations(before, after))
+    proved require kept_few_invitations
+
     tx.guard_rule("an invitation goes with its sender", senders_are_parents(before, after))
 
     // Disabling someone withdraws their invitations, but an earlier release may have left some.

@@ -179,3 +179,35 @@ test "nobody gets in by an invitation whose sender is disabled" {
   saved_state.run_rules(before, after, edit tx)
   expect (tx.broken_rule is none) == (not is_disabled)
 }
+
+test "a family can reach each of its limits, but not pass it" {
+  extra = each(0, 1)
+
+  // The Elms start with no children and no invitations.
+  adds_children = is_allowed("bo", db => {
+    for i in 0..rows.max_children + extra {
+      db.children.put("child {i}", Private("elms", Child { label: "Child" }))
+    }
+  })
+
+  invites = is_allowed("bo", db => {
+    for i in 0..rows.max_invitations + extra {
+      db.invitations.put(("{i}@example.com", "elms"), Invitation { sender_id: "bo" })
+    }
+  })
+
+  expect adds_children == (extra == 0) and invites == (extra == 0)
+}
+
+test "a family that was over a limit before it came in can still rename and remove children" {
+  var before = sample_state(), tx = saved_state.fake_tx("bo", Moment.epoch())
+  for i in 0..rows.max_children + 5 {
+    before.children.put("child {i}", Private("elms", Child { label: "Child" }))
+  }
+
+  var after = copy before
+  after.children.put("child 0", Private("elms", Child { label: "Ash" }))
+  after.remove_child("child 1")
+  saved_state.run_rules(before, after, edit tx)
+  expect tx.broken_rule is none
+}

@@ -93,6 +93,21 @@ fn newcomers_come_last(before: State, after: State) -> Bool {
   })
 }
 
+// These two test only a new row, so a family that's already over a limit can edit what it has.
+fn few_children(before: State, after: State) -> Bool {
+  after.children.all_new_values(
+    before.children,
+    child => child.owner,
+    family_id => after.child_count(family_id) <= rows.max_children,
+  )
+}
+
+fn few_invitations(before: State, after: State) -> Bool {
+  after.invitations.all_changes(before.invitations, ((_, family_id), was, now) => {
+    now is none or was is not none or after.invitation_count(family_id) <= rows.max_invitations
+  })
+}
+
 // ## Invariants
 
 fn children_have_parents(before: State, after: State) -> Bool {
