@@ -38,6 +38,7 @@ Books:
 - A hill bridges a chapter that was skipped or has no median, and doesn't dip there.
 - A chapter that has a report can be renamed or moved, but not removed.
 - A book that a child has started can't be deleted. It can be retired, and then nobody new can start it, while those who have started carry on.
+- A family can have up to 30 children and 20 open invitations. One that already has more keeps them, but can't add another.
 - Two children in a family can't have the same label.
 - A finish date counts from today, at the study days a week that the family chose for that book, with no holidays.
 - An account is in one family at a time. To accept an invitation, a parent first has to leave any family that they share, or remove the children that they added alone.

@@ -20,6 +20,10 @@ export mutation add(user: User, edit db: State, edit tx: Tx, label: Label) -> Te
   id = tx.new_id()
   check_label_is_free(db, user, id, label)
   family_id = db.family_or_new(edit tx)
+  if db.child_count(family_id) >= rows.max_children {
+    fail calls.invalid("A family can have up to {rows.max_children} children.")
+  }
+
   db.children.insert(id, Private(family_id, rows.Child { label }))
   id
 }

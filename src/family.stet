@@ -44,7 +44,12 @@ export mutation invite(user: User, edit db: State, edit tx: Tx, to: Email) {
   }
 
   family_id = db.family_or_new(edit tx)
-  db.invitations.put((address, family_id), rows.Invitation { sender_id: user.id })
+  key: rows.InvitationKey = (address, family_id)
+  if not db.invitations.has(key) and db.invitation_count(family_id) >= rows.max_invitations {
+    fail calls.invalid("A family can have up to {rows.max_invitations} open invitations.")
+  }
+
+  db.invitations.put(key, rows.Invitation { sender_id: user.id })
 }
 
 export mutation withdraw(user: User, edit db: State, address: Text) {
