@@ -1,0 +1,81 @@
+// What all the page's dialogs have in common. Add a row for each new one that has a form.
+import test_tabs { BrowserTab, css }
+import server/scenarios
+import ./account { signed_in }
+import ./fixtures { climber, list_book }
+import ./main { play }
+
+with scenarios, test_tabs
+
+table Form   | field: Str                   | entry: Str {
+  new_book   | "Title"                      | "Latin"
+  new_member | "Their name"                 | "Di"
+  new_child  | "Label"                      | "Ash"
+  new_label  | "Label"                      | "Robin"
+  new_climb  | "How often"                  | "2 days a week"
+  report     | "Study days that Wren spent" | "12"
+}
+
+fn open_form(tab: BrowserTab, form: Form) {
+  clicks: List<Str> = match form {
+    :new_book => ["Books", "Add a book"]
+    :new_member => ["People", "Invite someone"]
+    :new_child => ["Add a child"]
+    :new_label => ["More for Wren", "Change label"]
+    :new_climb => ["Start a book for Wren"]
+    :report => ["Algebra", "Report chapter 1"]
+  }
+
+  for target in clicks { tab.click(target) }
+}
+
+type WayOut = escape | click_outside
+
+fn dismiss(tab: BrowserTab, way: WayOut) {
+  match way {
+    :escape => tab.press("escape")
+    :click_outside => {
+      tab.point_at(css(".form-dialog"), -40.0, 20.0)
+      tab.pointer_down()
+      tab.pointer_up()
+    }
+  }
+}
+
+fn home_tab() -> BrowserTab {
+  admin = signed_in("admin")
+  _ = climber(admin, "Wren", list_book(admin, "Algebra", ["Sets"]), "")
+  _ = list_book(admin, "Botany", ["Seeds"])
+  admin.open_tab("/")
+}
+
+fn is_open(tab: BrowserTab) -> Bool { tab.count(css(".form-dialog")) == 1 }
+
+test "what's entered in a dialog goes only if the person says so" {
+  (form, way) = (Form.all[each(0..Form.all.size)], each(WayOut.escape, :click_outside))
+  play(() => {
+    tab = home_tab()
+    open_form(tab, form)
+    tab.type(form.field, form.entry)
+    entered = tab.value(form.field)
+    dismiss(tab, way)
+    expect is_open(tab)
+    tab.click("Keep editing")
+    expect tab.value(form.field) == entered
+
+    dismiss(tab, way)
+    tab.click("Discard")
+    expect not is_open(tab)
+  })
+}
+
+test "a dialog that has nothing entered in it closes at once" {
+  (form, way) = (Form.all[each(0..Form.all.size)], each(WayOut.escape, :click_outside))
+  play(() => {
+    tab = home_tab()
+    open_form(tab, form)
+    expect is_open(tab)
+    dismiss(tab, way)
+    expect not is_open(tab)
+  })
+}
