@@ -44,5 +44,6 @@ Books:
 - An account is in one family at a time. To accept an invitation, a parent first has to leave any family that they share, or remove the children that they added alone.
 - A parent can leave a family that has another parent, and can remove a parent who joined after them, whatever the server's clock said at the time. The children stay, and the invitations that the leaver sent are withdrawn.
 - An invitation to a family isn't mailed. It shows when the person with that address signs in, and its sender isn't told whether the address is a member's.
+- Escape, or a click outside a dialog, asks before it discards what was entered there. Cancel doesn't ask.
 - Members can change their own name, but not their address. An invitation to a family shows both.
 - A disabled parent stays in their family, and their reports stay in the medians. The invitations to the family that they sent are withdrawn, and don't come back if they're enabled.

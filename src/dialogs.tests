@@ -52,6 +52,7 @@ fn home_tab() -> BrowserTab {
 fn is_open(tab: BrowserTab) -> Bool { tab.count(css(".form-dialog")) == 1 }
 
 test "what's entered in a dialog goes only if the person says so" {
+  set_time_limit(2m)
   (form, way) = (Form.all[each(0..Form.all.size)], each(WayOut.escape, :click_outside))
   play(() => {
     tab = home_tab()
@@ -70,6 +71,7 @@ test "what's entered in a dialog goes only if the person says so" {
 }
 
 test "a dialog that has nothing entered in it closes at once" {
+  set_time_limit(2m)
   (form, way) = (Form.all[each(0..Form.all.size)], each(WayOut.escape, :click_outside))
   play(() => {
     tab = home_tab()

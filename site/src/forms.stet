@@ -6,7 +6,23 @@ import widgets/dialog
 pub view Field(label: Str, ...input) {<div><label>{label} <input .../></label></div>}
 
 pub view FormDialog(title: Str, on.close, children: view()) {
-  <dialog.Dialog class="form-dialog" aria-label={title} on.close={on.close()}>
+  var has_entries = false
+
+  // Escape and a click outside are easy to do by mistake, so unlike Cancel they ask first.
+  action dismiss() {
+    skip if running
+
+    if not @has_entries or await dialog.confirm(
+      "Discard what you've entered?",
+      accept: "Discard",
+      decline: "Keep editing",
+      is_destructive: true,
+    ) {
+      await on.close()
+    }
+  }
+
+  <dialog.Dialog class="form-dialog" aria-label={title} on.input={@has_entries = true} on.close={dismiss()}>
     <h2>{title}</h2>
     children()
   </dialog.Dialog>
