@@ -187,6 +187,24 @@ test "a parent corrects a report, takes one back and plans a skip" with test_tab
   })
 }
 
+test "both report forms warn that a child's days can show even beside others'" with test_tabs {
+  play(() => {
+    book = list_book(signed_in("admin"), "Algebra", ["Sets", "Lines"])
+    (ann, bo) = (joined("ann"), joined("bo"))
+    (wren, kit) = (climber(ann, "Wren", book, "6"), climber(bo, "Kit", book, "4"))
+
+    // Wren's isn't the only report, and yet Bo is sent just what it says.
+    expect bo.send(Server.progress.one(kit.child_id, book.id)).stages[0].others
+      == Figures { median: 60, finished: 1, skipped: 0 }
+
+    tab = ann.open_tab(wren.address())
+    warning = "may work out your child's days"
+    expect tab.has_text(css(".next-chapter"), warning)
+    tab.click("Change chapter 1")
+    expect tab.has_text(css(".form-dialog"), warning)
+  })
+}
+
 test "one press reports one chapter, whatever the network or the finger does" with test_tabs {
   play(() => {
     coop = small_coop()
