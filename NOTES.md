@@ -1,7 +1,7 @@
 # Notes
 
 ## Open questions
-- **Should a median be hidden until several children have finished the chapter?** Today it shows from the first report, with the count beside it, since a small cooperative would otherwise see nothing. No label goes with it, but a member who knows who else uses a book can work out that child's days, and from them guess at a forecast. The report form says that a lone report shows.
+- **Should a median be hidden until several children have finished the chapter?** Today it shows from the first report, with the count beside it, since a small cooperative would otherwise see nothing. That falls short of a forecast being visible only to its family. No label goes with a median, but if just two children use a book, each family is shown the other's exact days, and can work out their exact forecast. In a larger group, a member can read off every report by adding made-up children, and can bend the medians in the same way. Hiding a median until there are five reports, say, would stop the first, but not a member who makes up the five. The report form warns that days can be worked out.
 - **Are brothers and sisters part of "everyone else"?** Today they are. Only the child's own reports are left out.
 - **What does a chapter cost if nobody else has finished it?** Today it's taken to be as long as the book's middle chapter, and is marked as a guess. Leaving it out would count it as zero days.
 - **Should a removed child's reports stay in the medians?** Today they're deleted with the child. A family that only wants to stop a book can set it aside, which keeps them.

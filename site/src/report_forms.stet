@@ -7,7 +7,7 @@ import ../../src/reports { Entry }
 import ./forms { Field, FormDialog }
 import ./outlook
 
-const what_others_see = "Others see only the chapter's median, with no label. If yours is the only report, that's your number."
+const what_others_see = "Others see the chapter's median, and never a label. From that they may work out your child's days, especially if few have reported."
 
 fn entry_for(progress: Progress, stage: Stage) -> Entry {
   Entry {
