@@ -12,17 +12,23 @@ pub view FormDialog(title: Str, on.close, children: view()) {
   action dismiss() {
     skip if running
 
-    if not @has_entries or await dialog.confirm(
-      "Discard what you've entered?",
-      accept: "Discard",
-      decline: "Keep editing",
-      is_destructive: true,
-    ) {
+    if not @has_entries
+        or await dialog.confirm(
+          "Discard what you've entered?",
+          accept: "Discard",
+          decline: "Keep editing",
+          is_destructive: true,
+        ) {
       await on.close()
     }
   }
 
-  <dialog.Dialog class="form-dialog" aria-label={title} on.input={@has_entries = true} on.close={dismiss()}>
+  <dialog.Dialog
+    class="form-dialog"
+    aria-label={title}
+    on.input={@has_entries = true}
+    on.close={dismiss()}
+  >
     <h2>{title}</h2>
     children()
   </dialog.Dialog>
