@@ -4,7 +4,7 @@ import unicode
 import server/backend { Tx, User }
 import server/private_rows { Private }
 import ./access
-import ./rows { Parent }
+import ./rows
 import ./state { State }
 
 pub type Label = rows.Label
@@ -36,6 +36,20 @@ export mutation rename(user: User, edit db: State, id: Text, change: Edit<Label>
 }
 
 export mutation remove(user: User, edit db: State, seen: Seen<Child>) {
+  // Their brothers and sisters keep their places, their books and their reports.
+  claim if succeeds {
+    db.children.row(seen.value.id) is none
+      and db.children.differs_only_at(old db.children, seen.value.id)
+  }
+
+  claim every key: rows.ClimbKey {
+    if key.0 != seen.value.id { identical(db.climbs.row(key), (old db).climbs.row(key)) }
+  }
+
+  claim every key: rows.ReportKey {
+    if key.0 != seen.value.id { identical(db.reports.row(key), (old db).reports.row(key)) }
+  }
+
   id = seen.value.id
   seen.check_unchanged(Child { id, label: access.child(db, user, id).label })
   db.remove_child(id)

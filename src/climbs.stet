@@ -4,7 +4,7 @@ import server/backend { User }
 import server/private_rows { Private }
 import ../share/study_days { DaysAWeek }
 import ./access
-import ./rows { Climb }
+import ./rows { Climb, ClimbKey, ReportKey }
 import ./state { State }
 
 export mutation start(
@@ -14,6 +14,10 @@ export mutation start(
   book_id: Text,
   days_a_week: DaysAWeek,
 ) {
+  claim if succeeds {
+    has_saved(old db, db, (child_id, book_id), Climb { days_a_week, is_set_aside: false })
+  }
+
   child = access.child(db, user, child_id)
   if access.book(db, book_id).is_retired {
     fail calls.invalid("That book has been retired, so it can't be started.")
@@ -33,6 +37,10 @@ export mutation set_days_a_week(
   book_id: Text,
   days_a_week: DaysAWeek,
 ) {
+  claim if succeeds and saved_plan(old db, (child_id, book_id)) is some(was) {
+    has_saved(old db, db, (child_id, book_id), Climb { ..was, days_a_week })
+  }
+
   climb = access.climb(db, user, child_id, book_id)
   save(user, edit db, child_id, book_id, Climb { ..climb, days_a_week })
 }
@@ -44,6 +52,10 @@ export mutation set_aside(
   book_id: Text,
   is_set_aside: Bool,
 ) {
+  claim if succeeds and saved_plan(old db, (child_id, book_id)) is some(was) {
+    has_saved(old db, db, (child_id, book_id), Climb { ..was, is_set_aside })
+  }
+
   climb = access.climb(db, user, child_id, book_id)
   save(user, edit db, child_id, book_id, Climb { ..climb, is_set_aside })
 }
@@ -56,6 +68,18 @@ export mutation remove(
   book_id: Text,
   report_count: Seen<Int>,
 ) {
+  // The child keeps their other books and those books' reports, and so does everyone else.
+  claim if succeeds {
+    db.climbs.row((child_id, book_id)) is none
+      and db.climbs.differs_only_at(old db.climbs, (child_id, book_id))
+  }
+
+  claim every key: ReportKey {
+    if key.0 != child_id or key.1 != book_id {
+      identical(db.reports.row(key), (old db).reports.row(key))
+    }
+  }
+
   _ = access.climb(db, user, child_id, book_id)
   report_count.check_unchanged(db.reports.count_under((child_id, book_id)))
   db.remove_climb(child_id, book_id)
@@ -63,4 +87,15 @@ export mutation remove(
 
 fn save(user: User, edit db: State, child_id: Str, book_id: Str, climb: Climb) {
   db.climbs.put((child_id, book_id), Private(access.family_id(db, user), climb))
+}
+
+// ## What the claims mean
+
+spec fn saved_plan(db: State, key: ClimbKey) -> Climb? { access.inside(try db.climbs.row(key)) }
+
+// Whether that climb now has this plan, and no other plan or any report has changed.
+spec fn has_saved(before: State, after: State, key: ClimbKey, plan: Climb) -> Bool {
+  saved_plan(after, key) == plan
+    and after.climbs.differs_only_at(before.climbs, key)
+    and identical(after.reports, before.reports)
 }
