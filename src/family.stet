@@ -53,6 +53,11 @@ export mutation invite(user: User, edit db: State, edit tx: Tx, to: Email) {
 }
 
 export mutation withdraw(user: User, edit db: State, address: Text) {
+  claim if succeeds {
+    (old db).parents.row(user.id) is some(parent)
+      and ends_only(old db, db, (address, parent.family_id))
+  }
+
   key: rows.InvitationKey = (address, access.family_id(db, user))
   if not db.invitations.has(key) {
     fail calls.not_found("That invitation has already been answered or withdrawn.")
@@ -62,6 +67,12 @@ export mutation withdraw(user: User, edit db: State, address: Text) {
 }
 
 export mutation accept(user: User, edit db: State, edit tx: Tx, family_id: Text) {
+  // If the invitation stayed open, a parent who was removed could come back by it.
+  claim if succeeds {
+    (old db).profiles.row(user.id) is some(profile)
+      and db.invitations.row((profile.address, family_id)) is none
+  }
+
   key = access.invitation_key(db, user, family_id)
   if db.family_of(user.id) is some(previous) {
     if db.parent_count(previous) > 1 {
@@ -81,6 +92,11 @@ export mutation accept(user: User, edit db: State, edit tx: Tx, family_id: Text)
 }
 
 export mutation decline(user: User, edit db: State, family_id: Text) {
+  claim if succeeds {
+    (old db).profiles.row(user.id) is some(profile)
+      and ends_only(old db, db, (profile.address, family_id))
+  }
+
   db.invitations.remove(access.invitation_key(db, user, family_id))
 }
 
@@ -91,4 +107,11 @@ export mutation remove_parent(user: User, edit db: State, edit tx: Tx, id: Text)
 
   // The server keeps its replies for calls that are sent again, and those may have a label.
   tx.withhold_stored_responses(id)
+}
+
+// ## What the claims mean
+
+// Whether that invitation has gone, and no other has changed.
+spec fn ends_only(before: State, after: State, key: rows.InvitationKey) -> Bool {
+  after.invitations.row(key) is none and after.invitations.differs_only_at(before.invitations, key)
 }
