@@ -29,7 +29,7 @@ With no chapter to compare yet, a child goes at the group's pace. If no other ch
 That an invitation to a family is from one of its parents, goes when they do, and lets nobody in if they're disabled, is checked on every save, and not proved.
 
 The rest is only tested, by `stet test --scripts`:
-- No reply by any route depends on a label or a plan, for another family, an admin, a visitor, or someone who is only invited, has left or was removed. Each export also keeps two families apart (src/access.tests).
+- No reply by any route depends on a label or a plan, for another family, an admin, a visitor, or someone who is only invited, has left or was removed. Nor does a reply to another family or an admin depend on which of two siblings made a report. Each export also keeps two families apart (src/access.tests).
 - Mutations other than reports accept what they should, and save what was asked. Titles and labels aren't repeated, and lists are in order and have the right titles.
 - Stale screens, lost replies, crashes and races. src/races.tests runs each race about 150 times on the store with `--thorough`. Two more go through the whole server, and try only about a dozen orders.
 - Everything else on the page.

@@ -43,7 +43,7 @@ fn for_everyone() -> List<Exception> {
   ]
 }
 
-// The tests above let a `:shared` route send anything. The next three play a scene twice, changing
+// The tests above let a `:shared` route send anything. The next four play a scene twice, changing
 // only a secret, and fail if any route then sends an outsider something different.
 test "only a coordinator can tell what a member's email address is" with scenarios {
   set_time_limit(5m)
@@ -70,6 +70,29 @@ test "nothing that another family or an admin is sent depends on a child's label
     guess_label_and_plan(bo, wren)
     guess_label_and_plan(admin, wren)
     edit_chapters(admin, book)
+  })
+}
+
+// A label or a plan doesn't move a forecast's days. Whose report it is does, and moves no median.
+test "nothing that another family or an admin is sent depends on which child made a report"
+    with scenarios {
+  set_time_limit(5m)
+  two_worlds.run(play, worlds => {
+    (admin, ann, bo) = (signed_in("admin"), joined("ann"), joined("bo"))
+    book = list_book(admin, "Algebra", ["Sets", "Lines", "Curves"])
+    (wren, ash) = (climber(ann, "Wren", book, "4"), climber(ann, "Ash", book, ""))
+    _ = climber(bo, "Kit", book, "2 3 5")
+    _ = worlds.secretly_either(
+      owner: ann,
+      outsiders: [copy bo, copy admin],
+      () => ann.post_call(Server.reports.finish(wren.seen(1), 9)),
+      () => ann.post_call(Server.reports.finish(ash.seen(1), 9)),
+    )
+
+    guess_label_and_plan(bo, wren)
+    _ = bo.post_call(Server.reports.clear(wren.seen(1, :finished(9))))
+    _ = bo.post_call(Server.climbs.remove(wren.child_id, book.id, Seen.of(2)))
+    admin.send(Server.catalog.move_chapter(book.id, book.chapters[1].id, book.chapters[0].id))
   })
 }
 
