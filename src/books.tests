@@ -1,6 +1,7 @@
 import test_tabs { css }
 import server/scenarios
 import ./account { signed_in }
+import ./catalog
 import ./fixtures { climber, list_book, small_coop }
 import ./main { play }
 
@@ -57,5 +58,15 @@ test "the slowest of several steep chapters is flagged, and sorts last" with tes
     tab.click(css(".chapters th:nth-child(2) button"))
     expect tab.texts(css(".chapters td:nth-child(2)"))
       == ["2 days", "3 days", "4 days", "9 days", "20 days"]
+  })
+}
+
+test "the shelf is in the order of its titles, with the retired books last" {
+  play(() => {
+    admin = signed_in("admin")
+    ids = ["Latin", "Algebra", "Botany"].map(title => list_book(admin, title, ["One"]).id)
+    admin.send(Server.catalog.set_retired(ids[1], true))
+    expect admin.send(Server.books.shelf()).map(it => it.details.title)
+      == ["Botany", "Latin", "Algebra"]
   })
 }

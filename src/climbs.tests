@@ -2,7 +2,7 @@ import test_tabs { css, wait }
 import server/scenarios
 import ./books
 import ./children
-import ./fixtures { list_book, small_coop, start_book }
+import ./fixtures { climber, list_book, small_coop, start_book }
 import ./main { play }
 
 with scenarios
@@ -20,6 +20,19 @@ test "each child's cards have their own books and forecasts" with test_tabs {
     other = coop.bo.open_tab("/")
     expect other.texts(css(".child :is(h2, h3, strong)"))
       == ["Kit", "Algebra", "All done", "Pip", "Algebra", "8 study days to go"]
+  })
+}
+
+test "a card warns of the nearest steep chapter, and not the steepest" with test_tabs {
+  play(() => {
+    coop = small_coop()
+    book = list_book(coop.admin, "Botany", ["Seeds", "Roots", "Stems", "Leaves", "Fruit"])
+    _ = climber(coop.bo, "Fern", book, "2 9 3 20 4")
+    _ = climber(coop.admin, "Ash", book, "")
+    tab = coop.admin.open_tab("/")
+    expect tab.texts(css(".whats-next p")) == ["Next: 1. Seeds", "Steep ahead: Roots"]
+    tab.click("Botany")
+    expect tab.texts(css(".hard-climbs small")) == ["2 study days away", "14 study days away"]
   })
 }
 
