@@ -3,8 +3,10 @@
 ## Open questions
 - **Should a median be hidden until several children have finished the chapter?** Today it shows from the first report, with the count beside it, since a small cooperative would otherwise see nothing. That falls short of a forecast being visible only to its family. No label goes with a median, but if just two children use a book, each family is shown the other's exact days, and can work out their exact forecast. In a larger group, a member can read off every report by adding made-up children, and can bend the medians in the same way. Hiding a median until there are five reports, say, would stop the first, but not a member who makes up the five. The report form warns that days can be worked out.
 - **Are brothers and sisters part of "everyone else"?** Today they are. Only the child's own reports are left out.
-- **What does a chapter cost if nobody else has finished it?** Today it's taken to be as long as the book's middle chapter, and is marked as a guess. Leaving it out would count it as zero days.
+- **What does a chapter cost if nobody else has finished it?** Today it's taken to be as long as the book's middle chapter, and is marked as a guess. Leaving it out would count it as zero days. The middle chapter is rounded down to a tenth of a day, so that the table's rows add up to the forecast. That can leave each guess 0.05 days short, which at worst gives 241 days for 200 lessons where exact figures give 250. The alternative is to count in twentieths of a day.
 - **Should a removed child's reports stay in the medians?** Today they're deleted with the child. A family that only wants to stop a book can set it aside, which keeps them.
+- **Should only a family's first parent be able to invite?** Today any of its parents can, and those whom they brought in stay when they're removed. So two newcomers who keep inviting each other back can stay in until a coordinator disables them. The family's screen also lists parents by the names that they chose, with no address. Letting only the first parent invite would close that, but a family would then depend on that one account.
+- **May a parent leave if the only other parent is disabled?** Today they can, and the family's screen doesn't show who is disabled. Nobody can then reach the children until that parent is enabled. The alternative is to refuse.
 
 ## Rules that always hold
 Who may see and do what:

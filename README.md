@@ -16,7 +16,7 @@ With no chapter to compare yet, a child goes at the group's pace. If no other ch
 ## What's proved, and what's tested
 `stet prove` proves these for all inputs. It takes Stet's store and sign-in on trust, and says nothing of a call that panics.
 - **Medians** (src/medians.stet). A chapter's figure is the median of its finished reports. Adding a skip doesn't move it, and adding a child's own report doesn't move the figures that they're judged by. Steep and gentle are just as above, so a chapter that's longer than a steep one is steep too.
-- **Forecasts** (src/forecast.stet). A pace adds up just the chapters that both the child and someone else finished, so a skip doesn't move it. A chapter that nobody else has finished is guessed at the middle chapter. The days left are the unreported chapters, stretched by the pace and rounded up, and are zero only when none is left. The days until a chapter are worked out in the same way, and are never more than the days left. A chapter's own estimate is the nearest tenth of a day that isn't zero.
+- **Forecasts** (src/forecast.stet). A pace adds up just the chapters that both the child and someone else finished, so a skip doesn't move it. A chapter that nobody else has finished is guessed at the middle chapter, rounded down to a tenth of a day. The days left are the unreported chapters, stretched by the pace and rounded up, and are zero only when none is left. The days until a chapter are worked out in the same way, and are never more than the days left. A chapter's own estimate is the nearest tenth of a day that isn't zero.
 - **What's served** (src/progress.stet, src/books.stet). A parent gets the forecast for each book that their family's children have started, and for no other. Each is built by those sums from that child's saved reports, and from the medians of all the other saved reports of the same chapters. The medians on the shelf are from all of them.
 - **Reporting** (src/reports.stet). A report is accepted exactly when it's for a chapter of a book that the user's own child has started, and nobody has changed it unseen. It's saved as it was given, and no other report changes.
 - **Plans and removals** (src/climbs.stet, src/children.stet). Starting a book, changing its days a week or setting it aside saves just that, and changes no other plan and no report. Removing a child's book leaves every other plan and its reports, and removing a child leaves every other child's. That these calls are accepted when they should be is only tested.
@@ -24,7 +24,7 @@ With no chapter to compare yet, a child goes at the group's pace. If no other ch
 - **Privacy** (src/access.stet, src/privacy.stet). Only two functions can get the right to read a saved child, plan or report. One returns it exactly when the user is a parent in that family, and the other returns a chapter's median and two counts. Changing a label or a plan makes no difference to an outsider's reply or refusal, when they ask for one forecast, one book, their children, their family or their invitations. That doesn't cover timing, or what can be worked out from the medians (see NOTES.md).
 - **Changing** (src/state.stet), for every mutation. Only a coordinator changes a book, and such a change touches no report. Only a family changes its own children, plans and reports, or invites and removes its parents. Nobody joins others' family without an invitation to their address, which is never edited. A parent can't remove one who joined before them, and children always have a parent. No child or invitation is added past a family's limit, as the store's indexes count them. Where a family is begun, the proof rests on a check, made on every call, that its id is new.
 - **Nothing is stranded** (src/valid_state.stet). After every mutation, each plan has its book and its child, and each report has its plan and its chapter, all in one family. The proofs above about plans and reports rest on this. Rows that come from another release or a backup are checked for it when the server starts.
-- **On the page** (site/src/outlook.stet). The hard climbs are just the steep chapters that have no report. The finish date is 7 calendar days on for each week's worth of study days, rounded up, and there's one unless it would be after the year 9999. That the page passes these the right figures, and shows their answers, is only tested.
+- **On the page** (site/src/outlook.stet). The hard climbs are just the steep chapters that have no report. The finish date is 7 calendar days on for each week's worth of study days, rounded up, and there's one unless it would be after the year 9999. That the hard climbs are in order, and that the page passes these the right figures and shows their answers, is only tested.
 
 That an invitation to a family is from one of its parents, goes when they do, and lets nobody in if they're disabled, is checked on every save, and not proved.
 

@@ -1,5 +1,6 @@
 // A child's pace, and the study days that they still need. All of it is in whole numbers, and the
-// total is rounded only once, so that a book of many short lessons doesn't drift.
+// total is rounded up only once, so that a book of many short lessons doesn't drift. A guess for an
+// unknown chapter is the exception, since it's rounded down to a tenth of a day first.
 import ../share/study_days { Height, Outcome }
 import ./medians
 
