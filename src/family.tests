@@ -30,6 +30,17 @@ pub fn own_id(parent: TestClient) -> Text {
   (parent.send(Server.family.ours()).parents.first_where(it => it.is_you) else never).id
 }
 
+// Ann has added Wren, and then invited Bo, who accepted.
+fn ann_and_bo() -> (TestClient, TestClient) {
+  ann = joined("ann")
+  _ = ann.send(Server.children.add("Wren"))
+  (ann, other_parent(ann, "bo"))
+}
+
+fn labels(parent: TestClient) -> List<Text> {
+  parent.send(Server.children.list()).map(it => it.label)
+}
+
 test "a second parent shares the children from when they accept until they're removed" {
   play(() => {
     (coop, cy) = (small_coop(), joined("cy"))
@@ -45,6 +56,19 @@ test "a second parent shares the children from when they accept until they're re
     coop.ann.send(Server.family.remove_parent(own_id(cy)))
     expect cy.send(reading) fails e and e.kind is :not_found
     expect cy.send(accepting) fails e and e.message == "That invitation is no longer open."
+  })
+}
+
+test "a later parent can't invite, so can't let a removed one back in" {
+  play(() => {
+    ((ann, bo), cy) = (ann_and_bo(), joined("cy"))
+    expect bo.send(Server.family.invite(address("cy"))) fails e and e.kind is :forbidden
+    expect cy.send(Server.family.invitations()).is_empty()
+
+    cy.send(Server.family.accept(send_invitation(ann, "cy", cy)))
+    ann.send(Server.family.remove_parent(own_id(bo)))
+    expect cy.send(Server.family.invite(address("bo"))) fails e and e.kind is :forbidden
+    expect bo.send(Server.family.invitations()).is_empty() and labels(bo).is_empty()
   })
 }
 
