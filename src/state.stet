@@ -104,6 +104,12 @@ pub State is saved_state.Stored {
     )
     proved require kept_inviting
 
+    kept_first_inviting = tx.keeps_rule(
+      "only its first parent invites to a family",
+      only_first_parent_invites(before, after, tx.user_id, tx.members),
+    )
+    proved require kept_first_inviting
+
     kept_parents = tx.keeps_rule(
       "only their family removes a parent",
       only_own_parents(before, after, tx.user_id),

@@ -42,6 +42,27 @@ fn is_allowed(user_id: Str, role: Int = 0, make_edit: fn(edit State)) -> Bool {
   tx.broken_rule is none  // It's an Error, whose text() is the rule's message, or else its name.
 }
 
+// Adds a family whose parents have accounts, and joined in that order. Returns their ids by name.
+fn add_firs(
+  edit db: State,
+  edit tx: saved_state.Tx,
+  names: [Str],
+  disabled: Str,
+) -> Map<Text, Text> {
+  var ids = Map<Text, Text>()
+  for place, name in names {
+    id = members.add_account(edit tx, "{name}@example.com", members.no_password(), database).id
+    if name == disabled {
+      members.disable(edit tx, id, members.allowed_by_app(), database)
+    }
+
+    db.parents.insert(id, Parent { family_id: "firs", joined: Moment.epoch() + 1h * place })
+    ids[name] = id
+  }
+
+  ids
+}
+
 test "only a coordinator can set someone else's name" {
   expect is_allowed("ann", db => db.profiles.put("ann", Profile("Ann", "ann@example.com")))
   expect not is_allowed("bo", db => db.profiles.put("ann", Profile("Ann", "ann@example.com")))
@@ -142,6 +163,17 @@ test "only its parents can invite to a family" {
   sent = Invitation { sender_id: "bo" }
   expect is_allowed("bo", db => db.invitations.put(("cy@example.com", "elms"), sent))
   expect not is_allowed("bo", db => db.invitations.put(("cy@example.com", "oaks"), sent))
+}
+
+test "only the earliest parent who isn't disabled can invite" {
+  (sender, disabled) = (each("gus", "hal"), each("gus", "hal", "nobody"))
+  var before = sample_state(), tx = saved_state.fake_tx("nobody", Moment.epoch())
+  ids = add_firs(edit before, edit tx, ["gus", "hal"], disabled)
+  saved_state.act_as(edit tx, ids[sender])
+  var after = copy before
+  after.invitations.put(("cy@example.com", "firs"), Invitation { sender_id: ids[sender] })
+  saved_state.run_rules(before, after, edit tx)
+  expect (tx.broken_rule is none) == (sender == if disabled == "gus" { "hal" } else { "gus" })
 }
 
 test "only their family can remove a parent, and not if its children would have none" {

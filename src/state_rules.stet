@@ -53,6 +53,24 @@ fn only_own_invitations(before: State, after: State, family: Text?) -> Bool {
   )
 }
 
+// This tests only an invitation that's being sent, so one stays open when its sender stops being
+// first.
+fn only_first_parent_invites(
+  before: State,
+  after: State,
+  user_id: Str,
+  accounts: members.Members,
+) -> Bool {
+  after.invitations.all_changes(before.invitations, ((_, family_id), _, sent) => {
+    if sent is none { return true }
+    sender = after.parents.get(user_id) else return false
+    accounts.get(user_id)?.disabled != true
+      and after.parents.all_with_key(it => it.family, family_id).to_list().all(((id, other)) => {
+        sender.joined <= other.joined or accounts.get(id)?.disabled == true
+      })
+  })
+}
+
 // If an invitation outlasted its sender, they could get back in through whoever accepted it.
 fn senders_are_parents(before: State, after: State) -> Bool {
   sent_by_parents = after.invitations.all_changes(before.invitations, ((_, family_id), _, sent) => {
