@@ -5,7 +5,6 @@
 - **Are brothers and sisters part of "everyone else"?** Today they are. Only the child's own reports are left out.
 - **What does a chapter cost if nobody else has finished it?** Today it's taken to be as long as the book's middle chapter, and is marked as a guess. Leaving it out would count it as zero days. The middle chapter is rounded down to a tenth of a day, so that the table's rows add up to the forecast. That can leave each guess 0.05 days short, which at worst gives 241 days for 200 lessons where exact figures give 250. The alternative is to count in twentieths of a day.
 - **Should a removed child's reports stay in the medians?** Today they're deleted with the child. A family that only wants to stop a book can set it aside, which keeps them.
-- **Should only a family's first parent be able to invite?** Today any of its parents can, and those whom they brought in stay when they're removed. So two newcomers who keep inviting each other back can stay in until a coordinator disables them. The family's screen also lists parents by the names that they chose, with no address. Letting only the first parent invite would close that, but a family would then depend on that one account.
 - **May a parent leave if the only other parent is disabled?** Today they can, and the family's screen doesn't show who is disabled. Nobody can then reach the children until that parent is enabled. The alternative is to refuse.
 
 ## Rules that always hold
@@ -17,6 +16,7 @@ Who may see and do what:
 Privacy:
 - A child's label and forecast are visible only to that child's family.
 - Only a child's family can add, change or remove the child, their books or their reports.
+- Only a family's first parent can invite anyone into it. That's the one who joined earliest, among those who are still in the family and aren't disabled.
 - Nobody gets into a family unless one of its parents invited them, and they accepted while that parent was still in it and wasn't disabled.
 - Someone who has left a family, or was removed, is sent nothing more of its children, even if they repeat an old call.
 - A family that has children always has a parent.
@@ -45,6 +45,7 @@ Books:
 - A finish date counts from today, at the study days a week that the family chose for that book, with no holidays.
 - An account is in one family at a time. To accept an invitation, a parent first has to leave any family that they share, or remove the children that they added alone.
 - A parent can leave a family that has another parent, and can remove a parent who joined after them, whatever the server's clock said at the time. The children stay, and the invitations that the leaver sent are withdrawn.
+- Someone who has no family can begin one by inviting. An invitation stays open if its sender stops being the first parent because an earlier one is enabled. Any of the family's parents can withdraw it.
 - An invitation to a family isn't mailed. It shows when the person with that address signs in, and its sender isn't told whether the address is a member's.
 - Escape, or a click outside a dialog, asks before it discards what was entered there. Cancel doesn't ask.
 - Members can change their own name, but not their address. An invitation to a family shows both.

@@ -2,6 +2,7 @@
 // test the user themselves.
 import calls
 import server/backend { User }
+import server/members { Members }
 import server/private_rows { Private }
 import ../share/study_days { Outcome }
 import ./medians { Figures, Report }
@@ -34,6 +35,13 @@ pub fn parent_ids(db: State, user: User) -> List<Text> {
   family = db.family_of(user.id) else return [user.id]
   parents = db.parents.all_with_key(it => it.family, family).to_list()
   parents.sorted_by(((_, parent)) => parent.joined).map(((id, _)) => id)
+}
+
+pub fn is_disabled(accounts: Members, id: Str) -> Bool { accounts.get(id)?.disabled == true }
+
+// The one parent who may invite. If later ones could, they could let a removed parent back in.
+pub fn first_parent(db: State, accounts: Members, user: User) -> Text? {
+  parent_ids(db, user).first_where(id => not is_disabled(accounts, id))
 }
 
 // Returns why the user may not take this parent out of their family, or none if they may.

@@ -38,6 +38,10 @@ export query invitations(user: User, db: State) -> List<Invitation> {
 
 // This works whether or not the address has an account, so it can't be used to look for members.
 export mutation invite(user: User, edit db: State, edit tx: Tx, to: Email) {
+  if access.first_parent(db, tx.members, user) != user.id {
+    fail calls.forbidden("Only your family's first parent can invite someone.")
+  }
+
   address = rows.address_key("{to}")
   if access.parent_ids(db, user).any(id => db.address_of(id) == address) {
     fail calls.invalid("They're already in your family.", field: "to")

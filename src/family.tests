@@ -37,6 +37,19 @@ fn ann_and_bo() -> (TestClient, TestClient) {
   (ann, other_parent(ann, "bo"))
 }
 
+fn set_disabled(id: Str, is_disabled: Bool) {
+  signed_in("admin").send(Server.people.set_disabled(id, is_disabled))
+}
+
+// Disables Ann for long enough that the next parent can invite. Returns her, signed in again.
+fn while_disabled(ann: TestClient, meanwhile: fn()) -> TestClient {
+  id = own_id(ann)
+  set_disabled(id, true)
+  meanwhile()
+  set_disabled(id, false)
+  signed_in("ann")
+}
+
 fn labels(parent: TestClient) -> List<Text> {
   parent.send(Server.children.list()).map(it => it.label)
 }
@@ -72,11 +85,29 @@ test "a later parent can't invite, so can't let a removed one back in" {
   })
 }
 
+test "the right to invite passes on while the first parent is disabled, and when they leave" {
+  play(() => {
+    ((earlier_ann, bo), cy) = (ann_and_bo(), joined("cy"))
+    ann = while_disabled(earlier_ann, () => bo.send(Server.family.invite(address("cy"))))
+    inviting = Server.family.invite(address("di"))
+    expect bo.send(inviting) fails e and e.kind is :forbidden
+    ann.send(inviting)
+    cy.send(Server.family.accept(cy.send(Server.family.invitations())[0].family_id))
+    expect labels(cy) == ["Wren"]
+
+    ann.send(Server.family.remove_parent(own_id(ann)))
+    bo.send(inviting)
+    expect cy.send(inviting) fails e and e.kind is :forbidden
+    cy.send(Server.family.withdraw("di@example.com"))
+  })
+}
+
 test "an invitation is only for its address, and goes with its sender" {
   play(() => {
-    (ann, di, stranger) = (joined("ann"), joined("di"), signed_in("admin"))
-    cy = other_parent(ann, "cy")
-    accepting = Server.family.accept(send_invitation(cy, "di", di))
+    (earlier_ann, di, stranger) = (joined("ann"), joined("di"), signed_in("admin"))
+    cy = other_parent(earlier_ann, "cy")
+    ann = while_disabled(earlier_ann, () => cy.send(Server.family.invite(address("di"))))
+    accepting = Server.family.accept(di.send(Server.family.invitations())[0].family_id)
     expect stranger.send(accepting) fails e and e.kind is :not_found
     ann.send(Server.family.remove_parent(own_id(cy)))
     expect di.send(accepting) fails e and e.kind is :not_found
@@ -85,12 +116,14 @@ test "an invitation is only for its address, and goes with its sender" {
 
 test "disabling a parent withdraws their invitations for good, and nobody else's" {
   play(() => {
-    (admin, ann, di) = (signed_in("admin"), joined("ann"), joined("di"))
-    cy = other_parent(ann, "cy")
+    (earlier_ann, di) = (joined("ann"), joined("di"))
+    cy = other_parent(earlier_ann, "cy")
+    ann = while_disabled(earlier_ann, () => cy.send(Server.family.invite(address("di"))))
     ann.send(Server.family.invite(address("ed")))
-    (cy_id, accepting) = (own_id(cy), Server.family.accept(send_invitation(cy, "di", di)))
+    cy_id = own_id(cy)
+    accepting = Server.family.accept(di.send(Server.family.invitations())[0].family_id)
     for is_disabled in [true, false] {
-      admin.send(Server.people.set_disabled(cy_id, is_disabled))
+      set_disabled(cy_id, is_disabled)
       expect di.send(accepting) fails e and e.message == "That invitation is no longer open."
       expect ann.send(Server.family.ours()).invited == ["ed@example.com"]
     }
@@ -101,12 +134,15 @@ test "disabling a parent withdraws their invitations for good, and nobody else's
 
 test "a parent can leave no more than 20 invitations open, and can then still be removed" {
   play(() => {
-    ann = joined("ann")
-    cy = other_parent(ann, "cy")
-    for i in 0..20 { cy.send(Server.family.invite(address("friend{i}"))) }
-    expect cy.send(Server.family.invite(address("di"))) fails e
-      and e.message == "A family can have up to 20 open invitations."
-    cy.send(Server.family.invite(address("friend0")))
+    earlier_ann = joined("ann")
+    cy = other_parent(earlier_ann, "cy")
+    ann = while_disabled(earlier_ann, () => {
+      for i in 0..20 { cy.send(Server.family.invite(address("friend{i}"))) }
+      expect cy.send(Server.family.invite(address("di"))) fails e
+        and e.message == "A family can have up to 20 open invitations."
+      cy.send(Server.family.invite(address("friend0")))
+    })
+
     joined("bo").send(Server.family.invite(address("di")))
 
     ann.send(Server.family.remove_parent(own_id(cy)))

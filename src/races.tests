@@ -39,7 +39,7 @@ fn is_saved(name: Str, mutate: Mutation) -> Bool {
 
 data Ids { family: Text, wren: Text }
 
-// Ann and Bo are Wren's parents, and Bo has invited Cy.
+// Ann and Bo are Wren's parents, and Ann has invited Cy.
 fn start_family() -> Ids {
   for name in ["ann", "bo", "cy"] {
     expect is_saved(
@@ -56,7 +56,10 @@ fn start_family() -> Ids {
     (ann, db, tx) => family.invite(ann, edit db, edit tx, family.address("bo")),
   )
   expect is_saved("bo", (bo, db, tx) => family.accept(bo, edit db, edit tx, ids.family))
-  expect is_saved("bo", (bo, db, tx) => family.invite(bo, edit db, edit tx, family.address("cy")))
+  expect is_saved(
+    "ann",
+    (ann, db, tx) => family.invite(ann, edit db, edit tx, family.address("cy")),
+  )
   ids
 }
 
@@ -78,7 +81,7 @@ test "if three parents leave at once, just one of them stays with the children" 
 
 test "if an invitation is accepted as it's withdrawn, just one of those happens" {
   ids = start_family()
-  saved = simulate(only: [], () => cores.map(["cy", "ann"], name => {
+  saved = simulate(only: [], () => cores.map(["cy", "bo"], name => {
     is_saved(name, (user, db, tx) => if name == "cy" {
       family.accept(user, edit db, edit tx, ids.family)
     } else {
