@@ -45,8 +45,8 @@ Books:
 - A finish date counts from today, at the study days a week that the family chose for that book, with no holidays.
 - An account is in one family at a time. To accept an invitation, a parent first has to leave any family that they share, or remove the children that they added alone.
 - A parent can leave a family that has another parent, and can remove a parent who joined after them, whatever the server's clock said at the time. The children stay, and the invitations that the leaver sent are withdrawn.
-- Someone who has no family can begin one by inviting. An invitation stays open if its sender stops being the first parent because an earlier one is enabled. Any of the family's parents can withdraw it.
+- A parent who can't invite is shown whom to ask. Someone who has no family can begin one by inviting. An invitation stays open if its sender stops being the first parent because an earlier one is enabled. Any of the family's parents can withdraw it.
 - An invitation to a family isn't mailed. It shows when the person with that address signs in, and its sender isn't told whether the address is a member's.
 - Escape, or a click outside a dialog, asks before it discards what was entered there. Cancel doesn't ask.
-- Members can change their own name, but not their address. An invitation to a family shows both.
+- Members can change their own name, but not their address. An invitation to a family shows both, and so does the family's list of parents.
 - A disabled parent stays in their family, and their reports stay in the medians. The invitations to the family that they sent are withdrawn, and don't come back if they're enabled.

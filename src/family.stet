@@ -2,24 +2,38 @@
 import calls
 import email { Email }
 import server/backend { Tx, User }
+import server/members { Members }
 import ./access
 import ./account
-import ./state { State }
+import ./state { database, State }
 import ./rows
 
-pub data Parent { key id: Text, name: Text, is_you: Bool, may_remove: Bool }
+// Anyone can take any name, so it's the address that shows who a parent or a sender is.
+pub data Parent {
+  key id: Text,
+  name: Text,
+  address: Text,
+  is_you: Bool,
+  may_invite: Bool,
+  may_remove: Bool,
+}
 
 // `invited` has the addresses of those who haven't answered yet.
 pub data Family { parents: List<Parent>, invited: List<Text> }
 
-// Anyone can take any name, so it's the sender's address that shows who is asking.
 pub data Invitation { key family_id: Text, sender: Text, sender_address: Text }
 
-export query ours(user: User, db: State) -> Family {
+// A query that takes `db` can't read the accounts, which say who is disabled.
+export query ours(user: User) -> Family { shown(user, database.state(), database.members()) }
+
+pub fn shown(user: User, db: State, accounts: Members) -> Family {
+  first_id = access.first_parent(db, accounts, user)
   parents = access.parent_ids(db, user).map(id => Parent {
     id,
     name: account.name_of(db, id),
+    address: db.address_of(id) else panic("a parent has a profile"),
     is_you: id == user.id,
+    may_invite: id == first_id,
     may_remove: access.removal_refusal(db, user, id) is none,
   })
 

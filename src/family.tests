@@ -256,6 +256,38 @@ test "an invitation waits for a new member, who joins and later leaves" with tes
   })
 }
 
+test "each parent sees everyone's address, and either the form or whom to ask" with test_tabs {
+  play(() => {
+    (ann, bo) = ann_and_bo()
+    cy = other_parent(ann, "cy")
+    _ = cy.send(Server.account.rename(calls.Edit.of("cy", "bo")))
+    for place, parent in [ann, bo, cy] {
+      tab = parent.open_tab("/family")
+      expect tab.texts(css(".parents .name")) == ["ann", "bo", "bo"]
+      expect tab.texts(css(".parents .address"))
+        == ["ann@example.com", "bo@example.com", "cy@example.com"]
+      expect tab.is_visible("Invite to our family") == (place == 0)
+      expect tab.screen().contains("Ask ann (ann@example.com).") == (place != 0)
+    }
+  })
+}
+
+test "an open screen follows who is first" with test_tabs {
+  play(() => {
+    (ann, bo) = ann_and_bo()
+    (second, third) = (bo.open_tab("/family"), other_parent(ann, "cy").open_tab("/family"))
+    _ = while_disabled(ann, () => {
+      wait(3s)
+      expect second.is_visible("Invite to our family")
+      expect third.has_text(css(".whom-to-ask"), "Ask bo (bo@example.com).")
+    })
+
+    wait(3s)
+    expect second.has_text(css(".whom-to-ask"), "Ask ann (ann@example.com).")
+    expect not second.is_visible("Invite to our family")
+  })
+}
+
 test "an invitation can be declined or withdrawn, but not sent to oneself" with test_tabs {
   play(() => {
     (ann, cy) = (joined("ann").open_tab("/family"), joined("cy"))

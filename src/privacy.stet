@@ -4,6 +4,7 @@
 // The prover can't compare two runs of `books.shelf` or `progress.all`. Their own claims say what
 // they list, and access.tests compares two runs of every route.
 import server/backend { User }
+import server/members { Members }
 import server/private_rows { Private }
 import ./access
 import ./books
@@ -73,13 +74,13 @@ pub fn no_book_tells(edit db: State, user: User, secret: Secret, id: Text) -> Pr
   proof_only(identical(before, after))
 }
 
-pub fn no_family_tells(edit db: State, user: User, secret: Secret) -> ProofOnly<Bool>
+pub fn no_family_tells(edit db: State, accounts: Members, user: User, secret: Secret) -> ProofOnly<Bool>
     fails nothing {
   claim result
 
-  before = reply(() => family.ours(user, db))
+  before = family.shown(user, db, accounts)
   change_secretly(edit db, user, secret)
-  after = reply(() => family.ours(user, db))
+  after = family.shown(user, db, accounts)
   proof_only(identical(before, after))
 }
 

@@ -35,7 +35,16 @@ view FamilyScreen() at "/family" in Shell {
         }
       </ul>
     </section>
-    <section><h2>"Add a parent"</h2><InviteForm/></section>
+    <section>
+      <h2>"Add a parent"</h2>
+      if @ours.parents.first_where(it => it.may_invite) is some(first) and not first.is_you {
+        <p class="whom-to-ask">
+          "Only your family's first parent can invite someone. Ask {first.name} ({first.address})."
+        </p>
+      } else {
+        <InviteForm/>
+      }
+    </section>
   </div>
 }
 
@@ -56,7 +65,10 @@ view ParentRow(parent: Parent) {
   <li>
     <Avatar name={parent.name}/>
     <div>
-      <span class="name">{parent.name}</span> if parent.is_you { <small>"You"</small> }
+      <span class="name">{parent.name}</span>
+      " "
+      if parent.is_you { <span class="badge">"You"</span> }
+      <small class="address">{parent.address}</small>
     </div>
     if parent.may_remove and parent.is_you {
       <button on.click={remove("Leave this family?", "Leave")}>"Leave the family"</button>
