@@ -217,6 +217,26 @@ test "two parents who have invited each other end up in one family" {
   })
 }
 
+const needed = "You can't leave, since no other parent of your children can sign in."
+
+test "a parent can't leave the children with only a disabled parent" {
+  play(() => {
+    (ann, bo) = ann_and_bo()
+    ann_id = own_id(ann)
+    set_disabled(ann_id, true)
+    leaving = Server.family.remove_parent(own_id(bo))
+    expect bo.send(leaving) fails e and e.message == needed
+    expect labels(bo) == ["Wren"]
+    expect bo.send(Server.family.remove_parent(ann_id)) fails e
+      and e.message == "You can only remove a parent who joined after you."
+
+    cy = other_parent(bo, "cy")
+    bo.send(leaving)
+    expect cy.send(Server.family.remove_parent(own_id(cy))) fails e and e.message == needed
+    expect labels(bo).is_empty() and labels(cy) == ["Wren"]
+  })
+}
+
 test "if both parents leave at once, one of them stays with the children" {
   play(() => {
     ann = joined("ann")
