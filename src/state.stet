@@ -122,6 +122,12 @@ pub State is saved_state.Stored {
     )
     proved require kept_seniority
 
+    kept_reachable = tx.keeps_rule(
+      "a parent goes only if the children keep one who can sign in",
+      children_stay_reachable(before, after, tx.members),
+    )
+    proved require kept_reachable
+
     kept_few_children =
       tx.keeps_rule("a family's children are limited", few_children(before, after))
     proved require kept_few_children

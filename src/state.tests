@@ -181,6 +181,21 @@ test "only their family can remove a parent, and not if its children would have 
   expect not is_allowed("ann", db => db.parents.remove(each("ann", "bo")))
 }
 
+test "a parent can go only if the children keep one who isn't disabled" {
+  (disabled, has_child) = (each("gus", "nobody"), each(true, false))
+  var before = sample_state(), tx = saved_state.fake_tx("nobody", Moment.epoch())
+  ids = add_firs(edit before, edit tx, ["gus", "hal"], disabled)
+  if has_child {
+    before.children.insert("kit", Private("firs", Child { label: "Kit" }))
+  }
+
+  saved_state.act_as(edit tx, ids["hal"])
+  var after = copy before
+  after.remove_parent(ids["hal"])
+  saved_state.run_rules(before, after, edit tx)
+  expect (tx.broken_rule is none) == (disabled == "nobody" or not has_child)
+}
+
 test "a parent can't join ahead of the others, or remove one who came first" {
   early = Parent { family_id: "oaks", joined: Moment.epoch() - 1h }
   expect not is_allowed("di", db => db.parents.put("di", early))

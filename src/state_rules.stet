@@ -111,6 +111,14 @@ fn newcomers_come_last(before: State, after: State) -> Bool {
   })
 }
 
+// This tests only a family that a parent goes from, so a coordinator can disable its last one.
+fn children_stay_reachable(before: State, after: State, accounts: members.Members) -> Bool {
+  after.parents.all_old_rows(before.parents, gone => {
+    staying = after.parents.all_with_key(it => it.family, gone.family_id).keys()
+    after.child_count(gone.family_id) == 0 or staying.any(id => accounts.get(id)?.disabled != true)
+  })
+}
+
 // These two test only a new row, so a family that's already over a limit can edit what it has.
 fn few_children(before: State, after: State) -> Bool {
   after.children.all_new_values(
