@@ -5,7 +5,6 @@
 - **Are brothers and sisters part of "everyone else"?** Today they are. Only the child's own reports are left out.
 - **What does a chapter cost if nobody else has finished it?** Today it's taken to be as long as the book's middle chapter, and is marked as a guess. Leaving it out would count it as zero days. The middle chapter is rounded down to a tenth of a day, so that the table's rows add up to the forecast. That can leave each guess 0.05 days short, which at worst gives 241 days for 200 lessons where exact figures give 250. The alternative is to count in twentieths of a day.
 - **Should a removed child's reports stay in the medians?** Today they're deleted with the child. A family that only wants to stop a book can set it aside, which keeps them.
-- **May a parent leave if the only other parent is disabled?** Today they can, and the family's screen doesn't show who is disabled. Nobody can then reach the children until that parent is enabled. The alternative is to refuse.
 
 ## Rules that always hold
 Who may see and do what:
@@ -20,6 +19,7 @@ Privacy:
 - Nobody gets into a family unless one of its parents invited them, and they accepted while that parent was still in it and wasn't disabled.
 - Someone who has left a family, or was removed, is sent nothing more of its children, even if they repeat an old call.
 - A family that has children always has a parent.
+- No parent, by leaving, leaves children without a parent who can sign in.
 
 Figures:
 - A chapter's height is the median of the study days of the children who finished it.
@@ -44,9 +44,10 @@ Books:
 - Two children in a family can't have the same label.
 - A finish date counts from today, at the study days a week that the family chose for that book, with no holidays.
 - An account is in one family at a time. To accept an invitation, a parent first has to leave any family that they share, or remove the children that they added alone.
-- A parent can leave a family that has another parent, and can remove a parent who joined after them, whatever the server's clock said at the time. The children stay, and the invitations that the leaver sent are withdrawn.
+- A parent can leave a family that has another parent. While it has children, one of the others has to be enabled, or else the parent is refused and told why.
+- A parent can remove a parent who joined after them, whatever the server's clock said at the time. When a parent leaves or is removed, the children stay, and the invitations that the parent sent are withdrawn.
 - A parent who can't invite is shown whom to ask. Someone who has no family can begin one by inviting. An invitation stays open if its sender stops being the first parent because an earlier one is enabled. Any of the family's parents can withdraw it.
 - An invitation to a family isn't mailed. It shows when the person with that address signs in, and its sender isn't told whether the address is a member's.
 - Escape, or a click outside a dialog, asks before it discards what was entered there. Cancel doesn't ask.
 - Members can change their own name, but not their address. An invitation to a family shows both, and so does the family's list of parents.
-- A disabled parent stays in their family, and their reports stay in the medians. The invitations to the family that they sent are withdrawn, and don't come back if they're enabled.
+- A coordinator can disable even a family's last parent. A disabled parent stays in their family and is marked on its screen, and their reports stay in the medians. The invitations to the family that they sent are withdrawn, and don't come back if they're enabled.

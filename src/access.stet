@@ -60,6 +60,22 @@ pub fn removal_refusal(db: State, user: User, parent_id: Str) -> Text? {
   none
 }
 
+// Whether the user's family has children whom nobody could reach without this parent.
+pub fn is_needed(db: State, accounts: Members, user: User, parent_id: Str) -> Bool {
+  claim result
+    == (db.parents.row(user.id) is some(parent)
+      and db.child_count(parent.family_id) > 0
+      and every id: Text {
+        if id != parent_id and db.parents.row(id)?.family_id == parent.family_id {
+          accounts.get(id)?.disabled == true
+        }
+      })
+
+  family = db.family_of(user.id) else return false
+  db.child_count(family) > 0
+    and parent_ids(db, user).all(id => id == parent_id or is_disabled(accounts, id))
+}
+
 pub fn invited_addresses(db: State, user: User) -> List<Text> {
   family = db.family_of(user.id) else return []
   db.invitations.all_with_key(it => it.family, family).keys().map(((address, _)) => address)

@@ -14,6 +14,7 @@ pub data Parent {
   name: Text,
   address: Text,
   is_you: Bool,
+  is_disabled: Bool,
   may_invite: Bool,
   may_remove: Bool,
 }
@@ -33,6 +34,7 @@ pub fn shown(user: User, db: State, accounts: Members) -> Family {
     name: account.name_of(db, id),
     address: db.address_of(id) else panic("a parent has a profile"),
     is_you: id == user.id,
+    is_disabled: access.is_disabled(accounts, id),
     may_invite: id == first_id,
     may_remove: access.removal_refusal(db, user, id) is none,
   })
@@ -121,6 +123,12 @@ export mutation decline(user: User, edit db: State, family_id: Text) {
 // A parent leaves by removing themselves.
 export mutation remove_parent(user: User, edit db: State, edit tx: Tx, id: Text) {
   if access.removal_refusal(db, user, id) is some(reason) { fail calls.forbidden(reason) }
+
+  // This isn't part of `may_remove`, so that the button stays, and whoever presses it is told why.
+  if access.is_needed(db, tx.members, user, id) {
+    fail calls.forbidden("You can't leave, since no other parent of your children can sign in.")
+  }
+
   db.remove_parent(id)
 
   // The server keeps its replies for calls that are sent again, and those may have a label.

@@ -237,6 +237,37 @@ test "a parent can't leave the children with only a disabled parent" {
   })
 }
 
+test "a parent can leave a disabled one once there are no children" {
+  play(() => {
+    (ann, bo) = ann_and_bo()
+    set_disabled(own_id(ann), true)
+    bo.send(Server.children.remove(calls.Seen.of(bo.send(Server.children.list())[0])))
+    bo.send(Server.family.remove_parent(own_id(bo)))
+    expect bo.send(Server.family.ours()).parents.map(it => it.name) == ["bo"]
+  })
+}
+
+test "a coordinator can disable every parent, and the children are there for one who is enabled" {
+  play(() => {
+    (ann, bo) = ann_and_bo()
+    ids = [own_id(ann), own_id(bo)]
+    for id in ids { set_disabled(id, true) }
+    set_disabled(ids[1], false)
+    expect labels(signed_in("bo")) == ["Wren"]
+  })
+}
+
+test "a parent can remove a later one who is disabled" {
+  play(() => {
+    (ann, bo) = ann_and_bo()
+    bo_id = own_id(bo)
+    set_disabled(bo_id, true)
+    expect ann.send(Server.family.remove_parent(own_id(ann))) fails e and e.message == needed
+    ann.send(Server.family.remove_parent(bo_id))
+    expect ann.send(Server.family.ours()).parents.map(it => it.name) == ["ann"]
+  })
+}
+
 test "if both parents leave at once, one of them stays with the children" {
   play(() => {
     ann = joined("ann")
@@ -305,6 +336,24 @@ test "an open screen follows who is first" with test_tabs {
     wait(3s)
     expect second.has_text(css(".whom-to-ask"), "Ask ann (ann@example.com).")
     expect not second.is_visible("Invite to our family")
+  })
+}
+
+test "a disabled parent is marked, and the other is told why they can't leave" with test_tabs {
+  play(() => {
+    (ann, bo) = ann_and_bo()
+    tab = bo.open_tab("/family")
+    expect not tab.is_visible("Disabled")
+    set_disabled(own_id(ann), true)
+    wait(3s)
+    expect tab.texts(css(".parents li:first-child .badge")) == ["Disabled"]
+    expect tab.texts(css(".parents li:last-child .badge")) == ["You"]
+    expect not tab.is_visible("Remove ann")
+    tab.click("Leave the family")
+    tab.click("Leave")
+    expect tab.screen().contains(needed)
+    tab.click("Children")
+    expect tab.texts(css(".child h2")) == ["Wren"]
   })
 }
 

@@ -74,8 +74,12 @@ pub fn no_book_tells(edit db: State, user: User, secret: Secret, id: Text) -> Pr
   proof_only(identical(before, after))
 }
 
-pub fn no_family_tells(edit db: State, accounts: Members, user: User, secret: Secret) -> ProofOnly<Bool>
-    fails nothing {
+pub fn no_family_tells(
+  edit db: State,
+  accounts: Members,
+  user: User,
+  secret: Secret,
+) -> ProofOnly<Bool> fails nothing {
   claim result
 
   before = family.shown(user, db, accounts)

@@ -79,6 +79,29 @@ test "if three parents leave at once, just one of them stays with the children" 
   expect names.map(name => children_of(name).is_empty()) == has_left
 }
 
+test "if two parents leave at once and the third is disabled, just one of them goes" {
+  ids = start_family()
+  third = database.change(rules.no_caller(), (db, tx) => {
+    id = members.add_account(edit tx, "cy@example.com", members.no_password(), database).id
+    saved_state.act_as(edit tx, id)
+    db.profiles.put(id, rows.Profile("cy", "cy@example.com"))
+    id
+  })
+
+  expect is_saved(third, (cy, db, tx) => family.accept(cy, edit db, edit tx, ids.family))
+  database.change(rules.no_caller(), (_, tx) => {
+    members.disable(edit tx, third, members.allowed_by_app(), database)
+  })
+
+  names = ["ann", "bo"]
+  has_left = simulate(only: [], () => cores.map(names, name => {
+    is_saved(name, (user, db, tx) => family.remove_parent(user, edit db, edit tx, name))
+  }))
+
+  expect has_left.count(it => it) == 1
+  expect names.map(name => children_of(name).is_empty()) == has_left
+}
+
 test "if an invitation is accepted as it's withdrawn, just one of those happens" {
   ids = start_family()
   saved = simulate(only: [], () => cores.map(["cy", "bo"], name => {

@@ -68,6 +68,7 @@ view ParentRow(parent: Parent) {
       <span class="name">{parent.name}</span>
       " "
       if parent.is_you { <span class="badge">"You"</span> }
+      if parent.is_disabled { <span class="badge danger">"Disabled"</span> }
       <small class="address">{parent.address}</small>
     </div>
     if parent.may_remove and parent.is_you {
