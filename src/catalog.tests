@@ -85,6 +85,30 @@ test "a book is listed once, but another edition is another book" {
   })
 }
 
+const saxon = BookDetails { title: "Saxon Math 5/4", subject: :math, edition: "3rd edition" }
+
+test "a book isn't listed again with two spaces or a no-break space" {
+  play(() => {
+    admin = signed_in("admin")
+    _ = admin.send(Server.catalog.add_book(saxon, "Numbers"))
+    other = list_book(admin, "Algebra", ["Sets"])
+    twins = [
+      BookDetails { ..saxon, title: "Saxon  Math 5/4" },
+      BookDetails { ..saxon, title: "Saxon\u{a0}Math 5/4" },
+      BookDetails { ..saxon, edition: "3rd  edition" },
+    ]
+    for twin in twins {
+      expect admin.send(Server.catalog.add_book(twin, "Numbers")) fails e
+        and e.message == "That book is already on the shelf."
+      expect admin.send(
+        Server.catalog.change_details(other.id, Edit.of(other.details, twin))
+      ) fails e and e.message == "That book is already on the shelf."
+    }
+
+    _ = admin.send(Server.catalog.add_book(BookDetails { ..saxon, title: "SaxonMath 5/4" }, "Sets"))
+  })
+}
+
 test "a coordinator corrects a book, and adds, renames, moves and removes chapters" with test_tabs {
   play(() => {
     admin = signed_in("admin")

@@ -52,6 +52,23 @@ test "a label can't be blank or a sibling's, but may be one that another family 
   })
 }
 
+test "a child isn't added again with two spaces or a no-break space" {
+  play(() => {
+    ann = joined("ann")
+    _ = ann.send(Server.children.add("Mary Jo"))
+    id = ann.send(Server.children.add("Wren"))
+    twins: List<Label> = ["Mary  Jo", "Mary\u{a0}Jo"]
+    for twin in twins {
+      expect ann.send(Server.children.add(twin)) fails e
+        and e.message == "Your family already has a child with that label."
+      expect ann.send(Server.children.rename(id, Edit.of("Wren", twin))) fails e
+        and e.message == "Your family already has a child with that label."
+    }
+
+    _ = ann.send(Server.children.add("MaryJo"))
+  })
+}
+
 test "a family can have 30 children between its parents, and no more" {
   play(() => {
     ann = joined("ann")
