@@ -109,6 +109,45 @@ test "a book isn't listed again with two spaces or a no-break space" {
   })
 }
 
+fn shelf_of(listed: [BookDetails]) -> State {
+  var db = State {}
+  for place, details in listed {
+    db.books.insert("book {place}", Book {
+      details,
+      chapters: [Chapter { id: "one", title: "One" }],
+    })
+  }
+
+  db
+}
+
+fn is_free(db: State, id: Str, details: BookDetails) -> Bool {
+  check_not_listed(db, id, details) catch _ { return false }
+  true
+}
+
+test "two titles or editions are the same just when they have the same words" {
+  listed_gap = each("", " ", "\u{a0}\t")
+  db = shelf_of([BookDetails { ..saxon, title: "A{listed_gap}B", edition: "C{listed_gap}D" }])
+  listed = access.book(db, "book 0").details
+  for gap in fixtures.gaps() {
+    has_other_words = gap.is_empty() != listed_gap.is_empty()
+    expect is_free(db, "new", BookDetails { ..listed, title: "{gap}a{gap}b" }) == has_other_words
+    expect is_free(db, "new", BookDetails { ..listed, edition: "c{gap}d{gap}" }) == has_other_words
+  }
+}
+
+test "twins that are already on the shelf can be edited, but no other book can join them" {
+  twin = BookDetails { ..saxon, title: "Saxon  Math 5/4" }
+  db = shelf_of([saxon, twin, algebra])
+  expect is_free(db, "book 0", BookDetails { ..saxon, subject: :other })
+  expect is_free(db, "book 1", BookDetails { ..twin, subject: :other })
+  expect is_free(db, "book 1", BookDetails { ..twin, title: "SAXON  MATH 5/4" })
+  expect is_free(db, "book 1", BookDetails { ..twin, title: "Saxon Math 5/4 (old)" })
+  expect not is_free(db, "book 1", algebra)
+  expect not is_free(db, each("book 2", "new"), BookDetails { ..twin, title: "Saxon   Math 5/4" })
+}
+
 test "a coordinator corrects a book, and adds, renames, moves and removes chapters" with test_tabs {
   play(() => {
     admin = signed_in("admin")

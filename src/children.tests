@@ -69,6 +69,32 @@ test "a child isn't added again with two spaces or a no-break space" {
   })
 }
 
+// Whether Ann may give this label to a child, when she has children with the `saved` ones.
+fn is_free(saved: [Label], id: Str, label: Str) -> Bool {
+  var db = State {}
+  db.parents.insert("ann", rows.Parent { family_id: "oaks", joined: Moment.epoch() })
+  for place, it in saved {
+    db.children.insert("child {place}", Private("oaks", rows.Child { label: it }))
+  }
+
+  check_label_is_free(db, backend.fake_user("ann"), id, label) catch _ { return false }
+  true
+}
+
+test "two labels are the same just when they have the same words" {
+  saved_gap = each("", " ", "\u{a0}\t")
+  for gap in fixtures.gaps() {
+    has_other_words = gap.is_empty() != saved_gap.is_empty()
+    expect is_free(["Mary{saved_gap}Jo"], "new", "{gap}mary{gap}jo") == has_other_words
+  }
+}
+
+test "children whose labels already differ only in spaces can be relabeled" {
+  saved: List<Label> = ["Mary Jo", "Mary  Jo", "Wren"]
+  expect is_free(saved, "child 1", each("Mary  Jo", "MARY  JO", "Jo"))
+  expect not is_free(saved, "child 1", "Wren")
+}
+
 test "a family can have 30 children between its parents, and no more" {
   play(() => {
     ann = joined("ann")

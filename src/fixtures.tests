@@ -72,6 +72,13 @@ pub fn Climber.seen(self, index: Int, outcome: Outcome? = none) -> Seen<Entry> {
   })
 }
 
+// What can come between two words: nothing, or any one or two of Unicode's white space characters.
+pub fn gaps() -> List<Text> {
+  spaces = List.filled_by(0x3001, code => Char(code)).filter(it => it.is_space()).map(it => "{it}")
+  expect spaces.size == 25
+  [""] + spaces + spaces.flat_map(first => spaces.map(second => first + second))
+}
+
 // ## Reading a hill
 
 // How far up the drawing each dot is, in whole percents.
