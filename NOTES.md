@@ -35,13 +35,14 @@ Books:
 
 ## Other rules
 - A finished chapter took from 1 to 365 whole study days. Chapters can be reported in any order, and a skip can be reported ahead of time.
-- A book has from 1 to 200 chapters. No two books have the same title and edition, whatever their capitals.
+- A book has from 1 to 200 chapters.
+- A book can't be given the title and edition of another. Capitals are ignored, and any run of white space counts as one space. Twins that are already on the shelf keep their reports, and can be retired, given another subject or renamed, so long as that doesn't match a third book.
 - A book's middle chapter is the median of its chapters' medians, rounded down to a tenth of a day.
 - A hill bridges a chapter that was skipped or has no median, and doesn't dip there.
 - A chapter that has a report can be renamed or moved, but not removed.
 - A book that a child has started can't be deleted. It can be retired, and then nobody new can start it, while those who have started carry on.
 - A family can have up to 30 children and 20 open invitations. One that already has more keeps them, but can't add another.
-- Two children in a family can't have the same label.
+- A child can't be given the label of another in their family. Labels are compared as titles are, and two that already match can stay.
 - A finish date counts from today, at the study days a week that the family chose for that book, with no holidays.
 - An account is in one family at a time. To accept an invitation, a parent first has to leave any family that they share, or remove the children that they added alone.
 - A parent can leave a family that has another parent. While it has children, one of the others has to be enabled, or else the parent is refused and told why.

@@ -116,6 +116,10 @@ export mutation remove_chapter(
 // A book that was listed twice would split its reports between two hills.
 fn check_not_listed(db: State, id: Str, details: BookDetails) {
   wanted = identity(details)
+
+  // An earlier release may have given this book a twin, which mustn't stop it from being edited.
+  if db.books.get(id) is some(saved) and identity(saved.details) == wanted { return }
+
   if access.all_books(db)
       .any(((other_id, other)) => other_id != id and identity(other.details) == wanted) {
     fail calls.invalid("That book is already on the shelf.", field: "title")
@@ -123,7 +127,7 @@ fn check_not_listed(db: State, id: Str, details: BookDetails) {
 }
 
 fn identity(details: BookDetails) -> (Text, Text) {
-  (unicode.name_key(details.title), unicode.name_key(details.edition))
+  (rows.name_key(details.title), rows.name_key(details.edition))
 }
 
 fn new_chapters(edit tx: Tx, contents: Str, room: Int) -> List<Chapter> {

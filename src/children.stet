@@ -1,6 +1,5 @@
 // A family's children. Nobody outside the family sees any of this.
 import calls { Edit, Seen }
-import unicode
 import server/backend { Tx, User }
 import server/private_rows { Private }
 import ./access
@@ -57,8 +56,11 @@ export mutation remove(user: User, edit db: State, seen: Seen<Child>) {
 
 // A child who was added twice would be compared with their own reports.
 fn check_label_is_free(db: State, user: User, id: Str, label: Str) {
-  wanted = unicode.name_key(label)
-  if list(user, db).any(other => other.id != id and unicode.name_key(other.label) == wanted) {
+  wanted = rows.name_key(label)
+  holders = list(user, db).filter(child => rows.name_key(child.label) == wanted)
+
+  // A child can keep their label, even if an earlier release let another have it too.
+  if not holders.is_empty() and holders.all(child => child.id != id) {
     fail calls.invalid("Your family already has a child with that label.", field: "label")
   }
 }
