@@ -1,7 +1,7 @@
 import test_tabs { css, wait }
 import server/scenarios
-import ./account { signed_in }
-import ./fixtures { climber, dot_percents, grounds, list_book, small_coop }
+import ./account { joined, signed_in }
+import ./fixtures { climber, dot_percents, grounds, list_book, small_coop, start_book }
 import ./main { play }
 import ./reports
 
@@ -104,6 +104,21 @@ test "the first child in a book gets a forecast once another has finished a chap
     wait(3s)
     expect tab.is_visible("4 study days") and tab.is_visible("Not known yet")
     expect tab.has_text(css(".workings"), "this goes by the group's pace")
+  })
+}
+
+test "a card says so if the child skipped every chapter" with test_tabs {
+  play(() => {
+    (admin, ann) = (signed_in("admin"), joined("ann"))
+    book = list_book(admin, "Algebra", ["Sets", "Lines", "Curves"])
+    _ = climber(joined("bo"), "Kit", book, "4 7 12")
+    wren = climber(ann, "Wren", book, "skip skip skip")
+    _ = start_book(ann, wren.child_id, list_book(admin, "Botany", ["Seeds"]), "")
+    tab = ann.open_tab("/")
+    expect tab.texts(css(".book-card :is(h3, .unmapped, .summary)")) == [
+      "Botany", "Nobody has been this way yet.", "No forecast yet",
+      "Algebra", "Every chapter was skipped.", "All done",
+    ]
   })
 }
 
