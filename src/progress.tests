@@ -4,6 +4,7 @@ import ./account { joined, signed_in }
 import ./fixtures { climber, dot_percents, grounds, list_book, small_coop, start_book }
 import ./main { play }
 import ./reports
+import ./children
 
 with scenarios
 
@@ -119,6 +120,32 @@ test "a card says so if the child skipped every chapter" with test_tabs {
       "Botany", "Nobody has been this way yet.", "No forecast yet",
       "Algebra", "Every chapter was skipped.", "All done",
     ]
+  })
+}
+
+test "whatever was reported, the words on a child's hills are true" with test_tabs {
+  others = each("", "skip", "4", "skip 7", "4 7")
+  play(() => {
+    (admin, ann) = (signed_in("admin"), joined("ann"))
+    (kit, wren) = (admin.send(Server.children.add("Kit")), ann.send(Server.children.add("Wren")))
+    tab = ann.open_tab("/")
+    for place, own in ["", "skip", "5", "skip skip", "skip 5", "5 skip", "5 5"] {
+      book = list_book(admin, "Book {place}", ["Sets", "Lines"])
+      _ = start_book(admin, kit, book, others)
+      address = start_book(ann, wren, book, own).address()
+      (on_card, on_screen): (List<Text>, List<Text>) = if own == "skip skip" {
+        (["Every chapter was skipped."], ["Every chapter was skipped."])
+      } else if "{own} {others}".words().list().all(it => it == "skip") {
+        (["Nobody has been this way yet."], ["The hills will rise as chapters are reported."])
+      } else {
+        ([], [])
+      }
+
+      tab.visit("/")
+      expect tab.texts(css(`.book-card:has([href="` + address + `"]) .unmapped`)) == on_card
+      tab.visit(address)
+      expect tab.texts(css(".unmapped")) == on_screen
+    }
   })
 }
 
