@@ -38,7 +38,7 @@ Books:
 - A book has from 1 to 200 chapters.
 - A book can't be given the title and edition of another. Capitals are ignored, and any run of white space counts as one space. Twins that are already on the shelf keep their reports, and can be retired, given another subject or renamed, so long as that doesn't match a third book.
 - A book's middle chapter is the median of its chapters' medians, rounded down to a tenth of a day.
-- A hill bridges a chapter that was skipped or has no median, and doesn't dip there.
+- A hill bridges a chapter that was skipped or has no median, and doesn't dip there. If a child skipped every chapter, their card and their large hill say so.
 - A chapter that has a report can be renamed or moved, but not removed.
 - A book that a child has started can't be deleted. It can be retired, and then nobody new can start it, while those who have started carry on.
 - A family can have up to 30 children and 20 open invitations. One that already has more keeps them, but can't add another.

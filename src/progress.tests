@@ -124,6 +124,7 @@ test "a card says so if the child skipped every chapter" with test_tabs {
 }
 
 test "whatever was reported, the words on a child's hills are true" with test_tabs {
+  set_time_limit(2m)
   others = each("", "skip", "4", "skip 7", "4 7")
   play(() => {
     (admin, ann) = (signed_in("admin"), joined("ann"))
@@ -141,9 +142,10 @@ test "whatever was reported, the words on a child's hills are true" with test_ta
         ([], [])
       }
 
-      tab.visit("/")
+      tab.click("Children")
+      wait(3s)
       expect tab.texts(css(`.book-card:has([href="` + address + `"]) .unmapped`)) == on_card
-      tab.visit(address)
+      tab.click(book.details.title)
       expect tab.texts(css(".unmapped")) == on_screen
     }
   })

@@ -30,7 +30,7 @@ pub view Hill(
     <div class="plot" class.crowded={strips.size > most_dots} role="img" aria-label={label}>
       <Land strips={strips} scale={@scale}/>
       if strips.all(it => it.height is none) {
-        <p class="unmapped">"The hills will rise as chapters are reported."</p>
+        <WhyFlat strips={strips} unreported="The hills will rise as chapters are reported."/>
       } else {
         for days in @scale.marks {
           <div class="mark" style.bottom="{@scale.percent(10 * days)}%">
@@ -56,9 +56,16 @@ pub view SmallHill(strips: List<Strip>) {
   <div class="small-hill">
     <Land strips={strips} scale={scale_of(strips)}/>
     if strips.all(it => it.height is none) {
-      <p class="unmapped">"Nobody has been this way yet."</p>
+      <WhyFlat strips={strips} unreported="Nobody has been this way yet."/>
     }
   </div>
+}
+
+// A skipped chapter has no height, whatever others have reported.
+view WhyFlat(strips: List<Strip>, unreported: Str) {
+  <p class="unmapped">
+    if strips.all(it => it.ground == :skipped) { "Every chapter was skipped." } else { {unreported} }
+  </p>
 }
 
 fn scale_of(strips: [Strip]) -> Scale {
