@@ -1,3 +1,4 @@
+import json
 import test_tabs { open_tab }
 import server/scenarios { TestClient, anonymous, checkpoint }
 import ./account { mailed_code, signed_in }
@@ -68,5 +69,23 @@ test "inviting someone again corrects their name" with scenarios {
     admin.send(Server.people.invite("Anne", "ann@example.com", :parent))
     scenarios.wait(1m)
     expect invited("ann").0.send(Server.account.my_name()) == "ann"
+  })
+}
+
+// This sends any text as the address, which the page wouldn't.
+fn post_invitation(coordinator: TestClient, address: Str) -> scenarios.Reply {
+  body = `{"name": "Zoë", "role": "parent", "email": ` + json.encode(Text(address)) + "}"
+  coordinator.post("/_calls/people/invite", body)
+}
+
+test "a coordinator can invite someone named Zoë, but not at zoë@example.com" with scenarios {
+  play(() => {
+    admin = signed_in("admin")
+    before = admin.send(Server.people.list())
+    expect post_invitation(admin, "zoë@example.com").status() == 400
+    expect admin.send(Server.people.list()) == before
+    expect post_invitation(admin, "zoe@example.com").status() == 200
+    expect admin.send(Server.people.list()).map(it => (it.name, it.email))
+      == [("Admin", "admin@example.com"), ("Zoë", "zoe@example.com")]
   })
 }
