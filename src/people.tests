@@ -6,6 +6,7 @@ import ./main { play }
 import ./people
 import ./reset
 import ./roles { Role }
+import ./family
 
 // Returns someone whom the admin has invited, and their account's id.
 pub fn invited(name: Str, role: Role = :parent) -> (TestClient, Text) {
@@ -87,5 +88,33 @@ test "a coordinator can invite someone named Zoë, but not at zoë@example.com" 
     expect post_invitation(admin, "zoe@example.com").status() == 200
     expect admin.send(Server.people.list()).map(it => (it.name, it.email))
       == [("Admin", "admin@example.com"), ("Zoë", "zoe@example.com")]
+  })
+}
+
+test "a coordinator's invitation and a family's refuse just the same addresses" with scenarios {
+  set_time_limit(2m)
+  odd_characters = List.filled_by(128, code => Char(code)) + ['ë', 'İ', '中', '\u{a0}']
+  label = "d".repeat(63)
+  addresses = odd_characters.flat_map(it => ["a{it}{Int(it)}@example.com", "{Int(it)}@e{it}x.com"])
+    + [
+      "", "a", " a@example.com ", ".a@example.com", "a..b@example.com", "a@b", "a@b.c.",
+      "a@1.2.3.4",
+    ]
+    + [64, 65].map(size => "{"a".repeat(size)}@example.com")
+    + [60, 61].map(size => "a@{label}.{label}.{label}.{"d".repeat(size)}")
+  play(() => {
+    admin = signed_in("admin")
+    var member_count = 1
+    for address in addresses {
+      by_family =
+        admin.post("/_calls/family/invite", `{"to": ` + json.encode(address) + "}").status()
+      expect (address, post_invitation(admin, address).status()) == (address, by_family)
+      if by_family == 200 {
+        member_count += 1
+        admin.send(Server.family.withdraw(address.lower_ascii()))
+      }
+    }
+
+    expect admin.send(Server.people.list()).size == member_count
   })
 }
