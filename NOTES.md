@@ -50,5 +50,6 @@ Books:
 - A parent who can't invite is shown whom to ask. Someone who has no family can begin one by inviting. An invitation stays open if its sender stops being the first parent because an earlier one is enabled. Any of the family's parents can withdraw it.
 - An invitation to a family isn't mailed. It shows when the person with that address signs in, and its sender isn't told whether the address is a member's.
 - Escape, or a click outside a dialog, asks before it discards what was entered there. Cancel doesn't ask.
+- A coordinator's invitation refuses the same addresses as a family's, such as one with a letter outside ASCII. An account that already has such an address stays.
 - Members can change their own name, but not their address. An invitation to a family shows both, and so does the family's list of parents.
 - A coordinator can disable even a family's last parent. A disabled parent stays in their family and is marked on its screen, and their reports stay in the medians. The invitations to the family that they sent are withdrawn, and don't come back if they're enabled.

@@ -4,6 +4,8 @@
 //
 // Nothing here sets a password or an address, since whoever can do that can sign in as anyone, and
 // read what's private to them. People choose their own passwords, by a link that's mailed to them.
+import calls
+import email { Email }
 import server/backend { After, Staff, Tx }
 import server/members
 import server/password_reset
@@ -57,6 +59,12 @@ export query list(staff: Staff) -> List<Person> {
 // and Invitation's `save` is the transaction.
 export mutation invite(_: Staff, name: UserName, email: Text, role: Role) -> After<Invitation, ()> {
   account_mail.check_can_send()
+
+  // A family's invitation takes an Email. This one keeps the text, and so the capitals as typed.
+  if Email.read(email) is none {
+    fail calls.invalid("Enter an email address, such as ann@example.com.", field: "email")
+  }
+
   After(Invitation { name, email, role })
 }
 

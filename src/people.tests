@@ -2,11 +2,11 @@ import json
 import test_tabs { open_tab }
 import server/scenarios { TestClient, anonymous, checkpoint }
 import ./account { mailed_code, signed_in }
+import ./family
 import ./main { play }
 import ./people
 import ./reset
 import ./roles { Role }
-import ./family
 
 // Returns someone whom the admin has invited, and their account's id.
 pub fn invited(name: Str, role: Role = :parent) -> (TestClient, Text) {
@@ -73,10 +73,8 @@ test "inviting someone again corrects their name" with scenarios {
   })
 }
 
-// This sends any text as the address, which the page wouldn't.
 fn post_invitation(coordinator: TestClient, address: Str) -> scenarios.Reply {
-  body = `{"name": "Zoë", "role": "parent", "email": ` + json.encode(Text(address)) + "}"
-  coordinator.post("/_calls/people/invite", body)
+  coordinator.post_call(Server.people.invite("Zoë", address, :parent))
 }
 
 test "a coordinator can invite someone named Zoë, but not at zoë@example.com" with scenarios {
@@ -86,8 +84,9 @@ test "a coordinator can invite someone named Zoë, but not at zoë@example.com" 
     expect post_invitation(admin, "zoë@example.com").status() == 400
     expect admin.send(Server.people.list()) == before
     expect post_invitation(admin, "zoe@example.com").status() == 200
+    expect post_invitation(admin, "Zoe.B@example.com").status() == 200
     expect admin.send(Server.people.list()).map(it => (it.name, it.email))
-      == [("Admin", "admin@example.com"), ("Zoë", "zoe@example.com")]
+      == [("Admin", "admin@example.com"), ("Zoë", "zoe@example.com"), ("Zoë", "Zoe.B@example.com")]
   })
 }
 
