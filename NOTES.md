@@ -1,10 +1,7 @@
 # Notes
 
 ## Open questions
-- **Should a median be hidden until several children have finished the chapter?** Today it shows from the first report, with the count beside it, since a small cooperative would otherwise see nothing. That falls short of a forecast being visible only to its family. No label goes with a median, but if just two children use a book, each family is shown the other's exact days, and can work out their exact forecast. In a larger group, a member can read off every report by adding made-up children, and can bend the medians in the same way. Hiding a median until there are five reports, say, would stop the first, but not a member who makes up the five. The report form warns that days can be worked out.
-- **Are brothers and sisters part of "everyone else"?** Today they are. Only the child's own reports are left out.
-- **What does a chapter cost if nobody else has finished it?** Today it's taken to be as long as the book's middle chapter, and is marked as a guess. Leaving it out would count it as zero days. The middle chapter is rounded down to a tenth of a day, so that the table's rows add up to the forecast. That can leave each guess 0.05 days short, which at worst gives 241 days for 200 lessons where exact figures give 250. The alternative is to count in twentieths of a day.
-- **Should a removed child's reports stay in the medians?** Today they're deleted with the child. A family that only wants to stop a book can set it aside, which keeps them.
+None.
 
 ## Rules that always hold
 Who may see and do what:
@@ -13,7 +10,7 @@ Who may see and do what:
 - A coordinator is a parent who also lists books and chapters, and invites and disables parents. An admin is a coordinator who also gives out roles. Neither sees any more of another family's children than a parent does.
 
 Privacy:
-- A child's label and forecast are visible only to that child's family.
+- A child's label and forecast are shown only to that child's family. README.md says what a member may still work out from the medians.
 - Only a child's family can add, change or remove the child, their books or their reports.
 - Only a family's first parent can invite anyone into it. That's the one who joined earliest, among those who are still in the family and aren't disabled.
 - Nobody gets into a family unless one of its parents invited them, and they accepted while that parent was still in it and wasn't disabled.
@@ -37,7 +34,10 @@ Books:
 - A finished chapter took from 1 to 365 whole study days. Chapters can be reported in any order, and a skip can be reported ahead of time.
 - A book has from 1 to 200 chapters.
 - A book can't be given the title and edition of another. Capitals are ignored, and any run of white space counts as one space. Twins that are already on the shelf keep their reports, and can be retired, given another subject or renamed, so long as that doesn't match a third book.
-- A book's middle chapter is the median of its chapters' medians, rounded down to a tenth of a day.
+- A median shows from the first report, with its count. The report form warns that a child's days can be worked out.
+- Brothers and sisters count among everyone else. Only the child's own reports are left out.
+- A chapter that nobody else has finished is guessed at the book's middle chapter, and is marked as a guess. The middle chapter is the median of the chapters' medians, rounded down to a tenth of a day.
+- A removed child's reports are deleted, and leave the medians. Setting a book aside keeps its reports.
 - A hill bridges a chapter that was skipped or has no median, and doesn't dip there. If a child skipped every chapter, their card and their large hill say so.
 - A chapter that has a report can be renamed or moved, but not removed.
 - A book that a child has started can't be deleted. It can be retired, and then nobody new can start it, while those who have started carry on.

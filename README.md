@@ -4,14 +4,16 @@ A web app for one homeschooling cooperative. A coordinator lists the shared text
 
     ADMIN_EMAIL=you@example.com ADMIN_PASSWORD=choose-one stet run
 
-Open http://127.0.0.1:8080 and sign in with those. Add a book under Books, and invite parents under People. Their links are printed in place of mail. Two parents can share their children under Family. This needs Node 22.15 or later.
+Open http://127.0.0.1:8080 and sign in with those. Add a book under Books, and invite parents under People. Their links are printed in place of mail. Parents can share their children under Family, where a family's first parent invites the others. This needs Node 22.15 or later.
 
 Admins give out roles, and can demote or disable each other. No role can see another family's children, but whoever runs the server can read its files.
+
+**The app suits a cooperative whose members trust each other.** No child's label is sent outside their family. But a median shows from the first report, so a member may work out another child's days and forecast from the medians, or bend the medians with made-up children.
 
 ## How a forecast is made
 Say that Wren spent 15 days on two chapters whose medians, without Wren, add up to 10. The chapters that are left add up to 21.5 days for the others, so Wren needs 21.5 × 15 / 10, which rounds up to 33.
 
-With no chapter to compare yet, a child goes at the group's pace. If no other child has finished any of the book, there's no forecast. A chapter is steep from 1½ times the book's middle chapter, and gentle up to ⅔ of it. NOTES.md has the other rules, and the open questions.
+With no chapter to compare yet, a child goes at the group's pace. If no other child has finished any of the book, there's no forecast. A chapter is steep from 1½ times the book's middle chapter, and gentle up to ⅔ of it. NOTES.md has the other rules.
 
 ## What's proved, and what's tested
 `stet prove` proves these for all inputs. It takes Stet's store and sign-in on trust, and says nothing of a call that panics.
@@ -21,8 +23,8 @@ With no chapter to compare yet, a child goes at the group's pace. If no other ch
 - **Reporting** (src/reports.stet). A report is accepted exactly when it's for a chapter of a book that the user's own child has started, and nobody has changed it unseen. It's saved as it was given, and no other report changes.
 - **Plans and removals** (src/climbs.stet, src/children.stet). Starting a book, changing its days a week or setting it aside saves just that, and changes no other plan and no report. Removing a child's book leaves every other plan and its reports, and removing a child leaves every other child's. That these calls are accepted when they should be is only tested.
 - **Invitations to a family** (src/family.stet). Accepting one uses it up. Declining or withdrawing one ends just that one, and only if it's to the user's address or from their family.
-- **Privacy** (src/access.stet, src/privacy.stet). Only two functions can get the right to read a saved child, plan or report. One returns it exactly when the user is a parent in that family, and the other returns a chapter's median and two counts. Changing a label or a plan makes no difference to an outsider's reply or refusal, when they ask for one forecast, one book, their children, their family or their invitations. That doesn't cover timing, or what can be worked out from the medians (see NOTES.md).
-- **Changing** (src/state.stet), for every mutation. Only a coordinator changes a book, and such a change touches no report. Only a family changes its own children, plans and reports, or invites and removes its parents. Nobody joins others' family without an invitation to their address, which is never edited. A parent can't remove one who joined before them, and children always have a parent. No child or invitation is added past a family's limit, as the store's indexes count them. Where a family is begun, the proof rests on a check, made on every call, that its id is new.
+- **Privacy** (src/access.stet, src/privacy.stet). Only two functions can get the right to read a saved child, plan or report. One returns it exactly when the user is a parent in that family, and the other returns a chapter's median and two counts. Changing a label or a plan makes no difference to an outsider's reply or refusal, when they ask for one forecast, one book, their children, their family or their invitations. That doesn't cover timing, or what can be worked out from the medians (see above).
+- **Changing** (src/state.stet), for every mutation. Only a coordinator changes a book, and such a change touches no report. Only a family changes its own children, plans and reports, or invites and removes its parents. Nobody joins others' family without an invitation to their address, which is never edited. An invitation is only sent by a parent who isn't disabled, and only if all who joined before them are. A parent can't remove one who joined before them, and children always have a parent. When a parent leaves or is removed, any children keep one who isn't disabled. That the first parent can invite, and that a parent can leave when the rules allow it, is only tested. No child or invitation is added past a family's limit, as the store's indexes count them. Where a family is begun, the proof rests on a check, made on every call, that its id is new.
 - **Nothing is stranded** (src/valid_state.stet). After every mutation, each plan has its book and its child, and each report has its plan and its chapter, all in one family. The proofs above about plans and reports rest on this. Rows that come from another release or a backup are checked for it when the server starts.
 - **On the page** (site/src/outlook.stet). The hard climbs are just the steep chapters that have no report. The finish date is 7 calendar days on for each week's worth of study days, rounded up, and there's one unless it would be after the year 9999. That the hard climbs are in order, and that the page passes these the right figures and shows their answers, is only tested.
 
@@ -30,7 +32,7 @@ That an invitation to a family is from one of its parents, goes when they do, an
 
 The rest is only tested, by `stet test --scripts`:
 - No reply by any route depends on a label or a plan, for another family, an admin, a visitor, or someone who is only invited, has left or was removed. Nor does a reply to another family or an admin depend on which of two siblings made a report. Each export also keeps two families apart (src/access.tests).
-- Mutations other than reports accept what they should, and save what was asked. Titles and labels aren't repeated, and lists are in order and have the right titles.
+- Mutations other than reports accept what they should, and save what was asked. Titles and labels aren't repeated, whatever their spaces, a coordinator's invitation refuses the same addresses as a family's, and lists are in order and have the right titles.
 - Stale screens, lost replies, crashes and races. src/races.tests runs each race about 150 times on the store with `--thorough`. Two more go through the whole server, and try only about a dozen orders.
 - Everything else on the page.
 - test/largest_book.py, which needs Python, checks the built server against a separate model.
