@@ -24,8 +24,8 @@ pub fn Profile.new(name: UserName, email: Str) -> Profile {
 
 pub fn address_key(email: Str) -> Text { email.trim().lower_ascii() }
 
-// What titles, editions and labels are compared by. It ignores capitals, and counts any run of white
-// space as one space.
+// What titles, editions and labels are compared by. It ignores capitals, and counts any run of
+// white space as one space.
 pub fn name_key(name: Str) -> Text { unicode.words(unicode.name_key(name)).join(" ") }
 
 // These are far more than a real family needs. Without them, one account could make its forecasts

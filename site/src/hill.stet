@@ -64,7 +64,11 @@ pub view SmallHill(strips: List<Strip>) {
 // A skipped chapter has no height, whatever others have reported.
 view WhyFlat(strips: List<Strip>, unreported: Str) {
   <p class="unmapped">
-    if strips.all(it => it.ground == :skipped) { "Every chapter was skipped." } else { {unreported} }
+    if strips.all(it => it.ground == :skipped) {
+      "Every chapter was skipped."
+    } else {
+      {unreported}
+    }
   </p>
 }
 
