@@ -24,7 +24,7 @@ With no chapter to compare yet, a child goes at the group's pace. If no other ch
 - **Plans and removals** (src/climbs.stet, src/children.stet). Starting a book, changing its days a week or setting it aside saves just that, and changes no other plan and no report. Removing a child's book leaves every other plan and its reports, and removing a child leaves every other child's. That these calls are accepted when they should be is only tested.
 - **Invitations to a family** (src/family.stet). Accepting one uses it up. Declining or withdrawing one ends just that one, and only if it's to the user's address or from their family.
 - **Privacy** (src/access.stet, src/privacy.stet). Only two functions can get the right to read a saved child, plan or report. One returns it exactly when the user is a parent in that family, and the other returns a chapter's median and two counts. Changing a label or a plan makes no difference to an outsider's reply or refusal, when they ask for one forecast, one book, their children, their family or their invitations. That doesn't cover timing, or what can be worked out from the medians (see above).
-- **Changing** (src/state.stet), for every mutation. Only a coordinator changes a book, and such a change touches no report. Only a family changes its own children, plans and reports, or invites and removes its parents. Nobody joins others' family without an invitation to their address, which is never edited. An invitation is only sent by a parent who isn't disabled, and only if all who joined before them are. A parent can't remove one who joined before them, and children always have a parent. When a parent leaves or is removed, any children keep one who isn't disabled. That the first parent can invite, and that a parent can leave when the rules allow it, is only tested. No child or invitation is added past a family's limit, as the store's indexes count them. Where a family is begun, the proof rests on a check, made on every call, that its id is new.
+- **Changing** (src/state.stet), for every mutation. Only a coordinator changes a book, and such a change touches no report. Only a family changes its own children, plans and reports, or invites and removes its parents. Nobody joins others' family without an invitation to their address, which is never edited. A parent can't invite if they're disabled, or if the family has an earlier parent who isn't. A parent can't remove one who joined before them, and children always have a parent. When a parent leaves or is removed, any children keep one who isn't disabled. That the first parent can invite, and that a parent can leave when the rules allow it, is only tested. No child or invitation is added past a family's limit, as the store's indexes count them. Where a family is begun, the proof rests on a check, made on every call, that its id is new.
 - **Nothing is stranded** (src/valid_state.stet). After every mutation, each plan has its book and its child, and each report has its plan and its chapter, all in one family. The proofs above about plans and reports rest on this. Rows that come from another release or a backup are checked for it when the server starts.
 - **On the page** (site/src/outlook.stet). The hard climbs are just the steep chapters that have no report. The finish date is 7 calendar days on for each week's worth of study days, rounded up, and there's one unless it would be after the year 9999. That the hard climbs are in order, and that the page passes these the right figures and shows their answers, is only tested.
 
