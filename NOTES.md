@@ -6,15 +6,16 @@ None.
 ## Rules that always hold
 Who may see and do what:
 - A visitor sees only the sign-in page. People join when a coordinator invites them.
-- A parent sees every book with its group figures, and their own family's children, reports and forecasts.
+- A parent sees every book with its group figures, and their own family's children, reports, forecasts and breaks.
 - A coordinator is a parent who also lists books and chapters, and invites and disables parents. An admin is a coordinator who also gives out roles. Neither sees any more of another family's children than a parent does.
 
 Privacy:
 - A child's label and forecast are shown only to that child's family. README.md says what a member may still work out from the medians.
 - Only a child's family can add, change or remove the child, their books or their reports.
+- Only a family can see or change its breaks, weekdays and targets. A break tells when the house is empty.
 - Only a family's first parent can invite anyone into it. That's the one who joined earliest, among those who are still in the family and aren't disabled.
 - Nobody gets into a family unless one of its parents invited them, and they accepted while that parent was still in it and wasn't disabled.
-- Someone who has left a family, or was removed, is sent nothing more of its children, even if they repeat an old call.
+- Someone who has left a family, or was removed, is sent nothing more of its children or its breaks, even if they repeat an old call.
 - A family that has children always has a parent.
 - No parent, by leaving, leaves children without a parent who can sign in.
 
@@ -25,6 +26,11 @@ Figures:
 - A pace compares a child's finished chapters with those same chapters for everyone else.
 - A child who has chapters left is never told that they need no more days.
 - A child has at most one report for each chapter.
+- No weekday, break or target moves a median, a pace or the days to go.
+
+Dates:
+- No date that's forecast for a child is in one of their breaks, on a weekday that they don't study that book, or after its finish date.
+- "On track" is said exactly when the finish date is no later than the target, and adding the suggested weekdays always makes it so.
 
 Books:
 - Only a coordinator can change a book or its chapters.
@@ -43,7 +49,18 @@ Books:
 - A book that a child has started can't be deleted. It can be retired, and then nobody new can start it, while those who have started carry on.
 - A family can have up to 30 children and 20 open invitations. One that already has more keeps them, but can't add another.
 - A child can't be given the label of another in their family. Labels are compared as titles are, and two that already match can stay.
-- A finish date counts from today, at the study days a week that the family chose for that book, with no holidays.
+- A chapter's estimate is worked out to a tenth of a day. If that's five days or more, it's shown in whole days, with halves rounded up. The hill is still drawn from the tenths.
+- The dashed line of the others' median runs from the start of the first chapter that has one to the end of the last.
+- A child studies each book on at least one weekday, and on Monday to Thursday by default. A plan that was saved as three days a week is Monday to Wednesday, and so on.
+- Any parent can add, change and remove their family's breaks, which are listed by first day. A break has a name of up to 40 characters that isn't blank, and a first and a last day, both included. It's for every child, present and future, or for one. Breaks may overlap, and a family can have 100.
+- Removing a child removes the breaks that are theirs alone. When a parent leaves or is removed, the breaks stay.
+- Someone who has no family begins one by adding a break. If a family's only parent accepts an invitation, its breaks are deleted, and they're warned first.
+- A book's study dates are the days after today, on the reader's device, that are on its weekdays and in none of that child's breaks. With N study days to go, the finish date is the Nth.
+- An unreported chapter ends after as many study dates as the unreported chapters through it take, stretched by the pace and rounded up once. It begins on the study date after the previous unreported chapter ends, or on its own end if that's earlier. The chapter table and the hard climbs show both dates, and a hard climb names the child's breaks between them.
+- No date after 9999 is shown, so a chapter that would end later shows only when it begins.
+- A parent can set, change or clear a target for a child's book. If the study dates through that day cover the days to go, the child is on track, with the rest to spare. Otherwise the page says how many they're short, the last unreported chapter that ends by then, and which weekdays to add: the unused ones in order from Monday, until the book fits, or else that all seven wouldn't do. Of a target before today, it says only that it has passed.
+- A card shows the target, and whether it's on track, short or passed. A book that's done, set aside or without a forecast has no forecast dates and no verdict, but still shows its target.
+- Breaks and targets take dates from 2000 through 2099.
 - An account is in one family at a time. To accept an invitation, a parent first has to leave any family that they share, or remove the children that they added alone.
 - A parent can leave a family that has another parent. While it has children, one of the others has to be enabled, or else the parent is refused and told why.
 - A parent can remove a parent who joined after them, whatever the server's clock said at the time. When a parent leaves or is removed, the children stay, and the invitations that the parent sent are withdrawn.
