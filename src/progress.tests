@@ -74,11 +74,11 @@ test "the page shows the forecast that was worked out by hand" with test_tabs {
         "2. Lines | 7 days (2 children) | Skipped",
         "3. Slopes | 6 days (2 children) | Took 9 days",
         "4. Powers Gentle | 3 days (2 children) | About 4.5 days",
-        "5. Factoring Steep | 12.5 days (2 children) | About 18.8 days",
+        "5. Factoring Steep | 12.5 days (2 children) | About 19 days",
         "6. Review | – | Perhaps 9 days",
       ]
     expect tab.texts(css(".hard-climbs :is(small, strong)"))
-      == ["5 study days away", "About 18.8 days"]
+      == ["5 study days away", "About 19 days"]
     expect tab.has_text(
       css(".workings"),
       "Wren spent 15 days on 2 chapters that took other children 10 days",

@@ -38,9 +38,17 @@ fn ground(stage: Stage) -> Ground {
 // What the chapter took this child, or is expected to.
 pub fn own_days(stage: Stage) -> Text {
   if stage.outcome == :skipped { return "Skipped" }
-  days = words.days(height(stage) else return "No estimate")
-  if stage.outcome is not none { return "Took {days}" }
+  tenths = height(stage) else return "No estimate"
+  if stage.outcome is not none { return "Took {words.days(tenths)}" }
+  days = words.days(rounded_estimate(tenths))
   if stage.others.median is none { "Perhaps {days}" } else { "About {days}" }
+}
+
+// From five days up, a tenth of a day would sound more exact than an estimate is.
+fn rounded_estimate(tenths: Int) -> Int {
+  claim if tenths < 50 { result == tenths } else { result % 10 == 0 and -5 < result - tenths <= 5 }
+
+  if tenths < 50 { tenths } else { (tenths + 5) / 10 * 10 }
 }
 
 pub fn next_stage(progress: Progress) -> Stage? {
