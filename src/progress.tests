@@ -91,6 +91,10 @@ test "the page shows the forecast that was worked out by hand" with test_tabs {
     expect tab.texts(css(".strip:nth-child(4) .flag")) == ["Next for Wren"]
     expect tab.attribute(css(".ridge"), "d")?.starts_with("M0 75.5 ") == true
     expect tab.attribute(css(".compared"), "d")?.starts_with("M0 83.6 ") == true
+
+    // Nobody else has finished the last chapter, so only the ridge goes over it.
+    expect tab.attribute(css(".ridge"), "d")?.ends_with(" H6") == true
+    expect tab.attribute(css(".compared"), "d")?.ends_with(" H5") == true
   })
 }
 

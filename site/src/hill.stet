@@ -87,7 +87,7 @@ view Land(strips: List<Strip>, scale: Scale) {
     <path class="sky" d="{@ridge} h1 V0 H-1 V100 H0 Z"/>
     <path class="ridge" d={@ridge}/>
     if strips.any(it => it.compared is not none) {
-      <path class="compared" d={hill_shape.ridge(strips.map(it => it.compared), scale)}/>
+      <path class="compared" d={hill_shape.known_ridge(strips.map(it => it.compared), scale)}/>
     }
   </svg>
 }

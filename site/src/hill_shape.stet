@@ -31,7 +31,17 @@ pub fn Scale.percent(self, height: Int) -> F64 { 100.0 * F64(height) / @top }
 
 // An SVG path through each chapter's height. It bridges a chapter that has none, since a dip to the
 // ground would read as zero days.
-pub fn ridge(heights: [Int?], scale: Scale) -> Text {
+pub fn ridge(heights: [Int?], scale: Scale) -> Text { curve(heights, scale, 0, heights.size) }
+
+// The same path, over just the chapters from the first that has a height to the last.
+pub fn known_ridge(heights: [Int?], scale: Scale) -> Text {
+  first = heights.find_where(it => it is not none) else return ""
+  last = heights.find_last_where(it => it is not none) else never
+  curve(heights, scale, first, last + 1)
+}
+
+// It's level from `start` to its first point, and from its last point to `end`.
+fn curve(heights: [Int?], scale: Scale, start: Int, end: Int) -> Text {
   var points = List<Point>()
   for index, height in heights {
     if height is some(known) {
@@ -39,8 +49,8 @@ pub fn ridge(heights: [Int?], scale: Scale) -> Text {
     }
   }
 
-  first = points.first() else return "M0 100 H{heights.size}"
-  var path = "M0 {first.y.to_fixed(1)} H{first.x.to_fixed(2)}"
+  first = points.first() else return "M{start} 100 H{end}"
+  var path = "M{start} {first.y.to_fixed(1)} H{first.x.to_fixed(2)}"
   for index in 1..points.size {
     (left, right) = (points[index - 1], points[index])
     reach = (right.x - left.x) / 3.0
@@ -49,7 +59,7 @@ pub fn ridge(heights: [Int?], scale: Scale) -> Text {
     path.add(" C{written(leaving)} {written(arriving)} {written(right)}")
   }
 
-  path + " H{heights.size}"
+  path + " H{end}"
 }
 
 // The harmonic mean of the slopes on either side keeps the curve from passing a peak or a valley.

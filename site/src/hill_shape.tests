@@ -16,3 +16,10 @@ test "a ridge doesn't dip at a chapter that has no height" {
   expect ridge([none, 60, none, 60, none], ten_days)
     == "M0 40.0 H1.50 C2.17 40.0 2.83 40.0 3.50 40.0 H5"
 }
+
+test "the others' line stops at the first and last chapters that have a median" {
+  expect known_ridge([none, 60, none, 60, none], ten_days)
+    == "M1 40.0 H1.50 C2.17 40.0 2.83 40.0 3.50 40.0 H4"
+  expect known_ridge([none, none, 60, none], ten_days) == "M2 40.0 H2.50 H3"
+  expect known_ridge([20, 80, 50], ten_days) == ridge([20, 80, 50], ten_days)
+}
