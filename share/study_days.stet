@@ -1,7 +1,6 @@
 // How study is counted.
 
 pub type StudyDays = Int where 1 <= it <= 365, "Enter a whole number of days, from 1 to 365."
-pub type DaysAWeek = Int where 1 <= it <= 7, "Choose from 1 to 7 days."
 
 // A skip holds no number, so there's no zero for a sum or a median to pick up.
 pub type Outcome = finished(days: StudyDays) | skipped

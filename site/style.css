@@ -76,6 +76,7 @@ form.next-chapter { display: flex; flex-flow: row wrap; align-items: center; gap
 
 /* Forms */
 .form-dialog { width: 30rem }
+fieldset.weekdays { display: flex; flex-flow: row wrap; gap: 0.5rem 1rem }
 .short-form, .shelf-search { max-width: 26rem }
 textarea.contents { min-height: 8rem; max-height: 40vh }
 

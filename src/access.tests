@@ -3,6 +3,7 @@ import server/access_test { Customer, Exception }
 import server/scenarios { TestClient, anonymous }
 import server/two_worlds
 import ../share/book_details { BookDetails, Subject }
+import ../share/calendar { usual_weekdays }
 import ./account { joined, signed_in }
 import ./books
 import ./catalog
@@ -133,7 +134,11 @@ fn change_label_and_plan(
     owner: parent,
     outsiders: outsiders,
     () => {
-      parent.send(Server.climbs.set_days_a_week(child.child_id, child.book.id, 2))
+      _ = parent.send(
+        Server.climbs.set_weekdays(child.child_id, child.book.id, Edit.of(usual_weekdays, [
+          :friday,
+        ]))
+      )
       parent.post_call(Server.children.rename(child.child_id, Edit.of("Wren", "Kit")))
     },
     () => {
@@ -149,8 +154,10 @@ fn guess_label_and_plan(outsider: TestClient, child: Climber) {
   id = child.child_id
   _ = outsider.post_call(Server.children.rename(id, Edit.of("Kit", "Mine")))
   _ = outsider.post_call(Server.children.remove(Seen.of(children.Child { id, label: "Kit" })))
-  _ = outsider.post_call(Server.climbs.start(id, child.book.id, 2))
-  _ = outsider.post_call(Server.climbs.set_days_a_week(id, child.book.id, 2))
+  _ = outsider.post_call(Server.climbs.start(id, child.book.id, [:friday]))
+  _ = outsider.post_call(
+    Server.climbs.set_weekdays(id, child.book.id, Edit.of([:friday], [:monday]))
+  )
   _ = outsider.post_call(Server.climbs.set_aside(id, child.book.id, true))
   _ = outsider.post_call(Server.progress.one(id, "no such book"))
 }
@@ -204,11 +211,14 @@ fn set_up_users(name: Str, shares_book: Bool) -> Customer {
   }
 }
 
-// The test copies these calls, and has the other user try them. Leave set_days_a_week and set_aside
-// for it to find by itself, since it would try a copy of those on a new child, who has no books.
+// The test copies these calls, and has the other user try them. Leave set_aside for it to find by
+// itself, since it would try a copy of that on a new child, who has no books.
 fn use_child_exports(parent: TestClient, name: Str, book: books.Book) {
   child = climber(parent, "{name} junior", book, "4 skip 6")
   _ = parent.send(Server.children.rename(child.child_id, Edit.of("{name} junior", "{name} minor")))
+  _ = parent.send(Server.climbs.set_weekdays(child.child_id, book.id, Edit.of(usual_weekdays, [
+    :monday, :friday,
+  ])))
   parent.send(Server.reports.clear(child.seen(2, :finished(6))))
   parent.send(
     Server.climbs.remove(climber(parent, "{name} major", book, "").child_id, book.id, Seen.of(0))

@@ -211,7 +211,8 @@ test "a book that's in use can be retired, which stops only newcomers" with test
       and e.message.contains("can only be retired")
     office.click("Retire book")
 
-    starting = Server.climbs.start(coop.ann.send(Server.children.add("Ash")), coop.book.id, 4)
+    starting =
+      Server.climbs.start(coop.ann.send(Server.children.add("Ash")), coop.book.id, [:monday])
     expect coop.ann.send(starting) fails e and e.message.contains("has been retired")
     coop.ann.send(Server.reports.skip(coop.wren.seen(3)))
     tab = coop.ann.open_tab("/")

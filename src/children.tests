@@ -128,7 +128,7 @@ test "a label isn't logged or mailed, even when a refusal names it" {
     (ann, book) = (joined("ann"), list_book(signed_in("admin"), "Algebra", ["Sets"]))
     since = scenarios.checkpoint()
     id = climber(ann, "Juniper", book, "4").child_id
-    expect ann.post_call(Server.climbs.start(id, book.id, 4)).contains("Juniper")
+    expect ann.post_call(Server.climbs.start(id, book.id, [:monday])).contains("Juniper")
     _ = other_parent(ann, "cy")
     scenarios.wait(1m)
     expect since.places_reached("Juniper").is_empty()

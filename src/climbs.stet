@@ -1,8 +1,8 @@
 // Which books a child is working through. A climb is one child's way through one book.
-import calls { Seen }
+import calls { Edit, Seen }
 import server/backend { User }
 import server/private_rows { Private }
-import ../share/study_days { DaysAWeek }
+import ../share/calendar { Weekdays }
 import ./access
 import ./rows { Climb, ClimbKey, ReportKey }
 import ./state { State }
@@ -12,10 +12,10 @@ export mutation start(
   edit db: State,
   child_id: Text,
   book_id: Text,
-  days_a_week: DaysAWeek,
+  weekdays: Weekdays,
 ) {
   claim if succeeds {
-    has_saved(old db, db, (child_id, book_id), Climb { days_a_week, is_set_aside: false })
+    has_saved(old db, db, (child_id, book_id), Climb { weekdays, is_set_aside: false })
   }
 
   child = access.child(db, user, child_id)
@@ -27,22 +27,24 @@ export mutation start(
     fail calls.invalid("{child.label} has already started that book.")
   }
 
-  save(user, edit db, child_id, book_id, Climb { days_a_week })
+  save(user, edit db, child_id, book_id, Climb { weekdays })
 }
 
-export mutation set_days_a_week(
+export mutation set_weekdays(
   user: User,
   edit db: State,
   child_id: Text,
   book_id: Text,
-  days_a_week: DaysAWeek,
-) {
+  change: Edit<Weekdays>,
+) -> Weekdays {
   claim if succeeds and saved_plan(old db, (child_id, book_id)) is some(was) {
-    has_saved(old db, db, (child_id, book_id), Climb { ..was, days_a_week })
+    has_saved(old db, db, (child_id, book_id), Climb { ..was, weekdays: result })
   }
 
   climb = access.climb(db, user, child_id, book_id)
-  save(user, edit db, child_id, book_id, Climb { ..climb, days_a_week })
+  weekdays = change.over(climb.weekdays)
+  save(user, edit db, child_id, book_id, Climb { ..climb, weekdays })
+  weekdays
 }
 
 export mutation set_aside(

@@ -4,6 +4,7 @@ import ./books
 import ./children
 import ./fixtures { climber, list_book, small_coop, start_book }
 import ./main { play }
+import ./progress
 
 with scenarios
 
@@ -14,7 +15,7 @@ test "each child's cards have their own books and forecasts" with test_tabs {
     tab = coop.ann.open_tab("/")
     expect tab.texts(css(".whats-next p")) == ["Next: 4. Powers", "Steep ahead: Factoring"]
     expect tab.texts(css(".summary > *"))
-      == ["33 study days to go", "Done around Apr 28, 2027", "All done"]
+      == ["33 study days to go", "Done around Apr 27, 2027", "All done"]
 
     // Pip took 38 days to the others' 4.5 + 6 + 7 + 2 + 11, and Review is guessed at 6 of theirs.
     other = coop.bo.open_tab("/")
@@ -51,19 +52,20 @@ test "a child starts a book from the first screen, or from the book's" with test
     tab.visit("/books/{coop.book.id}")
     expect tab.is_visible("Wren's forecast")
     tab.click("Start this book")
-    tab.type("How often", "7 days a week")
+    for day in ["Friday", "Saturday", "Sunday"] { tab.click(day) }
     tab.click("Start")
     expect tab.texts(css("h1")) == ["Ash in Algebra"]
     expect tab.is_visible("42 study days") and tab.is_visible("Done around Apr 12, 2027")
   })
 }
 
-test "the finish date follows the days a week, and goes while the book is set aside"
-    with test_tabs {
+test "the finish date follows the weekdays, and goes while the book is set aside" with test_tabs {
   play(() => {
     coop = small_coop()
     tab = coop.ann.open_tab(coop.wren.address())
-    tab.type("How often", "3 days a week")
+    tab.click("Mon, Tue, Wed, Thu")
+    for target in ["Tuesday", "Thursday", "Friday", "Save"] { tab.click(target) }
+    expect tab.is_visible("Mon, Wed, Fri")
     expect tab.is_visible("Done around May 17, 2027")
     tab.click("More")
     tab.click("Set it aside")
@@ -75,15 +77,28 @@ test "the finish date follows the days a week, and goes while the book is set as
   })
 }
 
+test "choosing no weekday is refused, for a new book or an old one" with test_tabs {
+  way_in: List<Str> = each(["Start a book for Wren"], ["Algebra", "Mon, Tue, Wed, Thu"])
+  play(() => {
+    coop = small_coop()
+    _ = list_book(coop.admin, "Botany", ["Seeds"])
+    tab = coop.ann.open_tab("/")
+    for target in way_in + ["Monday", "Tuesday", "Wednesday", "Thursday"] { tab.click(target) }
+    tab.click(css(".form-dialog .primary"))
+    expect tab.texts(css(".field-error, .form-error")) == ["Choose at least one weekday."]
+    expect coop.ann.send(Server.progress.all()).map(it => it.weekdays) == [calendar.usual_weekdays]
+  })
+}
+
 test "a finish date moves on in a tab that's left open overnight" with test_tabs {
   set_time_limit(2m)
   play(() => {
     coop = small_coop()
     scenarios.wait(14h + 55m)
     tab = coop.ann.open_tab("/")
-    expect tab.is_visible("Done around Apr 28, 2027")
+    expect tab.is_visible("Done around Apr 27, 2027")
     wait(11m)
-    expect tab.is_visible("Done around Apr 29, 2027")
+    expect tab.is_visible("Done around Apr 28, 2027")
   })
 }
 

@@ -7,12 +7,14 @@ import ./main { play }
 
 with scenarios, test_tabs
 
-table Form   | field: Str                   | entry: Str {
+// A field that has no entry is a box to tick.
+table Form   | field: Str                   | entry: Str? {
   new_book   | "Title"                      | "Latin"
   new_member | "Their name"                 | "Di"
   new_child  | "Label"                      | "Ash"
   new_label  | "Label"                      | "Robin"
-  new_climb  | "How often"                  | "2 days a week"
+  new_climb  | "Friday"                     | none
+  weekdays   | "Friday"                     | none
   report     | "Study days that Wren spent" | "12"
 }
 
@@ -23,6 +25,7 @@ fn open_form(tab: BrowserTab, form: Form) {
     :new_child => ["Add a child"]
     :new_label => ["More for Wren", "Change label"]
     :new_climb => ["Start a book for Wren"]
+    :weekdays => ["Algebra", "Mon, Tue, Wed, Thu"]
     :report => ["Algebra", "Report chapter 1"]
   }
 
@@ -57,12 +60,15 @@ test "what's entered in a dialog goes only if the person says so" {
   play(() => {
     tab = home_tab()
     open_form(tab, form)
-    tab.type(form.field, form.entry)
-    entered = tab.value(form.field)
+    if form.entry is some(entry) { tab.type(form.field, entry) } else { tab.click(form.field) }
     dismiss(tab, way)
     expect is_open(tab)
     tab.click("Keep editing")
-    expect tab.value(form.field) == entered
+    expect if form.entry is some(entry) {
+      tab.value(form.field) == entry
+    } else {
+      tab.is_checked(form.field)
+    }
 
     dismiss(tab, way)
     tab.click("Discard")

@@ -3,6 +3,7 @@ import calls { Seen }
 import test_tabs { BrowserTab, css }
 import server/scenarios { TestClient }
 import ../share/book_details { BookDetails, Title }
+import ../share/calendar { usual_weekdays }
 import ../share/study_days { Outcome }
 import ./account { joined, signed_in }
 import ./books { Book }
@@ -42,15 +43,15 @@ pub fn list_book(coordinator: TestClient, title: Title, chapters: [Str]) -> Book
 
 pub data Climber { child_id: Text, book: Book }
 
-// Adds a child who studies `book` four days a week. `days` has a word for each chapter that they've
-// been through, as in "4 skip 12".
+// Adds a child who studies `book` Monday to Thursday. `days` has a word for each chapter that
+// they've been through, as in "4 skip 12".
 pub fn climber(parent: TestClient, label: children.Label, book: Book, days: Str) -> Climber {
   start_book(parent, parent.send(Server.children.add(label)), book, days)
 }
 
 pub fn start_book(parent: TestClient, child_id: Str, book: Book, days: Str) -> Climber {
   child = Climber { child_id, book }
-  parent.send(Server.climbs.start(child_id, book.id, 4))
+  parent.send(Server.climbs.start(child_id, book.id, usual_weekdays))
   for index, word in days.words().list() {
     match word.to_int() {
       some(count) => parent.send(Server.reports.finish(child.seen(index), count))

@@ -1,7 +1,8 @@
 // A child's own view of a book, with their pace and their forecast. Only their family sees it.
 import server/backend { User }
 import ../share/book_details { BookDetails }
-import ../share/study_days { DaysAWeek, Outcome }
+import ../share/calendar { Weekdays }
+import ../share/study_days { Outcome }
 import ./access
 import ./forecast { Estimate, Leg, Pace }
 import ./medians { Figures, Grade }
@@ -24,7 +25,7 @@ pub data Progress {
   label: Text,
   book_id: Text,
   book: BookDetails,
-  days_a_week: DaysAWeek,
+  weekdays: Weekdays,
   is_set_aside: Bool,
   stages: List<Stage>,
   pace: Pace?,
@@ -49,7 +50,7 @@ export query one(user: User, db: State, child_id: Text, book_id: Text) -> Progre
     label: access.child(db, user, child_id).label,
     book_id,
     book: book.details,
-    days_a_week: climb.days_a_week,
+    weekdays: climb.weekdays,
     is_set_aside: climb.is_set_aside,
     stages: stages(book.chapters, others, legs),
     pace: forecast.pace_of(legs),
@@ -126,7 +127,7 @@ spec fn has_own_plan(served: Progress, db: State) -> Bool {
   child = db.children.row(served.child_id) else return false
   climb = db.climbs.row((served.child_id, served.book_id)) else return false
   served.label == access.inside(child).label
-    and served.days_a_week == access.inside(climb).days_a_week
+    and served.weekdays == access.inside(climb).weekdays
     and served.is_set_aside == access.inside(climb).is_set_aside
 }
 

@@ -59,10 +59,10 @@ test "the page shows the forecast that was worked out by hand" with test_tabs {
     coop = small_coop()
     tab = coop.ann.open_tab(coop.wren.address())
 
-    // At four days a week, 33 study days take 58 days from March 1.
+    // March 2 to 4 are three of the 33 study days, and the rest take seven weeks and two days.
     expect tab.texts(css(".stats dd")) == [
       "33 study days",
-      "Done around Apr 28, 2027",
+      "Done around Apr 27, 2027",
       "50% more days",
       "Compared over 2 chapters",
       "2 of 6 chapters",

@@ -129,7 +129,7 @@ test "if both parents add the same child at once, the family has them once" {
 test "if both parents report a chapter at once, the median has just the report that was accepted" {
   ids = start_family()
   list_algebra()
-  expect is_saved("ann", (ann, db, _) => climbs.start(ann, edit db, ids.wren, "algebra", 4))
+  expect is_saved("ann", (ann, db, _) => climbs.start(ann, edit db, ids.wren, "algebra", [:monday]))
   seen =
     Seen.of(Entry { child_id: ids.wren, book_id: "algebra", chapter_id: "sets", outcome: none })
   attempts: List<(Text, StudyDays)> = [("ann", 3), ("bo", 5), ("ann", 7)]

@@ -1,6 +1,7 @@
 import tasks
 import test_tabs { css, wait }
 import server/scenarios { TestClient, kill, start }
+import ../share/calendar
 import ./account { joined, signed_in }
 import ./books
 import ./catalog
@@ -79,13 +80,16 @@ test "neither another parent nor an admin can report for a child, or change thei
         Server.reports.finish(wren.seen(1), 3),
         Server.reports.skip(wren.seen(1)),
         Server.reports.clear(wren.seen(0, :finished(4))),
-        Server.climbs.start(wren.child_id, book.id, 5),
-        Server.climbs.set_days_a_week(wren.child_id, book.id, 1),
+        Server.climbs.start(wren.child_id, book.id, [:friday]),
         Server.climbs.set_aside(wren.child_id, book.id, true),
         Server.climbs.remove(wren.child_id, book.id, Seen.of(1)),
       ] {
         expect outsider.send(call) fails e and e.message == "That child isn't in your family."
       }
+
+      fridays = calls.Edit<calendar.Weekdays>.of(calendar.usual_weekdays, [:friday])
+      expect outsider.send(Server.climbs.set_weekdays(wren.child_id, book.id, fridays)) fails e
+        and e.message == "That child isn't in your family."
     }
   })
 }
@@ -95,7 +99,7 @@ test "a screen that's behind can't restart a book, delete unseen reports or repo
     ann = joined("ann")
     book = list_book(signed_in("admin"), "Algebra", ["Sets", "Lines"])
     wren = climber(ann, "Wren", book, "4")
-    expect ann.send(Server.climbs.start(wren.child_id, book.id, 2)) fails e
+    expect ann.send(Server.climbs.start(wren.child_id, book.id, [:friday])) fails e
       and e.message == "Wren has already started that book."
     expect ann.send(Server.climbs.remove(wren.child_id, book.id, Seen.of(0))) fails e
       and e.code == "changed_elsewhere"

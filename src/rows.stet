@@ -3,7 +3,8 @@ import unicode
 import server/private_rows { Private }
 import server/store
 import ../share/book_details { BookDetails, max_chapters, Title }
-import ../share/study_days { DaysAWeek, Outcome }
+import ../share/calendar { Weekday, Weekdays }
+import ../share/study_days { Outcome }
 
 // A report names its chapter by id, so it follows the chapter through a move or a new title.
 pub data Chapter { id: Text, title: Title }
@@ -72,7 +73,22 @@ pub ChildIndexes is store.Indexes<Text, Private<Child>> {
 pub type ClimbKey = (Text, Text)
 
 // One child's way through one book.
-pub data Climb { days_a_week: DaysAWeek, is_set_aside: Bool = false }
+pub data Climb { weekdays: Weekdays, is_set_aside: Bool = false }
+
+pub Climb is store.Row {
+  version = 2
+
+  // Three days a week become Monday to Wednesday, and so on.
+  fn upgrade(take old: ClimbV1) -> Climb {
+    Climb { weekdays: Weekday.all[..old.days_a_week], is_set_aside: old.is_set_aside }
+  }
+}
+
+// A climb as it was saved before there were weekdays.
+data ClimbV1 { days_a_week: DaysAWeek, is_set_aside: Bool = false }
+type DaysAWeek = Int where 1 <= it <= 7
+
+pub ClimbV1 is store.Row
 
 pub data ClimbIndexes { book: store.Index<Text> }
 

@@ -12,7 +12,11 @@ fn book_with(chapter_ids: [Str]) -> Book {
 }
 
 fn parent_in(family_id: Str) -> Parent { Parent { family_id, joined: Moment.epoch() } }
-fn climb_for(family_id: Str) -> Private<Climb> { Private(family_id, Climb { days_a_week: 4 }) }
+
+fn climb_for(family_id: Str) -> Private<Climb> {
+  Private(family_id, Climb { weekdays: [:monday, :friday] })
+}
+
 fn skip_for(family_id: Str) -> Private<Outcome> { Private(family_id, Outcome.skipped) }
 
 // Ann is one of the Oaks, whose child is Wren. Bo is one of the Elms, and Cy has no family.
@@ -101,7 +105,7 @@ test "nobody gets into a family uninvited" {
 }
 
 test "only its family can change a child's books" {
-  slower = Private("oaks", Climb { days_a_week: 1 })
+  slower = Private("oaks", Climb { weekdays: [:monday] })
   expect is_allowed("ann", db => db.climbs.put(("wren", "algebra"), slower))
   expect not is_allowed("bo", db => db.climbs.put(("wren", "algebra"), slower))
   expect not is_allowed("bo", db => db.climbs.put(("wren", "algebra"), climb_for("elms")))

@@ -41,7 +41,7 @@ def wait_for_server():
 
 def add_child(book, label, log):
     child_id = call("children/add", label=label)
-    call("climbs/start", child_id=child_id, book_id=book["id"], days_a_week=5)
+    call("climbs/start", child_id=child_id, book_id=book["id"], weekdays=["monday", "friday"])
     for chapter, days in zip(book["chapters"], log):
         seen = {"child_id": child_id, "book_id": book["id"], "chapter_id": chapter["id"]}
         if days is SKIPPED:

@@ -1,4 +1,4 @@
-// How often a child studies a book, and the ways to stop.
+// When a child studies a book, and the ways to stop.
 import calls
 import icons { Icon }
 import router
@@ -6,11 +6,13 @@ import widgets/dialog
 import widgets/menus
 import ../../src/climbs
 import ../../src/progress { Progress }
-import ./start_form { WeekOptions }
+import ./plan_forms { WeekdaysDialog }
+import ./words
 
 pub view ClimbControls(progress: Progress) {
   live report_count: Int = progress.stages.count(it => it.outcome is not none)
   live decision = calls.deciding_on(@report_count)
+  var is_choosing_weekdays = false
 
   action remove() {
     skip if running
@@ -28,14 +30,9 @@ pub view ClimbControls(progress: Progress) {
   }
 
   <div class="row">
-    <select
-      aria-label="How often"
-      key={progress.book_id}
-      value={progress.days_a_week}
-      on.change={await Server.climbs.set_days_a_week(progress.child_id, progress.book_id, value)}
-    >
-      <WeekOptions/>
-    </select>
+    <button title="Change the weekdays" on.click={@is_choosing_weekdays = true}>
+      <Icon name={icons.calendar_days}/>{words.short_weekdays(progress.weekdays)}
+    </button>
     <menus.Menu class="icon" aria-label="More">
       view label() { <Icon name={icons.ellipsis}/> }
       <menus.MenuLink href="/books/{progress.book_id}">"See the group's hills"</menus.MenuLink>
@@ -53,4 +50,7 @@ pub view ClimbControls(progress: Progress) {
       <menus.MenuItem on.click={remove()}>"Remove it and its reports"</menus.MenuItem>
     </menus.Menu>
   </div>
+  if @is_choosing_weekdays {
+    <WeekdaysDialog progress={progress} on.close={@is_choosing_weekdays = false}/>
+  }
 }

@@ -3,6 +3,7 @@ import icons { Icon }
 import locale
 import ../../src/progress { Progress }
 import ./outlook
+import ./timetable { Timetable }
 import ./words
 
 // A pace from fewer chapters than this is called an early one.
@@ -59,7 +60,8 @@ pub view FinishDate(progress: Progress) {
     "Set aside for now"
   } else {
     days = progress.days_left else return
-    date = outlook.finish_date(@today else return, days, progress.days_a_week) else return
+    date =
+      Timetable { today: @today else return, weekdays: progress.weekdays }.date(days) else return
     "Done around {locale.date(date)}"
   }
 }

@@ -1,6 +1,5 @@
 // Turns a child's progress into what the screens draw and say.
-import time
-import ../../share/study_days { DaysAWeek }
+import ../../share/study_days
 import ../../src/forecast { Pace }
 import ../../src/progress { Progress, Stage }
 import ./hill { Ground, Strip }
@@ -72,25 +71,4 @@ pub fn pace_words(pace: Pace) -> Text {
 
   // "100% fewer" would mean no days at all.
   if gap > 0 { "{percent.with_commas()}% more days" } else { "{min(percent, 99)}% fewer days" }
-}
-
-pub fn finish_date(today: time.Date, days_left: Int, days_a_week: DaysAWeek) -> time.Date? {
-  spec last_day = time.Date { year: 9999, month: 12, day: 31 }
-
-  // It's the first date by which that many study days have fitted in.
-  claim if result is some(finish) {
-    days = finish.day_number() - today.day_number()
-    (days - 1) * days_a_week < 7 * days_left <= days * days_a_week
-  }
-
-  claim if days_left >= 0 {
-    (result is none) == ((last_day.day_number() - today.day_number()) * days_a_week < 7 * days_left)
-  }
-
-  // Nobody is given a date that they couldn't meet by studying every day.
-  claim if days_left >= 0 and result is some(finish) {
-    finish.day_number() >= today.day_number() + days_left
-  }
-
-  today.plus_days((7 * days_left).ceil_div(days_a_week))
 }

@@ -14,10 +14,3 @@ test "an estimate of five days or more is rounded to whole days, with halves up"
   expect [1, 45, 49, 50, 54, 55, 188, 251].map(rounded_estimate)
     == [1, 45, 49, 50, 50, 60, 190, 250]
 }
-
-test "a finish date spreads the study days over the weeks" {
-  today = time.Date.parse("2027-12-20") else never
-  expect finish_date(today, 10, 5) == time.Date.parse("2028-01-03")
-  expect finish_date(today, 1, 4) == time.Date.parse("2027-12-22")
-  expect finish_date(today, 199 * 365 * 365, 1) is none
-}

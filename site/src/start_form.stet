@@ -1,6 +1,6 @@
 // The form that starts a child on a book.
 import router
-import ../../share/study_days { DaysAWeek }
+import ../../share/calendar { usual_weekdays, Weekday, Weekdays }
 import ../../src/books { Book }
 import ../../src/children { Child }
 import ../../src/climbs
@@ -13,6 +13,7 @@ pub view StartDialog(who: List<Child>, choices: List<Book>, on.close) {
       <p>"There's no other book on the shelf. Ask your coordinator to add the one that you use."</p>
       <footer><button on.click={on.close()}>"Close"</button></footer>
     } else {
+      // allow(unchecked-edit): The ticked weekdays are only a suggestion, and replace nothing.
       <form on.submit={await start(form)}>
         <label>
           "Child"
@@ -26,15 +27,28 @@ pub view StartDialog(who: List<Child>, choices: List<Book>, on.close) {
             for book in choices { <option value={book.id}>{full_title(book)}</option> }
           </select>
         </label>
-        <label>"How often" <select name="days_a_week" value="4"><WeekOptions/></select></label>
+        <fieldset class="weekdays" name="weekdays">
+          <legend>"Weekdays"</legend>
+          for day in Weekday.all {
+            <label>
+              <input
+                type="checkbox"
+                name="weekdays"
+                value={day.name}
+                checked={usual_weekdays.has(day)}
+              />
+              {day.label}
+            </label>
+          }
+        </fieldset>
         <FormButtons submit="Start" on.cancel={on.close()}/>
       </form>
     }
   </FormDialog>
 }
 
-fn start(child_id: Text, book_id: Text, days_a_week: DaysAWeek) {
-  await Server.climbs.start(child_id, book_id, days_a_week)
+fn start(child_id: Text, book_id: Text, weekdays: Weekdays) {
+  await Server.climbs.start(child_id, book_id, weekdays)
   router.push("/children/{child_id}/books/{book_id}")
 }
 
@@ -43,11 +57,5 @@ fn full_title(book: Book) -> Text {
     book.details.title
   } else {
     "{book.details.title} ({book.details.edition})"
-  }
-}
-
-pub view WeekOptions() {
-  for days in 1..=7 {
-    <option value="{days}">"{days.with_noun("day", "days")} a week"</option>
   }
 }

@@ -1,4 +1,5 @@
 // How the screens word their figures.
+import ../../share/calendar { Weekday }
 import ../../src/medians { Figures }
 
 // Gives "1 day", "7 days" or "12.5 days".
@@ -15,6 +16,11 @@ pub fn study_days(count: Int) -> Text { count.with_noun("study day", "study days
 pub fn chapters(count: Int) -> Text { count.with_noun("chapter", "chapters") }
 
 pub fn children(count: Int) -> Text { count.with_noun("child", "children") }
+
+// Gives "Mon, Wed, Fri", in whatever order they were chosen.
+pub fn short_weekdays(chosen: [Weekday]) -> Text {
+  Weekday.all.filter(it => chosen.has(it)).map(it => it.label.first_bytes(3)).join(", ")
+}
 
 pub fn evidence(figures: Figures) -> Text {
   match (figures.finished, figures.skipped) {

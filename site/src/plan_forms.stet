@@ -1,0 +1,29 @@
+// The forms with which a parent plans a child's book.
+import editing { Draft }
+import ../../share/calendar { Weekday }
+import ../../src/climbs
+import ../../src/progress { Progress }
+import ./forms { FormButtons, FormDialog }
+
+pub view WeekdaysDialog(progress: Progress, on.close) {
+  var draft = Draft.of(progress.weekdays)
+
+  <FormDialog title="Change the weekdays" on.close={on.close()}>
+    <form
+      edits={edit @draft}
+      key={progress.book_id}
+      on.submit={
+        await Server.climbs.set_weekdays(progress.child_id, progress.book_id, form)
+        on.close()
+      }
+    >
+      <fieldset class="weekdays">
+        <legend>"Weekdays"</legend>
+        for day in Weekday.all {
+          <label><input type="checkbox" value={day.name} checked={edit @draft}/> {day.label}</label>
+        }
+      </fieldset>
+      <FormButtons submit="Save" on.cancel={on.close()}/>
+    </form>
+  </FormDialog>
+}
