@@ -4,6 +4,7 @@ import calls
 import server/backend { User }
 import server/members { Members }
 import server/private_rows { Private }
+import ../share/calendar { Break }
 import ../share/study_days { Outcome }
 import ./medians { Figures, Report }
 import ./rows { Book, Child, Climb, Invitation, InvitationKey, ReportKey }
@@ -132,6 +133,19 @@ pub fn climb(db: State, user: User, child_id: Str, book_id: Str) -> Climb {
 
 pub fn outcome(db: State, user: User, key: ReportKey) -> Outcome? {
   own(db, user, db.reports.get(key))
+}
+
+// ## Breaks
+
+// Gives the family's breaks in the order that they were added.
+pub fn breaks(db: State, user: User) -> List<Break> {
+  family = db.family_of(user.id) else return []
+  own(db, user, db.calendars.get(family))?.breaks else []
+}
+
+pub fn break_index(ours: [Break], id: Str) -> Size {
+  ours.find_where(it => it.id == id)
+    else fail calls.not_found("That isn't one of your family's breaks.")
 }
 
 // ## The group's figures

@@ -6,11 +6,12 @@ import ../share/book_details { BookDetails, Subject }
 import ../share/calendar { usual_weekdays }
 import ./account { joined, signed_in }
 import ./books
+import ./breaks
 import ./catalog
 import ./children
 import ./climbs
 import ./family { address, own_id, send_invitation }
-import ./fixtures { Climber, climber, list_book }
+import ./fixtures { away, Climber, climber, list_book, spring }
 import ./main { play }
 import ./people { invited }
 import ./progress
@@ -59,7 +60,7 @@ test "only a coordinator can tell what a member's email address is" with scenari
   })
 }
 
-test "nothing that another family or an admin is sent depends on a child's label or plan"
+test "nothing that another family or an admin is sent depends on a label, a plan or a break"
     with scenarios {
   set_time_limit(5m)
   two_worlds.run(play, worlds => {
@@ -99,7 +100,7 @@ test "nothing that another family or an admin is sent depends on which child mad
 
 type Outsider = invited | left | removed
 
-test "nothing depends on a label or a plan for someone who is only invited, has left or was removed"
+test "no label, plan or break shows to someone who is only invited, has left or was removed"
     with scenarios {
   set_time_limit(5m)
   outsider = each(Outsider.invited, :left, :removed)
@@ -139,10 +140,12 @@ fn change_label_and_plan(
           :friday,
         ]))
       )
+      _ = parent.send(Server.breaks.add(spring()))
       parent.post_call(Server.children.rename(child.child_id, Edit.of("Wren", "Kit")))
     },
     () => {
       parent.send(Server.climbs.set_aside(child.child_id, child.book.id, true))
+      _ = parent.send(Server.breaks.add(away("Camp", "05-10", "05-14", child_id: child.child_id)))
       parent.post_call(Server.children.rename(child.child_id, Edit.of("Wren", "Juniper")))
     },
   )
@@ -159,6 +162,7 @@ fn guess_label_and_plan(outsider: TestClient, child: Climber) {
     Server.climbs.set_weekdays(id, child.book.id, Edit.of([:friday], [:monday]))
   )
   _ = outsider.post_call(Server.climbs.set_aside(id, child.book.id, true))
+  _ = outsider.post_call(Server.breaks.add(away("Camp", "05-10", "05-14", child_id: id)))
   _ = outsider.post_call(Server.progress.one(id, "no such book"))
 }
 
@@ -219,6 +223,9 @@ fn use_child_exports(parent: TestClient, name: Str, book: books.Book) {
   _ = parent.send(Server.climbs.set_weekdays(child.child_id, book.id, Edit.of(usual_weekdays, [
     :monday, :friday,
   ])))
+  _ = parent.send(
+    Server.breaks.add(away("{name} camp", "05-10", "05-14", child_id: child.child_id))
+  )
   parent.send(Server.reports.clear(child.seen(2, :finished(6))))
   parent.send(
     Server.climbs.remove(climber(parent, "{name} major", book, "").child_id, book.id, Seen.of(0))

@@ -3,6 +3,7 @@ import calls { Edit, Seen }
 import server/backend { Tx, User }
 import server/private_rows { Private }
 import ./access
+import ./breaks
 import ./rows
 import ./state { State }
 
@@ -51,6 +52,7 @@ export mutation remove(user: User, edit db: State, seen: Seen<Child>) {
 
   id = seen.value.id
   seen.check_unchanged(Child { id, label: access.child(db, user, id).label })
+  breaks.forget_child(user, edit db, id)
   db.remove_child(id)
 }
 

@@ -1,12 +1,14 @@
 // What the scenes share.
 import calls { Seen }
+import time
 import test_tabs { BrowserTab, css }
 import server/scenarios { TestClient }
 import ../share/book_details { BookDetails, Title }
-import ../share/calendar { usual_weekdays }
+import ../share/calendar { BreakDetails, BreakName, PlanDate, usual_weekdays }
 import ../share/study_days { Outcome }
 import ./account { joined, signed_in }
 import ./books { Book }
+import ./breaks
 import ./catalog
 import ./children
 import ./climbs
@@ -78,6 +80,21 @@ pub fn gaps() -> List<Text> {
   spaces = List.filled_by(0x3001, code => Char(code)).filter(it => it.is_space()).map(it => "{it}")
   expect spaces.size == 25
   [""] + spaces + spaces.flat_map(first => spaces.map(second => first + second))
+}
+
+// ## Breaks
+
+// Scenes begin on Monday 1 March 2027, and `day` is in that year, as in "03-22".
+pub fn in_2027(day: Str) -> PlanDate { time.Date.parse("2027-{day}") else never }
+
+pub fn away(name: BreakName, first: Str, last: Str, child_id: Text? = none) -> BreakDetails {
+  BreakDetails { name, first_day: in_2027(first), last_day: in_2027(last), child_id }
+}
+
+pub fn spring() -> BreakDetails { away("Spring", "03-22", "04-02") }
+
+pub fn break_names(parent: TestClient) -> List<Text> {
+  parent.send(Server.breaks.list()).map(it => it.details.name)
 }
 
 // ## Reading a hill

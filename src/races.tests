@@ -12,9 +12,11 @@ import server/saved_state
 import ../share/book_details { BookDetails }
 import ../share/study_days { StudyDays }
 import ./books
+import ./breaks
 import ./children
 import ./climbs
 import ./family
+import ./fixtures { away, spring }
 import ./medians { Figures }
 import ./reports { Entry }
 import ./roles
@@ -141,6 +143,25 @@ test "if both parents report a chapter at once, the median has just the report t
   (_, winning_days) = attempts[saved.find(true) else never]
   expect books.one(fake_user("cy"), database.state(), "algebra").chapters[0].figures
     == Figures { median: 10 * winning_days, finished: 1, skipped: 0 }
+}
+
+test "if breaks are added as a child is removed, the family's are kept and the child's aren't" {
+  ids = start_family()
+  wanted = [
+    spring(),
+    away("Camp", "05-10", "05-14", child_id: ids.wren),
+    away("Fair", "06-01", "06-01"),
+  ]
+  _ = simulate(only: [], () => cores.map([0, 1, 2, 3], turn => {
+    is_saved(["ann", "bo"][turn % 2], (user, db, tx) => match wanted.get(turn) {
+      some(details) => { _ = breaks.add(user, edit db, edit tx, details) }
+      none =>
+        children.remove(user, edit db, Seen.of(children.Child { id: ids.wren, label: "Wren" }))
+    })
+  }))
+
+  expect breaks.list(fake_user("bo"), database.state()).map(it => it.details.name)
+    == ["Spring", "Fair"]
 }
 
 fn list_algebra() {

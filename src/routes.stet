@@ -4,6 +4,7 @@ import server/http
 import ./account
 import ./account_mail
 import ./books
+import ./breaks
 import ./catalog
 import ./children
 import ./climbs
@@ -25,6 +26,7 @@ pub fn config() -> http.Config {
 pub fn add(edit router: backend.Router) {
   account.add_routes(edit router)
   books.add_routes(edit router)
+  breaks.add_routes(edit router)
   catalog.add_routes(edit router)
   children.add_routes(edit router)
   climbs.add_routes(edit router)

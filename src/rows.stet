@@ -3,7 +3,7 @@ import unicode
 import server/private_rows { Private }
 import server/store
 import ../share/book_details { BookDetails, max_chapters, Title }
-import ../share/calendar { Weekday, Weekdays }
+import ../share/calendar { Break, max_breaks, Weekday, Weekdays }
 import ../share/study_days { Outcome }
 
 // A report names its chapter by id, so it follows the chapter through a move or a new title.
@@ -104,3 +104,6 @@ pub data ReportIndexes { chapter: store.Index<Text> }
 pub ReportIndexes is store.Indexes<ReportKey, Private<Outcome>> {
   fn add_keys(edit self, key: ReportKey, _outcome: Private<Outcome>) { @chapter.add(key.2) }
 }
+
+// All of a family's breaks are in one row, so that no key or index tells whom a break is for.
+pub data Calendar { breaks: List<Break> } where breaks.size <= max_breaks

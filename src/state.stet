@@ -11,7 +11,7 @@ import server/store
 import ../share/study_days { Outcome }
 import ./roles { Role }
 import ./rows {
-  Book, Child, ChildIndexes, Climb, ClimbIndexes, ClimbKey, Invitation, InvitationIndexes,
+  Book, Calendar, Child, ChildIndexes, Climb, ClimbIndexes, ClimbKey, Invitation, InvitationIndexes,
   InvitationKey, Parent, ParentIndexes, Profile, ReportIndexes, ReportKey,
 }
 
@@ -30,6 +30,7 @@ pub type State {
   pub climbs: store.Table<ClimbKey, Private<Climb>, store.InMemory, ClimbIndexes> = store.Table(),
   pub reports: store.Table<ReportKey, Private<Outcome>, store.InMemory, ReportIndexes> =
     store.Table(),
+  pub calendars: store.Table<Text, Private<Calendar>> = store.Table(),  // by family id
 }
 
 pub State is store.Tables
@@ -63,6 +64,7 @@ pub State is saved_state.Stored {
       children: _,
       climbs: _,
       reports: _,
+      calendars: _,
     } = after
 
     is_coordinator = tx.role >= Role.coordinator.rank()
@@ -93,6 +95,12 @@ pub State is saved_state.Stored {
     kept_children =
       tx.keeps_rule("only its family can change a child", only_own_children(before, after, family))
     proved require kept_children
+
+    kept_calendars = tx.keeps_rule(
+      "only its family can change a break",
+      only_own_calendar(before, after, tx.user_id),
+    )
+    proved require kept_calendars
 
     kept_joining =
       tx.keeps_rule("nobody joins a family uninvited", only_invited_join(before, after, tx.user_id))

@@ -17,6 +17,7 @@ fn climb_for(family_id: Str) -> Private<Climb> {
   Private(family_id, Climb { weekdays: [:monday, :friday] })
 }
 
+fn calendar_for(family_id: Str) -> Private<Calendar> { Private(family_id, Calendar { breaks: [] }) }
 fn skip_for(family_id: Str) -> Private<Outcome> { Private(family_id, Outcome.skipped) }
 
 // Ann is one of the Oaks, whose child is Wren. Bo is one of the Elms, and Cy has no family.
@@ -34,6 +35,7 @@ fn sample_state() -> State {
   db.children.insert("wren", Private("oaks", Child { label: "Wren" }))
   db.climbs.insert(("wren", "algebra"), climb_for("oaks"))
   db.reports.insert(("wren", "algebra", "one"), skip_for("oaks"))
+  db.calendars.insert("yews", calendar_for("yews"))
   db
 }
 
@@ -116,6 +118,22 @@ test "only its family can report for a child" {
   expect is_allowed("ann", db => db.reports.put(key, skip_for("oaks")))
   expect not is_allowed("bo", db => db.reports.put(key, skip_for(each("oaks", "elms"))))
   expect not is_allowed("bo", coordinator, db => db.reports.remove(("wren", "algebra", "one")))
+}
+
+test "only its family can change its breaks, and they stay when a parent leaves" {
+  expect is_allowed("ann", db => db.calendars.put("oaks", calendar_for("oaks")))
+  owner = each("oaks", "elms")
+  expect not is_allowed(
+    "bo",
+    Role.admin.rank(),
+    db => db.calendars.put("oaks", calendar_for(owner)),
+  )
+  expect not is_allowed("ann", db => db.calendars.put("oaks", calendar_for("elms")))
+  expect not is_allowed("bo", Role.admin.rank(), db => db.calendars.remove("yews"))
+  expect not is_allowed("flo", db => {
+    db.remove_parent("flo")
+    db.calendars.remove("yews")
+  })
 }
 
 test "climbs and reports are of books and chapters that exist" {

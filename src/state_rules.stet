@@ -37,6 +37,14 @@ fn only_own_reports(before: State, after: State, family: Text?) -> Bool {
     and after.reports.all_new_values(before.reports, row => row.owner, owner => owner == family)
 }
 
+// A parent who goes can't touch the breaks, except to delete those of a family that's left empty.
+fn only_own_calendar(before: State, after: State, user_id: Str) -> Bool {
+  after.calendars.all_changes(before.calendars, (family_id, _, calendar) => match calendar {
+    some(saved) => saved.owner == family_id and after.family_of(user_id) == family_id
+    none => before.family_of(user_id) == family_id and after.parent_count(family_id) == 0
+  })
+}
+
 // A family that had no parents is a new one, which needs no invitation.
 fn only_invited_join(before: State, after: State, user_id: Str) -> Bool {
   after.parents.all_changes(before.parents, (id, _, parent) => {
