@@ -54,7 +54,7 @@ h1, h2, h3 { font-family: var(--font-heading); overflow-wrap: anywhere }
 .first-steps p { margin-top: 0.35rem; color: var(--muted-foreground) }
 .invitation { border-color: var(--primary) }
 .invitation p { flex: 1 1 16rem }
-.parents .address, .whom-to-ask { white-space: normal; overflow-wrap: anywhere }
+.parents .address, .breaks :is(.name, .badge, small), .whom-to-ask { white-space: normal; overflow-wrap: anywhere }
 .child h2 { font-size: 1.5rem }
 
 /* A child's book */

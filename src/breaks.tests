@@ -1,3 +1,4 @@
+import test_tabs { BrowserTab, css }
 import server/scenarios
 import ./account { joined, signed_in }
 import ./children { Child }
@@ -89,5 +90,76 @@ test "a break isn't logged or mailed" {
     scenarios.wait(1m)
     expect since.places_reached("Lisbon").is_empty() and since.places_reached("07-19").is_empty()
     expect since.places_reached("/_calls/breaks/add").has(:log)
+  })
+}
+
+// ## Through the page
+
+fn add_by_form(
+  tab: BrowserTab,
+  name: Str,
+  first_day: Str,
+  last_day: Str,
+  whom: Str = "Every child",
+) {
+  tab.click("Add a break")
+  tab.type("Name", name)
+  tab.type("First day", first_day)
+  tab.type("Last day", last_day)
+  tab.type("For", whom)
+  tab.click("Add")
+}
+
+fn listed(tab: BrowserTab) -> List<Text> {
+  tab.texts(css(".breaks :is(.name, .badge, small)")).chunks(3).map(it => it.join(" | "))
+}
+
+test "a parent adds, changes and removes breaks on their screen" with test_tabs {
+  play(() => {
+    ann = joined("ann")
+    _ = ann.send(Server.children.add("Wren"))
+    tab = ann.open_tab("/")
+    tab.click("Breaks")
+    expect tab.screen().contains("Add your holidays and days off")
+    add_by_form(tab, "Camp", "2027-05-10", "2027-05-14", whom: "Wren")
+    add_by_form(tab, "Fair", "2027-03-05", "2027-03-05")
+    expect listed(tab)
+      == ["Fair | Every child | Mar 5, 2027", "Camp | Wren | May 10, 2027 to May 14, 2027"]
+
+    tab.click("Change Camp")
+    tab.type("First day", "2000-01-01")
+    tab.type("Last day", "2099-12-31")
+    tab.type("For", "Every child")
+    tab.click("Save")
+    expect listed(tab)
+      == ["Camp | Every child | Jan 1, 2000 to Dec 31, 2099", "Fair | Every child | Mar 5, 2027"]
+
+    tab.click("Remove Camp")
+    tab.click("Remove")
+    expect listed(tab) == ["Fair | Every child | Mar 5, 2027"]
+  })
+}
+
+test "a break needs a short name, and days that are in order and in this century" with test_tabs {
+  play(() => {
+    tab = joined("ann").open_tab("/breaks")
+    bad_name = "Enter a name of up to 40 characters."
+    bad_day = "Enter a date from 2000 through 2099."
+    refusals: List<(Text, Text, Text, Text)> = [
+      ("Spring", "2027-04-02", "2027-04-01", "The last day can't be before the first."),
+      (" \u{a0}", "2027-04-01", "2027-04-02", bad_name),
+      ("é".repeat(41), "2027-04-01", "2027-04-02", bad_name),
+      ("Spring", "2027-04-01", "2100-01-01", bad_day),
+      ("Spring", "1999-12-31", "2027-04-02", bad_day),
+    ]
+
+    for (name, first_day, last_day, why) in refusals {
+      add_by_form(tab, name, first_day, last_day)
+      expect tab.texts(css(".field-error, .form-error")) == [why]
+      tab.click("Cancel")
+    }
+
+    add_by_form(tab, "é".repeat(40), "2027-04-01", "2027-04-01")
+    expect listed(tab) == ["{"é".repeat(40)} | Every child | Apr 1, 2027"]
   })
 }

@@ -2,7 +2,8 @@
 import test_tabs { BrowserTab, css }
 import server/scenarios
 import ./account { signed_in }
-import ./fixtures { climber, list_book }
+import ./breaks
+import ./fixtures { climber, list_book, spring }
 import ./main { play }
 
 with scenarios, test_tabs
@@ -15,6 +16,8 @@ table Form   | field: Str                   | entry: Str? {
   new_label  | "Label"                      | "Robin"
   new_climb  | "Friday"                     | none
   weekdays   | "Friday"                     | none
+  new_break  | "Name"                       | "Summer"
+  old_break  | "Last day"                   | "2027-04-09"
   report     | "Study days that Wren spent" | "12"
 }
 
@@ -26,6 +29,8 @@ fn open_form(tab: BrowserTab, form: Form) {
     :new_label => ["More for Wren", "Change label"]
     :new_climb => ["Start a book for Wren"]
     :weekdays => ["Algebra", "Mon, Tue, Wed, Thu"]
+    :new_break => ["Breaks", "Add a break"]
+    :old_break => ["Breaks", "Change Spring"]
     :report => ["Algebra", "Report chapter 1"]
   }
 
@@ -49,6 +54,7 @@ fn home_tab() -> BrowserTab {
   admin = signed_in("admin")
   _ = climber(admin, "Wren", list_book(admin, "Algebra", ["Sets"]), "")
   _ = list_book(admin, "Botany", ["Seeds"])
+  _ = admin.send(Server.breaks.add(spring()))
   admin.open_tab("/")
 }
 

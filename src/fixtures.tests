@@ -1,7 +1,7 @@
 // What the scenes share.
 import calls { Seen }
-import time
 import test_tabs { BrowserTab, css }
+import time
 import server/scenarios { TestClient }
 import ../share/book_details { BookDetails, Title }
 import ../share/calendar { BreakDetails, BreakName, PlanDate, usual_weekdays }

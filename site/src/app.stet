@@ -6,6 +6,7 @@ import ./layout { Layout }
 import ./account_screen
 import ./book_editor
 import ./book_screen
+import ./breaks_screen
 import ./climb_screen
 import ./family_screen
 import ./home_screen

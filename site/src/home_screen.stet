@@ -93,7 +93,7 @@ view ChildMenu(child: Child) {
   action remove() {
     skip if running
 
-    detail = "All of their reports will be deleted, and will leave the group's medians."
+    detail = "All of their reports will be deleted, and will leave the group's medians. Any breaks that are theirs alone go too."
     if await dialog.confirm(
       "Remove {child.label}?",
       detail: detail,

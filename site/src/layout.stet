@@ -44,6 +44,9 @@ pub view Shell(children: view()) in Layout {
         <a href="/books" aria-current={if @section == "books" { "page" }}>
           <Icon name={icons.library_big}/>"Books"
         </a>
+        <a href="/breaks" aria-current={if @section == "breaks" { "page" }}>
+          <Icon name={icons.calendar_off}/>"Breaks"
+        </a>
         <a href="/family" aria-current={if @section == "family" { "page" }}>
           <Icon name={icons.house}/>"Family"
         </a>

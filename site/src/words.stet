@@ -1,4 +1,6 @@
 // How the screens word their figures.
+import locale
+import time
 import ../../share/calendar { Weekday }
 import ../../src/medians { Figures }
 
@@ -16,6 +18,10 @@ pub fn study_days(count: Int) -> Text { count.with_noun("study day", "study days
 pub fn chapters(count: Int) -> Text { count.with_noun("chapter", "chapters") }
 
 pub fn children(count: Int) -> Text { count.with_noun("child", "children") }
+
+pub fn dates(first: time.Date, last: time.Date) -> Text {
+  if first == last { locale.date(first) } else { "{locale.date(first)} to {locale.date(last)}" }
+}
 
 // Gives "Mon, Wed, Fri", in whatever order they were chosen.
 pub fn short_weekdays(chosen: [Weekday]) -> Text {
