@@ -143,6 +143,12 @@ pub fn breaks(db: State, user: User) -> List<Break> {
   own(db, user, db.calendars.get(family))?.breaks else []
 }
 
+// How many breaks would be left with no parent, if the user joined another family.
+pub fn breaks_at_stake(db: State, user: User) -> Int {
+  family = db.family_of(user.id) else return 0
+  if db.parent_count(family) > 1 { 0 } else { breaks(db, user).size }
+}
+
 pub fn break_index(ours: [Break], id: Str) -> Size {
   ours.find_where(it => it.id == id)
     else fail calls.not_found("That isn't one of your family's breaks.")

@@ -109,7 +109,7 @@ test "no label, plan or break shows to someone who is only invited, has left or 
     (admin, ann, cy) = (signed_in("admin"), joined("ann"), joined("cy"))
     book = list_book(admin, "Algebra", ["Sets", "Lines"])
     family_id = send_invitation(ann, "cy", cy)
-    if outsider is not :invited { cy.send(Server.family.accept(family_id)) }
+    if outsider is not :invited { cy.send(Server.family.accept(family_id, Seen.of(0))) }
 
     // Whoever goes had added the child themselves, and so knows every id.
     wren = climber(if outsider is :invited { ann } else { cy }, "Wren", book, "4")
@@ -234,7 +234,7 @@ fn use_child_exports(parent: TestClient, name: Str, book: books.Book) {
 
 fn use_family_exports(parent: TestClient, name: Str) {
   partner = joined("partner-{name}")
-  parent.send(Server.family.accept(send_invitation(partner, name, parent)))
+  parent.send(Server.family.accept(send_invitation(partner, name, parent), Seen.of(0)))
   parent.send(Server.family.remove_parent(own_id(parent)))
   parent.send(Server.family.decline(send_invitation(partner, name, parent)))
   _ = send_invitation(partner, name, parent)

@@ -2,7 +2,7 @@ import test_tabs { BrowserTab, css }
 import server/scenarios
 import ./account { joined, signed_in }
 import ./children { Child }
-import ./family { other_parent }
+import ./family { other_parent, own_id, send_invitation }
 import ./fixtures { away, break_names, spring }
 import ./main { play }
 
@@ -78,6 +78,25 @@ test "neither another parent nor an admin can see or change a break, or give one
     }
 
     expect ann.send(Server.breaks.list()) == [Break { id, details: spring() }]
+  })
+}
+
+test "nobody loses a break that they weren't warned of by accepting an invitation" {
+  play(() => {
+    (ann, bo) = (joined("ann"), joined("bo"))
+    family_id = send_invitation(ann, "bo", bo)
+    for _ in 0..2 {
+      warned_of = bo.send(Server.family.invitations())[0].breaks_lost
+      _ = bo.send(Server.breaks.add(spring()))
+      expect bo.send(Server.family.accept(family_id, Seen.of(warned_of))) fails e
+        and e.code == "changed_elsewhere"
+    }
+
+    expect break_names(bo) == ["Spring", "Spring"]
+
+    // Now he would have to leave first, and the breaks would stay with Cy.
+    _ = other_parent(bo, "cy")
+    expect bo.send(Server.family.invitations())[0].breaks_lost == 0
   })
 }
 
@@ -161,5 +180,34 @@ test "a break needs a short name, and days that are in order and in this century
 
     add_by_form(tab, "é".repeat(40), "2027-04-01", "2027-04-01")
     expect listed(tab) == ["{"é".repeat(40)} | Every child | Apr 1, 2027"]
+  })
+}
+
+test "a parent who joins is warned and loses their own breaks, and leaves the family's behind"
+    with test_tabs {
+  play(() => {
+    (ann, bo) = (joined("ann"), joined("bo"))
+    id = ann.send(Server.breaks.add(spring()))
+    _ = bo.send(Server.breaks.add(away("Fishing", "06-01", "06-04")))
+    _ = send_invitation(ann, "bo", bo)
+    tab = bo.open_tab("/")
+    tab.click("Join ann")
+    expect tab.screen().contains("That deletes your 1 break.")
+    tab.click("Cancel")
+    expect break_names(bo) == ["Fishing"]
+    tab.click("Join ann")
+    tab.click("Delete and join")
+    tab.click("Breaks")
+    expect listed(tab) == ["Spring | Every child | Mar 22, 2027 to Apr 2, 2027"]
+
+    tab.click("Change Spring")
+    tab.type("Name", "Easter")
+    tab.click("Save")
+    add_by_form(tab, "Fair", "2027-05-01", "2027-05-01")
+    bo.send(Server.family.remove_parent(own_id(bo)))
+    expect break_names(ann) == ["Easter", "Fair"] and break_names(bo).is_empty()
+    easter = away("Easter", "03-22", "04-02")
+    expect bo.send(Server.breaks.update(id, Edit.of(easter, spring()))) fails e
+      and e.kind is :not_found
   })
 }

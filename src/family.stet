@@ -1,5 +1,5 @@
 // The parents who share a family's children, and how one joins or leaves.
-import calls
+import calls { Seen }
 import email { Email }
 import server/backend { Tx, User }
 import server/members { Members }
@@ -22,7 +22,8 @@ pub data Parent {
 // `invited` has the addresses of those who haven't answered yet.
 pub data Family { parents: List<Parent>, invited: List<Text> }
 
-pub data Invitation { key family_id: Text, sender: Text, sender_address: Text }
+// `breaks_lost` is how many of the user's own breaks would be deleted if they accepted.
+pub data Invitation { key family_id: Text, sender: Text, sender_address: Text, breaks_lost: Int }
 
 // A query that takes `db` can't read the accounts, which say who is disabled.
 export query ours(user: User) -> Family { shown(user, database.state(), database.members()) }
@@ -48,6 +49,7 @@ export query invitations(user: User, db: State) -> List<Invitation> {
       family_id: key.1,
       sender: account.name_of(db, invitation.sender_id),
       sender_address: db.address_of(invitation.sender_id) else panic("a sender has a profile"),
+      breaks_lost: access.breaks_at_stake(db, user),
     }
   })
 }
@@ -86,7 +88,15 @@ export mutation withdraw(user: User, edit db: State, address: Text) {
   db.invitations.remove(key)
 }
 
-export mutation accept(user: User, edit db: State, edit tx: Tx, family_id: Text) {
+// The user was told how many of their breaks would go, so this refuses if there are now more or
+// fewer.
+export mutation accept(
+  user: User,
+  edit db: State,
+  edit tx: Tx,
+  family_id: Text,
+  breaks_lost: Seen<Int>,
+) {
   // If the invitation stayed open, a parent who was removed could come back by it.
   claim if succeeds {
     (old db).profiles.row(user.id) is some(profile)
@@ -104,6 +114,9 @@ export mutation accept(user: User, edit db: State, edit tx: Tx, family_id: Text)
         "Remove the children that you've added first, or invite the sender to your family instead."
       )
     }
+
+    breaks_lost.check_unchanged(access.breaks_at_stake(db, user))
+    db.calendars.remove(previous)
   }
 
   db.remove_parent(user.id)

@@ -22,7 +22,7 @@ pub fn send_invitation(sender: TestClient, name: Str, invitee: TestClient) -> Te
 // Returns a new member who has joined the sender's family.
 pub fn other_parent(sender: TestClient, name: Str) -> TestClient {
   invitee = joined(name)
-  invitee.send(Server.family.accept(send_invitation(sender, name, invitee)))
+  invitee.send(Server.family.accept(send_invitation(sender, name, invitee), Seen.of(0)))
   invitee
 }
 
@@ -58,7 +58,7 @@ test "a second parent shares the children from when they accept until they're re
   play(() => {
     (coop, cy) = (small_coop(), joined("cy"))
     reading = Server.progress.one(coop.wren.child_id, coop.book.id)
-    accepting = Server.family.accept(send_invitation(coop.ann, "CY", cy))
+    accepting = Server.family.accept(send_invitation(coop.ann, "CY", cy), Seen.of(0))
     expect cy.send(reading) fails e and e.kind is :not_found
     cy.send(accepting)
     expect cy.send(reading).days_left == 33
@@ -78,7 +78,7 @@ test "a later parent can't invite, so can't let a removed one back in" {
     expect bo.send(Server.family.invite(address("cy"))) fails e and e.kind is :forbidden
     expect cy.send(Server.family.invitations()).is_empty()
 
-    cy.send(Server.family.accept(send_invitation(ann, "cy", cy)))
+    cy.send(Server.family.accept(send_invitation(ann, "cy", cy), Seen.of(0)))
     ann.send(Server.family.remove_parent(own_id(bo)))
     expect cy.send(Server.family.invite(address("bo"))) fails e and e.kind is :forbidden
     expect bo.send(Server.family.invitations()).is_empty() and labels(bo).is_empty()
@@ -92,7 +92,7 @@ test "the right to invite passes on while the first parent is disabled, and when
     inviting = Server.family.invite(address("di"))
     expect bo.send(inviting) fails e and e.kind is :forbidden
     ann.send(inviting)
-    cy.send(Server.family.accept(cy.send(Server.family.invitations())[0].family_id))
+    cy.send(Server.family.accept(cy.send(Server.family.invitations())[0].family_id, Seen.of(0)))
     expect labels(cy) == ["Wren"]
 
     ann.send(Server.family.remove_parent(own_id(ann)))
@@ -107,7 +107,7 @@ test "an invitation is only for its address, and goes with its sender" {
     (earlier_ann, di, stranger) = (joined("ann"), joined("di"), signed_in("admin"))
     cy = other_parent(earlier_ann, "cy")
     ann = while_disabled(earlier_ann, () => cy.send(Server.family.invite(address("di"))))
-    accepting = Server.family.accept(di.send(Server.family.invitations())[0].family_id)
+    accepting = Server.family.accept(di.send(Server.family.invitations())[0].family_id, Seen.of(0))
     expect stranger.send(accepting) fails e and e.kind is :not_found
     ann.send(Server.family.remove_parent(own_id(cy)))
     expect di.send(accepting) fails e and e.kind is :not_found
@@ -121,7 +121,7 @@ test "disabling a parent withdraws their invitations for good, and nobody else's
     ann = while_disabled(earlier_ann, () => cy.send(Server.family.invite(address("di"))))
     ann.send(Server.family.invite(address("ed")))
     cy_id = own_id(cy)
-    accepting = Server.family.accept(di.send(Server.family.invitations())[0].family_id)
+    accepting = Server.family.accept(di.send(Server.family.invitations())[0].family_id, Seen.of(0))
     for is_disabled in [true, false] {
       set_disabled(cy_id, is_disabled)
       expect di.send(accepting) fails e and e.message == "That invitation is no longer open."
@@ -200,7 +200,7 @@ test "nobody leaves children or a partner behind by accepting an invitation" {
   play(() => {
     (ann, bo) = (joined("ann"), joined("bo"))
     _ = bo.send(Server.children.add("Kit"))
-    accepting = Server.family.accept(send_invitation(ann, "bo", bo))
+    accepting = Server.family.accept(send_invitation(ann, "bo", bo), Seen.of(0))
     expect bo.send(accepting) fails e and e.message.starts_with("Remove the children")
     _ = other_parent(bo, "cy")
     expect bo.send(accepting) fails e and e.message == "Leave the family that you're in first."
@@ -211,7 +211,7 @@ test "two parents who have invited each other end up in one family" {
   play(() => {
     (ann, bo) = (joined("ann"), joined("bo"))
     _ = send_invitation(bo, "ann", ann)
-    bo.send(Server.family.accept(send_invitation(ann, "bo", bo)))
+    bo.send(Server.family.accept(send_invitation(ann, "bo", bo), Seen.of(0)))
     expect ann.send(Server.family.invitations()).is_empty()
     expect ann.send(Server.family.ours()).parents.map(it => it.name) == ["ann", "bo"]
   })

@@ -57,7 +57,7 @@ fn start_family() -> Ids {
     "ann",
     (ann, db, tx) => family.invite(ann, edit db, edit tx, family.address("bo")),
   )
-  expect is_saved("bo", (bo, db, tx) => family.accept(bo, edit db, edit tx, ids.family))
+  expect is_saved("bo", (bo, db, tx) => family.accept(bo, edit db, edit tx, ids.family, Seen.of(0)))
   expect is_saved(
     "ann",
     (ann, db, tx) => family.invite(ann, edit db, edit tx, family.address("cy")),
@@ -71,7 +71,7 @@ fn children_of(name: Str) -> List<children.Child> {
 
 test "if three parents leave at once, just one of them stays with the children" {
   ids = start_family()
-  expect is_saved("cy", (cy, db, tx) => family.accept(cy, edit db, edit tx, ids.family))
+  expect is_saved("cy", (cy, db, tx) => family.accept(cy, edit db, edit tx, ids.family, Seen.of(0)))
   names = ["ann", "bo", "cy"]
   has_left = simulate(only: [], () => cores.map(names, name => {
     is_saved(name, (user, db, tx) => family.remove_parent(user, edit db, edit tx, name))
@@ -90,7 +90,10 @@ test "if two parents leave at once and the third is disabled, just one of them g
     id
   })
 
-  expect is_saved(third, (cy, db, tx) => family.accept(cy, edit db, edit tx, ids.family))
+  expect is_saved(
+    third,
+    (cy, db, tx) => family.accept(cy, edit db, edit tx, ids.family, Seen.of(0)),
+  )
   database.change(rules.no_caller(), (_, tx) => {
     members.disable(edit tx, third, members.allowed_by_app(), database)
   })
@@ -108,7 +111,7 @@ test "if an invitation is accepted as it's withdrawn, just one of those happens"
   ids = start_family()
   saved = simulate(only: [], () => cores.map(["cy", "bo"], name => {
     is_saved(name, (user, db, tx) => if name == "cy" {
-      family.accept(user, edit db, edit tx, ids.family)
+      family.accept(user, edit db, edit tx, ids.family, Seen.of(0))
     } else {
       family.withdraw(user, edit db, "cy@example.com")
     })

@@ -170,6 +170,9 @@ pub State is saved_state.Stored {
     kept_parents = checks.keeps_rule("children have a parent", children_have_parents(before, after))
     proved require kept_parents
 
+    kept_owners = checks.keeps_rule("breaks have a parent", calendars_have_parents(before, after))
+    proved require kept_owners
+
     checks.guard_rule("a climb's book and child exist", climbs_belong(before, after))
     checks.guard_rule("a report's chapter and climb exist", reports_belong(before, after))
     checks.guard_rule("a book keeps its climbs and reports", books_keep_reports(before, after))

@@ -136,6 +136,17 @@ test "only its family can change its breaks, and they stay when a parent leaves"
   })
 }
 
+test "a family's breaks go with its last parent" {
+  var before = sample_state(), tx = saved_state.fake_tx("bo", Moment.epoch())
+  before.calendars.insert("elms", calendar_for("elms"))
+  var after = copy before
+  after.remove_parent("bo")
+  is_deleted = each(true, false)
+  if is_deleted { after.calendars.remove("elms") }
+  saved_state.run_rules(before, after, edit tx)
+  expect (tx.broken_rule is none) == is_deleted
+}
+
 test "climbs and reports are of books and chapters that exist" {
   expect not is_allowed("ann", db => db.climbs.put(("wren", "botany"), climb_for("oaks")))
   expect not is_allowed("ann", db => db.reports.put(("wren", "algebra", "ten"), skip_for("oaks")))

@@ -154,6 +154,18 @@ fn children_have_parents(before: State, after: State) -> Bool {
   added_to_family and none_abandoned
 }
 
+fn calendars_have_parents(before: State, after: State) -> Bool {
+  added_to_family = after.calendars.all_changes(
+    before.calendars,
+    (family_id, _, calendar) => calendar is none or after.parent_count(family_id) > 0,
+  )
+  none_abandoned = after.parents.all_old_rows(before.parents, it => {
+    after.parent_count(it.family_id) > 0 or not after.calendars.has(it.family_id)
+  })
+
+  added_to_family and none_abandoned
+}
+
 fn climbs_belong(before: State, after: State) -> Bool {
   after.climbs.all_changes(
     before.climbs,

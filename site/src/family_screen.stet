@@ -13,7 +13,9 @@ view FamilyScreen() at "/family" in Shell {
   <header>
     <hgroup>
       <h1>"Our family"</h1>
-      <p>"Only these people can see your children's labels and forecasts, or report for them."</p>
+      <p>
+        "Only these people can see your breaks and your children's labels and forecasts, or report for them."
+      </p>
     </hgroup>
   </header>
   <Invitations/>
@@ -54,7 +56,7 @@ view ParentRow(parent: Parent) {
 
     if await dialog.confirm(
       question,
-      detail: "The children and their reports stay with the family.",
+      detail: "The children and their reports stay with the family, and so do its breaks.",
       accept: verb,
       is_destructive: true,
     ) {

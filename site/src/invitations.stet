@@ -1,27 +1,42 @@
 // The invitations to other families that the user hasn't answered.
-import ../../src/family
+import calls
+import widgets/dialog
+import ../../src/family { Invitation }
 
 pub view Invitations() {
   live waiting = Server.family.invitations()
 
-  for invitation in @waiting else [] {
-    <div class="card row invitation">
-      <p>
-        "{invitation.sender} ({invitation.sender_address}) has invited you into their family. You'd see its children, and they'd see any that you add."
-      </p>
-      <button
-        class="primary"
-        aria-label="Join {invitation.sender}"
-        on.click={await Server.family.accept(invitation.family_id)}
-      >
-        "Join"
-      </button>
-      <button
-        aria-label="Decline {invitation.sender}"
-        on.click={await Server.family.decline(invitation.family_id)}
-      >
-        "Decline"
-      </button>
-    </div>
+  for invitation in @waiting else [] { <InvitationCard invitation={invitation}/> }
+}
+
+view InvitationCard(invitation: Invitation) {
+  live decision = calls.deciding_on(invitation.breaks_lost)
+
+  action join() {
+    skip if running
+
+    lost = invitation.breaks_lost
+    if lost == 0
+        or await dialog.confirm(
+          "Join {invitation.sender}'s family?",
+          detail: "That deletes your {lost.with_noun("break", "breaks")}. You'll share their family's breaks instead.",
+          accept: "Delete and join",
+          is_destructive: true,
+        ) {
+      await Server.family.accept(invitation.family_id, @decision.seen)
+    }
   }
+
+  <div class="card row invitation">
+    <p>
+      "{invitation.sender} ({invitation.sender_address}) has invited you into their family. You'd see its children, and they'd see any that you add."
+    </p>
+    <button class="primary" aria-label="Join {invitation.sender}" on.click={join()}>"Join"</button>
+    <button
+      aria-label="Decline {invitation.sender}"
+      on.click={await Server.family.decline(invitation.family_id)}
+    >
+      "Decline"
+    </button>
+  </div>
 }
