@@ -1,13 +1,18 @@
 // One of a child's books, at a glance.
 import icons { Icon }
+import ../../share/calendar { Break }
 import ../../src/progress { Progress }
 import ./badges { SubjectBadge }
 import ./forecast_summary { FinishDate }
 import ./hill { SmallHill }
 import ./outlook
+import ./schedule
+import ./today
 import ./words
 
-pub view ClimbCard(progress: Progress) {
+pub view ClimbCard(progress: Progress, family_breaks: List<Break>) {
+  live timetable = schedule.timetable_for(progress, family_breaks, today.date)
+
   <li class="card book-card" class.resting={progress.is_set_aside}>
     <div class="card-title">
       <h3>
@@ -28,7 +33,7 @@ pub view ClimbCard(progress: Progress) {
         some(0) => <strong class="success with-icon"><Icon name={icons.flag}/>"All done"</strong>
         some(days) => {
           <strong>"{words.study_days(days)} to go"</strong>
-          <span class="muted"><FinishDate progress={progress}/></span>
+          <span class="muted"><FinishDate progress={progress} timetable={@timetable}/></span>
         }
       }
     </p>

@@ -1,5 +1,6 @@
 // One child's way through one book.
 import icons { Icon }
+import ../../src/breaks
 import ../../src/progress
 import ./climb_controls { ClimbControls }
 import ./forecast_summary { ForecastStats, HardClimbs, Workings }
@@ -7,10 +8,14 @@ import ./hill { Hill }
 import ./layout { BackLink, Shell }
 import ./outlook
 import ./report_forms { NextChapterForm }
+import ./schedule
 import ./stage_table { StageTable }
+import ./today
 
 view ClimbScreen(child_id: Text, book_id: Text) at "/children/{child_id}/books/{book_id}" in Shell {
   live climb = await Server.progress.one(child_id, book_id)
+  live family_breaks = await Server.breaks.list()
+  live timetable = schedule.timetable_for(@climb, @family_breaks, today.date)
 
   <title>{@climb.book.title}</title>
   <BackLink href="/">"Our children"</BackLink>
@@ -21,7 +26,7 @@ view ClimbScreen(child_id: Text, book_id: Text) at "/children/{child_id}/books/{
     </hgroup>
     <ClimbControls progress={@climb}/>
   </header>
-  <ForecastStats progress={@climb}/>
+  <ForecastStats progress={@climb} timetable={@timetable}/>
   <Hill
     strips={outlook.strips(@climb)}
     label="Each chapter's days at {@climb.label}'s pace, as hills. The table below has the same figures."

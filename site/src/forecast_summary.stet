@@ -3,23 +3,14 @@ import icons { Icon }
 import locale
 import ../../src/progress { Progress }
 import ./outlook
+import ./schedule
 import ./timetable { Timetable }
 import ./words
 
 // A pace from fewer chapters than this is called an early one.
 const settled_pace = 3
 
-var today = locale.local_date(Clock.now())
-
-// A tab may stay open overnight.
-task follow_date {
-  loop {
-    await sleep(10m)
-    @today = locale.local_date(Clock.now())
-  }
-}
-
-pub view ForecastStats(progress: Progress) {
+pub view ForecastStats(progress: Progress, timetable: Timetable?) {
   live finished = progress.stages.filter_map(it => it.outcome?.days_spent())
   live skipped = progress.stages.count(it => it.outcome == :skipped)
 
@@ -31,7 +22,7 @@ pub view ForecastStats(progress: Progress) {
         some(0) => <dd>"All done"</dd>
         some(days) => {
           <dd>{words.study_days(days)}</dd>
-          <dd><FinishDate progress={progress}/></dd>
+          <dd><FinishDate progress={progress} timetable={timetable}/></dd>
         }
       }
     </div>
@@ -55,13 +46,11 @@ pub view ForecastStats(progress: Progress) {
   </dl>
 }
 
-pub view FinishDate(progress: Progress) {
+pub view FinishDate(progress: Progress, timetable: Timetable?) {
   if progress.is_set_aside {
     "Set aside for now"
   } else {
-    days = progress.days_left else return
-    date =
-      Timetable { today: @today else return, weekdays: progress.weekdays }.date(days) else return
+    date = schedule.finish_date(progress, timetable else return) else return
     "Done around {locale.date(date)}"
   }
 }

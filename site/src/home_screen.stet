@@ -3,7 +3,9 @@ import calls
 import icons { Icon }
 import widgets/dialog
 import widgets/menus
+import ../../share/calendar { Break }
 import ../../src/books
+import ../../src/breaks
 import ../../src/children { Child }
 import ../../src/progress { Progress }
 import ./child_forms { NewChildDialog, RenameChildDialog }
@@ -15,6 +17,7 @@ import ./start_form { StartDialog }
 view HomeScreen() at "/" in Shell {
   live our_children = await Server.children.list()
   live climbs = await Server.progress.all()
+  live family_breaks = await Server.breaks.list()
   var is_adding = false
 
   <title>"Our children"</title>
@@ -30,7 +33,11 @@ view HomeScreen() at "/" in Shell {
   <Invitations/>
   if @our_children.is_empty() { <FirstSteps/> }
   for child in @our_children {
-    <ChildSection child={child} climbs={@climbs.filter(it => it.child_id == child.id)}/>
+    <ChildSection
+      child={child}
+      climbs={@climbs.filter(it => it.child_id == child.id)}
+      family_breaks={@family_breaks}
+    />
   }
   if @is_adding { <NewChildDialog on.close={@is_adding = false}/> }
 }
@@ -52,7 +59,7 @@ view FirstSteps() {
   </ol>
 }
 
-view ChildSection(child: Child, climbs: List<Progress>) {
+view ChildSection(child: Child, climbs: List<Progress>, family_breaks: List<Break>) {
   live current_first = climbs.sorted_by(it => it.is_set_aside or it.days_left == 0)
   var is_starting = false
 
@@ -68,7 +75,9 @@ view ChildSection(child: Child, climbs: List<Progress>) {
       <p class="muted">"{child.label} hasn't started a book yet."</p>
     }
     <ul class="cards">
-      for climb in @current_first key climb.book_id { <ClimbCard progress={climb}/> }
+      for climb in @current_first key climb.book_id {
+        <ClimbCard progress={climb} family_breaks={family_breaks}/>
+      }
     </ul>
     if @is_starting {
       <BookPicker child={child} climbs={climbs} on.close={@is_starting = false}/>
