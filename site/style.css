@@ -66,6 +66,7 @@ form.next-chapter { display: flex; flex-flow: row wrap; align-items: center; gap
 .next-chapter > :is(small, .form-error) { flex-basis: 100% }
 .hard-climbs { max-height: 22rem; overflow-y: auto }
 .hard-climbs svg { color: var(--warning) }
+.hard-climbs .dates { font-size: 0.85em; white-space: normal; overflow-wrap: anywhere }
 .workings { --gap: 0.5rem }
 .reported { color: var(--primary-text); font-weight: 600 }
 

@@ -2,9 +2,11 @@
 import calls { Seen }
 import test_tabs { BrowserTab, css, wait }
 import server/scenarios
+import ./account { joined, signed_in }
 import ./breaks
 import ./children { Child }
-import ./fixtures { away, climber, small_coop, spring }
+import ./climbs
+import ./fixtures { away, climber, list_book, small_coop, spring }
 import ./main { play }
 
 with scenarios, test_tabs
@@ -12,6 +14,78 @@ with scenarios, test_tabs
 fn summaries(tab: BrowserTab) -> List<Text> {
   wait(3s)
   tab.texts(css(".summary > *"))
+}
+
+// The days to go, the finish date, each chapter's dates, and then each hard climb's.
+fn forecast(tab: BrowserTab) -> List<Text> {
+  wait(3s)
+  tab.texts(css(".stats > :first-child dd"))
+    + tab.texts(css(".chapters .dates"))
+    + tab.texts(css(".hard-climbs .dates"))
+}
+
+test "each chapter that's left has its dates, and a hard climb names the breaks in it" {
+  play(() => {
+    coop = small_coop()
+    tab = coop.ann.open_tab(coop.wren.address())
+    expect forecast(tab) == [
+      "33 study days", "Done around Apr 27, 2027",
+      "Mar 2, 2027 to Mar 9, 2027", "Mar 10, 2027 to Apr 12, 2027", "Apr 13, 2027 to Apr 27, 2027",
+      "Mar 10, 2027 to Apr 12, 2027",
+    ]
+
+    _ = coop.ann.send(Server.breaks.add(spring()))
+    expect forecast(tab) == [
+      "33 study days",
+      "Done around May 11, 2027",
+      "Mar 2, 2027 to Mar 9, 2027",
+      "Mar 10, 2027 to Apr 26, 2027",
+      "Apr 27, 2027 to May 11, 2027",
+      "Mar 10, 2027 to Apr 26, 2027, interrupted by Spring",
+    ]
+
+    // Of these, only Grandma is both Wren's and within her hard climb.
+    jo = coop.ann.send(Server.children.add("Jo"))
+    for details in [
+      away("Grandma", "03-31", "04-06"),
+      away("Camp", "04-12", "04-16", child_id: jo),
+      away("Before", "03-05", "03-07"),
+      away("After", "04-30", "05-02"),
+    ] {
+      _ = coop.ann.send(Server.breaks.add(details))
+    }
+
+    expect forecast(tab) == [
+      "33 study days",
+      "Done around May 13, 2027",
+      "Mar 2, 2027 to Mar 9, 2027",
+      "Mar 10, 2027 to Apr 28, 2027",
+      "Apr 29, 2027 to May 13, 2027",
+      "Mar 10, 2027 to Apr 28, 2027, interrupted by Spring and Grandma",
+    ]
+
+    coop.ann.send(Server.climbs.set_aside(coop.wren.child_id, coop.book.id, true))
+    expect forecast(tab) == ["33 study days", "Set aside for now"]
+  })
+}
+
+test "a break that has begun puts off the first chapter" {
+  play(() => {
+    coop = small_coop()
+    _ = coop.ann.send(Server.breaks.add(away("Flu", "02-25", "03-02")))
+    expect forecast(coop.ann.open_tab(coop.wren.address()))[1..3]
+      == ["Done around Apr 28, 2027", "Mar 3, 2027 to Mar 10, 2027"]
+  })
+}
+
+test "short chapters share a day" {
+  play(() => {
+    (admin, ann) = (signed_in("admin"), joined("ann"))
+    book = list_book(admin, "Algebra", ["Sets", "Lines", "Slopes", "Powers"])
+    _ = climber(admin, "Kit", book, "4 2 1 2")
+    expect forecast(ann.open_tab(climber(ann, "Wren", book, "1").address()))
+      == ["2 study days", "Done around Mar 3, 2027", "Mar 2, 2027", "Mar 2, 2027", "Mar 3, 2027"]
+  })
 }
 
 test "a break is for every child, even a later one, or else for one" {

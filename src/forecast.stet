@@ -72,8 +72,8 @@ pub fn days_left(legs: [Leg]) -> Int? {
 }
 
 // What's expected of a chapter that the child hasn't done. `days_away` is the study days that the
-// unreported chapters before it will take.
-pub data Estimate { tenths: Int, days_away: Int }
+// unreported chapters before it will take, and `days_through` counts this one too.
+pub data Estimate { tenths: Int, days_away: Int, days_through: Int }
 
 pub fn estimates(legs: [Leg]) -> List<Estimate?> {
   claim result.size == legs.size
@@ -97,6 +97,7 @@ pub fn estimates(legs: [Leg]) -> List<Estimate?> {
       found.push(Estimate {
         tenths: chapter_tenths(height, pace),
         days_away: whole_days(tenths_before, pace),
+        days_through: whole_days(tenths_before + height, pace),
       })
 
       tenths_before += height
@@ -114,6 +115,11 @@ spec fn is_estimate_for(found: Estimate?, legs: [Leg], index: Int) -> Bool {
   found is some(estimate)
     and is_nearest_tenth(estimate.tenths, legs[index].others else guess, pace_of(legs))
     and is_stretched(estimate.days_away, unreported_tenths(legs[..index], guess), pace_of(legs))
+    and is_stretched(
+      estimate.days_through,
+      unreported_tenths(legs[..index + 1], guess),
+      pace_of(legs),
+    )
 }
 
 spec fn unreported_tenths(legs: [Leg], guess: Height) -> Int {

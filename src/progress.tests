@@ -16,6 +16,7 @@ test "a forecast stretches the others' medians by the child's own pace" {
     expect wren.pace == Pace { chapters: 2, own_tenths: 150, others_tenths: 100 }
     expect wren.stages.filter_map(it => it.estimate?.tenths) == [45, 188, 90]
     expect wren.stages.filter_map(it => it.estimate?.days_away) == [0, 5, 24]
+    expect wren.stages.filter_map(it => it.estimate?.days_through) == [5, 24, 33]
     expect wren.days_left == 33
     expect coop.ann.send(Server.progress.all()) == [wren]
   })

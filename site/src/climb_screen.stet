@@ -41,9 +41,13 @@ view ClimbScreen(child_id: Text, book_id: Text) at "/children/{child_id}/books/{
   }
   if @climb.days_left != 0 {
     <div class="columns">
-      <section><h2>"Hard climbs ahead"</h2><HardClimbs progress={@climb}/></section>
+      <section>
+        <h2>"Hard climbs ahead"</h2><HardClimbs progress={@climb} timetable={@timetable}/>
+      </section>
       <section><h2>"How it's worked out"</h2><Workings progress={@climb}/></section>
     </div>
   }
-  <section><h2>"Chapter by chapter"</h2><StageTable progress={@climb}/></section>
+  <section>
+    <h2>"Chapter by chapter"</h2><StageTable progress={@climb} timetable={@timetable}/>
+  </section>
 }

@@ -1,6 +1,7 @@
 // The figures at the top of a child's book, and how they were worked out.
 import icons { Icon }
 import locale
+import ../../src/forecast { Estimate }
 import ../../src/progress { Progress }
 import ./outlook
 import ./schedule
@@ -55,7 +56,7 @@ pub view FinishDate(progress: Progress, timetable: Timetable?) {
   }
 }
 
-pub view HardClimbs(progress: Progress) {
+pub view HardClimbs(progress: Progress, timetable: Timetable?) {
   live steep = outlook.hard_climbs(progress)
 
   if @steep.is_empty() {
@@ -75,11 +76,22 @@ pub view HardClimbs(progress: Progress) {
               "{words.study_days(estimate.days_away)} away"
             }
           </small>
+          if timetable is some(known) { <ClimbDates estimate={estimate} timetable={known}/> }
         </div>
         <strong>{outlook.own_days(stage)}</strong>
       </li>
     }
   </ul>
+}
+
+view ClimbDates(estimate: Estimate, timetable: Timetable) {
+  dates = schedule.chapter_dates(estimate, timetable) else return
+  names = schedule.breaks_during(dates, timetable).map(it => it.name)
+
+  <p class="muted dates">
+    {words.dates(dates.begins, dates.ends)}
+    if not names.is_empty() { ", interrupted by {locale.list(names)}" }
+  </p>
 }
 
 pub view Workings(progress: Progress) {

@@ -1,6 +1,7 @@
 // Puts a child's forecast on the family's calendar.
 import time
-import ../../share/calendar { Break }
+import ../../share/calendar { Break, BreakDetails }
+import ../../src/forecast { Estimate }
 import ../../src/progress { Progress }
 import ./timetable { Timetable }
 
@@ -15,4 +16,19 @@ pub fn timetable_for(progress: Progress, family_breaks: [Break], today: time.Dat
 
 pub fn finish_date(progress: Progress, timetable: Timetable) -> time.Date? {
   timetable.date(try progress.days_left)
+}
+
+// A chapter has no end if that's after the year 9999.
+pub data Dates { begins: time.Date, ends: time.Date? }
+
+// Several short chapters may share a day, so one can end on the day that the previous one did.
+pub fn chapter_dates(estimate: Estimate, timetable: Timetable) -> Dates? {
+  begins = try timetable.date(min(estimate.days_away + 1, estimate.days_through))
+  Dates { begins, ends: timetable.date(estimate.days_through) }
+}
+
+pub fn breaks_during(dates: Dates, timetable: Timetable) -> List<BreakDetails> {
+  timetable.breaks.filter(
+    it => dates.begins < it.first_day and (dates.ends.map(ends => it.last_day < ends) else true)
+  )
 }

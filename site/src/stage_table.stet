@@ -5,25 +5,29 @@ import ../../src/progress { Progress, Stage }
 import ./badges { GradeBadge }
 import ./outlook
 import ./report_forms { ReportDialog }
+import ./schedule
+import ./timetable { Timetable }
 import ./words
 
 // What the table sorts by.
-data Line { id: Text, number: Int, others: Int?, own: Int? }
+data Line { id: Text, number: Int, others: Int?, own: Int?, dates: Int? }
 
 Line is fields.Fields
 
-pub view StageTable(progress: Progress) {
+pub view StageTable(progress: Progress, timetable: Timetable?) {
   live lines = progress.stages.map(stage => Line {
     id: stage.id,
     number: stage.number,
     others: stage.others.median,
     own: outlook.height(stage),
+    dates: stage.estimate?.days_through,
   })
 
   live columns = [
     data_table.column("number", "Chapter", cell_class: "wrap"),
     data_table.column("others", "Other children"),
     data_table.column("own", progress.label),
+    data_table.column("dates", "Dates", hidden: timetable is none),
     data_table.actions_column("Report", width: 104),
   ]
   live table = data_table.table(@lines, line => line.id, @columns, is_paged: false)
@@ -36,6 +40,7 @@ pub view StageTable(progress: Progress) {
         "number" => <span>"{stage.number}. {stage.title} " <GradeBadge grade={stage.grade}/></span>
         "others" => <OthersDays stage={stage}/>
         "own" => <span class.reported={stage.outcome is not none}>{outlook.own_days(stage)}</span>
+        "dates" => <ChapterDates stage={stage} timetable={timetable}/>
         else => {
           verb = if stage.outcome is none { "Report" } else { "Change" }
           <button
@@ -60,6 +65,16 @@ view OthersDays(stage: Stage) {
       "{words.days(median)} "
       <small class="muted">"({words.children(stage.others.finished)})"</small>
     </span>
+  } else {
+    "–"
+  }
+}
+
+view ChapterDates(stage: Stage, timetable: Timetable?) {
+  if stage.estimate is some(estimate)
+      and timetable is some(known)
+      and schedule.chapter_dates(estimate, known) is some(dates) {
+    <span class="dates">{words.dates(dates.begins, dates.ends)}</span>
   } else {
     "–"
   }

@@ -19,8 +19,9 @@ pub fn chapters(count: Int) -> Text { count.with_noun("chapter", "chapters") }
 
 pub fn children(count: Int) -> Text { count.with_noun("child", "children") }
 
-pub fn dates(first: time.Date, last: time.Date) -> Text {
-  if first == last { locale.date(first) } else { "{locale.date(first)} to {locale.date(last)}" }
+pub fn dates(first: time.Date, last: time.Date?) -> Text {
+  end = last else return "From {locale.date(first)}"
+  if first == end { locale.date(first) } else { "{locale.date(first)} to {locale.date(end)}" }
 }
 
 // Gives "Mon, Wed, Fri", in whatever order they were chosen.
