@@ -2,7 +2,7 @@
 import calls { Edit, Seen }
 import server/backend { User }
 import server/private_rows { Private }
-import ../share/calendar { Weekdays }
+import ../share/calendar { PlanDate, Weekdays }
 import ./access
 import ./rows { Climb, ClimbKey, ReportKey }
 import ./state { State }
@@ -15,7 +15,11 @@ export mutation start(
   weekdays: Weekdays,
 ) {
   claim if succeeds {
-    has_saved(old db, db, (child_id, book_id), Climb { weekdays, is_set_aside: false })
+    has_saved(old db, db, (child_id, book_id), Climb {
+      weekdays,
+      is_set_aside: false,
+      target: none,
+    })
   }
 
   child = access.child(db, user, child_id)
@@ -45,6 +49,23 @@ export mutation set_weekdays(
   weekdays = change.over(climb.weekdays)
   save(user, edit db, child_id, book_id, Climb { ..climb, weekdays })
   weekdays
+}
+
+export mutation set_target(
+  user: User,
+  edit db: State,
+  child_id: Text,
+  book_id: Text,
+  change: Edit<PlanDate?>,
+) -> PlanDate? {
+  claim if succeeds and saved_plan(old db, (child_id, book_id)) is some(was) {
+    has_saved(old db, db, (child_id, book_id), Climb { ..was, target: result })
+  }
+
+  climb = access.climb(db, user, child_id, book_id)
+  target = change.over(climb.target)
+  save(user, edit db, child_id, book_id, Climb { ..climb, target })
+  target
 }
 
 export mutation set_aside(

@@ -16,6 +16,7 @@ table Form   | field: Str                   | entry: Str? {
   new_label  | "Label"                      | "Robin"
   new_climb  | "Friday"                     | none
   weekdays   | "Friday"                     | none
+  target     | "Finish by"                  | "2027-05-28"
   new_break  | "Name"                       | "Summer"
   old_break  | "Last day"                   | "2027-04-09"
   report     | "Study days that Wren spent" | "12"
@@ -29,6 +30,7 @@ fn open_form(tab: BrowserTab, form: Form) {
     :new_label => ["More for Wren", "Change label"]
     :new_climb => ["Start a book for Wren"]
     :weekdays => ["Algebra", "Mon, Tue, Wed, Thu"]
+    :target => ["Algebra", "Set a target"]
     :new_break => ["Breaks", "Add a break"]
     :old_break => ["Breaks", "Change Spring"]
     :report => ["Algebra", "Report chapter 1"]

@@ -1,5 +1,5 @@
 // What the scenes share.
-import calls { Seen }
+import calls { Edit, Seen }
 import test_tabs { BrowserTab, css }
 import time
 import server/scenarios { TestClient }
@@ -12,6 +12,7 @@ import ./breaks
 import ./catalog
 import ./children
 import ./climbs
+import ./progress
 import ./reports { Entry }
 
 pub data Coop { admin: TestClient, ann: TestClient, bo: TestClient, book: Book, wren: Climber }
@@ -82,7 +83,7 @@ pub fn gaps() -> List<Text> {
   [""] + spaces + spaces.flat_map(first => spaces.map(second => first + second))
 }
 
-// ## Breaks
+// ## Breaks and targets
 
 // Scenes begin on Monday 1 March 2027, and `day` is in that year, as in "03-22".
 pub fn in_2027(day: Str) -> PlanDate { time.Date.parse("2027-{day}") else never }
@@ -92,6 +93,11 @@ pub fn away(name: BreakName, first: Str, last: Str, child_id: Text? = none) -> B
 }
 
 pub fn spring() -> BreakDetails { away("Spring", "03-22", "04-02") }
+
+pub fn set_target(parent: TestClient, child: Climber, target: PlanDate?) {
+  was = parent.send(Server.progress.one(child.child_id, child.book.id)).target
+  _ = parent.send(Server.climbs.set_target(child.child_id, child.book.id, Edit.of(was, target)))
+}
 
 pub fn break_names(parent: TestClient) -> List<Text> {
   parent.send(Server.breaks.list()).map(it => it.details.name)

@@ -1,7 +1,7 @@
 // A child's own view of a book, with their pace and their forecast. Only their family sees it.
 import server/backend { User }
 import ../share/book_details { BookDetails }
-import ../share/calendar { Weekdays }
+import ../share/calendar { PlanDate, Weekdays }
 import ../share/study_days { Outcome }
 import ./access
 import ./forecast { Estimate, Leg, Pace }
@@ -26,6 +26,7 @@ pub data Progress {
   book_id: Text,
   book: BookDetails,
   weekdays: Weekdays,
+  target: PlanDate?,
   is_set_aside: Bool,
   stages: List<Stage>,
   pace: Pace?,
@@ -51,6 +52,7 @@ export query one(user: User, db: State, child_id: Text, book_id: Text) -> Progre
     book_id,
     book: book.details,
     weekdays: climb.weekdays,
+    target: climb.target,
     is_set_aside: climb.is_set_aside,
     stages: stages(book.chapters, others, legs),
     pace: forecast.pace_of(legs),
@@ -128,6 +130,7 @@ spec fn has_own_plan(served: Progress, db: State) -> Bool {
   climb = db.climbs.row((served.child_id, served.book_id)) else return false
   served.label == access.inside(child).label
     and served.weekdays == access.inside(climb).weekdays
+    and served.target == access.inside(climb).target
     and served.is_set_aside == access.inside(climb).is_set_aside
 }
 

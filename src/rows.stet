@@ -3,7 +3,7 @@ import unicode
 import server/private_rows { Private }
 import server/store
 import ../share/book_details { BookDetails, max_chapters, Title }
-import ../share/calendar { Break, max_breaks, Weekday, Weekdays }
+import ../share/calendar { Break, max_breaks, PlanDate, Weekday, Weekdays }
 import ../share/study_days { Outcome }
 
 // A report names its chapter by id, so it follows the chapter through a move or a new title.
@@ -73,7 +73,7 @@ pub ChildIndexes is store.Indexes<Text, Private<Child>> {
 pub type ClimbKey = (Text, Text)
 
 // One child's way through one book.
-pub data Climb { weekdays: Weekdays, is_set_aside: Bool = false }
+pub data Climb { weekdays: Weekdays, is_set_aside: Bool = false, target: PlanDate? = none }
 
 pub Climb is store.Row {
   version = 2

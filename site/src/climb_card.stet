@@ -7,6 +7,7 @@ import ./forecast_summary { FinishDate }
 import ./hill { SmallHill }
 import ./outlook
 import ./schedule
+import ./target_summary { TargetLine }
 import ./today
 import ./words
 
@@ -37,5 +38,6 @@ pub view ClimbCard(progress: Progress, family_breaks: List<Break>) {
         }
       }
     </p>
+    <TargetLine progress={progress}/>
   </li>
 }

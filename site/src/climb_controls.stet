@@ -6,13 +6,14 @@ import widgets/dialog
 import widgets/menus
 import ../../src/climbs
 import ../../src/progress { Progress }
-import ./plan_forms { WeekdaysDialog }
+import ./plan_forms { TargetDialog, WeekdaysDialog }
 import ./words
 
 pub view ClimbControls(progress: Progress) {
   live report_count: Int = progress.stages.count(it => it.outcome is not none)
   live decision = calls.deciding_on(@report_count)
   var is_choosing_weekdays = false
+  var is_setting_target = false
 
   action remove() {
     skip if running
@@ -33,6 +34,10 @@ pub view ClimbControls(progress: Progress) {
     <button title="Change the weekdays" on.click={@is_choosing_weekdays = true}>
       <Icon name={icons.calendar_days}/>{words.short_weekdays(progress.weekdays)}
     </button>
+    <button on.click={@is_setting_target = true}>
+      <Icon name={icons.target}/>
+      if progress.target is none { "Set a target" } else { "Change the target" }
+    </button>
     <menus.Menu class="icon" aria-label="More">
       view label() { <Icon name={icons.ellipsis}/> }
       <menus.MenuLink href="/books/{progress.book_id}">"See the group's hills"</menus.MenuLink>
@@ -52,5 +57,8 @@ pub view ClimbControls(progress: Progress) {
   </div>
   if @is_choosing_weekdays {
     <WeekdaysDialog progress={progress} on.close={@is_choosing_weekdays = false}/>
+  }
+  if @is_setting_target {
+    <TargetDialog progress={progress} on.close={@is_setting_target = false}/>
   }
 }

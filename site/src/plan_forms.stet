@@ -3,7 +3,7 @@ import editing { Draft }
 import ../../share/calendar { Weekday }
 import ../../src/climbs
 import ../../src/progress { Progress }
-import ./forms { FormButtons, FormDialog }
+import ./forms { Field, FormButtons, FormDialog }
 
 pub view WeekdaysDialog(progress: Progress, on.close) {
   var draft = Draft.of(progress.weekdays)
@@ -23,6 +23,26 @@ pub view WeekdaysDialog(progress: Progress, on.close) {
           <label><input type="checkbox" value={day.name} checked={edit @draft}/> {day.label}</label>
         }
       </fieldset>
+      <FormButtons submit="Save" on.cancel={on.close()}/>
+    </form>
+  </FormDialog>
+}
+
+pub view TargetDialog(progress: Progress, on.close) {
+  var draft = Draft.of(progress.target)
+
+  <FormDialog title="A date to finish by" on.close={on.close()}>
+    <form
+      edits={edit @draft}
+      key={progress.book_id}
+      on.submit={
+        await Server.climbs.set_target(progress.child_id, progress.book_id, form)
+        on.close()
+      }
+    >
+      <Field label="Finish by" type="date" value={edit @draft} autofocus/>
+      // Not every phone's date picker can be emptied.
+      <button type="button" class="link" on.click={@draft.set(none)}>"Clear the date"</button>
       <FormButtons submit="Save" on.cancel={on.close()}/>
     </form>
   </FormDialog>
