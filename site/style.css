@@ -67,6 +67,9 @@ form.next-chapter { display: flex; flex-flow: row wrap; align-items: center; gap
 .hard-climbs { max-height: 22rem; overflow-y: auto }
 .hard-climbs svg { color: var(--warning) }
 .hard-climbs .dates { font-size: 0.85em; white-space: normal; overflow-wrap: anywhere }
+.target { flex-wrap: wrap }
+.target-card { --gap: 0.35rem; overflow-wrap: anywhere }
+.target-card .target { font-weight: 600 }
 .workings { --gap: 0.5rem }
 .reported { color: var(--primary-text); font-weight: 600 }
 

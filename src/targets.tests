@@ -1,10 +1,14 @@
 // A date to finish a book by. Each scene begins on Monday 1 March 2027.
 import calls { Edit }
 import test_tabs { BrowserTab, css, wait }
+import time
 import server/scenarios
+import ../share/calendar { BreakDetails }
+import ./account { joined, signed_in }
+import ./breaks
 import ./climbs
 import ./family { other_parent, own_id }
-import ./fixtures { in_2027, set_target, small_coop }
+import ./fixtures { away, climber, in_2027, list_book, set_target, small_coop, spring }
 import ./main { play }
 import ./progress
 
@@ -12,7 +16,7 @@ with scenarios
 
 fn said(tab: BrowserTab) -> List<Text> {
   wait(3s)
-  tab.texts(css(".target span"))
+  tab.texts(css(".target span, .advice"))
 }
 
 test "a parent sets, changes and clears a target, which has to be in this century" with test_tabs {
@@ -36,6 +40,136 @@ test "a parent sets, changes and clears a target, which has to be in this centur
 
     for target in ["Change the target", "Clear the date", "Save"] { tab.click(target) }
     expect said(tab).is_empty() and tab.is_visible("Set a target")
+  })
+}
+
+const hopeless = "Even all seven days a week wouldn't be enough."
+
+test "a target is on track, short or passed, on the book's screen and on its card" with test_tabs {
+  set_time_limit(2m)
+  play(() => {
+    coop = small_coop()
+    _ = coop.ann.send(Server.breaks.add(spring()))
+    (tab, home) = (coop.ann.open_tab(coop.wren.address()), coop.ann.open_tab("/"))
+    cases: List<(Text, List<Text>)> = [
+      ("05-28", ["Target: May 28, 2027", "On track", "10 study days to spare."]),
+      ("05-11", ["Target: May 11, 2027", "On track", "No study days to spare."]),
+      (
+        "05-10",
+        [
+          "Target: May 10, 2027",
+          "1 study day short",
+          "By then, Wren gets through chapter 5: Factoring",
+          "Add Friday to finish in time.",
+        ],
+      ),
+      (
+        "04-23",
+        [
+          "Target: Apr 23, 2027",
+          "10 study days short",
+          "By then, Wren gets through chapter 4: Powers",
+          "Add Friday and Saturday to finish in time.",
+        ],
+      ),
+      (
+        "03-09",
+        [
+          "Target: Mar 9, 2027",
+          "28 study days short",
+          "By then, Wren gets through chapter 4: Powers",
+          hopeless,
+        ],
+      ),
+      ("03-05", ["Target: Mar 5, 2027", "30 study days short", hopeless]),
+      ("03-01", ["Target: Mar 1, 2027", "33 study days short", hopeless]),
+      ("02-28", ["Target: Feb 28, 2027", "Passed"]),
+    ]
+
+    for (day, expected) in cases {
+      set_target(coop.ann, coop.wren, in_2027(day))
+      expect said(tab) == expected and said(home) == expected[..2]
+    }
+  })
+}
+
+test "adding the suggested weekday puts the child on track" with test_tabs {
+  play(() => {
+    coop = small_coop()
+    _ = coop.ann.send(Server.breaks.add(spring()))
+    set_target(coop.ann, coop.wren, in_2027("05-10"))
+    tab = coop.ann.open_tab(coop.wren.address())
+    for target in ["Mon, Tue, Wed, Thu", "Friday", "Save"] { tab.click(target) }
+    expect said(tab) == ["Target: May 10, 2027", "On track", "7 study days to spare."]
+    expect tab.is_visible("Done around Apr 29, 2027")
+
+    // The unused weekdays are taken from Monday, and not from after the last one that's used.
+    for target in ["Mon, Tue, Wed, Thu, Fri", "Monday", "Wednesday", "Save"] { tab.click(target) }
+    expect said(tab).last() == "Add Monday and Wednesday to finish in time."
+    for target in ["Tue, Thu, Fri", "Wednesday", "Monday", "Save"] { tab.click(target) }
+    for target in ["Mon, Tue, Wed, Thu, Fri", "Sunday", "Save"] { tab.click(target) }
+    expect tab.is_visible("Mon, Tue, Wed, Thu, Fri, Sun")
+  })
+}
+
+test "a book that's set aside, done or without a forecast keeps its target, with no verdict"
+    with test_tabs {
+  day = each("02-28", "05-28")
+  play(() => {
+    coop = small_coop()
+    first = climber(coop.ann, "Ash", list_book(coop.admin, "Botany", ["Seeds"]), "")
+    done = climber(coop.ann, "Jo", list_book(coop.admin, "Latin", ["Nouns"]), "3")
+    for child in [copy coop.wren, first, done] { set_target(coop.ann, child, in_2027(day)) }
+    coop.ann.send(Server.climbs.set_aside(coop.wren.child_id, coop.book.id, true))
+    tab = coop.ann.open_tab("/")
+    (target, verdict) = if day == "02-28" {
+      ("Target: Feb 28, 2027", "Passed")
+    } else {
+      ("Target: May 28, 2027", "On track")
+    }
+
+    expect said(tab) == [target, target, target]
+    tab.click("Algebra")
+    expect said(tab) == [target]
+    tab.click("More")
+    tab.click("Pick it up again")
+    expect said(tab)[..2] == [target, verdict]
+  })
+}
+
+test "the longest forecast opens with 100 breaks and the last target" with test_tabs {
+  set_time_limit(2m)
+  play(() => {
+    (admin, ann) = (signed_in("admin"), joined("ann"))
+    titles = List.filled_by(200, i => "Lesson {i + 1}")
+    book = list_book(admin, "Algebra", titles.map(it => it[..]))
+    _ = climber(admin, "Kit", book, "1" + " 365".repeat(199))
+    wren = climber(ann, "Wren", book, "365")
+    for year in 2000..2100 {
+      (first_day, last_day) =
+        (time.Date.of(year, 6, 1) else never, time.Date.of(year, 8, 31) else never)
+      _ = ann.send(Server.breaks.add(BreakDetails {
+        name: "Summer",
+        first_day,
+        last_day,
+        child_id: none,
+      }))
+    }
+
+    set_target(ann, wren, time.Date.of(2099, 12, 31) else never)
+    tab = ann.open_tab(wren.address())
+    expect said(tab) == ["Target: Dec 31, 2099", "26,500,409 study days short", hopeless]
+    expect tab.texts(css(".stats > :first-child dd")) == ["26,511,775 study days", ""]
+
+    // A long table only draws the rows that are in view.
+    tab.resize(1200, 3000)
+    wait(1s)
+
+    // Each chapter takes over six centuries, and the fourteenth would end after the year 9999.
+    dates = tab.texts(css(".chapters .dates"))
+    expect dates.size == 13
+      and dates[0] == "Mar 2, 2027 to Nov 14, 2683"
+      and dates[12] == "From Jun 17, 9705"
   })
 }
 

@@ -38,6 +38,6 @@ pub view ClimbCard(progress: Progress, family_breaks: List<Break>) {
         }
       }
     </p>
-    <TargetLine progress={progress}/>
+    <TargetLine progress={progress} timetable={@timetable}/>
   </li>
 }

@@ -10,7 +10,7 @@ import ./outlook
 import ./report_forms { NextChapterForm }
 import ./schedule
 import ./stage_table { StageTable }
-import ./target_summary { TargetLine }
+import ./target_summary { TargetCard }
 import ./today
 
 view ClimbScreen(child_id: Text, book_id: Text) at "/children/{child_id}/books/{book_id}" in Shell {
@@ -28,7 +28,7 @@ view ClimbScreen(child_id: Text, book_id: Text) at "/children/{child_id}/books/{
     <ClimbControls progress={@climb}/>
   </header>
   <ForecastStats progress={@climb} timetable={@timetable}/>
-  <TargetLine progress={@climb}/>
+  <TargetCard progress={@climb} timetable={@timetable}/>
   <Hill
     strips={outlook.strips(@climb)}
     label="Each chapter's days at {@climb.label}'s pace, as hills. The table below has the same figures."

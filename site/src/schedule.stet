@@ -1,8 +1,8 @@
 // Puts a child's forecast on the family's calendar.
 import time
-import ../../share/calendar { Break, BreakDetails }
+import ../../share/calendar { Break, BreakDetails, Weekday }
 import ../../src/forecast { Estimate }
-import ../../src/progress { Progress }
+import ../../src/progress { Progress, Stage }
 import ./timetable { Timetable }
 
 // Returns none for a book that has no dates, since it's done, set aside or without a forecast.
@@ -31,4 +31,36 @@ pub fn breaks_during(dates: Dates, timetable: Timetable) -> List<BreakDetails> {
   timetable.breaks.filter(
     it => dates.begins < it.first_day and (dates.ends.map(ends => it.last_day < ends) else true)
   )
+}
+
+// ## A target
+
+pub type Verdict = passed | on_track(spare: Int) | short(Shortfall)
+
+// `reached` is the last unreported chapter that ends by the target. `to_add` is none if all seven
+// weekdays wouldn't do.
+pub data Shortfall { days: Int, reached: Stage?, to_add: List<Weekday>? }
+
+pub fn verdict(progress: Progress, timetable: Timetable) -> Verdict? {
+  (target, needed) = (try progress.target, try progress.days_left)
+  if target < timetable.today { return :passed }
+  available = timetable.count_through(target)
+  if available >= needed { return :on_track(available - needed) }
+  :short(Shortfall {
+    days: needed - available,
+    reached: progress.stages.last_where(
+      it => it.estimate is some(own) and own.days_through <= available
+    ),
+    to_add: weekdays_to_add(timetable, target, needed),
+  })
+}
+
+// Takes the unused weekdays in order from Monday, until the book fits.
+fn weekdays_to_add(timetable: Timetable, target: time.Date, needed: Int) -> List<Weekday>? {
+  unused = Weekday.all.filter(it => not timetable.weekdays.has(it))
+  for count in 1..=unused.size {
+    if timetable.also_on(unused[..count]).count_through(target) >= needed { return unused[..count] }
+  }
+
+  none
 }

@@ -29,6 +29,22 @@ pub fn Timetable.date(self, nth: Int) -> time.Date? {
   time.Date.from_day_number(try time.DayNumber.of(weekday_after(@weekdays, reached, left)))
 }
 
+// How many study dates there are, up to and including `last`.
+pub fn Timetable.count_through(self, last: time.Date) -> Int {
+  end: Int = last.day_number()
+  var reached: Int = @today.day_number(), count = 0
+  for away in @breaks {
+    count += weekdays_between(@weekdays, reached, min(end, away.first_day.day_number() - 1))
+    reached = max(reached, away.last_day.day_number())
+  }
+
+  count + weekdays_between(@weekdays, reached, end)
+}
+
+pub fn Timetable.also_on(self, more: [Weekday]) -> Timetable {
+  Timetable { ..self, weekdays: Weekday.all.filter(it => @weekdays.has(it) or more.has(it)) }
+}
+
 // ## Weekdays, with no breaks
 
 // Day 0 was a Thursday.

@@ -44,5 +44,7 @@ test "the study dates are those of a walk through the calendar" (
       count += 1
       expect timetable.date(count) == date
     }
+
+    expect timetable.count_through(date) == count
   }
 }
