@@ -28,6 +28,11 @@ h1, h2, h3 { font-family: var(--font-heading); overflow-wrap: anywhere }
   .stats > :not(:first-child) dd:first-of-type { font-size: 1.3rem }
 }
 
+/* On a tablet, a coordinator's five links only fit in the bar without their icons. */
+@media (48rem < width < 60rem) {
+  .shell > header nav svg { display: none }
+}
+
 /* Cards */
 .cards {
   display: grid;

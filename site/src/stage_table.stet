@@ -25,9 +25,9 @@ pub view StageTable(progress: Progress, timetable: Timetable?) {
 
   live columns = [
     data_table.column("number", "Chapter", cell_class: "wrap"),
-    data_table.column("others", "Other children"),
-    data_table.column("own", progress.label),
-    data_table.column("dates", "Dates", hidden: timetable is none),
+    data_table.column("others", "Other children", cell_class: "wrap"),
+    data_table.column("own", progress.label, cell_class: "wrap"),
+    data_table.column("dates", "Dates", hidden: timetable is none, cell_class: "wrap"),
     data_table.actions_column("Report", width: 104),
   ]
   live table = data_table.table(@lines, line => line.id, @columns, is_paged: false)
