@@ -139,6 +139,8 @@ pub fn outcome(db: State, user: User, key: ReportKey) -> Outcome? {
 
 // Gives the family's breaks in the order that they were added.
 pub fn breaks(db: State, user: User) -> List<Break> {
+  claim result == saved_breaks(db, user)
+
   family = db.family_of(user.id) else return []
   own(db, user, db.calendars.get(family))?.breaks else []
 }
@@ -203,6 +205,13 @@ pub spec fn saved_reports(db: State, chapter_id: Str, group: Group) -> List<Repo
 }
 
 pub spec fn saved_outcome(db: State, key: ReportKey) -> Outcome? { inside(try db.reports.row(key)) }
+
+// The breaks of the family that the user is a parent in.
+pub spec fn saved_breaks(db: State, user: User) -> List<Break> {
+  parent = db.parents.row(user.id) else return []
+  kept = db.calendars.row(parent.family_id) else return []
+  if kept.owner == parent.family_id { inside(kept).breaks } else { [] }
+}
 
 // What a row holds. Only claims can call this.
 pub spec fn inside<T>(stored: Private<T>) -> T {

@@ -50,10 +50,16 @@ export mutation remove(user: User, edit db: State, seen: Seen<Child>) {
     if key.0 != seen.value.id { identical(db.reports.row(key), (old db).reports.row(key)) }
   }
 
+  // The breaks that were theirs alone go, and the family's other breaks stay.
+  claim if succeeds {
+    access.saved_breaks(db, user)
+      == access.saved_breaks(old db, user).filter(it => it.details.child_id != seen.value.id)
+  }
+
   id = seen.value.id
   seen.check_unchanged(Child { id, label: access.child(db, user, id).label })
-  breaks.forget_child(user, edit db, id)
   db.remove_child(id)
+  breaks.forget_child(user, edit db, id)
 }
 
 // A child who was added twice would be compared with their own reports.

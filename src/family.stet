@@ -103,8 +103,26 @@ export mutation accept(
       and db.invitations.row((profile.address, family_id)) is none
   }
 
+  // The newcomer comes last, and no other parent's place changes.
+  claim if succeeds {
+    db.parents.differs_only_at(old db.parents, user.id)
+      and db.parents.row(user.id) is some(newcomer)
+      and newcomer.family_id == family_id
+      and every id: Text {
+        if db.parents.row(id) is some(other) and other.family_id == family_id {
+          other.joined <= newcomer.joined
+        }
+      }
+  }
+
+  // Nobody loses more breaks than they were warned of.
+  claim if succeeds and access.saved_breaks(old db, user).size > 0 {
+    access.saved_breaks(old db, user).size == breaks_lost.value
+  }
+
   key = access.invitation_key(db, user, family_id)
   if db.family_of(user.id) is some(previous) {
+    if previous == family_id { fail calls.invalid("You're already in that family.") }
     if db.parent_count(previous) > 1 {
       fail calls.invalid("Leave the family that you're in first.")
     }

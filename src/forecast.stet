@@ -164,13 +164,15 @@ pub fn a_skip_moves_no_pace(earlier: List<Leg>, later: List<Leg>, others: Height
   pace_of(earlier + [Leg { outcome: :skipped, others }] + later) == pace_of(earlier + later)
 }
 
-// No hard climb is said to be further away than the end of the book.
+// No chapter is said to be further away than the end of the book, or to end after it.
 pub proof fn no_chapter_is_past_the_end(legs: [Leg], index: Int, estimate: Estimate, days: Int) {
   require 0 <= index < legs.size and is_estimate_for(estimate, legs, index)
   require days_left(legs) == days
 
-  claim estimate.days_away <= days
+  claim 0 <= estimate.days_away <= estimate.days_through <= days and estimate.days_through >= 1
 
   guess = middle_height(legs) else return
-  prove unreported_tenths(legs[..index], guess) <= unreported_tenths(legs, guess)
+  prove unreported_tenths(legs[..index], guess)
+    < unreported_tenths(legs[..index + 1], guess)
+    <= unreported_tenths(legs, guess)
 }

@@ -1,5 +1,5 @@
-// Proves that a child's label or plan makes no difference to what these queries tell an outsider,
-// even in a refusal. Nothing calls this code, so add a function for each new query.
+// Proves that a label, a plan or a break makes no difference to what these queries tell an
+// outsider, even in a refusal. Nothing calls this code, so add a function for each new query.
 //
 // The prover can't compare two runs of `books.shelf` or `progress.all`. Their own claims say what
 // they list, and access.tests compares two runs of every route.
@@ -8,13 +8,17 @@ import server/members { Members }
 import server/private_rows { Private }
 import ./access
 import ./books
+import ./breaks
 import ./children
 import ./family
 import ./progress
-import ./rows { Child, Climb, ClimbKey }
+import ./rows { Calendar, Child, Climb, ClimbKey }
 import ./state { State }
 
-pub type Secret = label(child_id: Text, child: Child) | plan(key: ClimbKey, climb: Climb)
+pub type Secret =
+  | label(child_id: Text, child: Child)
+  | plan(key: ClimbKey, climb: Climb)
+  | calendar(family_id: Text, saved: Calendar)
 
 type Reply<T, E> = sent(T) | refused(E)
 
@@ -22,8 +26,9 @@ fn reply<T, E>(query: fn() -> T fails E) -> Reply<T, E> {
   :sent(query() catch refusal { return :refused(refusal) })
 }
 
-// Gives a child another label or plan, unless the user is one of their parents. This doesn't ask
-// access.stet who that is, or a mistake there would change the rule along with the code.
+// Gives a child another label or plan, or a family other breaks, unless the user is one of its
+// parents. This doesn't ask access.stet who that is, or a mistake there would change the rule along
+// with the code.
 fn change_secretly(edit db: State, user: User, secret: Secret) {
   own_family = db.parents.get(user.id)?.family_id
   match secret {
@@ -32,6 +37,9 @@ fn change_secretly(edit db: State, user: User, secret: Secret) {
     }
     :plan(key, climb) => if db.climbs.get(key) is some(saved) and saved.owner != own_family {
       db.climbs.put(key, Private(saved.owner, climb))
+    }
+    :calendar(family_id, saved) => if family_id != own_family {
+      db.calendars.put(family_id, Private(family_id, saved))
     }
   }
 }
@@ -95,5 +103,15 @@ pub fn no_invitation_tells(edit db: State, user: User, secret: Secret) -> ProofO
   before = reply(() => family.invitations(user, db))
   change_secretly(edit db, user, secret)
   after = reply(() => family.invitations(user, db))
+  proof_only(identical(before, after))
+}
+
+pub fn no_list_of_breaks_tells(edit db: State, user: User, secret: Secret) -> ProofOnly<Bool>
+    fails nothing {
+  claim result
+
+  before = reply(() => breaks.list(user, db))
+  change_secretly(edit db, user, secret)
+  after = reply(() => breaks.list(user, db))
   proof_only(identical(before, after))
 }

@@ -115,8 +115,18 @@ fn only_later_parents(before: State, after: State, user_id: Str) -> Bool {
 fn newcomers_come_last(before: State, after: State) -> Bool {
   after.parents.all_changes(before.parents, (_, _, parent) => {
     newcomer = parent else return true
-    after.parents_of(newcomer.family_id).all(it => it.joined <= newcomer.joined)
+    after.comes_last(newcomer)
   })
+}
+
+fn State.comes_last(self, newcomer: Parent) -> Bool {
+  claim result == every id: Text {
+    if @parents.row(id) is some(other) and other.family_id == newcomer.family_id {
+      other.joined <= newcomer.joined
+    }
+  }
+
+  @parents_of(newcomer.family_id).all(it => it.joined <= newcomer.joined)
 }
 
 // This tests only a family that a parent goes from, so a coordinator can disable its last one.
