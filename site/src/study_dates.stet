@@ -1,0 +1,106 @@
+// What the claims in timetable.stet mean. These go through the calendar one day at a time.
+part of timetable
+
+// December 31, 9999.
+pub const last_day_number = 2_932_896
+
+pub spec fn Timetable.is_study_day(self, day: Int) -> Bool {
+  day > @today.day_number() and is_on(@weekdays, day) and every away in @breaks {
+    day < away.first_day.day_number() or away.last_day.day_number() < day
+  }
+}
+
+pub spec fn Timetable.study_days_through(self, day: Int) -> Int {
+  decreases day - @today.day_number()
+  claim result >= 0
+
+  if day <= @today.day_number() { return 0 }
+  @study_days_through(day - 1) + Int(@is_study_day(day))
+}
+
+// Day 4 was a Monday.
+spec fn is_on(weekdays: [Weekday], day: Int) -> Bool {
+  weekdays.has(Weekday.all[(day - 4).floor_mod(7)])
+}
+
+spec fn weekdays_in(weekdays: [Weekday], start: Int, end: Int) -> Int {
+  decreases end - start
+  claim result >= 0
+
+  if end <= start { return 0 }
+  weekdays_in(weekdays, start, end - 1) + Int(is_on(weekdays, end))
+}
+
+// ## Lemmas
+
+spec fn week_after(weekdays: [Weekday], day: Int) -> Int {
+  Int(is_on(weekdays, day + 1))
+    + Int(is_on(weekdays, day + 2))
+    + Int(is_on(weekdays, day + 3))
+    + Int(is_on(weekdays, day + 4))
+    + Int(is_on(weekdays, day + 5))
+    + Int(is_on(weekdays, day + 6))
+    + Int(is_on(weekdays, day + 7))
+}
+
+proof fn any_week_has_each_weekday(weekdays: Weekdays, day: Int) {
+  claim week_after(weekdays, day) == days_a_week(weekdays)
+
+  prove week_after(weekdays, day) == week_after(weekdays, day.floor_mod(7))
+  prove week_after(weekdays, 3) == days_a_week(weekdays)
+  prove every first in 0..7 { week_after(weekdays, first) == week_after(weekdays, 3) }
+}
+
+proof fn whole_weeks(weekdays: Weekdays, start: Int, weeks: Int) {
+  require weeks >= 0
+  decreases weeks
+  claim weekdays_in(weekdays, start, start + 7 * weeks) == weeks * days_a_week(weekdays)
+
+  if weeks > 0 {
+    day = start + 7 * (weeks - 1)
+    whole_weeks(weekdays, start, weeks - 1)
+    any_week_has_each_weekday(weekdays, day)
+    prove weekdays_in(weekdays, start, day + 7)
+      == weekdays_in(weekdays, start, day) + week_after(weekdays, day)
+  }
+}
+
+proof fn weekdays_only_grow(weekdays: [Weekday], start: Int, earlier: Int, later: Int) {
+  about weekdays_in(weekdays, start, earlier), weekdays_in(weekdays, start, later)
+  claim if earlier < later and start < later {
+    weekdays_in(weekdays, start, earlier) + Int(is_on(weekdays, later))
+      <= weekdays_in(weekdays, start, later)
+  }
+}
+
+pub proof fn study_days_only_grow(timetable: Timetable, earlier: Int, later: Int) {
+  about timetable.study_days_through(earlier), timetable.study_days_through(later)
+  claim if earlier < later {
+    timetable.study_days_through(earlier) + Int(timetable.is_study_day(later))
+      <= timetable.study_days_through(later)
+  }
+}
+
+// Between two breaks, every one of the weekdays counts.
+proof fn in_term_counts(timetable: Timetable, start: Int, end: Int) {
+  require start >= timetable.today.day_number()
+  require every away in timetable.breaks {
+    away.last_day.day_number() <= start or end < away.first_day.day_number()
+  }
+
+  decreases end - start
+  claim timetable.study_days_through(max(start, end))
+    == timetable.study_days_through(start) + weekdays_in(timetable.weekdays, start, end)
+
+  if start < end { in_term_counts(timetable, start, end - 1) }
+}
+
+// In a break, no day does.
+proof fn in_break_counts(timetable: Timetable, start: Int, end: Int, away: BreakDetails) {
+  require timetable.breaks.has(away)
+  require away.first_day.day_number() <= start + 1 and end <= away.last_day.day_number()
+  decreases end - start
+  claim timetable.study_days_through(max(start, end)) == timetable.study_days_through(start)
+
+  if start < end { in_break_counts(timetable, start, end - 1, away) }
+}
