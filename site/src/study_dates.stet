@@ -2,7 +2,7 @@
 part of timetable
 
 // December 31, 9999.
-pub const last_day_number = 2_932_896
+const last_day_number = 2_932_896
 
 pub spec fn Timetable.is_study_day(self, day: Int) -> Bool {
   day > @today.day_number() and is_on(@weekdays, day) and every away in @breaks {
@@ -16,6 +16,12 @@ pub spec fn Timetable.study_days_through(self, day: Int) -> Int {
 
   if day <= @today.day_number() { return 0 }
   @study_days_through(day - 1) + Int(@is_study_day(day))
+}
+
+// Whether `date` is the nth study date, or is none and the year 9999 ends before that.
+pub spec fn Timetable.is_nth(self, date: time.Date?, nth: Int) -> Bool {
+  day = date?.day_number() else return @study_days_through(last_day_number) < nth
+  @is_study_day(day) and @study_days_through(day) == nth
 }
 
 // Day 4 was a Monday.
@@ -79,6 +85,20 @@ pub proof fn study_days_only_grow(timetable: Timetable, earlier: Int, later: Int
     timetable.study_days_through(earlier) + Int(timetable.is_study_day(later))
       <= timetable.study_days_through(later)
   }
+}
+
+pub proof fn more_weekdays_never_hurt(fewer: Timetable, more: Timetable, day: Int) {
+  about fewer.study_days_through(day), more.study_days_through(day)
+
+  decreases day - fewer.today.day_number()
+
+  claim if fewer.today == more.today and fewer.breaks == more.breaks and every weekday: Weekday {
+    if fewer.weekdays.has(weekday) { more.weekdays.has(weekday) }
+  } {
+    fewer.study_days_through(day) <= more.study_days_through(day)
+  }
+
+  if day > fewer.today.day_number() { more_weekdays_never_hurt(fewer, more, day - 1) }
 }
 
 // Between two breaks, every one of the weekdays counts.

@@ -27,11 +27,7 @@ pub fn Timetable.new(today: time.Date, weekdays: Weekdays, breaks: [BreakDetails
 // Returns the nth study date, or none if that's after the year 9999.
 pub fn Timetable.date(self, nth: Int) -> time.Date? {
   require nth >= 1
-  claim if result is some(date) {
-    @is_study_day(date.day_number()) and @study_days_through(date.day_number()) == nth
-  }
-
-  claim (result is none) == (@study_days_through(last_day_number) < nth)
+  claim @is_nth(result, nth)
 
   var reached: Int = @today.day_number(), left = nth
   for done, away in @breaks {
