@@ -11,6 +11,7 @@ import urllib.request
 import uuid
 from concurrent.futures import ThreadPoolExecutor
 from fractions import Fraction
+from itertools import accumulate
 from statistics import median
 
 URL = os.environ["URL"].rstrip("/")
@@ -51,7 +52,8 @@ def add_child(book, label, log):
     return child_id
 
 
-def expected_days_left(own, others):
+def expected_days_through(own, others):
+    """The study days until each unreported chapter ends."""
     medians = {}
     for chapter in range(CHAPTERS):
         reported = [log[chapter] for log in others if chapter < len(log)]
@@ -62,7 +64,8 @@ def expected_days_left(own, others):
     shared = [chapter for chapter, days in enumerate(own) if days is not SKIPPED and chapter in medians]
     pace = sum(own[it] for it in shared) / sum(medians[it] for it in shared) if shared else 1
     guess = Fraction(math.floor(10 * median(medians.values())), 10)
-    return math.ceil(pace * sum(medians.get(it, guess) for it in range(len(own), CHAPTERS)))
+    ahead = [medians.get(it, guess) for it in range(len(own), CHAPTERS)]
+    return [math.ceil(pace * total) for total in accumulate(ahead)]
 
 
 def check_forecasts():
@@ -78,10 +81,19 @@ def check_forecasts():
     with ThreadPoolExecutor(8) as pool:
         ids = list(pool.map(lambda child: add_child(book, f"Child {child}", logs[child]), range(CHILDREN)))
 
+    # The most breaks that a family can have, none of which moves a forecast's days.
+    years = range(2000, 2100)
+    for year in reversed(years):
+        call("breaks/add", details={"name": "é" * 40, "first_day": f"{year}-06-01", "last_day": f"{year}-08-31"})
+    assert [it["details"]["first_day"] for it in call("breaks/list")] == [f"{year}-06-01" for year in years]
+
     for child, child_id in enumerate(ids):
-        found = call("progress/one", child_id=child_id, book_id=book_id)["days_left"]
-        expected = expected_days_left(logs[child], logs[:child] + logs[child + 1:])
+        progress = call("progress/one", child_id=child_id, book_id=book_id)
+        ends = expected_days_through(logs[child], logs[:child] + logs[child + 1:])
+        found, expected = progress["days_left"], ends[-1]
         assert found == expected, f"Child {child} needs {expected} days, but was told {found}."
+        ahead = progress["stages"][len(logs[child]):]
+        assert [it["estimate"]["days_through"] for it in ahead] == ends, f"Child {child}'s chapters end wrongly."
 
 
 server = subprocess.Popen([os.environ["PROGRAM"]], env=os.environ | ADMIN, stderr=subprocess.DEVNULL)
