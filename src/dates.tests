@@ -66,6 +66,10 @@ test "each chapter that's left has its dates, and a hard climb names the breaks 
 
     coop.ann.send(Server.climbs.set_aside(coop.wren.child_id, coop.book.id, true))
     expect forecast(tab) == ["33 study days", "Set aside for now"]
+    tab.reload()
+    tab.click("More")
+    tab.click("Pick it up again")
+    expect forecast(tab)[1..3] == ["Done around May 13, 2027", "Mar 2, 2027 to Mar 9, 2027"]
   })
 }
 
