@@ -23,11 +23,11 @@ Her *study dates* are the days after today that are on her weekdays for that boo
 - **Forecasts** (src/forecast.stet). A pace adds up just the chapters that both the child and someone else finished, so a skip doesn't move it. A chapter that nobody else has finished is guessed at the middle chapter, rounded down to a tenth of a day. The days left are the unreported chapters, stretched by the pace and rounded up, and are zero only when none is left. The days until a chapter begins, and until it ends, are worked out in the same way, and are never more than the days left. A chapter's own estimate is the nearest tenth of a day that isn't zero.
 - **What's served** (src/progress.stet, src/books.stet). A parent gets the forecast for each book that their family's children have started, and for no other. Each is built by those sums from that child's saved reports, and from the medians of all the other saved reports of the same chapters, so no weekday, break or target moves them. The medians on the shelf are from all of them.
 - **Reporting** (src/reports.stet). A report is accepted exactly when it's for a chapter of a book that the user's own child has started, and nobody has changed it unseen. It's saved as it was given, and no other report changes.
-- **Plans and removals** (src/climbs.stet, src/children.stet). Starting a book or setting it aside saves just that, and changes no other plan and no report. Changing its weekdays or its target changes no other part of its plan, no other plan and no report. Removing a child's book leaves every other plan and its reports, and removing a child leaves every other child's. That these calls are accepted when they should be, and that the weekdays or the target that's saved is the one that was entered, is only tested.
+- **Plans and removals** (src/climbs.stet, src/children.stet). Starting a book, changing its weekdays or its target, or setting it aside saves just that, and changes no other plan and no report. Removing a child's book leaves every other plan and its reports, and removing a child leaves every other child's. That these calls are accepted when they should be is only tested.
 - **Breaks** (src/breaks.stet, src/children.stet, src/family.stet). A parent's list has just their family's breaks, by first day. Adding, changing or removing one leaves the family's others as they were, and none is saved for another family's child. Removing a child removes just the breaks that are theirs alone. Accepting an invitation deletes a parent's breaks only if the call says how many they have. That these calls are accepted when they should be, that a change saves what was entered, that a first break begins a family, and that the page warns before it sends that number, is only tested.
 - **Invitations to a family** (src/family.stet). Accepting one uses it up. Declining or withdrawing one ends just that one, and only if it's to the user's address or from their family.
 - **Privacy** (src/access.stet, src/privacy.stet). Only two functions can get the right to read a saved child, plan, report or break. One returns it exactly when the user is a parent in that family, and the other returns a chapter's median and two counts. Changing a label, a plan with its weekdays and target, or a family's breaks makes no difference to an outsider's reply or refusal, when they ask for one forecast, one book, their children, their breaks, their family or their invitations. That doesn't cover timing, or what can be worked out from the medians (see above).
-- **Changing** (src/state.stet), for every mutation. Only a coordinator changes a book, and such a change touches no report. Only a family changes its own children, plans, reports and breaks, or invites and removes its parents. A parent who leaves changes no break, and no breaks are left without a parent. Nobody joins others' family without an invitation to their address, which is never edited. A parent can't invite if they're disabled, or if the family has an earlier parent who isn't. A parent can't remove one who joined before them, and children always have a parent. When a parent leaves or is removed, any children keep one who isn't disabled. That the first parent can invite, and that a parent can leave when the rules allow it, is only tested. No child or invitation is added past a family's limit, as the store's indexes count them. Where a family is begun, the proof rests on a check, made on every call, that its id is new.
+- **Changing** (src/state.stet), for every mutation. Only a coordinator changes a book, and such a change touches no report. Only a family changes its own children, plans, reports and breaks, or invites and removes its parents. When a parent leaves others behind, the breaks stay, and no breaks are ever left without a parent. Nobody joins others' family without an invitation to their address, which is never edited. A parent can't invite if they're disabled, or if the family has an earlier parent who isn't. A parent can't remove one who joined before them, and children always have a parent. When a parent leaves or is removed, any children keep one who isn't disabled. That the first parent can invite, and that a parent can leave when the rules allow it, is only tested. No child or invitation is added past a family's limit, as the store's indexes count them. Where a family is begun, the proof rests on a check, made on every call, that its id is new.
 - **Nothing is stranded** (src/valid_state.stet). After every mutation, each plan has its book and its child, and each report has its plan and its chapter, all in one family. The proofs above about plans and reports rest on this. Rows that come from another release or a backup are checked for it when the server starts.
 - **Dates** (site/src/timetable.stet, site/src/schedule.stet). The finish date, and the days on which each chapter begins and ends, are the study dates that a walk through the calendar would reach, and each is there unless it's after the year 9999. None is in one of the child's breaks, on a weekday that they don't study that book, or after the finish date. A book has no timetable to take dates or a verdict from if it's done, set aside or without a forecast. Which breaks a hard climb names is only tested.
 - **Targets** (site/src/schedule.stet). A child is on track exactly when the finish date is no later than the target, and the days to spare or short are exact. A target has passed exactly when it's before today. Adding the suggested weekdays always puts the child on track, and if all seven are said not to do, no choice of weekdays would. That the suggestion goes from Monday and stops as soon as it can, and which chapter the child gets through, is only tested.

@@ -43,6 +43,7 @@ export mutation set_weekdays(
 ) -> Weekdays {
   claim if succeeds and saved_plan(old db, (child_id, book_id)) is some(was) {
     has_saved(old db, db, (child_id, book_id), Climb { ..was, weekdays: result })
+      and is_entered(result, change, was.weekdays)
   }
 
   climb = access.climb(db, user, child_id, book_id)
@@ -60,6 +61,7 @@ export mutation set_target(
 ) -> PlanDate? {
   claim if succeeds and saved_plan(old db, (child_id, book_id)) is some(was) {
     has_saved(old db, db, (child_id, book_id), Climb { ..was, target: result })
+      and is_entered(result, change, was.target)
   }
 
   climb = access.climb(db, user, child_id, book_id)
@@ -121,4 +123,10 @@ spec fn has_saved(before: State, after: State, key: ClimbKey, plan: Climb) -> Bo
   saved_plan(after, key) == plan
     and after.climbs.differs_only_at(before.climbs, key)
     and identical(after.reports, before.reports)
+}
+
+// Whether `saved` is what the parent entered in place of `was`.
+spec fn is_entered<T: Owned + Copy + Equal>(saved: T, change: Edit<T>, was: T) -> Bool {
+  entered = change.over(was) catch _ { return false }
+  saved == entered
 }
