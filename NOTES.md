@@ -1,7 +1,7 @@
 # Notes
 
 ## Open questions
-None.
+- What should a chapter count for once its days so far reach its stretched time? The ticket doesn't say, and its sum can then come to 0 days with chapters left, which a rule below forbids. For now the chapter adds nothing, and only a sum that would be 0 is 1 instead. So if it's the last one left, the child has 1 study day to go until it's reported. If it's up next, it's dated on the next study date, and the chapter after it is 1 study day away.
 
 ## Rules that always hold
 Who may see and do what:
@@ -13,6 +13,7 @@ Privacy:
 - A child's label and forecast are shown only to that child's family. README.md says what a member may still work out from the medians.
 - Only a child's family can add, change or remove the child, their books or their reports.
 - Only a family can see or change its breaks, weekdays and targets. A break tells when the house is empty.
+- Only a child's family can see or change their days so far.
 - Only a family's first parent can invite anyone into it. That's the one who joined earliest, among those who are still in the family and aren't disabled.
 - Nobody gets into a family unless one of its parents invited them, and they accepted while that parent was still in it and wasn't disabled.
 - Someone who has left a family, or was removed, is sent nothing more of its children or its breaks, even if they repeat an old call.
@@ -27,6 +28,9 @@ Figures:
 - A child who has chapters left is never told that they need no more days.
 - A child has at most one report for each chapter.
 - No weekday, break or target moves a median, a pace or the days to go.
+- Days so far never move a median, a count of reports or a pace.
+- A chapter's days so far come off its own stretched time, and never off another chapter's.
+- With no days so far, the days to go are the unreported chapters, stretched by the pace and rounded up once.
 
 Dates:
 - No date that's forecast for a child is in one of their breaks, on a weekday that they don't study that book, or after its finish date.
@@ -38,6 +42,11 @@ Books:
 
 ## Other rules
 - A finished chapter took from 1 to 365 whole study days. Chapters can be reported in any order, and a skip can be reported ahead of time.
+- A parent can enter, change or clear the days so far for any chapter that has no report, from "Up next" or the chapter table, which both show them. They're from 1 to 365 whole study days, and change only when a parent changes them.
+- What's left of a chapter is its stretched time less its days so far, or nothing if they're more. What's left of several is added up and rounded up once, to at least one study day. That gives the days to go and the days until a hard climb. A chapter's own estimate, whether it's steep, and the hill take no notice of days so far.
+- "How it's worked out" says that days so far were taken off, if there's a forecast and an unreported chapter has some.
+- While a chapter has a report, its days so far aren't shown or counted, and can't be changed. Clearing the report, or Undo, brings them back.
+- Days so far follow their chapter if it's moved or renamed. They don't stop its removal, and then no longer count. A book that's set aside, or has no forecast, keeps and shows them. They go when the child, or the child's book, is removed.
 - A book has from 1 to 200 chapters.
 - A book can't be given the title and edition of another. Capitals are ignored, and any run of white space counts as one space. Twins that are already on the shelf keep their reports, and can be retired, given another subject or renamed, so long as that doesn't match a third book.
 - A median shows from the first report, with its count. The report form warns that a child's days can be worked out.
@@ -56,7 +65,7 @@ Books:
 - Removing a child removes the breaks that are theirs alone. When a parent leaves or is removed, the breaks stay.
 - Someone who has no family begins one by adding a break. If a family's only parent accepts an invitation, its breaks are deleted, and they're warned first.
 - A book's study dates are the days after today, on the reader's device, that are on its weekdays and in none of that child's breaks. With N study days to go, the finish date is the Nth.
-- An unreported chapter ends after as many study dates as the unreported chapters through it take, stretched by the pace and rounded up once. It begins on the study date after the previous unreported chapter ends, or on its own end if that's earlier. The chapter table and the hard climbs show both dates, and a hard climb names the child's breaks between them.
+- An unreported chapter ends after as many study dates as what's left of the unreported chapters through it takes, counted as above. It begins on the study date after the previous unreported chapter ends, or on its own end if that's earlier. The chapter table and the hard climbs show both dates, and a hard climb names the child's breaks between them.
 - No date after 9999 is shown, so a chapter that would end later shows only when it begins.
 - A parent can set, change or clear a target for a child's book. If the study dates through that day cover the days to go, the child is on track, with the rest to spare. Otherwise the page says how many they're short, the last unreported chapter that ends by then, and which weekdays to add: the unused ones in order from Monday, until the book fits, or else that all seven wouldn't do. Of a target before today, it says only that it has passed.
 - A card shows the target, and whether it's on track, short or passed. A book that's done, set aside or without a forecast has no forecast dates and no verdict, but still shows its target.
