@@ -1,11 +1,12 @@
 // A child's pace, and the study days that they still need. All of it is in whole numbers, and the
 // total is rounded up only once, so that a book of many short lessons doesn't drift. A guess for an
 // unknown chapter is the exception, since it's rounded down to a tenth of a day first.
-import ../share/study_days { Height, Outcome }
+import ../share/study_days { Height, Outcome, StudyDays }
 import ./medians
 
-// One chapter for one child. `others` is its median without that child.
-pub data Leg { outcome: Outcome?, others: Height? }
+// One chapter for one child. `others` is its median without that child. `days_so_far` count only
+// while there's no outcome.
+pub data Leg { outcome: Outcome?, others: Height?, days_so_far: StudyDays? = none }
 
 // The chapters that both the child and someone else have finished, and how long those took in all.
 pub data Pace { chapters: Int, own_tenths: Int, others_tenths: Int }
@@ -54,10 +55,10 @@ pub fn days_left(legs: [Leg]) -> Int? {
   spec is_done = legs.all(leg => leg.outcome is not none)
   claim (result is none) == (not is_done and legs.all(leg => leg.others is none))
 
-  // Every chapter with no report is counted, and no other.
+  // What's left of every chapter with no report is counted, and of no other.
   claim if result is some(days)
       and medians.median_of(legs.filter_map(leg => leg.others)) is some(guess) {
-    is_stretched(days, unreported_tenths(legs, guess), pace_of(legs))
+    are_days_for(days, legs, guess, pace_of(legs))
   }
 
   // A child who has chapters left is never told that they need no more days.
@@ -67,12 +68,13 @@ pub fn days_left(legs: [Leg]) -> Int? {
 
   ahead = legs.filter(leg => leg.outcome is none)
   if ahead.is_empty() { return 0 }
-  middle = try middle_height(legs)
-  whole_days(ahead.sum(leg => leg.others else middle), pace_of(legs))
+  (pace, middle) = (pace_of(legs), try middle_height(legs))
+  whole_days(ahead.sum(leg => ticks_left(leg, middle, pace)), pace)
 }
 
-// What's expected of a chapter that the child hasn't done. `days_away` is the study days that the
-// unreported chapters before it will take, and `days_through` counts this one too.
+// What's expected of a chapter that the child hasn't done. `tenths` is for the whole chapter.
+// `days_away` is the study days for what's left of the unreported chapters before it, and
+// `days_through` counts what's left of this one too.
 pub data Estimate { tenths: Int, days_away: Int, days_through: Int }
 
 pub fn estimates(legs: [Leg]) -> List<Estimate?> {
@@ -87,20 +89,24 @@ pub fn estimates(legs: [Leg]) -> List<Estimate?> {
   }
 
   (pace, middle) = (pace_of(legs), middle_height(legs))
-  var found = List<Estimate?>(), tenths_before = 0
+  var found = List<Estimate?>(), ticks = 0, days_away = 0
   for done, leg in legs {
-    invariant found.size == done and tenths_before >= 0
-    invariant if middle is some(guess) { tenths_before == unreported_tenths(legs[..done], guess) }
+    invariant found.size == done and ticks >= 0
+    invariant if middle is some(guess) {
+      ticks == unreported_ticks(legs[..done], guess, pace)
+        and are_days_for(days_away, legs[..done], guess, pace)
+    }
 
     if leg.outcome is none and middle is some(guess) {
-      height = leg.others else guess
+      ticks += ticks_left(leg, guess, pace)
+      days_through = whole_days(ticks, pace)
       found.push(Estimate {
-        tenths: chapter_tenths(height, pace),
-        days_away: whole_days(tenths_before, pace),
-        days_through: whole_days(tenths_before + height, pace),
+        tenths: chapter_tenths(leg.others else guess, pace),
+        days_away,
+        days_through,
       })
 
-      tenths_before += height
+      days_away = days_through
     } else {
       found.push(none)
     }
@@ -114,30 +120,46 @@ spec fn is_estimate_for(found: Estimate?, legs: [Leg], index: Int) -> Bool {
   if legs[index].outcome is not none { return found is none }
   found is some(estimate)
     and is_nearest_tenth(estimate.tenths, legs[index].others else guess, pace_of(legs))
-    and is_stretched(estimate.days_away, unreported_tenths(legs[..index], guess), pace_of(legs))
-    and is_stretched(
-      estimate.days_through,
-      unreported_tenths(legs[..index + 1], guess),
-      pace_of(legs),
-    )
+    and are_days_for(estimate.days_away, legs[..index], guess, pace_of(legs))
+    and are_days_for(estimate.days_through, legs[..index + 1], guess, pace_of(legs))
 }
 
-spec fn unreported_tenths(legs: [Leg], guess: Height) -> Int {
-  legs.sum(leg => if leg.outcome is none { leg.others else guess } else { 0 })
+// A stretched time is counted in ticks, which keeps it exact. A day has this many.
+fn ticks_a_day(pace: Pace?) -> Int { 10 * (pace?.others_tenths else 1) }
+
+// Stretches a chapter to the child's pace, or with no pace the group's, and takes off its days so
+// far. One that has run over has nothing left, and takes nothing from the others.
+fn ticks_left(leg: Leg, guess: Height, pace: Pace?) -> Int {
+  stretched = (leg.others else guess) * (pace?.own_tenths else 1)
+  max(0, stretched - (leg.days_so_far else 0) * ticks_a_day(pace))
 }
 
-// Stretches the group's time to the child's pace, and rounds it up. With no pace, it's the group's.
-pub fn whole_days(group_tenths: Int, pace: Pace?) -> Int {
-  require group_tenths >= 0
-  claim is_stretched(result, group_tenths, pace)
+// Rounds up what's left of one or more unreported chapters. Even if they've all run over, they
+// aren't done until they're reported, so this is never zero.
+fn whole_days(ticks: Int, pace: Pace?) -> Int {
+  require ticks >= 0
+  claim is_rounded_up(result, ticks, pace)
 
-  known = pace else return group_tenths.ceil_div(10)
-  (group_tenths * known.own_tenths).ceil_div(10 * known.others_tenths)
+  max(1, ticks.ceil_div(ticks_a_day(pace)))
 }
 
-spec fn is_stretched(days: Int, group_tenths: Int, pace: Pace?) -> Bool {
+// Whether `days` are the study days for what's left of these chapters.
+spec fn are_days_for(days: Int, legs: [Leg], guess: Height, pace: Pace?) -> Bool {
+  if legs.all(leg => leg.outcome is not none) { return days == 0 }
+  is_rounded_up(days, unreported_ticks(legs, guess, pace), pace)
+}
+
+spec fn unreported_ticks(legs: [Leg], guess: Height, pace: Pace?) -> Int {
   (own, others) = (pace?.own_tenths else 1, pace?.others_tenths else 1)
-  (days - 1) * 10 * others < group_tenths * own <= days * 10 * others
+  legs.sum(leg => {
+    (whole, spent) = ((leg.others else guess) * own, (leg.days_so_far else 0) * 10 * others)
+    if leg.outcome is none and spent < whole { whole - spent } else { 0 }
+  })
+}
+
+spec fn is_rounded_up(days: Int, ticks: Int, pace: Pace?) -> Bool {
+  others = pace?.others_tenths else 1
+  if ticks == 0 { days == 1 } else { (days - 1) * 10 * others < ticks <= days * 10 * others }
 }
 
 // Stretches one chapter, to the nearest tenth of a day that isn't zero.
@@ -172,7 +194,7 @@ pub proof fn no_chapter_is_past_the_end(legs: [Leg], index: Int, estimate: Estim
   claim 0 <= estimate.days_away <= estimate.days_through <= days and estimate.days_through >= 1
 
   guess = middle_height(legs) else return
-  prove unreported_tenths(legs[..index], guess)
-    < unreported_tenths(legs[..index + 1], guess)
-    <= unreported_tenths(legs, guess)
+  prove unreported_ticks(legs[..index], guess, pace_of(legs))
+    <= unreported_ticks(legs[..index + 1], guess, pace_of(legs))
+    <= unreported_ticks(legs, guess, pace_of(legs))
 }

@@ -4,6 +4,8 @@ fn finished(days: StudyDays, others: Height?) -> Leg { Leg { outcome: :finished(
 fn skipped(others: Height?) -> Leg { Leg { outcome: :skipped, others } }
 fn ahead(others: Height?) -> Leg { Leg { outcome: none, others } }
 
+fn begun(days: StudyDays, others: Height?) -> Leg { Leg { ..ahead(others), days_so_far: days } }
+
 test "a child who took half as long again needs half as long again for the rest" {
   legs = [finished(3, 40), finished(12, 60), ahead(80), ahead(120)]
   expect pace_of(legs) == Pace { chapters: 2, own_tenths: 150, others_tenths: 100 }
@@ -73,4 +75,50 @@ test "taking longer over a chapter never shortens the forecast" (
   quick = days_left(legs + [finished(min(one, other), height)]) else never
   slow = days_left(legs + [finished(max(one, other), height)]) else never
   expect quick <= slow
+}
+
+// ## Days so far
+
+fn spans(legs: [Leg]) -> List<(Int, Int)> {
+  estimates(legs).filter_map(it => it).map(it => (it.days_away, it.days_through))
+}
+
+test "days so far come off the stretched time, and what's left is rounded up once" {
+  // These stretch to 4.5, 18.75 and 9 days, which leaves 2.5, 18.75 and 4.
+  legs = [finished(9, 60), begun(2, 30), ahead(125), begun(5, none)]
+  expect days_left(legs) == 26 and spans(legs) == [(0, 3), (3, 22), (22, 26)]
+  expect estimates(legs).map(it => it?.tenths) == [none, 45, 188, 90]
+  expect days_left([begun(4, 45), begun(2, 25)]) == 1
+}
+
+test "days so far come off the exact time, and not off the tenths that are shown" {
+  // This stretches to 5.03 days.
+  expect days_left([finished(1, 300), begun(4, 1_510)]) == 2
+}
+
+test "a chapter that has run over takes nothing off another, and adds nothing" {
+  over = begun(each(5, 365), 45)
+  expect days_left([over, ahead(80)]) == 8 and days_left([ahead(80), over]) == 8
+  expect spans([ahead(20), over, ahead(80)]) == [(0, 2), (2, 2), (2, 10)]
+}
+
+test "chapters that have all run over still need a day" {
+  over = begun(each(4, 5, 365), 40)
+  expect days_left([finished(3, 30), over]) == 1 and days_left([over, over]) == 1
+  expect spans([over, over, ahead(80)]) == [(0, 1), (1, 1), (1, 8)]
+}
+
+test "a reported chapter's days so far don't count" {
+  reported = Leg { ..each(finished(4, 40), skipped(40)), days_so_far: 2 }
+  expect days_left([reported, ahead(80)]) == 8
+}
+
+test "days so far don't give the first child in a book a forecast" {
+  expect days_left([begun(3, none)]) is none and spans([begun(3, none)]).is_empty()
+}
+
+test "one more day so far takes off one day or none" (legs: List<Leg>, days: StudyDays) {
+  before = days_left(legs + [begun(max(1, days - 1), 1_000)]) else never
+  after = days_left(legs + [begun(days, 1_000)]) else never
+  expect before - 1 <= after <= before
 }
