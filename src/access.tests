@@ -11,7 +11,9 @@ import ./catalog
 import ./children
 import ./climbs
 import ./family { address, own_id, send_invitation }
-import ./fixtures { away, Climber, climber, in_2027, list_book, set_target, spring }
+import ./fixtures {
+  away, Climber, climber, in_2027, list_book, set_days_so_far, set_target, spring,
+}
 import ./main { play }
 import ./people { invited }
 import ./progress
@@ -142,6 +144,7 @@ fn change_label_and_plan(
       )
       _ = parent.send(Server.breaks.add(spring()))
       set_target(parent, child, in_2027("05-28"))
+      set_days_so_far(parent, child, 1, 18)
       parent.post_call(Server.children.rename(child.child_id, Edit.of("Wren", "Kit")))
     },
     () => {
@@ -164,6 +167,9 @@ fn guess_label_and_plan(outsider: TestClient, child: Climber) {
   )
   _ = outsider.post_call(
     Server.climbs.set_target(id, child.book.id, Edit.of(in_2027("05-28"), none))
+  )
+  _ = outsider.post_call(
+    Server.climbs.set_days_so_far(id, child.book.id, child.book.chapters[1].id, Edit.of(18, none))
   )
   _ = outsider.post_call(Server.climbs.set_aside(id, child.book.id, true))
   _ = outsider.post_call(Server.breaks.add(away("Camp", "05-10", "05-14", child_id: id)))

@@ -3,6 +3,7 @@ import calls { Edit, Seen }
 import server/backend { User }
 import server/private_rows { Private }
 import ../share/calendar { PlanDate, Weekdays }
+import ../share/study_days { StudyDays }
 import ./access
 import ./rows { Climb, ClimbKey, ReportKey }
 import ./state { State }
@@ -19,6 +20,7 @@ export mutation start(
       weekdays,
       is_set_aside: false,
       target: none,
+      days_so_far: Map(),
     })
   }
 
@@ -68,6 +70,31 @@ export mutation set_target(
   target = change.over(climb.target)
   save(user, edit db, child_id, book_id, Climb { ..climb, target })
   target
+}
+
+// None clears them.
+export mutation set_days_so_far(
+  user: User,
+  edit db: State,
+  child_id: Text,
+  book_id: Text,
+  chapter_id: Text,
+  change: Edit<StudyDays?>,
+) -> StudyDays? {
+  var climb = access.climb(db, user, child_id, book_id)
+  _ = access.chapter_index(access.book(db, book_id).chapters, chapter_id)
+  if access.outcome(db, user, (child_id, book_id, chapter_id)) is not none {
+    fail calls.invalid("That chapter has been reported, so it has no days so far.")
+  }
+
+  entered = change.over(climb.days_so_far.get(chapter_id))
+  match entered {
+    some(days) => climb.days_so_far[chapter_id] = days
+    none => _ = climb.days_so_far.swap_remove(chapter_id)
+  }
+
+  save(user, edit db, child_id, book_id, climb)
+  entered
 }
 
 export mutation set_aside(

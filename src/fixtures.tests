@@ -5,7 +5,7 @@ import time
 import server/scenarios { TestClient }
 import ../share/book_details { BookDetails, Title }
 import ../share/calendar { BreakDetails, BreakName, PlanDate, usual_weekdays }
-import ../share/study_days { Outcome }
+import ../share/study_days { Outcome, StudyDays }
 import ./account { joined, signed_in }
 import ./books { Book }
 import ./breaks
@@ -74,6 +74,13 @@ pub fn Climber.seen(self, index: Int, outcome: Outcome? = none) -> Seen<Entry> {
     chapter_id: @book.chapters[index].id,
     outcome,
   })
+}
+
+pub fn set_days_so_far(parent: TestClient, child: Climber, index: Int, days: StudyDays?) {
+  id = child.book.chapters[index].id
+  stages = parent.send(Server.progress.one(child.child_id, child.book.id)).stages
+  change = Edit.of(stages.first_where(it => it.id == id)?.days_so_far, days)
+  _ = parent.send(Server.climbs.set_days_so_far(child.child_id, child.book.id, id, change))
 }
 
 // What can come between two words: nothing, or any one or two of Unicode's white space characters.

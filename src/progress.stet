@@ -2,19 +2,21 @@
 import server/backend { User }
 import ../share/book_details { BookDetails }
 import ../share/calendar { PlanDate, Weekdays }
-import ../share/study_days { Outcome }
+import ../share/study_days { Outcome, StudyDays }
 import ./access
 import ./forecast { Estimate, Leg, Pace }
 import ./medians { Figures, Grade }
 import ./rows { Chapter, ClimbKey }
 import ./state { State }
 
-// One chapter. `others` and `grade` leave this child out.
+// One chapter. `others` and `grade` leave this child out. If it has an outcome, it has no
+// `days_so_far`.
 pub data Stage {
   key id: Text,
   number: Int,
   title: Text,
   outcome: Outcome?,
+  days_so_far: StudyDays?,
   others: Figures,
   grade: Grade?,
   estimate: Estimate?,
@@ -41,9 +43,14 @@ export query one(user: User, db: State, child_id: Text, book_id: Text) -> Progre
   climb = access.climb(db, user, child_id, book_id)
   book = access.book(db, book_id)
   others = book.chapters.map(chapter => access.figures(db, chapter.id, :all_but(child_id)))
-  legs = List.filled_by(book.chapters.size, index => Leg {
-    outcome: access.outcome(db, user, (child_id, book_id, book.chapters[index].id)),
-    others: others[index].median,
+  legs = List.filled_by(book.chapters.size, index => {
+    chapter_id = book.chapters[index].id
+    outcome = access.outcome(db, user, (child_id, book_id, chapter_id))
+    Leg {
+      outcome,
+      others: others[index].median,
+      days_so_far: if outcome is none { climb.days_so_far.get(chapter_id) } else { none },
+    }
   })
 
   Progress {
@@ -106,6 +113,7 @@ fn stages(chapters: [Chapter], others: [Figures], legs: [Leg]) -> List<Stage> {
     number: index + 1,
     title: chapters[index].title,
     outcome: legs[index].outcome,
+    days_so_far: legs[index].days_so_far,
     others: others[index],
     grade: grades[index],
     estimate: expected[index],
@@ -132,6 +140,10 @@ spec fn has_own_plan(served: Progress, db: State) -> Bool {
     and served.weekdays == access.inside(climb).weekdays
     and served.target == access.inside(climb).target
     and served.is_set_aside == access.inside(climb).is_set_aside
+    and every stage in served.stages {
+      saved = access.inside(climb).days_so_far.get(stage.id)
+      if stage.outcome is none { stage.days_so_far == saved } else { stage.days_so_far is none }
+    }
 }
 
 // Whether it has the book's chapters in order, each with this child's report and the figures of
@@ -155,5 +167,9 @@ spec fn follows_from_stages(served: Progress) -> Bool {
 }
 
 spec fn legs_of(served: [Stage]) -> List<Leg> {
-  served.map(it => Leg { outcome: it.outcome, others: it.others.median })
+  served.map(it => Leg {
+    outcome: it.outcome,
+    others: it.others.median,
+    days_so_far: it.days_so_far,
+  })
 }

@@ -1,6 +1,6 @@
 // These call several mutations at once on the real store, with its rules. With no server to start,
 // each run is short, so they try far more orders than the races in family.tests and reports.tests.
-import calls { CallError, Seen }
+import calls { CallError, Edit, Seen }
 import cores
 import error
 import sim
@@ -18,6 +18,7 @@ import ./climbs
 import ./family
 import ./fixtures { away, spring }
 import ./medians { Figures }
+import ./progress
 import ./reports { Entry }
 import ./roles
 import ./rows
@@ -146,6 +147,24 @@ test "if both parents report a chapter at once, the median has just the report t
   (_, winning_days) = attempts[saved.find(true) else never]
   expect books.one(fake_user("cy"), database.state(), "algebra").chapters[0].figures
     == Figures { median: 10 * winning_days, finished: 1, skipped: 0 }
+}
+
+test "if both parents enter days so far as the weekdays change, one entry is saved and none lost" {
+  ids = start_family()
+  list_algebra()
+  expect is_saved("ann", (ann, db, _) => climbs.start(ann, edit db, ids.wren, "algebra", [:monday]))
+  attempts: List<(Text, StudyDays?)> = [("ann", 3), ("bo", 5), ("bo", none)]
+  saved = simulate(only: [], () => cores.map(attempts, ((name, days)) => {
+    is_saved(name, (user, db, _) => if days is none {
+      _ = climbs.set_weekdays(user, edit db, ids.wren, "algebra", Edit.of([:monday], [:friday]))
+    } else {
+      _ = climbs.set_days_so_far(user, edit db, ids.wren, "algebra", "sets", Edit.of(none, days))
+    })
+  }))
+
+  expect saved[0] != saved[1] and saved[2]
+  wren = progress.one(fake_user("ann"), database.state(), ids.wren, "algebra")
+  expect wren.weekdays == [:friday] and wren.stages[0].days_so_far == if saved[0] { 3 } else { 5 }
 }
 
 test "if breaks are added as a child is removed, the family's are kept and the child's aren't" {

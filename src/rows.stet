@@ -4,7 +4,7 @@ import server/private_rows { Private }
 import server/store
 import ../share/book_details { BookDetails, max_chapters, Title }
 import ../share/calendar { Break, max_breaks, PlanDate, Weekday, Weekdays }
-import ../share/study_days { Outcome }
+import ../share/study_days { Outcome, StudyDays }
 
 // A report names its chapter by id, so it follows the chapter through a move or a new title.
 pub data Chapter { id: Text, title: Title }
@@ -73,7 +73,15 @@ pub ChildIndexes is store.Indexes<Text, Private<Child>> {
 pub type ClimbKey = (Text, Text)
 
 // One child's way through one book.
-pub data Climb { weekdays: Weekdays, is_set_aside: Bool = false, target: PlanDate? = none }
+pub data Climb {
+  weekdays: Weekdays,
+  is_set_aside: Bool = false,
+  target: PlanDate? = none,
+
+  // By chapter id. An entry stays, unused, if its chapter is reported or removed. So clearing a
+  // report brings it back, and a coordinator never has to touch a family's row.
+  days_so_far: Map<Text, StudyDays> = Map(),
+}
 
 pub Climb is store.Row {
   version = 2
