@@ -76,12 +76,21 @@ form.next-chapter { display: flex; flex-flow: row wrap; align-items: center; gap
 .target-card { --gap: 0.35rem; overflow-wrap: anywhere }
 .target-card .target { font-weight: 600 }
 .workings { --gap: 0.5rem }
+.so-far { font-weight: 600 }
+.next-chapter .so-far { font-size: inherit; color: var(--foreground) }
 .reported { color: var(--primary-text); font-weight: 600 }
 
 /* A chapter sorts by its number, but reads as text. */
 .chapters :is(th, td):first-child { text-align: start }
 .chapters th:first-child button { flex-direction: row }
-.chapters td small { display: inline }
+.chapters td small { display: inline-block }
+.chapters td .so-far { display: block }
+.chapters td button + button { margin-inline-start: 0.35rem }
+
+/* On a tablet, the headings only fit beside a row's two buttons with less room around them. */
+@media (48rem < width < 60rem) {
+  .chapters :is(th, td):not(:first-child, :last-child) { padding-inline-start: 0 }
+}
 
 /* Forms */
 .form-dialog { width: 30rem }

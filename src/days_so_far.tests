@@ -1,12 +1,19 @@
 // The study days spent on a chapter that has no report. In `small_coop`, Wren's chapters 4, 5 and 6
 // stretch to 4.5, 18.75 and 9 days. Each scene begins on Monday 1 March 2027.
 import calls { Edit, Seen }
+import test_tabs { BrowserTab, css, wait }
 import server/scenarios { TestClient, kill, start }
 import ../share/study_days { StudyDays }
+import ./account { signed_in }
 import ./books
+import ./breaks
+import ./catalog
 import ./climbs
 import ./family { other_parent, own_id }
-import ./fixtures { Climber, climber, Coop, list_book, set_days_so_far, small_coop, start_book }
+import ./fixtures {
+  climber, Coop, dot_percents, grounds, in_2027, list_book, set_days_so_far, set_target, small_coop,
+  spring, start_book,
+}
 import ./main { play }
 import ./progress { Progress }
 import ./reports
@@ -111,5 +118,215 @@ test "days so far outlast setting the book aside and a restart, but not removing
     coop.ann.send(Server.climbs.remove(wren.child_id, book.id, Seen.of(0)))
     _ = start_book(coop.ann, wren.child_id, book, "")
     expect so_far(coop.ann.send(reading)) == [none, none]
+  })
+}
+
+// ## Through the page
+
+fn enter(tab: BrowserTab, button: Str, days: Str) {
+  tab.click(button)
+  tab.type("Study days so far", days)
+  tab.click("Save")
+}
+
+// The days to go, and the finish date.
+fn to_go(tab: BrowserTab) -> List<Text> {
+  wait(3s)
+  tab.texts(css(".stats > :first-child dd"))
+}
+
+// The days so far in "Up next", and then those in the table.
+fn shown(tab: BrowserTab) -> List<Text> { tab.texts(css(".so-far")) }
+
+fn dates(tab: BrowserTab) -> List<Text> { tab.texts(css(".chapters .dates")) }
+fn verdict(tab: BrowserTab) -> List<Text> { tab.texts(css(".target .badge, .advice")) }
+
+fn says_taken_off(tab: BrowserTab) -> Bool {
+  tab.has_text(css(".workings"), "days so far were taken off")
+}
+
+test "a parent enters, changes and clears days so far, and the forecast follows" with test_tabs {
+  (entering, changing) = each(
+    ("Enter days so far", "Change days so far"),
+    ("Days so far for chapter 4", "Days so far for chapter 4"),
+  )
+
+  play(() => {
+    coop = small_coop()
+    tab = coop.ann.open_tab(coop.wren.address())
+    hill = (dot_percents(tab), grounds(tab))
+    enter(tab, entering, "2")
+    expect to_go(tab) == ["31 study days", "Done around Apr 22, 2027"]
+    expect shown(tab) == ["2 days so far", "2 days so far"] and says_taken_off(tab)
+    expect tab.texts(css(".chapters tr:has(.so-far) td:nth-child(3) span")) == ["About 4.5 days"]
+    expect dates(tab)[..2] == ["Mar 2, 2027 to Mar 4, 2027", "Mar 8, 2027 to Apr 7, 2027"]
+    expect tab.texts(css(".hard-climbs :is(small, .dates, strong)"))
+      == ["3 study days away", "Mar 8, 2027 to Apr 7, 2027", "About 19 days"]
+    expect (dot_percents(tab), grounds(tab)) == hill
+
+    enter(tab, changing, "3")
+    expect to_go(tab)[0] == "30 study days"
+    tab.click(changing)
+    expect tab.value("Study days so far") == "3"
+    for target in ["Clear the days", "Save"] { tab.click(target) }
+    expect to_go(tab)[0] == "33 study days" and shown(tab).is_empty() and not says_taken_off(tab)
+  })
+}
+
+test "a child who is well into a long chapter is on track" with test_tabs {
+  set_time_limit(2m)
+  play(() => {
+    coop = small_coop()
+    coop.ann.send(Server.reports.finish(coop.wren.seen(3), 5))
+    set_target(coop.ann, coop.wren, in_2027("04-30"))
+    scenarios.wait(38 * 24h)
+    tab = signed_in("ann").open_tab(coop.wren.address())
+    expect to_go(tab)[0] == "29 study days" and verdict(tab)[0] == "17 study days short"
+
+    enter(tab, "Enter days so far", "18")
+    expect to_go(tab) == ["11 study days", "Done around Apr 28, 2027"]
+    expect dates(tab)[0] == "Apr 12, 2027 to Apr 13, 2027"
+    expect verdict(tab) == ["On track", "1 study day to spare."]
+    tab.click("Our children")
+    expect tab.texts(css(".summary > *, .target .badge"))
+      == ["11 study days to go", "Done around Apr 28, 2027", "On track"]
+  })
+}
+
+test "one day so far makes up for being one day short" with test_tabs {
+  play(() => {
+    coop = small_coop()
+    _ = coop.ann.send(Server.breaks.add(spring()))
+    set_target(coop.ann, coop.wren, in_2027("05-10"))
+    tab = coop.ann.open_tab(coop.wren.address())
+    expect verdict(tab)[0] == "1 study day short"
+    enter(tab, "Enter days so far", "1")
+    expect verdict(tab) == ["On track", "No study days to spare."]
+    expect shown(tab) == ["1 day so far", "1 day so far"]
+  })
+}
+
+test "a later chapter's days so far don't move the chapters before it" with test_tabs {
+  play(() => {
+    coop = small_coop()
+    tab = coop.ann.open_tab(coop.wren.address())
+    enter(tab, "Days so far for chapter 4", "2")
+    enter(tab, "Days so far for chapter 6", "5")
+    expect to_go(tab)[0] == "26 study days"
+    expect shown(tab) == ["2 days so far", "2 days so far", "5 days so far"]
+    expect dates(tab)[1..] == ["Mar 8, 2027 to Apr 7, 2027", "Apr 8, 2027 to Apr 14, 2027"]
+    expect tab.is_visible("50% more days") and tab.is_visible("Compared over 2 chapters")
+  })
+}
+
+test "Undo brings days so far back, and a report doesn't add them in" with test_tabs {
+  play(() => {
+    coop = small_coop()
+    set_days_so_far(coop.ann, coop.wren, 3, 2)
+    tab = coop.ann.open_tab(coop.wren.address())
+    tab.click("Skipped it")
+    expect tab.is_visible("28 study days") and shown(tab).is_empty() and not says_taken_off(tab)
+    tab.click("Undo")
+    expect to_go(tab)[0] == "31 study days" and shown(tab) == ["2 days so far", "2 days so far"]
+
+    tab.type("Study days", "4")
+    tab.click("Finished it")
+    expect to_go(tab)[0] == "28 study days" and tab.is_visible("Took 4 days")
+    expect shown(tab).is_empty() and not tab.is_visible("Days so far for chapter 4")
+  })
+}
+
+test "days so far follow their chapter, and don't stop its removal" with test_tabs {
+  play(() => {
+    coop = small_coop()
+    id = coop.book.id
+    coop.admin.send(Server.catalog.add_chapters(id, "Graphs"))
+    seventh = coop.admin.send(Server.catalog.book_to_edit(id)).chapters[6].id
+    tab = coop.ann.open_tab(coop.wren.address())
+    expect to_go(tab)[0] == "42 study days"
+    enter(tab, "Days so far for chapter 7", "4")
+    expect to_go(tab)[0] == "38 study days"
+
+    coop.admin.send(Server.catalog.move_chapter(id, seventh, coop.book.chapters[0].id))
+    _ = coop.admin.send(Server.catalog.rename_chapter(id, seventh, Edit.of("Graphs", "Plots")))
+    expect to_go(tab)[0] == "38 study days" and dates(tab)[0] == "Mar 2, 2027 to Mar 9, 2027"
+    expect tab.texts(css(".next-chapter :is(h2, .so-far)")) == ["1. Plots", "4 days so far"]
+
+    coop.admin.send(Server.catalog.remove_chapter(id, seventh, Seen.of("Plots")))
+    expect to_go(tab)[0] == "33 study days" and shown(tab).is_empty() and not says_taken_off(tab)
+  })
+}
+
+test "days so far have to be a whole number from 1 to 365" with test_tabs {
+  play(() => {
+    coop = small_coop()
+    tab = coop.ann.open_tab(coop.wren.address())
+    tab.click("Enter days so far")
+    range = "Enter a whole number of days, from 1 to 365."
+    for (days, why) in [("0", range), ("366", range), ("1.5", "Enter a whole number.")] {
+      tab.type("Study days so far", days)
+      tab.click("Save")
+      expect tab.texts(css(".field-error")) == [why]
+    }
+
+    expect so_far(wrens(coop))[3] is none
+    tab.type("Study days so far", "365")
+    tab.click("Save")
+    expect so_far(wrens(coop))[3] == 365
+  })
+}
+
+test "a book that has no forecast, or is set aside, shows its days so far" with test_tabs {
+  play(() => {
+    coop = small_coop()
+    book = list_book(coop.admin, "Botany", ["Seeds", "Roots"])
+    tab = coop.ann.open_tab(start_book(coop.ann, coop.wren.child_id, book, "").address())
+    enter(tab, "Enter days so far", "3")
+    expect to_go(tab) == ["No forecast yet"] and not says_taken_off(tab)
+    expect shown(tab) == ["3 days so far", "3 days so far"]
+    for choice in ["Set it aside", "Pick it up again"] {
+      for target in ["More", choice] { tab.click(target) }
+      wait(3s)
+      expect shown(tab) == ["3 days so far", "3 days so far"]
+    }
+  })
+}
+
+test "a chapter that has run over keeps a date, and a child isn't done until it's reported"
+    with test_tabs {
+  play(() => {
+    coop = small_coop()
+    set_days_so_far(coop.ann, coop.wren, 3, 30)
+    tab = coop.ann.open_tab(coop.wren.address())
+    expect to_go(tab)[0] == "28 study days"
+    expect dates(tab)[..2] == ["Mar 2, 2027", "Mar 3, 2027 to Apr 1, 2027"]
+    expect tab.texts(css(".hard-climbs small")) == ["1 study day away"]
+
+    set_days_so_far(coop.ann, coop.wren, 4, 19)
+    set_days_so_far(coop.ann, coop.wren, 5, 9)
+    expect to_go(tab) == ["1 study day", "Done around Mar 2, 2027"]
+    expect dates(tab) == ["Mar 2, 2027", "Mar 2, 2027", "Mar 2, 2027"]
+  })
+}
+
+test "days so far that are being typed as their chapter is reported go to no other" with test_tabs {
+  button = each("Enter days so far", "Days so far for chapter 4")
+  play(() => {
+    coop = small_coop()
+    tab = coop.ann.open_tab(coop.wren.address())
+    tab.click(button)
+    tab.type("Study days so far", "7")
+    coop.ann.send(Server.reports.finish(coop.wren.seen(3), 8))
+    wait(3s)
+    if button == "Enter days so far" {
+      tab.click(button)
+      expect tab.texts(css(".form-dialog h2")) == ["5. Factoring"]
+      expect tab.value("Study days so far") == ""
+    } else {
+      tab.click("Save")
+      expect tab.is_visible("That chapter has been reported, so it has no days so far.")
+    }
+
+    expect so_far(wrens(coop)).all(it => it is none)
   })
 }

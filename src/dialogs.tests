@@ -20,6 +20,8 @@ table Form   | field: Str                   | entry: Str? {
   new_break  | "Name"                       | "Summer"
   old_break  | "Last day"                   | "2027-04-09"
   report     | "Study days that Wren spent" | "12"
+  next_days  | "Study days so far"          | "3"
+  row_days   | "Study days so far"          | "3"
 }
 
 fn open_form(tab: BrowserTab, form: Form) {
@@ -34,6 +36,8 @@ fn open_form(tab: BrowserTab, form: Form) {
     :new_break => ["Breaks", "Add a break"]
     :old_break => ["Breaks", "Change Spring"]
     :report => ["Algebra", "Report chapter 1"]
+    :next_days => ["Algebra", "Enter days so far"]
+    :row_days => ["Algebra", "Days so far for chapter 1"]
   }
 
   for target in clicks { tab.click(target) }

@@ -97,6 +97,8 @@ view ClimbDates(estimate: Estimate, timetable: Timetable) {
 pub view Workings(progress: Progress) {
   live label = progress.label
   live guessed = progress.stages.count(it => it.estimate is not none and it.others.median is none)
+  live counts_days_so_far =
+    progress.stages.any(it => it.estimate is not none and it.days_so_far is not none)
 
   <div class="stack workings">
     if progress.pace is some(pace) {
@@ -113,6 +115,11 @@ pub view Workings(progress: Progress) {
     } else {
       <p>
         "Until {@label} finishes a chapter that another child has, this goes by the group's pace."
+      </p>
+    }
+    if @counts_days_so_far {
+      <p>
+        "{@label}'s days so far were taken off, each from its own chapter and never from another. At least one study day is left until every chapter is reported."
       </p>
     }
     if @guessed > 0 {

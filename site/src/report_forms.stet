@@ -4,6 +4,7 @@ import widgets/toasts
 import ../../share/study_days { Outcome, StudyDays }
 import ../../src/progress { Progress, Stage }
 import ../../src/reports { Entry }
+import ./days_so_far { DaysSoFar, DaysSoFarDialog }
 import ./forms { Field, FormDialog }
 import ./outlook
 
@@ -22,11 +23,18 @@ fn entry_for(progress: Progress, stage: Stage) -> Entry {
 // typed for it then isn't carried over to the next one.
 pub view NextChapterForm(progress: Progress, stage: Stage) {
   live entry = entry_for(progress, stage)
+  var is_entering_days_so_far = false
 
   <form class="card next-chapter" on.submit={await finish_next(@entry, stage.number, form)}>
     <hgroup>
       <p>"Up next"</p>
       <h2>"{stage.number}. {stage.title}"</h2>
+      <p class="row">
+        <DaysSoFar stage={stage}/>
+        <button type="button" class="link" on.click={@is_entering_days_so_far = true}>
+          if stage.days_so_far is none { "Enter days so far" } else { "Change days so far" }
+        </button>
+      </p>
     </hgroup>
     <div>
       <input
@@ -45,6 +53,9 @@ pub view NextChapterForm(progress: Progress, stage: Stage) {
     </button>
     <small class="muted">{what_others_see}</small>
   </form>
+  if @is_entering_days_so_far {
+    <DaysSoFarDialog progress={progress} stage={stage} on.close={@is_entering_days_so_far = false}/>
+  }
 }
 
 fn finish_next(entry: Entry, number: Int, days: StudyDays) {

@@ -3,6 +3,7 @@ import fields
 import extra/data_table
 import ../../src/progress { Progress, Stage }
 import ./badges { GradeBadge }
+import ./days_so_far { DaysSoFar, DaysSoFarDialog }
 import ./outlook
 import ./report_forms { ReportDialog }
 import ./schedule
@@ -28,10 +29,11 @@ pub view StageTable(progress: Progress, timetable: Timetable?) {
     data_table.column("others", "Other children", cell_class: "wrap"),
     data_table.column("own", progress.label, cell_class: "wrap"),
     data_table.column("dates", "Dates", hidden: timetable is none, cell_class: "wrap"),
-    data_table.actions_column("Report", width: 104),
+    data_table.actions_column("Report", width: 192),
   ]
   live table = data_table.table(@lines, line => line.id, @columns, is_paged: false)
   var open_id: Text? = none
+  var days_so_far_id: Text? = none
 
   <data_table.Table table={@table} label="Chapters" class="chapters">
     view cell(line, field) {
@@ -39,10 +41,22 @@ pub view StageTable(progress: Progress, timetable: Timetable?) {
       match field {
         "number" => <span>"{stage.number}. {stage.title} " <GradeBadge grade={stage.grade}/></span>
         "others" => <OthersDays stage={stage}/>
-        "own" => <span class.reported={stage.outcome is not none}>{outlook.own_days(stage)}</span>
+        "own" => <div>
+          <span class.reported={stage.outcome is not none}>{outlook.own_days(stage)}</span>
+          <DaysSoFar stage={stage}/>
+        </div>
         "dates" => <ChapterDates stage={stage} timetable={timetable}/>
         else => {
           verb = if stage.outcome is none { "Report" } else { "Change" }
+          if stage.outcome is none {
+            <button
+              class="small"
+              aria-label="Days so far for chapter {stage.number}"
+              on.click={@days_so_far_id = stage.id}
+            >
+              "Days so far"
+            </button>
+          }
           <button
             class="small"
             aria-label="{verb} chapter {stage.number}"
@@ -56,6 +70,14 @@ pub view StageTable(progress: Progress, timetable: Timetable?) {
   </data_table.Table>
   if progress.stages.first_where(it => it.id == @open_id) is some(stage) {
     <ReportDialog progress={progress} stage={stage} key={stage.id} on.close={@open_id = none}/>
+  }
+  if progress.stages.first_where(it => it.id == @days_so_far_id) is some(stage) {
+    <DaysSoFarDialog
+      progress={progress}
+      stage={stage}
+      key={stage.id}
+      on.close={@days_so_far_id = none}
+    />
   }
 }
 
