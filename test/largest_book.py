@@ -7,6 +7,7 @@ import os
 import random
 import subprocess
 import time
+import urllib.error
 import urllib.request
 import uuid
 from concurrent.futures import ThreadPoolExecutor
@@ -52,7 +53,21 @@ def add_child(book, label, log):
     return child_id
 
 
-def expected_days_through(own, others):
+def set_days_so_far(book, child_id, chapter, days):
+    ids = {"child_id": child_id, "book_id": book["id"], "chapter_id": book["chapters"][chapter]["id"]}
+    call("climbs/set_days_so_far", **ids, change={"was": None, "now": days})
+
+
+def check_refused(book, child_id, days):
+    try:
+        set_days_so_far(book, child_id, 0, days)
+    except urllib.error.HTTPError as refusal:
+        assert refusal.code == 400, f"{days} days so far got {refusal.code}."
+    else:
+        raise AssertionError(f"{days} days so far were accepted.")
+
+
+def expected_days_through(own, others, so_far):
     """The study days until each unreported chapter ends."""
     medians = {}
     for chapter in range(CHAPTERS):
@@ -64,8 +79,18 @@ def expected_days_through(own, others):
     shared = [chapter for chapter, days in enumerate(own) if days is not SKIPPED and chapter in medians]
     pace = sum(own[it] for it in shared) / sum(medians[it] for it in shared) if shared else 1
     guess = Fraction(math.floor(10 * median(medians.values())), 10)
-    ahead = [medians.get(it, guess) for it in range(len(own), CHAPTERS)]
-    return [math.ceil(pace * total) for total in accumulate(ahead)]
+    left = [max(0, pace * medians.get(it, guess) - so_far.get(it, 0)) for it in range(len(own), CHAPTERS)]
+    return [max(1, math.ceil(total)) for total in accumulate(left)]
+
+
+def compare_with_model(book, ids, logs, so_far):
+    for child, child_id in enumerate(ids):
+        progress = call("progress/one", child_id=child_id, book_id=book["id"])
+        ends = expected_days_through(logs[child], logs[:child] + logs[child + 1:], so_far[child])
+        found, expected = progress["days_left"], ends[-1]
+        assert found == expected, f"Child {child} needs {expected} days, but was told {found}."
+        ahead = progress["stages"][len(logs[child]):]
+        assert [it["estimate"]["days_through"] for it in ahead] == ends, f"Child {child}'s chapters end wrongly."
 
 
 def check_forecasts():
@@ -87,13 +112,18 @@ def check_forecasts():
         call("breaks/add", details={"name": "é" * 40, "first_day": f"{year}-06-01", "last_day": f"{year}-08-31"})
     assert [it["details"]["first_day"] for it in call("breaks/list")] == [f"{year}-06-01" for year in years]
 
-    for child, child_id in enumerate(ids):
-        progress = call("progress/one", child_id=child_id, book_id=book_id)
-        ends = expected_days_through(logs[child], logs[:child] + logs[child + 1:])
-        found, expected = progress["days_left"], ends[-1]
-        assert found == expected, f"Child {child} needs {expected} days, but was told {found}."
-        ahead = progress["stages"][len(logs[child]):]
-        assert [it["estimate"]["days_through"] for it in ahead] == ends, f"Child {child}'s chapters end wrongly."
+    compare_with_model(book, ids, logs, [{}] * CHILDREN)
+    for days in [0, 366, 1.5]:
+        check_refused(book, ids[0], days)
+
+    # The first child has run over in every chapter, and the others have begun a few.
+    so_far = [dict.fromkeys(range(CHAPTERS), 365)] + [
+        {it: draw.randint(1, 20) for it in draw.sample(range(len(log), CHAPTERS), 15)} for log in logs[1:]
+    ]
+    for child_id, begun in zip(ids, so_far):
+        for chapter, days in begun.items():
+            set_days_so_far(book, child_id, chapter, days)
+    compare_with_model(book, ids, logs, so_far)
 
 
 server = subprocess.Popen([os.environ["PROGRAM"]], env=os.environ | ADMIN, stderr=subprocess.DEVNULL)
