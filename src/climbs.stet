@@ -81,6 +81,24 @@ export mutation set_days_so_far(
   chapter_id: Text,
   change: Edit<StudyDays?>,
 ) -> StudyDays? {
+  spec key = (child_id, book_id)
+  spec was = saved_plan(old db, key)?.days_so_far.get(chapter_id)
+  claim if (old db).is_valid() {
+    succeeds
+      == (is_own_unreported(user, old db, (child_id, book_id, chapter_id))
+        and is_current(change, was))
+  }
+
+  claim if succeeds and saved_plan(old db, key) is some(before) {
+    saved_plan(db, key) is some(after)
+      and has_saved(old db, db, key, Climb { ..before, days_so_far: after.days_so_far })
+      and is_entered(result, change, was)
+      and every id: Text {
+        after.days_so_far.get(id)
+          == if id == chapter_id { result } else { before.days_so_far.get(id) }
+      }
+  }
+
   var climb = access.climb(db, user, child_id, book_id)
   _ = access.chapter_index(access.book(db, book_id).chapters, chapter_id)
   if access.outcome(db, user, (child_id, book_id, chapter_id)) is not none {
@@ -150,6 +168,23 @@ spec fn has_saved(before: State, after: State, key: ClimbKey, plan: Climb) -> Bo
   saved_plan(after, key) == plan
     and after.climbs.differs_only_at(before.climbs, key)
     and identical(after.reports, before.reports)
+}
+
+// Whether it's a chapter of a book that the user's own child has started, and has no report.
+spec fn is_own_unreported(user: User, db: State, key: ReportKey) -> Bool {
+  (child_id, book_id, chapter_id) = key
+  parent = db.parents.row(user.id) else return false
+  book = db.books.row(book_id) else return false
+  db.children.row(child_id)?.owner == parent.family_id
+    and db.climbs.row((child_id, book_id)) is not none
+    and book.chapters.any(it => it.id == chapter_id)
+    and db.reports.row(key) is none
+}
+
+// Whether the parent's change can be made to `was` without losing someone else's.
+spec fn is_current(change: Edit<StudyDays?>, was: StudyDays?) -> Bool {
+  _ = change.over(was) catch _ { return false }
+  true
 }
 
 // Whether `saved` is what the parent entered in place of `was`.

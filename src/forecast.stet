@@ -66,10 +66,11 @@ pub fn days_left(legs: [Leg]) -> Int? {
     if is_done { days == 0 } else { days >= 1 }
   }
 
-  ahead = legs.filter(leg => leg.outcome is none)
-  if ahead.is_empty() { return 0 }
+  if legs.all(leg => leg.outcome is not none) { return 0 }
   (pace, middle) = (pace_of(legs), try middle_height(legs))
-  whole_days(ahead.sum(leg => ticks_left(leg, middle, pace)), pace)
+  ticks = legs.sum(leg => if leg.outcome is none { ticks_left(leg, middle, pace) } else { 0 })
+  prove ticks == unreported_ticks(legs, middle, pace)
+  whole_days(ticks, pace)
 }
 
 // What's expected of a chapter that the child hasn't done. `tenths` is for the whole chapter.
@@ -130,6 +131,8 @@ fn ticks_a_day(pace: Pace?) -> Int { 10 * (pace?.others_tenths else 1) }
 // Stretches a chapter to the child's pace, or with no pace the group's, and takes off its days so
 // far. One that has run over has nothing left, and takes nothing from the others.
 fn ticks_left(leg: Leg, guess: Height, pace: Pace?) -> Int {
+  claim result == remainder(leg, guess, pace)
+
   stretched = (leg.others else guess) * (pace?.own_tenths else 1)
   max(0, stretched - (leg.days_so_far else 0) * ticks_a_day(pace))
 }
@@ -150,11 +153,13 @@ spec fn are_days_for(days: Int, legs: [Leg], guess: Height, pace: Pace?) -> Bool
 }
 
 spec fn unreported_ticks(legs: [Leg], guess: Height, pace: Pace?) -> Int {
+  legs.sum(leg => if leg.outcome is none { remainder(leg, guess, pace) } else { 0 })
+}
+
+spec fn remainder(leg: Leg, guess: Height, pace: Pace?) -> Int {
   (own, others) = (pace?.own_tenths else 1, pace?.others_tenths else 1)
-  legs.sum(leg => {
-    (whole, spent) = ((leg.others else guess) * own, (leg.days_so_far else 0) * 10 * others)
-    if leg.outcome is none and spent < whole { whole - spent } else { 0 }
-  })
+  (whole, spent) = ((leg.others else guess) * own, (leg.days_so_far else 0) * 10 * others)
+  if spent < whole { whole - spent } else { 0 }
 }
 
 spec fn is_rounded_up(days: Int, ticks: Int, pace: Pace?) -> Bool {
@@ -197,4 +202,75 @@ pub proof fn no_chapter_is_past_the_end(legs: [Leg], index: Int, estimate: Estim
   prove unreported_ticks(legs[..index], guess, pace_of(legs))
     <= unreported_ticks(legs[..index + 1], guess, pace_of(legs))
     <= unreported_ticks(legs, guess, pace_of(legs))
+}
+
+// ## What days so far must never do
+
+// A chapter's own estimate comes from these two and the others' median, so it doesn't move either.
+pub proof fn days_so_far_move_no_pace(earlier: [Leg], leg: Leg, later: [Leg]) {
+  require earlier.size + later.size < Size.max_items()
+
+  spec begun = earlier + [leg] + later
+  spec plain = earlier + [Leg { ..leg, days_so_far: none }] + later
+  claim pace_of(begun) == pace_of(plain) and middle_height(begun) == middle_height(plain)
+}
+
+// However many days so far a chapter has, the forecast is no longer than it is with none, and no
+// shorter than if the chapter were skipped. So they never come off another chapter.
+pub proof fn days_so_far_only_shorten_their_own(
+  earlier: [Leg],
+  leg: Leg,
+  later: [Leg],
+  days: Int,
+  most: Int,
+  least: Int,
+) {
+  require earlier.size + later.size < Size.max_items()
+  require leg.outcome is none and days_left(earlier + [leg] + later) == days
+  require days_left(earlier + [Leg { ..leg, days_so_far: none }] + later) == most
+  require days_left(earlier + [Leg { ..leg, outcome: :skipped }] + later) == least
+
+  claim least <= days <= most
+
+  begun = earlier + [leg] + later
+  plain = earlier + [Leg { ..leg, days_so_far: none }] + later
+  skipped = earlier + [Leg { ..leg, outcome: :skipped }] + later
+  days_so_far_move_no_pace(earlier, leg, later)
+  prove pace_of(skipped) == pace_of(begun) and middle_height(skipped) == middle_height(begun)
+  pace = pace_of(begun)
+  guess = middle_height(begun) else return
+  prove 0
+    <= unreported_ticks(skipped, guess, pace)
+    <= unreported_ticks(begun, guess, pace)
+    <= unreported_ticks(plain, guess, pace)
+  prove are_days_for(least, skipped, guess, pace)
+  prove is_rounded_up(days, unreported_ticks(begun, guess, pace), pace)
+  prove is_rounded_up(most, unreported_ticks(plain, guess, pace), pace)
+}
+
+// With no days so far, any count of days is just the unreported chapters, stretched and rounded up.
+pub proof fn no_days_so_far_take_nothing_off(days: Int, legs: [Leg], guess: Height, pace: Pace?) {
+  require legs.all(leg => leg.days_so_far is none) and are_days_for(days, legs, guess, pace)
+
+  claim is_stretched(days, unreported_tenths(legs, guess), pace)
+
+  whole_chapters_stretch_together(legs, guess, pace)
+}
+
+proof fn whole_chapters_stretch_together(legs: [Leg], guess: Height, pace: Pace?) {
+  require legs.all(leg => leg.days_so_far is none)
+
+  claim unreported_ticks(legs, guess, pace)
+    == unreported_tenths(legs, guess) * (pace?.own_tenths else 1)
+
+  if legs.size > 0 { whole_chapters_stretch_together(legs[1..], guess, pace) }
+}
+
+spec fn unreported_tenths(legs: [Leg], guess: Height) -> Int {
+  legs.sum(leg => if leg.outcome is none { leg.others else guess } else { 0 })
+}
+
+spec fn is_stretched(days: Int, group_tenths: Int, pace: Pace?) -> Bool {
+  (own, others) = (pace?.own_tenths else 1, pace?.others_tenths else 1)
+  (days - 1) * 10 * others < group_tenths * own <= days * 10 * others
 }

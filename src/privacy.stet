@@ -1,5 +1,6 @@
 // Proves that a label, a plan or a break makes no difference to what these queries tell an
-// outsider, even in a refusal. Nothing calls this code, so add a function for each new query.
+// outsider, even in a refusal. A plan includes its days so far. Nothing calls this code, so add a
+// function for each new query.
 //
 // The prover can't compare two runs of `books.shelf` or `progress.all`. Their own claims say what
 // they list, and access.tests compares two runs of every route.
