@@ -1,6 +1,6 @@
 # The Slow Chapters
 
-A web app for one homeschooling cooperative. A coordinator lists the shared textbooks, and parents report the study days that each chapter took, or that it was skipped. Each book is drawn as a range of hills, from each chapter's median. Each family sees its own children's pace, the hard climbs ahead and the study days still to go, with dates that follow the family's weekdays and breaks, and whether they'll meet a target.
+A web app for one homeschooling cooperative. A coordinator lists the shared textbooks, and parents report the study days that each chapter took, or that it was skipped. For a chapter that's under way, they can enter the days so far. Each book is drawn as a range of hills, from each chapter's median. Each family sees its own children's pace, the hard climbs ahead and the study days still to go, with dates that follow the family's weekdays and breaks, and whether they'll meet a target.
 
     ADMIN_EMAIL=you@example.com ADMIN_PASSWORD=choose-one stet run
 
@@ -13,6 +13,8 @@ Admins give out roles, and can demote or disable each other. No role can see ano
 ## How a forecast is made
 Say that Wren spent 15 days on two chapters whose medians, without Wren, add up to 10. The chapters that are left add up to 21.5 days for the others, so Wren needs 21.5 × 15 / 10, which rounds up to 33.
 
+Her *days so far* on a chapter come off that chapter's stretched time, before the sum is rounded. With 2 on one that stretches to 4.5, she needs 31. With 30 on it, she needs 28, since it has nothing left and takes nothing off the others. She needs at least one day until every chapter is reported.
+
 With no chapter to compare yet, a child goes at the group's pace. If no other child has finished any of the book, there's no forecast. A chapter is steep from 1½ times the book's middle chapter, and gentle up to ⅔ of it.
 
 Her *study dates* are the days after today that are on her weekdays for that book, and in none of her breaks. She finishes on the 33rd of those. The server sends only counts of days, and the page turns them into dates, since it knows the reader's today. NOTES.md has the other rules.
@@ -20,13 +22,14 @@ Her *study dates* are the days after today that are on her weekdays for that boo
 ## What's proved, and what's tested
 `stet prove` proves these for all inputs. It takes Stet's store and sign-in on trust, and says nothing of a call that panics.
 - **Medians** (src/medians.stet). A chapter's figure is the median of its finished reports. Adding a skip doesn't move it, and adding a child's own report doesn't move the figures that they're judged by. Steep and gentle are just as above, so a chapter that's longer than a steep one is steep too.
-- **Forecasts** (src/forecast.stet). A pace adds up just the chapters that both the child and someone else finished, so a skip doesn't move it. A chapter that nobody else has finished is guessed at the middle chapter, rounded down to a tenth of a day. The days left are the unreported chapters, stretched by the pace and rounded up, and are zero only when none is left. The days until a chapter begins, and until it ends, are worked out in the same way, and are never more than the days left. A chapter's own estimate is the nearest tenth of a day that isn't zero.
-- **What's served** (src/progress.stet, src/books.stet). A parent gets the forecast for each book that their family's children have started, and for no other. Each is built by those sums from that child's saved reports, and from the medians of all the other saved reports of the same chapters, so no weekday, break or target moves them. The medians on the shelf are from all of them.
+- **Forecasts** (src/forecast.stet). A pace adds up just the chapters that both the child and someone else finished, so a skip doesn't move it. A chapter that nobody else has finished is guessed at the middle chapter, rounded down to a tenth of a day. What's left of an unreported chapter is its time, stretched by the pace, less its days so far, or else nothing. The days left are those added up and rounded up, and are zero only when no chapter is left. The days until a chapter begins, and until it ends, are worked out in the same way, and are never more than the days left. A chapter's own estimate is the nearest tenth of a day that isn't zero. Days so far move neither that nor the pace. They never make the days left more than without them, or fewer than if their chapter were skipped. With none, each count of days is just the chapters, stretched and rounded up.
+- **What's served** (src/progress.stet, src/books.stet). A parent gets the forecast for each book that their family's children have started, and for no other. Each is built by those sums from that child's saved reports and days so far, and from the medians of all the other saved reports of the same chapters, so no weekday, break or target moves them. A chapter's days so far are sent just while it has no report. The medians on the shelf are from all the reports, so days so far move no median or count.
 - **Reporting** (src/reports.stet). A report is accepted exactly when it's for a chapter of a book that the user's own child has started, and nobody has changed it unseen. It's saved as it was given, and no other report changes.
+- **Days so far** (src/climbs.stet). They're accepted exactly when they're for an unreported chapter of a book that the user's own child has started, and nobody has changed them unseen. They're saved as they were given, and no other chapter's, no other part of a plan and no report changes. They're part of the child's plan, so what's said of plans below covers them, and a book that's just been started has none. That they outlast a report, and a coordinator's changes to the book, is only tested.
 - **Plans and removals** (src/climbs.stet, src/children.stet). Starting a book, changing its weekdays or its target, or setting it aside saves just that, and changes no other plan and no report. Removing a child's book leaves every other plan and its reports, and removing a child leaves every other child's. That these calls are accepted when they should be is only tested.
 - **Breaks** (src/breaks.stet, src/children.stet, src/family.stet). A parent's list has just their family's breaks, by first day. Adding, changing or removing one leaves the family's others as they were, and none is saved for another family's child. Removing a child removes just the breaks that are theirs alone. Accepting an invitation deletes a parent's breaks only if the call says how many they have. That these calls are accepted when they should be, that a change saves what was entered, that a first break begins a family, and that the page warns before it sends that number, is only tested.
 - **Invitations to a family** (src/family.stet). Accepting one uses it up. Declining or withdrawing one ends just that one, and only if it's to the user's address or from their family.
-- **Privacy** (src/access.stet, src/privacy.stet). Only two functions can get the right to read a saved child, plan, report or break. One returns it exactly when the user is a parent in that family, and the other returns a chapter's median and two counts. Changing a label, a plan with its weekdays and target, or a family's breaks makes no difference to an outsider's reply or refusal, when they ask for one forecast, one book, their children, their breaks, their family or their invitations. That doesn't cover timing, or what can be worked out from the medians (see above).
+- **Privacy** (src/access.stet, src/privacy.stet). Only two functions can get the right to read a saved child, plan, report or break. One returns it exactly when the user is a parent in that family, and the other returns a chapter's median and two counts. Changing a label, a plan with its weekdays, target and days so far, or a family's breaks makes no difference to an outsider's reply or refusal, when they ask for one forecast, one book, their children, their breaks, their family or their invitations. That doesn't cover timing, or what can be worked out from the medians (see above).
 - **Changing** (src/state.stet), for every mutation. Only a coordinator changes a book, and such a change touches no report. Only a family changes its own children, plans, reports and breaks, or invites and removes its parents. When a parent leaves others behind, the breaks stay, and no breaks are ever left without a parent. Nobody joins others' family without an invitation to their address, which is never edited. A parent can't invite if they're disabled, or if the family has an earlier parent who isn't. A parent can't remove one who joined before them, and children always have a parent. When a parent leaves or is removed, any children keep one who isn't disabled. That the first parent can invite, and that a parent can leave when the rules allow it, is only tested. No child or invitation is added past a family's limit, as the store's indexes count them. Where a family is begun, the proof rests on a check, made on every call, that its id is new.
 - **Nothing is stranded** (src/valid_state.stet). After every mutation, each plan has its book and its child, and each report has its plan and its chapter, all in one family. The proofs above about plans and reports rest on this. Rows that come from another release or a backup are checked for it when the server starts.
 - **Dates** (site/src/timetable.stet, site/src/schedule.stet). The finish date, and the days on which each chapter begins and ends, are the study dates that a walk through the calendar would reach, and each is there unless it's after the year 9999. None is in one of the child's breaks, on a weekday that they don't study that book, or after the finish date. A book has no timetable to take dates or a verdict from if it's done, set aside or without a forecast. Which breaks a hard climb names is only tested.
@@ -44,7 +47,7 @@ The rest is only tested, by `stet test --scripts`:
 - test/largest_book.py, which needs Python, checks the built server against a separate model.
 
 ## The code
-src/ is the server, site/ is the page, and share/ has what both use. A *climb* is one child's way through one book, with their plan for it.
+src/ is the server, site/ is the page, and share/ has what both use. A *climb* is one child's way through one book, with their plan for it and their days so far.
 
 The page uses Stet's look, tables, sortable list, dialogs, menus, toasts, tooltips and icons. The hills are drawn by hand, since there's no part for charts, and they fit the screen, so zoomable isn't used. Books are picked with a plain select and not a combobox, since the list is short and phones have their own picker. For the same reason a break's child is a plain select, and the seven weekdays are checkboxes and not a MultiSelect. Breaks are a list and not a table, since they have one order and nothing to compare.
 
@@ -58,4 +61,4 @@ For a hosting service, run `stet release --verify --target x86_64-linux-gnu` and
 - ADMIN_EMAIL and ADMIN_PASSWORD add an admin. Use an address that's yours, since its mail can reset the password. If no admin can sign in, a new address adds another.
 - SMTP is the mail relay's HOST:PORT, and SMTP_LOGIN is user:password@HOST if it needs a login. MAIL_FROM is the sender's address, and SITE_URL is where a mail's links lead.
 
-A release from before weekdays and breaks can't open data that this one has saved, so take a backup before you upgrade.
+A release from before days so far can't open data that this one has saved, so take a backup before you upgrade.
