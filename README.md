@@ -20,31 +20,51 @@ With no chapter to compare yet, a child goes at the group's pace. If no other ch
 Her *study dates* are the days after today that are on her weekdays for that book, and in none of her breaks. She finishes on the 33rd of those. The server sends only counts of days, and the page turns them into dates, since it knows the reader's today. NOTES.md has the other rules.
 
 ## What's proved, and what's tested
-`stet prove` proves these for all inputs. It takes Stet's store and sign-in on trust, and says nothing of a call that panics.
-- **Medians** (src/medians.stet). A chapter's figure is the median of its finished reports. Adding a skip doesn't move it, and adding a child's own report doesn't move the figures that they're judged by. Steep and gentle are just as above, so a chapter that's longer than a steep one is steep too.
-- **Forecasts** (src/forecast.stet). A pace adds up just the chapters that both the child and someone else finished, so a skip doesn't move it. A chapter that nobody else has finished is guessed at the middle chapter, rounded down to a tenth of a day. What's left of an unreported chapter is its time, stretched by the pace, less its days so far, or else nothing. The days left are those added up and rounded up, and are zero only when no chapter is left. The days until a chapter begins, and until it ends, are worked out in the same way, and are never more than the days left. A chapter's own estimate is the nearest tenth of a day that isn't zero. Days so far move neither that nor the pace. They never make the days left more than without them, or fewer than if their chapter were skipped. With none, each count of days is just the chapters, stretched and rounded up.
-- **What's served** (src/progress.stet, src/books.stet). A parent gets the forecast for each book that their family's children have started, and for no other. Each is built by those sums from that child's saved reports and days so far, and from the medians of all the other saved reports of the same chapters, so no weekday, break or target moves them. A chapter's days so far are sent just while it has no report. The medians on the shelf are from all the reports, so days so far move no median or count.
-- **Reporting** (src/reports.stet). A report is accepted exactly when it's for a chapter of a book that the user's own child has started, and nobody has changed it unseen. It's saved as it was given, and no other report changes.
-- **Days so far** (src/climbs.stet). They're accepted exactly when they're for an unreported chapter of a book that the user's own child has started, and nobody has changed them unseen. They're saved as they were given, and no other chapter's, no other part of a plan and no report changes. They're part of the child's plan, so what's said of plans below covers them, and a book that's just been started has none. That they outlast a report, and a coordinator's changes to the book, is only tested.
-- **Plans and removals** (src/climbs.stet, src/children.stet). Starting a book, changing its weekdays or its target, or setting it aside saves just that, and changes no other plan and no report. Removing a child's book leaves every other plan and its reports, and removing a child leaves every other child's. That these calls are accepted when they should be is only tested.
-- **Breaks** (src/breaks.stet, src/children.stet, src/family.stet). A parent's list has just their family's breaks, by first day. Adding, changing or removing one leaves the family's others as they were, and none is saved for another family's child. Removing a child removes just the breaks that are theirs alone. Accepting an invitation deletes a parent's breaks only if the call says how many they have. That these calls are accepted when they should be, that a change saves what was entered, that a first break begins a family, and that the page warns before it sends that number, is only tested.
-- **Invitations to a family** (src/family.stet). Accepting one uses it up. Declining or withdrawing one ends just that one, and only if it's to the user's address or from their family.
-- **Privacy** (src/access.stet, src/privacy.stet). Only two functions can get the right to read a saved child, plan, report or break. One returns it exactly when the user is a parent in that family, and the other returns a chapter's median and two counts. Changing a label, a plan with its weekdays, target and days so far, or a family's breaks makes no difference to an outsider's reply or refusal, when they ask for one forecast, one book, their children, their breaks, their family or their invitations. That doesn't cover timing, or what can be worked out from the medians (see above).
-- **Changing** (src/state.stet), for every mutation. Only a coordinator changes a book, and such a change touches no report. Only a family changes its own children, plans, reports and breaks, or invites and removes its parents. When a parent leaves others behind, the breaks stay, and no breaks are ever left without a parent. Nobody joins others' family without an invitation to their address, which is never edited. A parent can't invite if they're disabled, or if the family has an earlier parent who isn't. A parent can't remove one who joined before them, and children always have a parent. When a parent leaves or is removed, any children keep one who isn't disabled. That the first parent can invite, and that a parent can leave when the rules allow it, is only tested. No child or invitation is added past a family's limit, as the store's indexes count them. Where a family is begun, the proof rests on a check, made on every call, that its id is new.
-- **Nothing is stranded** (src/valid_state.stet). After every mutation, each plan has its book and its child, and each report has its plan and its chapter, all in one family. The proofs above about plans and reports rest on this. Rows that come from another release or a backup are checked for it when the server starts.
-- **Dates** (site/src/timetable.stet, site/src/schedule.stet). The finish date, and the days on which each chapter begins and ends, are the study dates that a walk through the calendar would reach, and each is there unless it's after the year 9999. None is in one of the child's breaks, on a weekday that they don't study that book, or after the finish date. A book has no timetable to take dates or a verdict from if it's done, set aside or without a forecast. Which breaks a hard climb names is only tested.
-- **Targets** (site/src/schedule.stet). A child is on track exactly when the finish date is no later than the target, and the days to spare or short are exact. A target has passed exactly when it's before today. Adding the suggested weekdays always puts the child on track, and if all seven are said not to do, no choice of weekdays would. That the suggestion goes from Monday and stops as soon as it can, and which chapter the child gets through, is only tested.
-- **The rest of the page** (site/src/outlook.stet). The hard climbs are just the steep chapters that have no report. An estimate of five days or more is rounded from its tenths to the nearest whole day. That the hard climbs are in order is only tested. So is that the screens pass these functions, and those for dates and targets, the right figures and show their answers.
+`stet prove` proves the rules below for all inputs. It takes Stet's store and sign-in on trust, and says nothing of a call that crashes. A child's *plan* for a book is their weekdays, target and days so far, and whether it's set aside.
 
-That an invitation to a family is from one of its parents, goes when they do, and lets nobody in if they're disabled, is checked on every save, and not proved.
+The figures:
+- **Medians** (src/medians.stet). A chapter's figure is the median of the children who finished it. A skip doesn't move it, and a child's own report doesn't move the figures that they're judged by. Steep and gentle are just as above.
+- **Pace** (src/forecast.stet). It compares just the chapters that both the child and someone else finished. Skips and days so far don't move it.
+- **A chapter's estimate** (src/forecast.stet). It's the others' median, stretched by the pace, to the nearest tenth of a day that isn't zero. If nobody else has finished the chapter, the book's middle chapter stands in, rounded down to a tenth. Days so far don't move it.
+- **Days to go** (src/forecast.stet). Each unreported chapter counts for its stretched time less its own days so far, and never for less than nothing. The total is rounded up once, and is at least 1 until every chapter is reported. The days until a chapter begins and ends are counted in the same way, and are never more than the days to go.
+- **What a parent is sent** (src/progress.stet, src/books.stet). They get a forecast for each book that their children have started, and for no other. It comes from that child's saved reports and days so far, and everyone else's reports, so no weekday, break or target moves it. A reported chapter's days so far aren't sent. The shelf's medians and counts of reports come from all the reports, and from nothing else.
+
+Saving:
+- **Reports** (src/reports.stet). A report is accepted exactly when it's for a chapter of a book that the parent's own child has started, and nobody has changed it since the parent saw it. It's saved as given, and no other report changes.
+- **Days so far** (src/climbs.stet). They're accepted on the same terms, if the chapter has no report. They're saved as given, and no report and nothing else in any plan changes. A book that's just been started has none.
+- **Plans** (src/climbs.stet). Starting a book, changing its weekdays or target, or setting it aside saves just that, and changes no other plan and no report.
+- **Removals** (src/climbs.stet, src/children.stet). Removing a child's book leaves every other plan and its reports. Removing a child leaves every other child's, and removes just the breaks that are theirs alone.
+- **Breaks** (src/breaks.stet, src/family.stet). A parent's list has just their family's breaks, by first day. Adding, changing or removing one leaves the others as they were, and none is saved for another family's child. Joining another family deletes a parent's breaks only if their page has sent the right number of them.
+- **Nothing is stranded** (src/valid_state.stet). Every plan keeps its book and its child, and every report keeps its plan and its chapter, all in one family. The rules on plans and reports rest on this, so the server also checks it when it starts.
+
+Who can see and change what:
+- **Privacy** (src/access.stet, src/privacy.stet). Only a family's parents can read what's in its labels, plans, reports and breaks, apart from each chapter's median and counts of reports. When an outsider asks for one forecast or one book, or for their own children, breaks, family or invitations, your labels, breaks and what's in your plans make no difference to the answer. That doesn't cover how long an answer takes, what can be worked out from the medians (see above), or whether a child has started a book. Every member sees how many children have.
+- **Changes** (src/state.stet). Only a coordinator changes a book, and that touches no report. Only a family changes its own children, plans, reports and breaks. No child or invitation is added past a family's limit.
+- **Joining** (src/state.stet, src/family.stet). Nobody joins someone else's family without an invitation to their address, and addresses can't be edited. Only the family's earliest parent who isn't disabled can invite. Accepting an invitation uses it up. Declining or withdrawing one ends just that one, and only its invitee or its family can do so.
+- **Leaving** (src/state.stet). Only a family removes its own parents, and nobody can remove a parent who joined before them. Children and breaks always have a parent, and the breaks stay when one of several parents leaves. When a parent leaves or is removed, any children keep one who isn't disabled.
+
+On the page:
+- **Dates** (site/src/timetable.stet, site/src/schedule.stet). The finish date, and each unreported chapter's dates, are the ones that you'd reach by counting study dates on a calendar. None is in one of the child's breaks, on a weekday that they don't study that book, or after the finish date. A book that's done, set aside or without a forecast has no dates. Any other has all of them, up to the year 9999.
+- **Targets** (site/src/schedule.stet). A child is on track exactly when the finish date is no later than the target, and the days to spare or short are exact. A target has passed exactly when it's before today. Adding the suggested weekdays always puts the child on track, and if all seven are said not to be enough, no choice of weekdays is.
+- **Hard climbs** (site/src/outlook.stet). They're just the steep chapters that have no report.
+- **Rounding** (site/src/outlook.stet). An estimate of five days or more is rounded from its tenths to the nearest whole day.
+
+Those four are proved of the page's sums. That the screens give them the right figures and the right "today", and show their answers, is only tested. An open tab reads the date every ten minutes, so until then its dates and "On track" can be out of date (see REVIEWS.md).
+
+Two things are checked on every save, and not proved. One is that an invitation to a family is from one of its parents, goes when they do, and lets nobody in if they're disabled. The other is that a new family's id isn't in use, which the rules on joining rest on.
 
 The rest is only tested, by `stet test --scripts`:
-- No reply by any route depends on a label, a plan or a break, for another family, an admin, a visitor, or someone who is only invited, has left or was removed. Nor does a reply to another family or an admin depend on which of two siblings made a report. Each export also keeps two families apart (src/access.tests).
-- Mutations other than reports accept what they should, and save what was asked. Titles and labels aren't repeated, whatever their spaces, a coordinator's invitation refuses the same addresses as a family's, and lists are in order and have the right titles.
-- A plan that was saved as days a week is read as that many weekdays, from Monday.
+- That changes other than reports and days so far are accepted when they should be.
+- Any refusal that isn't listed above, such as of starting a book twice, which would wipe its plan.
+- That days so far outlast a report, and a coordinator's changes to the book.
+- That a changed break, or a family's first one, is saved as it was entered, and that the page warns before joining a family deletes any.
+- That no answer at all, including the shelf and the list of all forecasts, tells an outsider of a label, a break or what's in a plan. The outsiders tried are another family, an admin, a visitor, and someone who is only invited, has left or was removed. Nor can another family or an admin tell which of two siblings made a report (src/access.tests).
+- That titles and labels aren't repeated, that both kinds of invitation refuse the same addresses, and that lists have the right order and titles.
+- Which breaks a hard climb names, which chapter a child gets through by their target, and that the suggested weekdays go from Monday and stop as soon as they can.
+- That a plan that was saved as days a week is read as that many weekdays, from Monday.
 - Stale screens, lost replies, crashes and races. src/races.tests runs each race about 150 times on the store with `--thorough`. Two more go through the whole server, and try only about a dozen orders.
 - Everything else on the page.
-- test/largest_book.py, which needs Python, checks the built server against a separate model.
+- The built server's forecasts for the longest book, which test/largest_book.py checks against a separate model. It needs Python.
 
 ## The code
 src/ is the server, site/ is the page, and share/ has what both use. A *climb* is one child's way through one book, with their plan for it and their days so far.
