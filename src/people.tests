@@ -117,3 +117,85 @@ test "a coordinator's invitation and a family's refuse just the same addresses" 
     expect admin.send(Server.people.list()).size == member_count
   })
 }
+
+// ## Invitations whose sender has gone
+
+// Returns the code in their link.
+fn send_link(sender: TestClient, name: Str, role: Role = :parent) -> Text {
+  since = checkpoint()
+  sender.send(Server.people.invite(name, "{name}@example.com", role))
+  mailed_code(name, since)
+}
+
+// Returns whether the link worked.
+fn accept(code: Str) -> Bool {
+  anonymous().send(Server.reset.set_password(code, "a-password")) catch e {
+    expect e.kind is :invalid
+    return false
+  }
+
+  true
+}
+
+fn names(staff: TestClient) -> List<Text> { staff.send(Server.people.list()).map(it => it.name) }
+
+test "disabling an admin withdraws their open invitations for good, and nobody else's"
+    with scenarios {
+  play(() => {
+    (admin, (bo, bo_id)) = (signed_in("admin"), invited("bo", :admin))
+    (di, ed) = (send_link(bo, "di", :admin), send_link(bo, "ed"))
+    expect accept(send_link(bo, "flo"))
+    gil = send_link(admin, "gil")
+    admin.send(Server.people.set_disabled(bo_id, true))
+    expect not accept(di) and not accept(ed)
+    expect names(admin) == ["Admin", "bo", "flo", "gil"]
+
+    // A link is only mailed again after ten minutes.
+    scenarios.wait(11m)
+    since = checkpoint()
+    for name in ["di", "ed"] {
+      anonymous().send(Server.reset.send_link("{name}@example.com"))
+    }
+
+    expect scenarios.consistently(1m, () => since.outgoing_calls("MAIL").is_empty())
+    expect signed_in("flo").send(Server.account.my_name()) == "flo" and accept(gil)
+
+    admin.send(Server.people.set_disabled(bo_id, false))
+    expect not accept(di)
+    again = send_link(signed_in("bo"), "di", :admin)
+    expect not accept(di) and accept(again)
+  })
+}
+
+test "a demotion withdraws what they sent last, even after a restart, and a promotion doesn't"
+    with scenarios {
+  play(() => {
+    (admin, (bo, bo_id)) = (signed_in("admin"), invited("bo", :admin))
+    (di, _) = (send_link(bo, "di", :admin), send_link(bo, "ed"))
+    ed = send_link(admin, "ed")
+    scenarios.kill()
+    scenarios.start([])
+    admin.send(Server.people.set_role(bo_id, :coordinator))
+    expect not accept(di) and accept(ed)
+
+    flo = send_link(bo, "flo")
+    admin.send(Server.people.set_role(bo_id, :admin))
+    expect not accept(di) and accept(flo)
+  })
+}
+
+test "a coordinator's invitation goes when they're disabled or made a parent" with scenarios {
+  is_disabled = each(true, false)
+  play(() => {
+    (admin, (hal, id)) = (signed_in("admin"), invited("hal", :coordinator))
+    di = send_link(hal, "di")
+    admin.send(
+      if is_disabled {
+        Server.people.set_disabled(id, true)
+      } else {
+        Server.people.set_role(id, :parent)
+      }
+    )
+    expect not accept(di) and names(admin) == ["Admin", "hal"]
+  })
+}
