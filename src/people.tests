@@ -199,3 +199,80 @@ test "a coordinator's invitation goes when they're disabled or made a parent" wi
     expect not accept(di) and names(admin) == ["Admin", "hal"]
   })
 }
+
+type Sender = bo | hal
+type Guest = di | ed
+
+// The first admin takes each step that names no sender.
+type Step =
+  | invite(Sender, Guest, Role)
+  | invite_as_first_admin(Guest)
+  | accept(Guest)
+  | disable(Sender)
+  | enable(Sender)
+  | give_role(Sender, Role)
+  | restart
+
+type Steps = List<Step> where it.size <= 12
+
+data Link { guest: Guest, sender: Sender?, code: Text }
+
+// Who may invite whom is tested above, so this goes by the server's answer.
+fn try_inviting(by: TestClient, sender: Sender?, guest: Guest, role: Role) -> Link? {
+  Link { guest, sender, code: send_link(by, guest.name, role) catch _ { return none } }
+}
+
+test "a link works just if it's the newest, and its sender hasn't been disabled or demoted since" (
+  steps: Steps,
+) with scenarios {
+  set_time_limit(2m)
+  play(() => {
+    admin = signed_in("admin")
+    var ranks = [Role.admin, :coordinator]
+    ids = Sender.all.map(it => invited(it.name, ranks[Int(it)]).1)
+    var clients = Sender.all.map(it => signed_in(it.name))
+    var codes = List<Text>(), open = List<Link>(), members = List<Guest>()
+
+    // Each begins with an invitation, so that even a single step has one to end or to spare.
+    for step in [Step.invite(:bo, :di, :admin), :invite(:hal, :ed, :parent)] + steps {
+      var sent: Link? = none
+      match step {
+        :invite(sender, guest, role) =>
+          sent = try_inviting(clients[Int(sender)], sender, guest, role)
+        :invite_as_first_admin(guest) => sent = try_inviting(admin, none, guest, :parent)
+        :accept(guest) => if open.first_where(it => it.guest == guest) is some(link) {
+          expect accept(link.code)
+          open.retain(it => it.guest != guest)
+          members.push(guest)
+        }
+        :disable(sender) => {
+          admin.send(Server.people.set_disabled(ids[Int(sender)], true))
+          open.retain(it => it.sender != sender)
+        }
+        :enable(sender) => {
+          admin.send(Server.people.set_disabled(ids[Int(sender)], false))
+          clients[Int(sender)] = signed_in(sender.name)
+        }
+        :give_role(sender, role) => {
+          admin.send(Server.people.set_role(ids[Int(sender)], role))
+          if Int(role) < Int(ranks[Int(sender)]) { open.retain(it => it.sender != sender) }
+          ranks[Int(sender)] = role
+        }
+        :restart => {
+          scenarios.kill()
+          scenarios.start([])
+        }
+      }
+
+      if sent is some(link) {
+        open = open.filter(it => it.guest != link.guest) + [link]
+        codes.push(link.code)
+      }
+
+      listed = members + open.map(it => it.guest)
+      expect names(admin)[3..].sorted() == listed.map(it => Text(it.name)).sorted()
+    }
+
+    for code in codes { expect accept(code) == open.any(it => it.code == code) }
+  })
+}
