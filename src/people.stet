@@ -75,8 +75,8 @@ Invitation is backend.Change {
     if @role is not :parent { roles.check_at_least(staff.role, :admin) }
     member = password_reset.invite(edit tx, @email, members.as_staff(staff), database)
     members.set_role(edit tx, member.id, @role.rank(), members.as_staff(staff), database)
-    is_known = db.profiles.update(member.id, profile => { profile.name = @name })
-    if not is_known { db.profiles.insert(member.id, Profile(@name, member.name)) }
+    profile = db.profiles.get(member.id) else Profile(@name, member.name)
+    db.profiles.put(member.id, Profile { ..profile, name: @name, sender_id: staff.id })
   }
 }
 
@@ -86,9 +86,18 @@ export mutation withdraw(staff: Staff, edit db: State, edit tx: Tx, id: Text) {
   db.profiles.remove(id)
 }
 
-export mutation set_role(staff: Staff, edit _db: State, edit tx: Tx, id: Text, role: Role) {
+// Whoever loses their role could otherwise get it back, by a link to another address of their own.
+fn withdraw_sent_by(staff: Staff, edit db: State, edit tx: Tx, sender_id: Str) {
+  for id in db.profiles.all_with_key(it => it.sender, sender_id).keys() {
+    if tx.members.get(id)?.invited == true { withdraw(staff, edit db, edit tx, id) }
+  }
+}
+
+export mutation set_role(staff: Staff, edit db: State, edit tx: Tx, id: Text, role: Role) {
   roles.check_at_least(staff.role, :admin)
+  is_demoted = tx.members.get(id) is some(member) and role.rank() < member.role
   members.set_role(edit tx, id, role.rank(), members.as_staff(staff), database)
+  if is_demoted { withdraw_sent_by(staff, edit db, edit tx, id) }
 }
 
 // For someone who has left. They're signed out and can't sign in. Their children and their
@@ -103,6 +112,7 @@ export mutation set_disabled(
   if is_disabled {
     members.disable(edit tx, id, members.as_staff(staff), database)
     db.withdraw_invitations_from(id)
+    withdraw_sent_by(staff, edit db, edit tx, id)
   } else {
     members.enable(edit tx, id, members.as_staff(staff), database)
   }

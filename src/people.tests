@@ -1,4 +1,5 @@
 import json
+import tasks
 import test_tabs { open_tab }
 import server/scenarios { TestClient, anonymous, checkpoint }
 import ./account { mailed_code, signed_in }
@@ -274,5 +275,47 @@ test "a link works just if it's the newest, and its sender hasn't been disabled 
     }
 
     for code in codes { expect accept(code) == open.any(it => it.code == code) }
+  })
+}
+
+test "an invitation that's on its way as its sender goes lets nobody in" with scenarios {
+  (is_disabled, delay) = (each(true, false), each(0ms, 1s))
+  play(() => {
+    (admin, (bo, id)) = (signed_in("admin"), invited("bo", :admin))
+    inviting = Server.people.invite("di", "di@example.com", :parent)
+    simulate(only: [], () => {
+      _ = tasks.map_index(2, turn => if turn == 0 {
+        bo.with_slow_body(2 * delay).post_call(inviting)
+      } else {
+        _ = tasks.sleep(delay)
+        admin.post_call(
+          if is_disabled {
+            Server.people.set_disabled(id, true)
+          } else {
+            Server.people.set_role(id, :parent)
+          }
+        )
+      })
+
+      expect names(admin) == ["Admin", "bo"]
+    })
+  })
+}
+
+test "a link that's used as its sender is disabled leaves an account just if it worked"
+    with scenarios {
+  play(() => {
+    (admin, (bo, id)) = (signed_in("admin"), invited("bo", :admin))
+    accepting = Server.reset.set_password(send_link(bo, "di"), "a-password")
+    simulate(only: [], () => {
+      replies = tasks.map_index(2, turn => if turn == 0 {
+        anonymous().post_call(accepting)
+      } else {
+        admin.post_call(Server.people.set_disabled(id, true))
+      })
+
+      expect replies[1].status() == 200
+      expect names(admin).has("di") == (replies[0].status() == 200)
+    })
   })
 }

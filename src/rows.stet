@@ -16,11 +16,25 @@ pub data Book { details: BookDetails, chapters: List<Chapter>, is_retired: Bool 
 pub type UserName = Text
   where not it.is_blank() and it.char_count() <= 100, "Enter a name of up to 100 characters."
 
-// Others are shown the name. The address is for finding this person's invitations.
-pub data Profile { name: UserName, address: Text }
+// Others are shown the name. The address is for finding this person's invitations to a family.
+pub data Profile {
+  name: UserName,
+  address: Text,
+
+  // Whoever last sent their invitation under People. An earlier release didn't save that.
+  sender_id: Text? = none,
+}
 
 pub fn Profile.new(name: UserName, email: Str) -> Profile {
   Profile { name, address: address_key(email) }
+}
+
+pub data ProfileIndexes { sender: store.Index<Text> }
+
+pub ProfileIndexes is store.Indexes<Text, Profile> {
+  fn add_keys(edit self, _id: Text, profile: Profile) {
+    if profile.sender_id is some(id) { @sender.add(id) }
+  }
 }
 
 pub fn address_key(email: Str) -> Text { email.trim().lower_ascii() }

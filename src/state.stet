@@ -12,14 +12,14 @@ import ../share/study_days { Outcome }
 import ./roles { Role }
 import ./rows {
   Book, Calendar, Child, ChildIndexes, Climb, ClimbIndexes, ClimbKey, Invitation, InvitationIndexes,
-  InvitationKey, Parent, ParentIndexes, Profile, ReportIndexes, ReportKey,
+  InvitationKey, Parent, ParentIndexes, Profile, ProfileIndexes, ReportIndexes, ReportKey,
 }
 
 pub type State {
   pub books: store.Table<Text, Book> = store.Table(),  // by id
 
   // These two are by user id.
-  pub profiles: store.Table<Text, Profile> = store.Table(),
+  pub profiles: store.Table<Text, Profile, store.InMemory, ProfileIndexes> = store.Table(),
   pub parents: store.Table<Text, Parent, store.InMemory, ParentIndexes> = store.Table(),
 
   pub invitations: store.Table<InvitationKey, Invitation, store.InMemory, InvitationIndexes> =
