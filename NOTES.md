@@ -8,6 +8,7 @@ Who may see and do what:
 - A visitor sees only the sign-in page. People join when a coordinator invites them.
 - A parent sees every book with its group figures, and their own family's children, reports, forecasts and breaks.
 - A coordinator is a parent who also lists books and chapters, and invites and disables parents. An admin is a coordinator who also gives out roles. Neither sees any more of another family's children than a parent does.
+- An invitation under People lets nobody in if its known sender has since been disabled or demoted.
 
 Privacy:
 - A child's label and forecast are shown only to that child's family. README.md says what a member may still work out from the medians.
@@ -77,5 +78,6 @@ Books:
 - An invitation to a family isn't mailed. It shows when the person with that address signs in, and its sender isn't told whether the address is a member's.
 - Escape, or a click outside a dialog, asks before it discards what was entered there. Cancel doesn't ask.
 - A coordinator's invitation refuses the same addresses as a family's, such as one with a letter outside ASCII. An account that already has such an address stays.
+- When someone is disabled or given a lower role, each invitation that they sent under People and that hasn't been accepted is withdrawn, as by "Withdraw invitation". Its sender is whoever sent it last. Enabling or promoting them doesn't bring it back. An invitation from a release that didn't save senders stays.
 - Members can change their own name, but not their address. An invitation to a family shows both, and so does the family's list of parents.
 - A coordinator can disable even a family's last parent. A disabled parent stays in their family and is marked on its screen, and their reports stay in the medians. The invitations to the family that they sent are withdrawn, and don't come back if they're enabled.

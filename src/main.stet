@@ -10,6 +10,7 @@ import server/compression
 import server/config
 import server/earlier_pages
 import server/http
+import server/members
 import server/private_rows
 import server/saved_state
 import ./access
@@ -21,6 +22,13 @@ import ./state { database }
 // Only these can look inside a family's rows. `own` does so for that family's parents, and
 // `figures` returns nothing but a median and two counts.
 claim never uses private_rows.read_as except [access.own, access.figures]
+
+// Disabling or demoting someone has to withdraw their invitations, as `set_disabled` and
+// `set_role` claim to.
+claim never uses members.disable except [people.set_disabled]
+
+// An invitation only sets the role of someone who hasn't joined, and so has sent none.
+claim never uses members.set_role except [people.set_role, people.Invitation.save]
 
 fn main() {
   system.private_file_modes()  // so that this machine's other users can't read what it saves

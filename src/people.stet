@@ -72,6 +72,12 @@ data Invitation { name: UserName, email: Text, role: Role }
 
 Invitation is backend.Change {
   fn save(self, staff: Staff, edit db: State, edit tx: Tx) {
+    claim if succeeds {
+      any password_reset.invite(_, _, _, _) returned invitee {
+        db.profiles.row(invitee.id)?.sender_id == staff.id
+      }
+    }
+
     if @role is not :parent { roles.check_at_least(staff.role, :admin) }
     member = password_reset.invite(edit tx, @email, members.as_staff(staff), database)
     members.set_role(edit tx, member.id, @role.rank(), members.as_staff(staff), database)
@@ -82,18 +88,36 @@ Invitation is backend.Change {
 
 // Removes someone who hasn't accepted, which ends their link and frees their address.
 export mutation withdraw(staff: Staff, edit db: State, edit tx: Tx, id: Text) {
+  claim if succeeds { members.withdraw_invitation(id: id) returned _ }
+
   members.withdraw_invitation(edit tx, id, members.as_staff(staff), database)
   db.profiles.remove(id)
 }
 
 // Whoever loses their role could otherwise get it back, by a link to another address of their own.
 fn withdraw_sent_by(staff: Staff, edit db: State, edit tx: Tx, sender_id: Str) {
-  for id in db.profiles.all_with_key(it => it.sender, sender_id).keys() {
-    if tx.members.get(id)?.invited == true { withdraw(staff, edit db, edit tx, id) }
+  claim if succeeds { has_withdrawn(old db, db, (old tx).members, sender_id) }
+
+  sent = db.profiles.all_with_key(it => it.sender, sender_id).keys()
+  open = sent.filter(id => tx.members.get(id)?.invited == true)
+  for done, withdrawn in open {
+    invariant every id: Text {
+      db.profiles.row(id) == if open[..done].has(id) { none } else { (old db).profiles.row(id) }
+    }
+
+    withdraw(staff, edit db, edit tx, withdrawn)
   }
 }
 
 export mutation set_role(staff: Staff, edit db: State, edit tx: Tx, id: Text, role: Role) {
+  claim if succeeds and (old tx).members.get(id) is some(was) {
+    if role.rank() < was.role {
+      withdraw_sent_by(sender_id: id) returned _
+    } else {
+      identical(db, old db)
+    }
+  }
+
   roles.check_at_least(staff.role, :admin)
   is_demoted = tx.members.get(id) is some(member) and role.rank() < member.role
   members.set_role(edit tx, id, role.rank(), members.as_staff(staff), database)
@@ -109,11 +133,29 @@ export mutation set_disabled(
   id: Text,
   is_disabled: Bool,
 ) {
+  claim if succeeds and is_disabled { withdraw_sent_by(sender_id: id) returned _ }
+
   if is_disabled {
     members.disable(edit tx, id, members.as_staff(staff), database)
     db.withdraw_invitations_from(id)
     withdraw_sent_by(staff, edit db, edit tx, id)
   } else {
     members.enable(edit tx, id, members.as_staff(staff), database)
+  }
+}
+
+// ## What the claims mean
+
+// Whether everyone has gone whom that sender invited last and who hadn't accepted, and nobody else.
+spec fn has_withdrawn(
+  before: State,
+  after: State,
+  accounts: members.Members,
+  sender_id: Text,
+) -> Bool {
+  every id: Text {
+    was = before.profiles.row(id)
+    is_open = was?.sender_id == sender_id and accounts.get(id)?.invited == true
+    after.profiles.row(id) == if is_open { none } else { was }
   }
 }
