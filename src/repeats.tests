@@ -2,10 +2,16 @@
 // with the same Idempotency-Key. These repeat the calls of a parent who has since gone.
 import calls { Edit, Seen }
 import server/scenarios { TestClient }
+import ../share/calendar { Break, usual_weekdays }
+import ./books
+import ./breaks
+import ./catalog
+import ./children { Child }
 import ./climbs
-import ./family { other_parent, own_id }
-import ./fixtures { Climber, in_2027, list_book, small_coop }
+import ./family { address, other_parent, own_id, send_invitation }
+import ./fixtures { away, Climber, Coop, in_2027, list_book, small_coop, spring }
 import ./main { play }
+import ./progress
 import ./reports
 
 with scenarios
@@ -62,5 +68,105 @@ test "someone who has gone from a family can't get a label by repeating a call t
     }
 
     expect coop.ann.send(starting) fails e and e.message.contains("already started that book")
+  })
+}
+
+// Each call about a child's book, first for a chapter that has a report and then for one that
+// hasn't.
+fn calls_about_climb(child: Climber) -> List<Request> {
+  (id, book) = (child.child_id, child.book)
+  [0, 3].flat_map(index => [
+    request(Server.climbs.set_days_so_far(id, book.id, book.chapters[index].id, Edit.of(none, 3))),
+    request(Server.reports.finish(child.seen(index), 3)),
+    request(Server.reports.skip(child.seen(index))),
+    request(Server.reports.clear(child.seen(index))),
+    request(Server.climbs.set_weekdays(id, book.id, Edit.of(usual_weekdays, [:friday]))),
+    request(Server.climbs.set_target(id, book.id, Edit.of(none, in_2027("05-28")))),
+    request(Server.climbs.set_aside(id, book.id, true)),
+    request(Server.climbs.remove(id, book.id, Seen.of(99))),
+    request(Server.progress.one(id, book.id)),
+  ]) + [request(Server.climbs.start(id, book.id, [:friday]))]
+}
+
+// The calls that a parent can make, with inputs that are right, out of date, repeated or unknown.
+fn calls_about_family(coop: Coop, break_id: Text) -> List<Request> {
+  (wren, camp) = (coop.wren.child_id, away("Camp", "05-10", "05-14", child_id: coop.wren.child_id))
+  chapters: List<Str> = ["One", "Two", "Three", "Four"]
+  (botany, retired) =
+    (list_book(coop.admin, "Botany", chapters), list_book(coop.admin, "Latin", chapters))
+  coop.admin.send(Server.catalog.set_retired(retired.id, true))
+  shelf = [coop.book, botany, retired, books.Book { ..coop.book, id: "unknown" }]
+  var all = [wren, "unknown"].flat_map(child_id => {
+    shelf.flat_map(book => calls_about_climb(Climber { child_id, book }))
+  })
+
+  for label in ["Wren", "Robin"] {
+    all.push(request(Server.children.add(label)))
+    all.push(request(Server.children.rename(wren, Edit.of(label, "Wren"))))
+  }
+
+  all.push(request(Server.children.rename(wren, Edit.of("Wren", "Robin"))))
+  all.push(request(Server.children.remove(Seen.of(Child { id: wren, label: "Robin" }))))
+  all.push(request(Server.breaks.add(camp)))
+  for id in [break_id, "unknown"] {
+    all.push(request(Server.breaks.remove(Seen.of(Break { id, details: camp }))))
+    for was in [camp, spring()] {
+      all.push(request(Server.breaks.update(id, Edit.of(was, spring()))))
+    }
+  }
+
+  all + [
+    request(Server.children.list()),
+    request(Server.progress.all()),
+    request(Server.breaks.list()),
+    request(Server.family.ours()),
+    request(Server.family.invitations()),
+    request(Server.family.invite(address("di"))),
+    request(Server.family.withdraw("di@example.com")),
+    request(Server.family.accept("unknown", Seen.of(0))),
+    request(Server.family.decline("unknown")),
+    request(Server.family.remove_parent(own_id(coop.ann))),
+  ]
+}
+
+// A new export has to be called above, unless it's in one of these modules, which have no family's
+// rows.
+const not_for_families: List<Str> = ["account", "books", "catalog", "people", "reset"]
+
+fn family_routes() -> List<Text> {
+  scenarios.served_routes().map(((_, path)) => path).filter(path => {
+    path.split('/').list() is ["", "_calls", module, _] and not not_for_families.has(module)
+  })
+}
+
+type WayOut = leaves | is_removed | joins_another
+
+test "however a parent goes, no call that they repeat gives a label or a break" {
+  (way, is_restarted) = (each(WayOut.leaves, :is_removed, :joins_another), each(true, false))
+  play(() => {
+    coop = small_coop()
+    cy = other_parent(coop.ann, "cy")
+    requests = calls_about_family(coop, coop.ann.send(Server.breaks.add(spring())))
+    for route in family_routes() { expect requests.any(it => it.path == route) }
+    expect post_all(cy, requests, "old").all(it => it.status() < 500)
+    match way {
+      :leaves => cy.send(Server.family.remove_parent(own_id(cy)))
+      :is_removed => coop.ann.send(Server.family.remove_parent(own_id(cy)))
+      :joins_another => {
+        coop.ann.send(Server.family.remove_parent(own_id(coop.ann)))
+        for child in cy.send(Server.children.list()) {
+          cy.send(Server.children.remove(Seen.of(child)))
+        }
+
+        cy.send(Server.family.accept(send_invitation(coop.bo, "cy", cy), Seen.of(1)))
+      }
+    }
+
+    if is_restarted { restart() }
+    secrets: List<Str> = ["Wren", "Robin", "Spring", "Camp", "2027-"]
+    for index, reply in post_all(cy, requests, "old") {
+      expect (requests[index].path, secrets.filter(it => reply.contains(it)))
+        == (requests[index].path, [])
+    }
   })
 }
