@@ -17,7 +17,7 @@ Privacy:
 - Only a child's family can see or change their days so far.
 - Only a family's first parent can invite anyone into it. That's the one who joined earliest, among those who are still in the family and aren't disabled.
 - Nobody gets into a family unless one of its parents invited them, and they accepted while that parent was still in it and wasn't disabled.
-- Someone who has left a family, or was removed, is sent nothing more of its children or its breaks, even if they repeat an old call.
+- Someone who has left a family, or was removed, is sent nothing more of its children or its breaks, even if they repeat an old call, whether it was accepted or refused. So no refusal quotes a label or a break.
 - A family that has children always has a parent.
 - No parent, by leaving, leaves children without a parent who can sign in.
 

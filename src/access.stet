@@ -1,5 +1,8 @@
 // Who may see and do what. Queries and mutations get their rows from these functions, and don't
 // test the user themselves.
+//
+// No refusal, here or in a mutation, may quote a label or a break. The server keeps a refusal for
+// a while, and sends it again to someone who repeats the call, even if they've left the family.
 import calls
 import server/backend { User }
 import server/members { Members }
@@ -126,9 +129,9 @@ pub fn child(db: State, user: User, id: Str) -> Child {
 }
 
 pub fn climb(db: State, user: User, child_id: Str, book_id: Str) -> Climb {
-  label = child(db, user, child_id).label
+  _ = child(db, user, child_id)
   own(db, user, db.climbs.get((child_id, book_id)))
-    else fail calls.not_found("That isn't one of {label}'s books.")
+    else fail calls.not_found("That isn't one of this child's books.")
 }
 
 pub fn outcome(db: State, user: User, key: ReportKey) -> Outcome? {

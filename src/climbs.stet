@@ -24,13 +24,13 @@ export mutation start(
     })
   }
 
-  child = access.child(db, user, child_id)
+  _ = access.child(db, user, child_id)
   if access.book(db, book_id).is_retired {
     fail calls.invalid("That book has been retired, so it can't be started.")
   }
 
   if db.climbs.has((child_id, book_id)) {
-    fail calls.invalid("{child.label} has already started that book.")
+    fail calls.invalid("This child has already started that book.")
   }
 
   save(user, edit db, child_id, book_id, Climb { weekdays })

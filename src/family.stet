@@ -135,6 +135,7 @@ export mutation accept(
 
     breaks_lost.check_unchanged(access.breaks_at_stake(db, user))
     db.calendars.remove(previous)
+    tx.withhold_stored_responses(user.id)  // as in `remove_parent`, since this leaves a family too
   }
 
   db.remove_parent(user.id)

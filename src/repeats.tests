@@ -1,8 +1,10 @@
 // The server keeps its reply to a call, even a refusal, and sends it again if the call is repeated
 // with the same Idempotency-Key. These repeat the calls of a parent who has since gone.
 import calls { Edit, Seen }
+import test_tabs { css, wait }
 import server/scenarios { TestClient }
 import ../share/calendar { Break, usual_weekdays }
+import ./account { joined }
 import ./books
 import ./breaks
 import ./catalog
@@ -168,5 +170,20 @@ test "however a parent goes, no call that they repeat gives a label or a break" 
       expect (requests[index].path, secrets.filter(it => reply.contains(it)))
         == (requests[index].path, [])
     }
+  })
+}
+
+test "a parent who joins another family is told that it worked, even if the reply is lost"
+    with test_tabs {
+  play(() => {
+    (coop, cy) = (small_coop(), joined("cy"))
+    cy.send(Server.family.invite(address("di")))
+    _ = send_invitation(coop.ann, "cy", cy)
+    tab = cy.open_tab("/")
+    tab.set_network(:lost_reply(1))
+    tab.click("Join ann")
+    wait(20s)
+    expect tab.is_visible("33 study days to go")
+      and tab.texts(css("[role=alert]")).all(it => it == "")
   })
 }

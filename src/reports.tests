@@ -100,12 +100,12 @@ test "a screen that's behind can't restart a book, delete unseen reports or repo
     book = list_book(signed_in("admin"), "Algebra", ["Sets", "Lines"])
     wren = climber(ann, "Wren", book, "4")
     expect ann.send(Server.climbs.start(wren.child_id, book.id, [:friday])) fails e
-      and e.message == "Wren has already started that book."
+      and e.message == "This child has already started that book."
     expect ann.send(Server.climbs.remove(wren.child_id, book.id, Seen.of(0))) fails e
       and e.code == "changed_elsewhere"
     ann.send(Server.climbs.remove(wren.child_id, book.id, Seen.of(1)))
     expect ann.send(Server.reports.finish(wren.seen(1), 3)) fails e
-      and e.message == "That isn't one of Wren's books."
+      and e.message == "That isn't one of this child's books."
   })
 }
 
