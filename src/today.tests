@@ -1,0 +1,71 @@
+// Which day an open page counts from. Wren's target is the day that she'd finish on, as of Monday
+// 1 March 2027.
+import test_tabs { BrowserTab, css, wait }
+import time
+import server/scenarios
+import ./fixtures { Coop, in_2027, set_target, small_coop }
+import ./main { play }
+
+with scenarios, test_tabs
+
+fn time_until(moment: Str) -> Duration {
+  Duration.from_ms((time.parse(moment) else never).ms() - scenarios.checkpoint().at)
+}
+
+// Returns with the clock at 23:58.
+fn late_on_monday() -> Coop {
+  coop = small_coop()
+  set_target(coop.ann, coop.wren, in_2027("04-27"))
+  scenarios.move_clock(time_until("2027-03-01T23:58:00Z"))
+  coop
+}
+
+// The verdict and the finish date, on a card or on the book's screen.
+fn outlook(tab: BrowserTab) -> List<Text> {
+  tab.texts(css(".target .badge"))
+    + tab.texts(css(".summary .muted, .stats > :first-child dd + dd"))
+}
+
+fn chapter_4(tab: BrowserTab) -> Text { tab.texts(css(".chapters .dates"))[0] }
+
+const on_monday: List<Text> = ["On track", "Done around Apr 27, 2027"]
+const on_tuesday: List<Text> = ["1 study day short", "Done around Apr 28, 2027"]
+const a_week_later: List<Text> = ["4 study days short", "Done around May 4, 2027"]
+
+test "a screen that's opened after midnight counts from the new day" {
+  play(() => {
+    coop = late_on_monday()
+    tab = coop.ann.open_tab(coop.wren.address())
+    expect outlook(tab) == on_monday
+    scenarios.move_clock(9m)
+    tab.click("Our children")
+    expect outlook(tab) == on_tuesday
+    tab.click("Algebra")
+    expect outlook(tab) == on_tuesday
+  })
+}
+
+test "a screen that stays in view catches up within ten seconds of midnight, and keeps its typing" {
+  play(() => {
+    coop = late_on_monday()
+    tab = coop.ann.open_tab(coop.wren.address())
+    tab.type("Study days", "5")
+    expect outlook(tab) == on_monday and chapter_4(tab) == "Mar 2, 2027 to Mar 9, 2027"
+    wait(time_until("2027-03-02T00:00:10Z"))
+    expect outlook(tab) == on_tuesday and chapter_4(tab) == "Mar 3, 2027 to Mar 10, 2027"
+    expect tab.value("Study days") == "5"
+    tab.click("Our children")
+    expect outlook(tab) == on_tuesday
+  })
+}
+
+test "a tab that's shown again after a week counts from that day at once" {
+  play(() => {
+    coop = late_on_monday()
+    tab = coop.ann.open_tab(coop.wren.address())
+    tab.hide()
+    scenarios.move_clock(7 * 24h)
+    tab.show()
+    expect outlook(tab) == a_week_later and chapter_4(tab) == "Mar 9, 2027 to Mar 16, 2027"
+  })
+}
