@@ -69,3 +69,41 @@ test "a tab that's shown again after a week counts from that day at once" {
     expect outlook(tab) == a_week_later and chapter_4(tab) == "Mar 9, 2027 to Mar 16, 2027"
   })
 }
+
+type Return = stays_in_view | is_shown_again | by_link | by_back
+
+test "whichever way the clock jumps, each screen then says just what a reload does" {
+  set_time_limit(2m)
+  (is_home, way) = (each(true, false), Return.all[each(0..Return.all.size)])
+  (link_away, link_back) = if is_home {
+    ("Algebra", "Our children")
+  } else {
+    ("Our children", "Algebra")
+  }
+
+  play(() => {
+    coop = late_on_monday()
+    tab = coop.ann.open_tab(if is_home { "/" } else { coop.wren.address() })
+    for jump in [9m, 7 * 24h, -4 * 24h, 20 * 24h] {
+      before = tab.screen()
+      match way {
+        :stays_in_view => {}
+        :is_shown_again => tab.hide()
+        :by_link | :by_back => tab.click(link_away)
+      }
+
+      scenarios.move_clock(jump)
+      match way {
+        :stays_in_view => wait(10s)
+        :is_shown_again => tab.show()
+        :by_link => tab.click(link_back)
+        :by_back => tab.back()
+      }
+
+      after = tab.screen()
+      tab.reload()
+      expect tab.screen() != before
+      expect after == tab.screen()
+    }
+  })
+}
