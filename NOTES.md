@@ -66,6 +66,7 @@ Books:
 - Removing a child removes the breaks that are theirs alone. When a parent leaves or is removed, the breaks stay.
 - Someone who has no family begins one by adding a break. If a family's only parent accepts an invitation, its breaks are deleted, and they're warned first.
 - A book's study dates are the days after today, on the reader's device, that are on its weekdays and in none of that child's breaks. With N study days to go, the finish date is the Nth.
+- A screen that's just been opened, or a tab that's just been shown again, uses the device's present date. One that stays in view catches up within ten seconds, even if the clock jumps. What's been typed in a form stays.
 - An unreported chapter ends after as many study dates as what's left of the unreported chapters through it takes, counted as above. It begins on the study date after the previous unreported chapter ends, or on its own end if that's earlier. The chapter table and the hard climbs show both dates, and a hard climb names the child's breaks between them.
 - No date after 9999 is shown, so a chapter that would end later shows only when it begins.
 - A parent can set, change or clear a target for a child's book. If the study dates through that day cover the days to go, the child is on track, with the rest to spare. Otherwise the page says how many they're short, the last unreported chapter that ends by then, and which weekdays to add: the unused ones in order from Monday, until the book fits, or else that all seven wouldn't do. Of a target before today, it says only that it has passed.

@@ -107,3 +107,15 @@ test "whichever way the clock jumps, each screen then says just what a reload do
     }
   })
 }
+
+test "an open dialog keeps its typing when the day changes" {
+  play(() => {
+    coop = late_on_monday()
+    tab = coop.ann.open_tab(coop.wren.address())
+    tab.click("Days so far for chapter 5")
+    tab.type("Study days so far", "3")
+    scenarios.move_clock(9m)
+    wait(10s)
+    expect outlook(tab) == on_tuesday and tab.value("Study days so far") == "3"
+  })
+}

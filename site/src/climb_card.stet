@@ -1,5 +1,6 @@
 // One of a child's books, at a glance.
 import icons { Icon }
+import time
 import ../../share/calendar { Break }
 import ../../src/progress { Progress }
 import ./badges { SubjectBadge }
@@ -8,11 +9,10 @@ import ./hill { SmallHill }
 import ./outlook
 import ./schedule
 import ./target_summary { TargetLine }
-import ./today
 import ./words
 
-pub view ClimbCard(progress: Progress, family_breaks: List<Break>) {
-  live timetable = schedule.timetable_for(progress, family_breaks, today.date)
+pub view ClimbCard(progress: Progress, family_breaks: List<Break>, today: time.Date?) {
+  live timetable = schedule.timetable_for(progress, family_breaks, today)
 
   <li class="card book-card" class.resting={progress.is_set_aside}>
     <div class="card-title">

@@ -11,12 +11,13 @@ import ./report_forms { NextChapterForm }
 import ./schedule
 import ./stage_table { StageTable }
 import ./target_summary { TargetCard }
-import ./today
+import ./today { device_clock }
 
 view ClimbScreen(child_id: Text, book_id: Text) at "/children/{child_id}/books/{book_id}" in Shell {
   live climb = await Server.progress.one(child_id, book_id)
   live family_breaks = await Server.breaks.list()
-  live timetable = schedule.timetable_for(@climb, @family_breaks, today.date)
+  live clock = device_clock()
+  live timetable = schedule.timetable_for(@climb, @family_breaks, @clock.today)
 
   <title>{@climb.book.title}</title>
   <BackLink href="/">"Our children"</BackLink>

@@ -1,6 +1,7 @@
 // The first screen has the family's children, and how far each is through their books.
 import calls
 import icons { Icon }
+import time
 import widgets/dialog
 import widgets/menus
 import ../../share/calendar { Break }
@@ -13,11 +14,13 @@ import ./climb_card { ClimbCard }
 import ./invitations { Invitations }
 import ./layout { Shell }
 import ./start_form { StartDialog }
+import ./today { device_clock }
 
 view HomeScreen() at "/" in Shell {
   live our_children = await Server.children.list()
   live climbs = await Server.progress.all()
   live family_breaks = await Server.breaks.list()
+  live clock = device_clock()
   var is_adding = false
 
   <title>"Our children"</title>
@@ -37,6 +40,7 @@ view HomeScreen() at "/" in Shell {
       child={child}
       climbs={@climbs.filter(it => it.child_id == child.id)}
       family_breaks={@family_breaks}
+      today={@clock.today}
     />
   }
   if @is_adding { <NewChildDialog on.close={@is_adding = false}/> }
@@ -59,7 +63,7 @@ view FirstSteps() {
   </ol>
 }
 
-view ChildSection(child: Child, climbs: List<Progress>, family_breaks: List<Break>) {
+view ChildSection(child: Child, climbs: List<Progress>, family_breaks: List<Break>, today: time.Date?) {
   live current_first = climbs.sorted_by(it => it.is_set_aside or it.days_left == 0)
   var is_starting = false
 
@@ -76,7 +80,7 @@ view ChildSection(child: Child, climbs: List<Progress>, family_breaks: List<Brea
     }
     <ul class="cards">
       for climb in @current_first key climb.book_id {
-        <ClimbCard progress={climb} family_breaks={family_breaks}/>
+        <ClimbCard progress={climb} family_breaks={family_breaks} today={today}/>
       }
     </ul>
     if @is_starting {
