@@ -1,0 +1,46 @@
+// Books that share a title, and differ only in their edition.
+import test_tabs { BrowserTab, css }
+import server/scenarios { TestClient }
+import ../share/book_details { BookDetails, Edition, Title }
+import ./books { Book }
+import ./catalog
+import ./children
+import ./fixtures { small_coop, start_book }
+import ./main { play }
+
+with scenarios, test_tabs
+
+fn list_edition(coordinator: TestClient, title: Title, edition: Edition) -> Book {
+  details = BookDetails { title, subject: :math, edition }
+  id = coordinator.send(Server.catalog.add_book(details, "Lesson one"))
+  coordinator.send(Server.catalog.book_to_edit(id))
+}
+
+// Returns the screen's heading, the tab's title and the question, which is left open.
+fn ask_to_remove(tab: BrowserTab) -> List<Text> {
+  tab.click("More")
+  tab.click("Remove it and its reports")
+  tab.texts(css("h1")) + [tab.title()] + tab.texts(css("dialog h2"))
+}
+
+test "a child's card, screen, tab and the question before removing a book all give its edition" {
+  play(() => {
+    coop = small_coop()
+    jo = coop.ann.send(Server.children.add("Jo"))
+    for edition in ["5/4", "6/5"] {
+      _ = start_book(coop.ann, jo, list_edition(coop.admin, "Saxon Math", edition), "")
+    }
+
+    tab = coop.ann.open_tab("/")
+    expect tab.texts(css(".book-card h3")) == ["Algebra", "Saxon Math (5/4)", "Saxon Math (6/5)"]
+    tab.click("Saxon Math (6/5)")
+    expect ask_to_remove(tab)
+      == ["Jo in Saxon Math (6/5)", "Saxon Math (6/5)", "Remove Saxon Math (6/5) for Jo?"]
+    expect not tab.screen().contains("5/4")
+    tab.click("Remove")
+    expect tab.texts(css(".book-card h3")) == ["Algebra", "Saxon Math (5/4)"]
+
+    tab.click("Algebra")
+    expect ask_to_remove(tab) == ["Wren in Algebra", "Algebra", "Remove Algebra for Wren?"]
+  })
+}
