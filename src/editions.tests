@@ -44,3 +44,37 @@ test "a child's card, screen, tab and the question before removing a book all gi
     expect ask_to_remove(tab) == ["Wren in Algebra", "Algebra", "Remove Algebra for Wren?"]
   })
 }
+
+test "wherever a parent picks or acts on a book, it's named apart from every other" {
+  set_time_limit(2m)
+  editions: List<Edition> = [
+    "",
+    "2",
+    "2nd",
+    "<b>Año</b> & 中",
+    "{"x".repeat(79)}a",
+    "{"x".repeat(79)}b",
+  ]
+  play(() => {
+    coop = small_coop()
+    shelf = editions.map(edition => list_edition(coop.admin, "Saxon Math", edition))
+    jo = coop.admin.send(Server.children.add("Jo"))
+    tab = coop.admin.open_tab("/")
+    tab.click("Start a book for Jo")
+    choices = tab.texts(css("[name=book_id] option")).filter(it => it != "Algebra")
+    climbers = shelf.map(book => start_book(coop.admin, jo, book, ""))
+    tab.reload()
+    var places = [choices, tab.texts(css(".book-card h3")), [], [], []]
+    for child in climbers {
+      tab.visit(child.address())
+      for index, name in ask_to_remove(tab) { places[2 + index].push(name) }
+    }
+
+    for names in places {
+      expect Set.of(names).size == editions.size
+      for edition in editions {
+        expect names.any(it => it.contains("Saxon Math") and it.contains(edition))
+      }
+    }
+  })
+}
