@@ -50,6 +50,7 @@ Books:
 - Days so far follow their chapter if it's moved or renamed. They don't stop its removal, and then no longer count. A book that's set aside, or has no forecast, keeps and shows them. They go when the child, or the child's book, is removed.
 - A book has from 1 to 200 chapters.
 - A book can't be given the title and edition of another. Capitals are ignored, and any run of white space counts as one space. Twins that are already on the shelf keep their reports, and can be retired, given another subject or renamed, so long as that doesn't match a third book.
+- A child's card, the screen of their book, its tab's title and the question before removing it give the book's edition after its title, as in "Saxon Math (6/5)". A book with no edition shows just its title.
 - A median shows from the first report, with its count. The report form warns that a child's days can be worked out.
 - Brothers and sisters count among everyone else. Only the child's own reports are left out.
 - A chapter that nobody else has finished is guessed at the book's middle chapter, and is marked as a guess. The middle chapter is the median of the chapters' medians, rounded down to a tenth of a day.

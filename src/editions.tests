@@ -78,3 +78,18 @@ test "wherever a parent picks or acts on a book, it's named apart from every oth
     }
   })
 }
+
+test "the longest title and edition fit a phone" {
+  word = each("W", "Wide ")
+  play(() => {
+    coop = small_coop()
+    book = list_edition(coop.admin, word.repeat(120 / word.size), word.repeat(80 / word.size))
+    child = start_book(coop.ann, coop.wren.child_id, book, "")
+    tab = coop.ann.open_tab("/")
+    tab.resize(390, 800)
+    expect not tab.overflows_horizontally(css("html, .book-card"))
+    tab.visit(child.address())
+    _ = ask_to_remove(tab)
+    expect not tab.overflows_horizontally(css("html, h1, dialog"))
+  })
+}

@@ -20,7 +20,7 @@ pub view ClimbControls(progress: Progress) {
 
     detail = "That deletes {@report_count.with_noun("report", "reports")}. To stop without deleting any, set the book aside."
     if await dialog.confirm(
-      "Remove this book for {progress.label}?",
+      "Remove {words.book(progress.book)} for {progress.label}?",
       detail: detail,
       accept: "Remove",
       is_destructive: true,

@@ -12,6 +12,7 @@ import ./schedule
 import ./stage_table { StageTable }
 import ./target_summary { TargetCard }
 import ./today { device_clock }
+import ./words
 
 view ClimbScreen(child_id: Text, book_id: Text) at "/children/{child_id}/books/{book_id}" in Shell {
   live climb = await Server.progress.one(child_id, book_id)
@@ -19,11 +20,11 @@ view ClimbScreen(child_id: Text, book_id: Text) at "/children/{child_id}/books/{
   live clock = device_clock()
   live timetable = schedule.timetable_for(@climb, @family_breaks, @clock.today)
 
-  <title>{@climb.book.title}</title>
+  <title>{words.book(@climb.book)}</title>
   <BackLink href="/">"Our children"</BackLink>
   <header>
     <hgroup>
-      <h1>"{@climb.label} in {@climb.book.title}"</h1>
+      <h1>"{@climb.label} in {words.book(@climb.book)}"</h1>
       <p class="with-icon"><Icon name={icons.lock}/>"Only your family can see this forecast."</p>
     </hgroup>
     <ClimbControls progress={@climb}/>

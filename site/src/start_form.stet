@@ -5,6 +5,7 @@ import ../../src/books { Book }
 import ../../src/children { Child }
 import ../../src/climbs
 import ./forms { FormButtons, FormDialog }
+import ./words
 
 // A child's section offers one child and several books, and a book's screen the other way round.
 pub view StartDialog(who: List<Child>, choices: List<Book>, on.close) {
@@ -24,7 +25,7 @@ pub view StartDialog(who: List<Child>, choices: List<Book>, on.close) {
         <label>
           "Book"
           <select name="book_id">
-            for book in choices { <option value={book.id}>{full_title(book)}</option> }
+            for book in choices { <option value={book.id}>{words.book(book.details)}</option> }
           </select>
         </label>
         <fieldset class="weekdays" name="weekdays">
@@ -50,12 +51,4 @@ pub view StartDialog(who: List<Child>, choices: List<Book>, on.close) {
 fn start(child_id: Text, book_id: Text, weekdays: Weekdays) {
   await Server.climbs.start(child_id, book_id, weekdays)
   router.push("/children/{child_id}/books/{book_id}")
-}
-
-fn full_title(book: Book) -> Text {
-  if book.details.edition.is_blank() {
-    book.details.title
-  } else {
-    "{book.details.title} ({book.details.edition})"
-  }
 }

@@ -1,8 +1,15 @@
-// How the screens word their figures.
+// How the screens word their figures, and name a book.
 import locale
 import time
+import unicode
+import ../../share/book_details { BookDetails }
 import ../../share/calendar { Weekday }
 import ../../src/medians { Figures }
+
+// Gives "Saxon Math (6/5)", since two books can share a title.
+pub fn book(details: BookDetails) -> Text {
+  if unicode.trim(details.edition).is_empty() { details.title } else { "{details.title} ({details.edition})" }
+}
 
 // Gives "1 day", "7 days" or "12.5 days".
 pub fn days(tenths: Int) -> Text {
