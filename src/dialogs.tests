@@ -3,7 +3,7 @@ import test_tabs { BrowserTab, css }
 import server/scenarios
 import ./account { signed_in }
 import ./breaks
-import ./fixtures { climber, list_book, spring }
+import ./fixtures { climber, in_2027, list_book, set_days_so_far, set_target, small_coop, spring }
 import ./main { play }
 
 with scenarios, test_tabs
@@ -97,5 +97,37 @@ test "a dialog that has nothing entered in it closes at once" {
     expect is_open(tab)
     dismiss(tab, way)
     expect not is_open(tab)
+  })
+}
+
+const question = "Discard what you've entered?"
+
+test "clearing the days so far or a target counts as entering something" {
+  set_time_limit(2m)
+  (opener, clearer, field, saved_text, cleared_text) = each(
+    ("Change days so far", "Clear the days", "Study days so far", "29 study days", "33 study days"),
+    ("Change the target", "Clear the date", "Finish by", "Target: Apr 30, 2027", "Set a target"),
+  )
+  way = each(WayOut.escape, :click_outside)
+  play(() => {
+    coop = small_coop()
+    set_days_so_far(coop.ann, coop.wren, 3, 4)
+    set_target(coop.ann, coop.wren, in_2027("04-30"))
+    tab = coop.ann.open_tab(coop.wren.address())
+    for target in [opener, clearer] { tab.click(target) }
+    dismiss(tab, way)
+    expect tab.is_visible(question)
+    tab.click("Discard")
+    expect not is_open(tab) and tab.is_visible(saved_text)
+
+    for target in [opener, clearer, "Cancel"] { tab.click(target) }
+    expect not is_open(tab) and not tab.is_visible(question) and tab.is_visible(saved_text)
+
+    for target in [opener, clearer] { tab.click(target) }
+    dismiss(tab, way)
+    tab.click("Keep editing")
+    expect tab.value(field) == ""
+    tab.click("Save")
+    expect tab.is_visible(cleared_text)
   })
 }
