@@ -131,3 +131,24 @@ test "clearing the days so far or a target counts as entering something" {
     expect tab.is_visible(cleared_text)
   })
 }
+
+test "any button that leaves a dialog open, other than by saving, counts as entering something" {
+  set_time_limit(2m)
+  form = Form.all[each(0..Form.all.size)]
+  play(() => {
+    tab = home_tab()
+    open_form(tab, form)
+    for label in tab.texts(css(".form-dialog button[type=button]")) {
+      tab.visit("/")
+      open_form(tab, form)
+      tab.click(css(".form-dialog button", text: label))
+      if is_open(tab) {
+        dismiss(tab, :escape)
+        expect (label, tab.is_visible(question)) == (label, true)
+        tab.click("Discard")
+      }
+
+      expect not is_open(tab) and not tab.is_visible(question)
+    }
+  })
+}
