@@ -78,7 +78,7 @@ Books:
 - A parent can remove a parent who joined after them, whatever the server's clock said at the time. When a parent leaves or is removed, the children stay, and the invitations that the parent sent are withdrawn.
 - A parent who can't invite is shown whom to ask. Someone who has no family can begin one by inviting. An invitation stays open if its sender stops being the first parent because an earlier one is enabled. Any of the family's parents can withdraw it.
 - An invitation to a family isn't mailed. It shows when the person with that address signs in, and its sender isn't told whether the address is a member's.
-- Escape, or a click outside a dialog, asks before it discards what was entered there. Cancel doesn't ask.
+- Escape, or a click outside a dialog, asks before it discards what was entered there. Pressing "Clear the days" or "Clear the date" counts as entering something. Cancel doesn't ask.
 - A coordinator's invitation refuses the same addresses as a family's, such as one with a letter outside ASCII. An account that already has such an address stays.
 - When someone is disabled or given a lower role, each invitation that they sent under People and that hasn't been accepted is withdrawn, as by "Withdraw invitation". Its sender is whoever sent it last. Enabling or promoting them doesn't bring it back. An invitation from a release that didn't save senders stays.
 - Members can change their own name, but not their address. An invitation to a family shows both, and so does the family's list of parents.

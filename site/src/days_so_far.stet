@@ -2,7 +2,7 @@
 import editing { Draft }
 import ../../src/climbs
 import ../../src/progress { Progress, Stage }
-import ./forms { Field, FormButtons, FormDialog }
+import ./forms { ClearButton, Field, FormButtons, FormDialog }
 
 pub view DaysSoFar(stage: Stage) {
   days = stage.days_so_far else return
@@ -23,13 +23,14 @@ pub view DaysSoFarDialog(progress: Progress, stage: Stage, on.close) {
       }
     >
       <Field
+        id="days-so-far"
         label="Study days so far"
         value={edit @draft}
         inputmode="numeric"
         autocomplete="off"
         autofocus
       />
-      <button type="button" class="link" on.click={@draft.set(none)}>"Clear the days"</button>
+      <ClearButton label="Clear the days" field_id="days-so-far" on.clear={@draft.set(none)}/>
       <p class="muted">
         "These come off what's left of this chapter, and don't go up by themselves. They aren't a report, so only your family sees them."
       </p>

@@ -5,6 +5,21 @@ import widgets/dialog
 // the div.
 pub view Field(label: Str, ...input) {<div><label>{label} <input .../></label></div>}
 
+// A button whose `on.clear` empties a field. The browser sends no event for a value that code
+// wrote, so this reports the change, and the dialog knows that something was entered.
+pub view ClearButton(label: Str, field_id: Str, on.clear) {
+  <button
+    type="button"
+    class="link"
+    on.click={
+      on.clear()
+      Window.report_change(field_id)
+    }
+  >
+    {label}
+  </button>
+}
+
 pub view FormDialog(title: Str, on.close, children: view()) {
   var has_entries = false
 
@@ -27,6 +42,7 @@ pub view FormDialog(title: Str, on.close, children: view()) {
     class="form-dialog"
     aria-label={title}
     on.input={@has_entries = true}
+    on.change={@has_entries = true}
     on.close={dismiss()}
   >
     <h2>{title}</h2>

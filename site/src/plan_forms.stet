@@ -3,7 +3,7 @@ import editing { Draft }
 import ../../share/calendar { Weekday }
 import ../../src/climbs
 import ../../src/progress { Progress }
-import ./forms { Field, FormButtons, FormDialog }
+import ./forms { ClearButton, Field, FormButtons, FormDialog }
 
 pub view WeekdaysDialog(progress: Progress, on.close) {
   var draft = Draft.of(progress.weekdays)
@@ -40,9 +40,9 @@ pub view TargetDialog(progress: Progress, on.close) {
         on.close()
       }
     >
-      <Field label="Finish by" type="date" value={edit @draft} autofocus/>
+      <Field id="target" label="Finish by" type="date" value={edit @draft} autofocus/>
       // Not every phone's date picker can be emptied.
-      <button type="button" class="link" on.click={@draft.set(none)}>"Clear the date"</button>
+      <ClearButton label="Clear the date" field_id="target" on.clear={@draft.set(none)}/>
       <FormButtons submit="Save" on.cancel={on.close()}/>
     </form>
   </FormDialog>
