@@ -10,3 +10,13 @@ test "a plan that was saved as days a week begins on Monday" {
     == "MoTuWeThFrSaSu".first_bytes(2 * days_a_week)
   expect climb.is_set_aside == is_set_aside
 }
+
+data EarlierProfile { name: Text, address: Text }
+
+// people.stet proves that such an invitation stays, whoever is disabled or demoted.
+test "a profile that was saved before there were senders has none" {
+  var saved = List<u8>()
+  bytes.write_row(EarlierProfile { name: "Di", address: "di@example.com" }, edit saved)
+  expect bytes.read_row<Profile>(saved)
+    == Profile { name: "Di", address: "di@example.com", sender_id: none }
+}
