@@ -1,7 +1,7 @@
 # Notes
 
 ## Open questions
-- What should a chapter count for once its days so far reach its stretched time? The ticket doesn't say, and its sum can then come to 0 days with chapters left, which a rule below forbids. For now the chapter adds nothing, and only a sum that would be 0 is 1 instead. So if it's the last one left, the child has 1 study day to go until it's reported. If it's up next, it's dated on the next study date, and the chapter after it is 1 study day away.
+None.
 
 ## Rules that always hold
 Who may see and do what:
@@ -44,7 +44,7 @@ Books:
 ## Other rules
 - A finished chapter took from 1 to 365 whole study days. Chapters can be reported in any order, and a skip can be reported ahead of time.
 - A parent can enter, change or clear the days so far for any chapter that has no report, from "Up next" or the chapter table, which both show them. They're from 1 to 365 whole study days, and change only when a parent changes them.
-- What's left of a chapter is its stretched time less its days so far, or nothing if they're more. What's left of several is added up and rounded up once, to at least one study day. That gives the days to go and the days until a hard climb. A chapter's own estimate, whether it's steep, and the hill take no notice of days so far.
+- What's left of a chapter is its stretched time less its days so far, or nothing if they're more. What's left of several is added up and rounded up once, to at least one study day. That gives the days to go and the days until a hard climb. So a chapter that has run over adds nothing. If it's the last one left, the child has 1 study day to go until it's reported. If it's up next, it's dated on the next study date, and the chapter after it is 1 study day away. A chapter's own estimate, whether it's steep, and the hill take no notice of days so far.
 - "How it's worked out" says that days so far were taken off, if there's a forecast and an unreported chapter has some.
 - While a chapter has a report, its days so far aren't shown or counted, and can't be changed. Clearing the report, or Undo, brings them back.
 - Days so far follow their chapter if it's moved or renamed. They don't stop its removal, and then no longer count. A book that's set aside, or has no forecast, keeps and shows them. They go when the child, or the child's book, is removed.

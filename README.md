@@ -6,9 +6,15 @@ A web app for one homeschooling cooperative. A coordinator lists the shared text
 
 Open http://127.0.0.1:8080 and sign in with those. Add a book under Books, and invite parents under People. Their links are printed in place of mail. Parents can share their children under Family, where a family's first parent invites the others, and list their days off under Breaks. This needs Node 22.15 or later.
 
-Admins give out roles, and can demote or disable each other. No role can see another family's children or breaks, but whoever runs the server can read its files.
+Admins give out roles, and can demote or disable each other. Whoever is disabled or demoted loses the invitations that they sent under People and that haven't been accepted. No role can see another family's children or breaks, but whoever runs the server can read its files.
 
 **The app suits a cooperative whose members trust each other.** No child's label is sent outside their family. But a median shows from the first report, so a member may work out another child's days and forecast from the medians, or bend the medians with made-up children.
+
+It has these limits too:
+- A forecast that's mostly guesses, or has a chapter that has run over, can be far too short and still say "On track".
+- A later parent who can disable the earlier ones can become the first parent.
+- A disabled parent can't take reports back.
+- Two families that each have children can't be merged.
 
 ## How a forecast is made
 Say that Wren spent 15 days on two chapters whose medians, without Wren, add up to 10. The chapters that are left add up to 21.5 days for the others, so Wren needs 21.5 × 15 / 10, which rounds up to 33.
@@ -41,6 +47,7 @@ Who can see and change what:
 - **Privacy** (src/access.stet, src/privacy.stet). Only a family's parents can read what's in its labels, plans, reports and breaks, apart from each chapter's median and counts of reports. When an outsider asks for one forecast or one book, or for their own children, breaks, family or invitations, your labels, breaks and what's in your plans make no difference to the answer. That doesn't cover how long an answer takes, what can be worked out from the medians (see above), or whether a child has started a book. Every member sees how many children have.
 - **Changes** (src/state.stet). Only a coordinator changes a book, and that touches no report. Only a family changes its own children, plans, reports and breaks. No child or invitation is added past a family's limit.
 - **Joining** (src/state.stet, src/family.stet). Nobody joins someone else's family without an invitation to their address, and addresses can't be edited. Only the family's earliest parent who isn't disabled can invite. Accepting an invitation uses it up. Declining or withdrawing one ends just that one, and only its invitee or its family can do so.
+- **Invitations under People** (src/people.stet, src/main.stet). Each is saved with whoever sent it last. Disabling someone, or lowering their role under People, withdraws just those of theirs that haven't been accepted, and a promotion withdraws none. That a withdrawn link is refused is only tested, and so is an invitation that's on its way as its sender goes.
 - **Leaving** (src/state.stet). Only a family removes its own parents, and nobody can remove a parent who joined before them. Children and breaks always have a parent, and the breaks stay when one of several parents leaves. When a parent leaves or is removed, any children keep one who isn't disabled.
 
 On the page:
@@ -49,7 +56,7 @@ On the page:
 - **Hard climbs** (site/src/outlook.stet). They're just the steep chapters that have no report.
 - **Rounding** (site/src/outlook.stet). An estimate of five days or more is rounded from its tenths to the nearest whole day.
 
-Those four are proved of the page's sums. That the screens give them the right figures and the right "today", and show their answers, is only tested. An open tab reads the date every ten minutes, so until then its dates and "On track" can be out of date (see REVIEWS.md).
+Those four are proved of the page's sums. That the screens give them the right figures and the right "today", and show their answers, is only tested. A screen reads the date when it opens, when its tab is shown, and every five seconds while it's in view.
 
 Two things are checked on every save, and not proved. One is that an invitation to a family is from one of its parents, goes when they do, and lets nobody in if they're disabled. The other is that a new family's id isn't in use, which the rules on joining rest on.
 
@@ -59,10 +66,11 @@ The rest is only tested, by `stet test --scripts`:
 - That days so far outlast a report, and a coordinator's changes to the book.
 - That a changed break, or a family's first one, is saved as it was entered, and that the page warns before joining a family deletes any.
 - That no answer at all, including the shelf and the list of all forecasts, tells an outsider of a label, a break or what's in a plan. The outsiders tried are another family, an admin, a visitor, and someone who is only invited, has left or was removed. Nor can another family or an admin tell which of two siblings made a report (src/access.tests).
+- That a parent who has gone gets no label or break by repeating a call, whether it was accepted or refused (src/repeats.tests).
 - That titles and labels aren't repeated, that both kinds of invitation refuse the same addresses, and that lists have the right order and titles.
 - Which breaks a hard climb names, which chapter a child gets through by their target, and that the suggested weekdays go from Monday and stop as soon as they can.
 - That a plan that was saved as days a week is read as that many weekdays, from Monday.
-- Stale screens, lost replies, crashes and races. src/races.tests runs each race about 150 times on the store with `--thorough`. Two more go through the whole server, and try only about a dozen orders.
+- Stale screens, lost replies, crashes and races. src/races.tests runs each race about 150 times on the store with `--thorough`. Four more go through the whole server, and may try only about a dozen orders.
 - Everything else on the page.
 - The built server's forecasts for the longest book, which test/largest_book.py checks against a separate model. It needs Python.
 
@@ -81,4 +89,4 @@ For a hosting service, run `stet release --verify --target x86_64-linux-gnu` and
 - ADMIN_EMAIL and ADMIN_PASSWORD add an admin. Use an address that's yours, since its mail can reset the password. If no admin can sign in, a new address adds another.
 - SMTP is the mail relay's HOST:PORT, and SMTP_LOGIN is user:password@HOST if it needs a login. MAIL_FROM is the sender's address, and SITE_URL is where a mail's links lead.
 
-A release from before days so far can't open data that this one has saved, so take a backup before you upgrade.
+A release from before invitations under People had senders can't open data that this one has saved, so take a backup before you upgrade.
