@@ -17,7 +17,9 @@ pub view ClimbCard(progress: Progress, family_breaks: List<Break>, today: time.D
   <li class="card book-card" class.resting={progress.is_set_aside}>
     <div class="card-title">
       <h3>
-        <a href="/children/{progress.child_id}/books/{progress.book_id}">{words.book(progress.book)}</a>
+        <a href="/children/{progress.child_id}/books/{progress.book_id}">
+          {words.book(progress.book)}
+        </a>
       </h3>
       <SubjectBadge subject={progress.book.subject}/>
     </div>

@@ -63,7 +63,12 @@ view FirstSteps() {
   </ol>
 }
 
-view ChildSection(child: Child, climbs: List<Progress>, family_breaks: List<Break>, today: time.Date?) {
+view ChildSection(
+  child: Child,
+  climbs: List<Progress>,
+  family_breaks: List<Break>,
+  today: time.Date?,
+) {
   live current_first = climbs.sorted_by(it => it.is_set_aside or it.days_left == 0)
   var is_starting = false
 

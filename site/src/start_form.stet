@@ -25,7 +25,9 @@ pub view StartDialog(who: List<Child>, choices: List<Book>, on.close) {
         <label>
           "Book"
           <select name="book_id">
-            for book in choices { <option value={book.id}>{words.book(book.details)}</option> }
+            for book in choices {
+              <option value={book.id}>{words.book(book.details)}</option>
+            }
           </select>
         </label>
         <fieldset class="weekdays" name="weekdays">

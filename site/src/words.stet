@@ -8,7 +8,11 @@ import ../../src/medians { Figures }
 
 // Gives "Saxon Math (6/5)", since two books can share a title.
 pub fn book(details: BookDetails) -> Text {
-  if unicode.trim(details.edition).is_empty() { details.title } else { "{details.title} ({details.edition})" }
+  if unicode.trim(details.edition).is_empty() {
+    details.title
+  } else {
+    "{details.title} ({details.edition})"
+  }
 }
 
 // Gives "1 day", "7 days" or "12.5 days".
