@@ -155,7 +155,7 @@ fn change_label_and_plan(
   )
 }
 
-// Each of these would be a right guess in one world, or is refused with the label for a parent. The
+// Each of these would be a right guess in one world, or gets a parent a refusal of its own. The
 // test wouldn't make them up, since several of their inputs have to agree.
 fn guess_label_and_plan(outsider: TestClient, child: Climber) {
   id = child.child_id

@@ -5,6 +5,7 @@ import ./climbs
 import ./family { other_parent }
 import ./fixtures { climber, list_book }
 import ./main { play }
+import ./progress
 
 with scenarios
 
@@ -123,12 +124,14 @@ test "neither another parent nor an admin can see or change a child" {
   })
 }
 
-test "a label isn't logged or mailed, even when a refusal names it" {
+test "a label isn't logged or mailed, even when a reply or a refused call has it" {
   play(() => {
     (ann, book) = (joined("ann"), list_book(signed_in("admin"), "Algebra", ["Sets"]))
     since = scenarios.checkpoint()
     id = climber(ann, "Juniper", book, "4").child_id
-    expect ann.post_call(Server.climbs.start(id, book.id, [:monday])).contains("Juniper")
+    expect ann.post_call(Server.climbs.start(id, book.id, [:monday])).contains("already started")
+    expect ann.post_call(Server.children.add("Juniper")).status() == 400
+    expect ann.post_call(Server.progress.one(id, book.id)).contains("Juniper")
     _ = other_parent(ann, "cy")
     scenarios.wait(1m)
     expect since.places_reached("Juniper").is_empty()
