@@ -1,8 +1,10 @@
 // Scenes get their users from `joined`, `signed_in` and `join_by_form`, and from people.tests.
-import test_tabs { BrowserTab, open_tab }
+import test_tabs { BrowserTab, css, open_tab }
 import server/scenarios {
   Checkpoint, Reply, TestClient, anonymous, as_user, becomes_true, checkpoint, last_as_reply,
 }
+import ./family { own_id }
+import ./fixtures { small_coop }
 import ./main { play }
 import ./people { invited }
 
@@ -78,6 +80,36 @@ test "nobody joins without the code that was mailed to their address" with scena
     refusal = if anyone_may_join { "That code is wrong" } else { "You need an invitation" }
     expect post_join("bo", code).contains(refusal)
     expect anonymous().send(Server.account.sign_in("bo@example.com", "a-password")) fails _
+  })
+}
+
+test "a visitor is told to ask for an invitation, and a call to join is refused"
+    with scenarios, test_tabs {
+  play(() => {
+    tab = open_tab("/")
+    expect tab.is_visible("New here? Ask your coordinator for an invitation.")
+    expect tab.texts(css("button, a")) == ["Sign in", "Forgot your password?"]
+
+    refusal = post_join("ann", none)
+    expect refusal.status() == 403
+    expect refusal.text_at("message") == "You need an invitation to join."
+  })
+}
+
+test "a screen is hidden when its session ends, and comes back with its typing"
+    with scenarios, test_tabs {
+  play(() => {
+    coop = small_coop()
+    (ann_id, tab) = (own_id(coop.ann), coop.ann.open_tab(coop.wren.address()))
+    tab.type("Study days", "5")
+    coop.admin.send(Server.people.set_disabled(ann_id, true))
+    expect test_tabs.becomes_true(5s, () => tab.title() == "Sign in again")
+    expect tab.is_visible("Your session has ended.") and not tab.screen().contains("Wren")
+
+    coop.admin.send(Server.people.set_disabled(ann_id, false))
+    sign_in_by_form(tab, "ann", "a-password")
+    expect tab.title() == "Algebra" and tab.is_visible("33 study days")
+    expect tab.value("Study days") == "5"
   })
 }
 

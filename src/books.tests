@@ -61,6 +61,18 @@ test "the slowest of several steep chapters is flagged, and sorts last" with tes
   })
 }
 
+test "a long, level book has no steep chapter, and every fifth is numbered" with test_tabs {
+  play(() => {
+    admin = signed_in("admin")
+    book = list_book(admin, "Latin", List<Str>.filled(41, "A lesson"))
+    _ = climber(admin, "Kit", book, "3 ".repeat(41))
+    tab = admin.open_tab("/books/{book.id}")
+    expect tab.texts(css(".stats dd")) == ["123 days", "41 of 41 chapters mapped", "0", "1 child"]
+    expect not fixtures.grounds(tab).has("steep")
+    expect tab.texts(css(".axis-number")) == ["5", "10", "15", "20", "25", "30", "35", "40"]
+  })
+}
+
 test "the shelf is in the order of its titles, with the retired books last" {
   play(() => {
     admin = signed_in("admin")

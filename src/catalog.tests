@@ -224,6 +224,21 @@ test "a book that's in use can be retired, which stops only newcomers" with test
   })
 }
 
+test "an open screen stops offering a book that's retired, and keeps its forecasts" with test_tabs {
+  play(() => {
+    coop = small_coop()
+    _ = coop.ann.send(Server.children.add("Ash"))
+    tab = coop.ann.open_tab("/books/{coop.book.id}")
+    expect tab.is_visible("Start this book") and not tab.is_visible("Retired")
+
+    coop.admin.send(Server.catalog.set_retired(coop.book.id, true))
+    wait(3s)
+    expect tab.is_visible("Retired") and not tab.is_visible("Start this book")
+    tab.click("Wren's forecast")
+    expect tab.is_visible("33 study days")
+  })
+}
+
 test "a book that nobody has started can be deleted" with test_tabs {
   play(() => {
     admin = signed_in("admin")

@@ -79,6 +79,18 @@ test "wherever a parent picks or acts on a book, it's named apart from every oth
   })
 }
 
+test "a search of the shelf finds an edition, whatever spaces are around it" {
+  play(() => {
+    coop = small_coop()
+    for edition in ["5/4", "6/5"] { _ = list_edition(coop.admin, "Saxon Math", edition) }
+    tab = coop.ann.open_tab("/books")
+    tab.type("Search", " 6/5 ")
+    expect tab.texts(css(".book-card h2, .book-card > .muted")) == ["Saxon Math", "6/5"]
+    tab.type("Search", "7/6")
+    expect tab.is_visible("No book matches that.") and tab.count(css(".book-card")) == 0
+  })
+}
+
 test "the longest title and edition fit a phone" {
   word = each("W", "Wide ")
   play(() => {

@@ -1,8 +1,8 @@
 import json
 import tasks
-import test_tabs { open_tab }
+import test_tabs { css, open_tab }
 import server/scenarios { TestClient, anonymous, checkpoint }
-import ./account { mailed_code, signed_in }
+import ./account { joined, mailed_code, signed_in }
 import ./family
 import ./main { play }
 import ./people
@@ -71,6 +71,23 @@ test "inviting someone again corrects their name" with scenarios {
     admin.send(Server.people.invite("Anne", "ann@example.com", :parent))
     scenarios.wait(1m)
     expect invited("ann").0.send(Server.account.my_name()) == "ann"
+  })
+}
+
+test "an admin withdraws an invitation, and its link is then refused" with scenarios, test_tabs {
+  play(() => {
+    admin = signed_in("admin")
+    code = send_link(admin, "di")
+    office = admin.open_tab("/people")
+    expect office.texts(css("td:first-child")) == ["Admin", "di Invited"]
+    office.click("Manage di@example.com")
+    office.click("Withdraw invitation")
+    expect office.texts(css("td:first-child")) == ["Admin"]
+
+    tab = open_tab("/reset#{code}")
+    tab.type("Password", "a-password")
+    tab.click("Set password")
+    expect tab.is_visible("This link has been used or has expired.")
   })
 }
 
@@ -198,6 +215,23 @@ test "a coordinator's invitation goes when they're disabled or made a parent" wi
       }
     )
     expect not accept(di) and names(admin) == ["Admin", "hal"]
+  })
+}
+
+test "a demotion withdraws only invitations under People, and disabling those to a family too"
+    with scenarios {
+  play(() => {
+    (admin, (hal, hal_id), di) = (signed_in("admin"), invited("hal", :coordinator), joined("di"))
+    _ = send_link(hal, "ed")
+    hal.send(Server.family.invite(family.address("di")))
+    expect names(admin) == ["Admin", "hal", "di", "ed"]
+
+    admin.send(Server.people.set_role(hal_id, :parent))
+    expect names(admin) == ["Admin", "hal", "di"]
+    expect di.send(Server.family.invitations()).map(it => it.sender) == ["hal"]
+
+    admin.send(Server.people.set_disabled(hal_id, true))
+    expect di.send(Server.family.invitations()).is_empty()
   })
 }
 

@@ -99,6 +99,25 @@ test "the page shows the forecast that was worked out by hand" with test_tabs {
   })
 }
 
+test "a pace is called an early one until it's from three chapters" with test_tabs {
+  play(() => {
+    coop = small_coop()
+    tab = coop.ann.open_tab(coop.wren.address())
+    caution = "That isn't much to go on yet, so expect it to move."
+    expect tab.is_visible(caution)
+
+    // The pace is now (6 + 9 + 11) / (4 + 6 + 3) = 2, with 12.5 + 6 of the others' days ahead.
+    tab.type("Study days", "11")
+    tab.click("Finished it")
+    expect not tab.is_visible(caution)
+    expect tab.texts(css(".stats dd"))[..4]
+      == ["37 study days", "Done around May 4, 2027", "100% more days", "Compared over 3 chapters"]
+    expect tab.has_text(css(".hard-climbs li"), "5. Factoring")
+    expect tab.texts(css(".hard-climbs :is(small, .dates, strong)"))
+      == ["Up next", "Mar 2, 2027 to Apr 13, 2027", "About 25 days"]
+  })
+}
+
 test "the first child in a book gets a forecast once another has finished a chapter"
     with test_tabs {
   play(() => {
