@@ -57,8 +57,8 @@ h1, h2, h3 { font-family: var(--font-heading); overflow-wrap: anywhere }
 .first-steps li { counter-increment: step }
 .first-steps li::before { content: counter(step); font: 2rem var(--font-heading); color: var(--primary-text) }
 .first-steps p { margin-top: 0.35rem; color: var(--muted-foreground) }
-.invitation { border-color: var(--primary) }
-.invitation p { flex: 1 1 16rem }
+.family-invitation { border-color: var(--primary) }
+.family-invitation p { flex: 1 1 16rem }
 .parents .address, .breaks :is(.name, .badge, small), .whom-to-ask { white-space: normal; overflow-wrap: anywhere }
 .child h2 { font-size: 1.5rem }
 

@@ -10,7 +10,7 @@ import server/private_rows { Private }
 import ../share/calendar { Break }
 import ../share/study_days { Outcome }
 import ./medians { Figures, Report }
-import ./rows { Book, Child, Climb, Invitation, InvitationKey, ReportKey }
+import ./rows { Book, Child, Climb, FamilyInvitation, FamilyInvitationKey, ReportKey }
 import ./state { State }
 
 // ## Books
@@ -80,18 +80,21 @@ pub fn is_needed(db: State, accounts: Members, user: User, parent_id: Str) -> Bo
     and parent_ids(db, user).all(id => id == parent_id or is_disabled(accounts, id))
 }
 
-pub fn invited_addresses(db: State, user: User) -> List<Text> {
+pub fn addresses_invited_to_family(db: State, user: User) -> List<Text> {
   family = db.family_of(user.id) else return []
-  db.invitations.all_with_key(it => it.family, family).keys().map(((address, _)) => address)
+  db.family_invitations.all_with_key(it => it.family, family).keys().map(((address, _)) => address)
 }
 
-pub fn invitations_to(db: State, user: User) -> List<(InvitationKey, Invitation)> {
+pub fn family_invitations_to(
+  db: State,
+  user: User,
+) -> List<(FamilyInvitationKey, FamilyInvitation)> {
   address = db.address_of(user.id) else return []
-  db.invitations.all().under(address).to_list()
+  db.family_invitations.all().under(address).to_list()
 }
 
-pub fn invitation_key(db: State, user: User, family: Str) -> InvitationKey {
-  if db.address_of(user.id) is some(address) and db.invitations.has((address, family)) {
+pub fn family_invitation_key(db: State, user: User, family: Str) -> FamilyInvitationKey {
+  if db.address_of(user.id) is some(address) and db.family_invitations.has((address, family)) {
     return (address, family)
   }
 

@@ -10,12 +10,12 @@ import ./breaks
 import ./catalog
 import ./children
 import ./climbs
-import ./family { address, own_id, send_invitation }
+import ./family { address, own_id, send_family_invitation }
 import ./fixtures {
   away, Climber, climber, in_2027, list_book, set_days_so_far, set_target, spring,
 }
 import ./main { play }
-import ./people { invited }
+import ./people { invited_to_account }
 import ./progress
 import ./reports
 
@@ -52,7 +52,7 @@ fn for_everyone() -> List<Exception> {
 test "only a coordinator can tell what a member's email address is" with scenarios {
   set_time_limit(5m)
   two_worlds.run(play, worlds => {
-    (admin, (bo, _)) = (signed_in("admin"), invited("bo"))
+    (admin, (bo, _)) = (signed_in("admin"), invited_to_account("bo"))
     _ = worlds.secretly_either(
       owner: admin,
       outsiders: [bo, anonymous()],
@@ -100,23 +100,28 @@ test "nothing that another family or an admin is sent depends on which child mad
   })
 }
 
-type Outsider = invited | left | removed
+type Outsider = invited_to_family | left | removed
 
 test "no label, plan or break shows to someone who is only invited, has left or was removed"
     with scenarios {
   set_time_limit(5m)
-  outsider = each(Outsider.invited, :left, :removed)
-  way_in: List<Str> = if outsider is :invited { ["POST /_calls/family/accept"] } else { [] }
+  outsider = each(Outsider.invited_to_family, :left, :removed)
+  way_in: List<Str> = if outsider is :invited_to_family {
+    ["POST /_calls/family/accept"]
+  } else {
+    []
+  }
+
   two_worlds.run(play, except: way_in, worlds => {
     (admin, ann, cy) = (signed_in("admin"), joined("ann"), joined("cy"))
     book = list_book(admin, "Algebra", ["Sets", "Lines"])
-    family_id = send_invitation(ann, "cy", cy)
-    if outsider is not :invited { cy.send(Server.family.accept(family_id, Seen.of(0))) }
+    family_id = send_family_invitation(ann, "cy", cy)
+    if outsider is not :invited_to_family { cy.send(Server.family.accept(family_id, Seen.of(0))) }
 
     // Whoever goes had added the child themselves, and so knows every id.
-    wren = climber(if outsider is :invited { ann } else { cy }, "Wren", book, "4")
+    wren = climber(if outsider is :invited_to_family { ann } else { cy }, "Wren", book, "4")
     match outsider {
-      :invited => {}
+      :invited_to_family => {}
       :left => cy.send(Server.family.remove_parent(own_id(cy)))
       :removed => ann.send(Server.family.remove_parent(own_id(cy)))
     }
@@ -203,8 +208,10 @@ fn play_with_a_book(scene: fn()) {
 fn set_up_users(name: Str, shares_book: Bool) -> Customer {
   (user, signed_out, admin) = (joined(name), joined("old-{name}"), signed_in("admin"))
   expect signed_out.post("/_calls/sign_out", "").status() == 204
-  ((clerk, _), (leaver, leaver_id)) =
-    (invited("clerk-{name}", :coordinator), invited("left-{name}", :coordinator))
+  ((clerk, _), (leaver, leaver_id)) = (
+    invited_to_account("clerk-{name}", :coordinator),
+    invited_to_account("left-{name}", :coordinator),
+  )
   use_family_exports(user, name)
   book = if shares_book {
     admin.send(Server.books.shelf()).first_where(it => it.details.title == "Algebra") else never
@@ -244,10 +251,10 @@ fn use_child_exports(parent: TestClient, name: Str, book: books.Book) {
 
 fn use_family_exports(parent: TestClient, name: Str) {
   partner = joined("partner-{name}")
-  parent.send(Server.family.accept(send_invitation(partner, name, parent), Seen.of(0)))
+  parent.send(Server.family.accept(send_family_invitation(partner, name, parent), Seen.of(0)))
   parent.send(Server.family.remove_parent(own_id(parent)))
-  parent.send(Server.family.decline(send_invitation(partner, name, parent)))
-  _ = send_invitation(partner, name, parent)
+  parent.send(Server.family.decline(send_family_invitation(partner, name, parent)))
+  _ = send_family_invitation(partner, name, parent)
   parent.send(Server.family.invite(address("friend-{name}")))
   parent.send(Server.family.withdraw("friend-{name}@example.com"))
 }

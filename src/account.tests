@@ -6,12 +6,12 @@ import server/scenarios {
 import ./family { own_id }
 import ./fixtures { small_coop }
 import ./main { play }
-import ./people { invited }
+import ./people { invited_to_account }
 
 // `Server.FILE.NAME(…)` makes the call that the page would. A client's `send` sends it and returns
 // the result, or fails as it would on the page. `post_call` returns the whole reply.
 pub fn joined(name: Str) -> TestClient {
-  if not anyone_may_join { return invited(name).0 }
+  if not anyone_may_join { return invited_to_account(name).0 }
   since = checkpoint()
   _ = post_join(name, none)
   as_user(name).with_login(post_join(name, mailed_code(name, since)))
@@ -38,7 +38,7 @@ pub fn signed_in(name: Str) -> TestClient {
 
 pub fn join_by_form(tab: BrowserTab, name: Str) {
   if not anyone_may_join {
-    _ = invited(name)
+    _ = invited_to_account(name)
     return sign_in_by_form(tab, name, "a-password")
   }
 

@@ -2,7 +2,7 @@ import test_tabs { BrowserTab, css }
 import server/scenarios
 import ./account { joined, signed_in }
 import ./children { Child }
-import ./family { other_parent, own_id, send_invitation }
+import ./family { other_parent, own_id, send_family_invitation }
 import ./fixtures { away, break_names, spring }
 import ./main { play }
 
@@ -84,7 +84,7 @@ test "neither another parent nor an admin can see or change a break, or give one
 test "nobody loses a break that they weren't warned of by accepting an invitation" {
   play(() => {
     (ann, bo) = (joined("ann"), joined("bo"))
-    family_id = send_invitation(ann, "bo", bo)
+    family_id = send_family_invitation(ann, "bo", bo)
     for _ in 0..2 {
       warned_of = bo.send(Server.family.invitations())[0].breaks_lost
       _ = bo.send(Server.breaks.add(spring()))
@@ -189,7 +189,7 @@ test "a parent who joins is warned and loses their own breaks, and leaves the fa
     (ann, bo) = (joined("ann"), joined("bo"))
     id = ann.send(Server.breaks.add(spring()))
     _ = bo.send(Server.breaks.add(away("Fishing", "06-01", "06-04")))
-    _ = send_invitation(ann, "bo", bo)
+    _ = send_family_invitation(ann, "bo", bo)
     tab = bo.open_tab("/")
     tab.click("Join ann")
     expect tab.screen().contains("That deletes your 1 break.")

@@ -1,4 +1,7 @@
 // The parents who share a family's children, and how one joins or leaves.
+//
+// A *family invitation* asks a member to become one of those parents, and waits on their screen.
+// The other kind, an account invitation, is in people.stet.
 import calls { Seen }
 import email { Email }
 import server/backend { Tx, User }
@@ -23,7 +26,12 @@ pub data Parent {
 pub data Family { parents: List<Parent>, invited: List<Text> }
 
 // `breaks_lost` is how many of the user's own breaks would be deleted if they accepted.
-pub data Invitation { key family_id: Text, sender: Text, sender_address: Text, breaks_lost: Int }
+pub data ReceivedFamilyInvitation {
+  key family_id: Text,
+  sender: Text,
+  sender_address: Text,
+  breaks_lost: Int,
+}
 
 // A query that takes `db` can't read the accounts, which say who is disabled.
 export query ours(user: User) -> Family { shown(user, database.state(), database.members()) }
@@ -40,12 +48,12 @@ pub fn shown(user: User, db: State, accounts: Members) -> Family {
     may_remove: access.removal_refusal(db, user, id) is none,
   })
 
-  Family { parents, invited: access.invited_addresses(db, user) }
+  Family { parents, invited: access.addresses_invited_to_family(db, user) }
 }
 
-export query invitations(user: User, db: State) -> List<Invitation> {
-  access.invitations_to(db, user).map(((key, invitation)) => {
-    Invitation {
+export query invitations(user: User, db: State) -> List<ReceivedFamilyInvitation> {
+  access.family_invitations_to(db, user).map(((key, invitation)) => {
+    ReceivedFamilyInvitation {
       family_id: key.1,
       sender: account.name_of(db, invitation.sender_id),
       sender_address: db.address_of(invitation.sender_id) else panic("a sender has a profile"),
@@ -66,12 +74,13 @@ export mutation invite(user: User, edit db: State, edit tx: Tx, to: Email) {
   }
 
   family_id = db.family_or_new(edit tx)
-  key: rows.InvitationKey = (address, family_id)
-  if not db.invitations.has(key) and db.invitation_count(family_id) >= rows.max_invitations {
-    fail calls.invalid("A family can have up to {rows.max_invitations} open invitations.")
+  key: rows.FamilyInvitationKey = (address, family_id)
+  if not db.family_invitations.has(key)
+      and db.family_invitation_count(family_id) >= rows.max_family_invitations {
+    fail calls.invalid("A family can have up to {rows.max_family_invitations} open invitations.")
   }
 
-  db.invitations.put(key, rows.Invitation { sender_id: user.id })
+  db.family_invitations.put(key, rows.FamilyInvitation { sender_id: user.id })
 }
 
 export mutation withdraw(user: User, edit db: State, address: Text) {
@@ -80,12 +89,12 @@ export mutation withdraw(user: User, edit db: State, address: Text) {
       and ends_only(old db, db, (address, parent.family_id))
   }
 
-  key: rows.InvitationKey = (address, access.family_id(db, user))
-  if not db.invitations.has(key) {
+  key: rows.FamilyInvitationKey = (address, access.family_id(db, user))
+  if not db.family_invitations.has(key) {
     fail calls.not_found("That invitation has already been answered or withdrawn.")
   }
 
-  db.invitations.remove(key)
+  db.family_invitations.remove(key)
 }
 
 // The user was told how many of their breaks would go, so this refuses if there are now more or
@@ -100,7 +109,7 @@ export mutation accept(
   // If the invitation stayed open, a parent who was removed could come back by it.
   claim if succeeds {
     (old db).profiles.row(user.id) is some(profile)
-      and db.invitations.row((profile.address, family_id)) is none
+      and db.family_invitations.row((profile.address, family_id)) is none
   }
 
   // The newcomer comes last, and no other parent's place changes.
@@ -120,7 +129,7 @@ export mutation accept(
     access.saved_breaks(old db, user).size == breaks_lost.value
   }
 
-  key = access.invitation_key(db, user, family_id)
+  key = access.family_invitation_key(db, user, family_id)
   if db.family_of(user.id) is some(previous) {
     if previous == family_id { fail calls.invalid("You're already in that family.") }
     if db.parent_count(previous) > 1 {
@@ -139,7 +148,7 @@ export mutation accept(
   }
 
   db.remove_parent(user.id)
-  db.invitations.remove(key)
+  db.family_invitations.remove(key)
   db.parents.put(user.id, rows.Parent { family_id, joined: db.joining_time(family_id, tx.now) })
 }
 
@@ -149,7 +158,7 @@ export mutation decline(user: User, edit db: State, family_id: Text) {
       and ends_only(old db, db, (profile.address, family_id))
   }
 
-  db.invitations.remove(access.invitation_key(db, user, family_id))
+  db.family_invitations.remove(access.family_invitation_key(db, user, family_id))
 }
 
 // A parent leaves by removing themselves.
@@ -170,6 +179,7 @@ export mutation remove_parent(user: User, edit db: State, edit tx: Tx, id: Text)
 // ## What the claims mean
 
 // Whether that invitation has gone, and no other has changed.
-spec fn ends_only(before: State, after: State, key: rows.InvitationKey) -> Bool {
-  after.invitations.row(key) is none and after.invitations.differs_only_at(before.invitations, key)
+spec fn ends_only(before: State, after: State, key: rows.FamilyInvitationKey) -> Bool {
+  after.family_invitations.row(key) is none
+    and after.family_invitations.differs_only_at(before.family_invitations, key)
 }

@@ -14,7 +14,7 @@ with scenarios
 pub fn address(name: Str) -> Email { Email.read("{name}@example.com") else never }
 
 // Returns the family's id.
-pub fn send_invitation(sender: TestClient, name: Str, invitee: TestClient) -> Text {
+pub fn send_family_invitation(sender: TestClient, name: Str, invitee: TestClient) -> Text {
   sender.send(Server.family.invite(address(name)))
   (invitee.send(Server.family.invitations()).last() else never).family_id
 }
@@ -22,7 +22,7 @@ pub fn send_invitation(sender: TestClient, name: Str, invitee: TestClient) -> Te
 // Returns a new member who has joined the sender's family.
 pub fn other_parent(sender: TestClient, name: Str) -> TestClient {
   invitee = joined(name)
-  invitee.send(Server.family.accept(send_invitation(sender, name, invitee), Seen.of(0)))
+  invitee.send(Server.family.accept(send_family_invitation(sender, name, invitee), Seen.of(0)))
   invitee
 }
 
@@ -58,7 +58,7 @@ test "a second parent shares the children from when they accept until they're re
   play(() => {
     (coop, cy) = (small_coop(), joined("cy"))
     reading = Server.progress.one(coop.wren.child_id, coop.book.id)
-    accepting = Server.family.accept(send_invitation(coop.ann, "CY", cy), Seen.of(0))
+    accepting = Server.family.accept(send_family_invitation(coop.ann, "CY", cy), Seen.of(0))
     expect cy.send(reading) fails e and e.kind is :not_found
     cy.send(accepting)
     expect cy.send(reading).days_left == 33
@@ -78,7 +78,7 @@ test "a later parent can't invite, so can't let a removed one back in" {
     expect bo.send(Server.family.invite(address("cy"))) fails e and e.kind is :forbidden
     expect cy.send(Server.family.invitations()).is_empty()
 
-    cy.send(Server.family.accept(send_invitation(ann, "cy", cy), Seen.of(0)))
+    cy.send(Server.family.accept(send_family_invitation(ann, "cy", cy), Seen.of(0)))
     ann.send(Server.family.remove_parent(own_id(bo)))
     expect cy.send(Server.family.invite(address("bo"))) fails e and e.kind is :forbidden
     expect bo.send(Server.family.invitations()).is_empty() and labels(bo).is_empty()
@@ -200,7 +200,7 @@ test "nobody leaves children or a partner behind by accepting an invitation" {
   play(() => {
     (ann, bo) = (joined("ann"), joined("bo"))
     _ = bo.send(Server.children.add("Kit"))
-    accepting = Server.family.accept(send_invitation(ann, "bo", bo), Seen.of(0))
+    accepting = Server.family.accept(send_family_invitation(ann, "bo", bo), Seen.of(0))
     expect bo.send(accepting) fails e and e.message.starts_with("Remove the children")
     _ = other_parent(bo, "cy")
     expect bo.send(accepting) fails e and e.message == "Leave the family that you're in first."
@@ -210,8 +210,8 @@ test "nobody leaves children or a partner behind by accepting an invitation" {
 test "two parents who have invited each other end up in one family" {
   play(() => {
     (ann, bo) = (joined("ann"), joined("bo"))
-    _ = send_invitation(bo, "ann", ann)
-    bo.send(Server.family.accept(send_invitation(ann, "bo", bo), Seen.of(0)))
+    _ = send_family_invitation(bo, "ann", ann)
+    bo.send(Server.family.accept(send_family_invitation(ann, "bo", bo), Seen.of(0)))
     expect ann.send(Server.family.invitations()).is_empty()
     expect ann.send(Server.family.ours()).parents.map(it => it.name) == ["ann", "bo"]
   })
@@ -291,7 +291,7 @@ test "an invitation waits for a new member, who joins and later leaves" with tes
     ann.click("Invite to our family")
 
     cy = joined("cy").open_tab("/")
-    expect cy.has_text(css(".invitation"), "ann (ann@example.com) has invited you")
+    expect cy.has_text(css(".family-invitation"), "ann (ann@example.com) has invited you")
     cy.click("Join ann")
     expect cy.is_visible("33 study days to go")
     cy.click("Family")

@@ -23,12 +23,12 @@ import ./state { database }
 // `figures` returns nothing but a median and two counts.
 claim never uses private_rows.read_as except [access.own, access.figures]
 
-// Disabling or demoting someone has to withdraw their invitations, as `set_disabled` and
+// Disabling or demoting someone has to withdraw their account invitations, as `set_disabled` and
 // `set_role` claim to.
 claim never uses members.disable except [people.set_disabled]
 
-// An invitation only sets the role of someone who hasn't joined, and so has sent none.
-claim never uses members.set_role except [people.set_role, people.Invitation.save]
+// An account invitation only sets the role of someone who hasn't joined, and so has sent none.
+claim never uses members.set_role except [people.set_role, people.AccountInvitation.save]
 
 fn main() {
   system.private_file_modes()  // so that this machine's other users can't read what it saves

@@ -2,6 +2,9 @@
 // admins can also demote or disable each other. Nobody can change their own, so an admin is always
 // left.
 //
+// An *account invitation* is sent under People, and mails a link that makes someone a member. The
+// other kind, a family invitation, is in family.stet.
+//
 // Nothing here sets a password or an address, since whoever can do that can sign in as anyone, and
 // read what's private to them. People choose their own passwords, by a link that's mailed to them.
 import calls
@@ -56,21 +59,26 @@ export query list(staff: Staff) -> List<Person> {
 
 // Adds a member, and mails them a link. Until they've used it, inviting them again sends a new one.
 // Checking the mail settings needs a port, which a transaction can't use. So this returns `After`,
-// and Invitation's `save` is the transaction.
-export mutation invite(_: Staff, name: UserName, email: Text, role: Role) -> After<Invitation, ()> {
+// and AccountInvitation's `save` is the transaction.
+export mutation invite(
+  _: Staff,
+  name: UserName,
+  email: Text,
+  role: Role,
+) -> After<AccountInvitation, ()> {
   account_mail.check_can_send()
 
-  // A family's invitation takes an Email. This one keeps the text, and so the capitals as typed.
+  // A family invitation takes an Email. This one keeps the text, and so the capitals as typed.
   if Email.read(email) is none {
     fail calls.invalid("Enter an email address, such as ann@example.com.", field: "email")
   }
 
-  After(Invitation { name, email, role })
+  After(AccountInvitation { name, email, role })
 }
 
-data Invitation { name: UserName, email: Text, role: Role }
+data AccountInvitation { name: UserName, email: Text, role: Role }
 
-Invitation is backend.Change {
+AccountInvitation is backend.Change {
   fn save(self, staff: Staff, edit db: State, edit tx: Tx) {
     claim if succeeds {
       any password_reset.invite(_, _, _, _) returned invitee {
@@ -95,8 +103,10 @@ export mutation withdraw(staff: Staff, edit db: State, edit tx: Tx, id: Text) {
 }
 
 // Whoever loses their role could otherwise get it back, by a link to another address of their own.
-fn withdraw_sent_by(staff: Staff, edit db: State, edit tx: Tx, sender_id: Str) {
-  claim if succeeds { has_withdrawn(old db, db, (old tx).members, sender_id) }
+fn withdraw_account_invitations_from(staff: Staff, edit db: State, edit tx: Tx, sender_id: Str) {
+  claim if succeeds {
+    has_withdrawn_account_invitations(old db, db, (old tx).members, sender_id)
+  }
 
   sent = db.profiles.all_with_key(it => it.sender, sender_id).keys()
   open = sent.filter(id => tx.members.get(id)?.invited == true)
@@ -112,7 +122,7 @@ fn withdraw_sent_by(staff: Staff, edit db: State, edit tx: Tx, sender_id: Str) {
 export mutation set_role(staff: Staff, edit db: State, edit tx: Tx, id: Text, role: Role) {
   claim if succeeds and (old tx).members.get(id) is some(was) {
     if role.rank() < was.role {
-      withdraw_sent_by(sender_id: id) returned _
+      withdraw_account_invitations_from(sender_id: id) returned _
     } else {
       identical(db, old db)
     }
@@ -121,7 +131,9 @@ export mutation set_role(staff: Staff, edit db: State, edit tx: Tx, id: Text, ro
   roles.check_at_least(staff.role, :admin)
   is_demoted = tx.members.get(id) is some(member) and role.rank() < member.role
   members.set_role(edit tx, id, role.rank(), members.as_staff(staff), database)
-  if is_demoted { withdraw_sent_by(staff, edit db, edit tx, id) }
+  if is_demoted {
+    withdraw_account_invitations_from(staff, edit db, edit tx, id)
+  }
 }
 
 // For someone who has left. They're signed out and can't sign in. Their children and their
@@ -133,12 +145,12 @@ export mutation set_disabled(
   id: Text,
   is_disabled: Bool,
 ) {
-  claim if succeeds and is_disabled { withdraw_sent_by(sender_id: id) returned _ }
+  claim if succeeds and is_disabled { withdraw_account_invitations_from(sender_id: id) returned _ }
 
   if is_disabled {
     members.disable(edit tx, id, members.as_staff(staff), database)
-    db.withdraw_invitations_from(id)
-    withdraw_sent_by(staff, edit db, edit tx, id)
+    db.withdraw_family_invitations_from(id)
+    withdraw_account_invitations_from(staff, edit db, edit tx, id)
   } else {
     members.enable(edit tx, id, members.as_staff(staff), database)
   }
@@ -147,7 +159,7 @@ export mutation set_disabled(
 // ## What the claims mean
 
 // Whether everyone has gone whom that sender invited last and who hadn't accepted, and nobody else.
-spec fn has_withdrawn(
+spec fn has_withdrawn_account_invitations(
   before: State,
   after: State,
   accounts: members.Members,

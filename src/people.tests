@@ -10,7 +10,7 @@ import ./reset
 import ./roles { Role }
 
 // Returns someone whom the admin has invited, and their account's id.
-pub fn invited(name: Str, role: Role = :parent) -> (TestClient, Text) {
+pub fn invited_to_account(name: Str, role: Role = :parent) -> (TestClient, Text) {
   (admin, since) = (signed_in("admin"), checkpoint())
   admin.send(Server.people.invite(name, "{name}@example.com", role))
   anonymous().send(Server.reset.set_password(mailed_code(name, since), "a-password"))
@@ -47,7 +47,8 @@ test "an admin invites someone as a coordinator, demotes them, and disables them
 
 test "a coordinator can't give a role, or change their equals or an admin" with scenarios {
   play(() => {
-    ((ann, _), _) = (invited("ann", :coordinator), invited("bo", :coordinator))
+    ((ann, _), _) =
+      (invited_to_account("ann", :coordinator), invited_to_account("bo", :coordinator))
     inviting = Server.people.invite("cy", "cy@example.com", :coordinator)
     expect ann.send(inviting) fails e and e.kind is :forbidden
     for person in ann.send(Server.people.list()) {
@@ -58,7 +59,7 @@ test "a coordinator can't give a role, or change their equals or an admin" with 
 
 test "an admin can disable another, even the first, but not themselves" with scenarios {
   play(() => {
-    ((ann, ann_id), first) = (invited("ann", :admin), signed_in("admin"))
+    ((ann, ann_id), first) = (invited_to_account("ann", :admin), signed_in("admin"))
     ann.send(Server.people.set_disabled(id_of(ann, "admin"), true))
     expect first.send(Server.people.list()) fails e and e.kind is :signed_out
     expect ann.send(Server.people.set_disabled(ann_id, true)) fails e and e.kind is :forbidden
@@ -70,14 +71,14 @@ test "inviting someone again corrects their name" with scenarios {
     admin = signed_in("admin")
     admin.send(Server.people.invite("Anne", "ann@example.com", :parent))
     scenarios.wait(1m)
-    expect invited("ann").0.send(Server.account.my_name()) == "ann"
+    expect invited_to_account("ann").0.send(Server.account.my_name()) == "ann"
   })
 }
 
 test "an admin withdraws an invitation, and its link is then refused" with scenarios, test_tabs {
   play(() => {
     admin = signed_in("admin")
-    code = send_link(admin, "di")
+    code = send_account_invitation(admin, "di")
     office = admin.open_tab("/people")
     expect office.texts(css("td:first-child")) == ["Admin", "di Invited"]
     office.click("Manage di@example.com")
@@ -91,7 +92,7 @@ test "an admin withdraws an invitation, and its link is then refused" with scena
   })
 }
 
-fn post_invitation(coordinator: TestClient, address: Str) -> scenarios.Reply {
+fn post_account_invitation(coordinator: TestClient, address: Str) -> scenarios.Reply {
   coordinator.post_call(Server.people.invite("Zoë", address, :parent))
 }
 
@@ -99,16 +100,16 @@ test "a coordinator can invite someone named Zoë, but not at zoë@example.com" 
   play(() => {
     admin = signed_in("admin")
     before = admin.send(Server.people.list())
-    expect post_invitation(admin, "zoë@example.com").status() == 400
+    expect post_account_invitation(admin, "zoë@example.com").status() == 400
     expect admin.send(Server.people.list()) == before
-    expect post_invitation(admin, "zoe@example.com").status() == 200
-    expect post_invitation(admin, "Zoe.B@example.com").status() == 200
+    expect post_account_invitation(admin, "zoe@example.com").status() == 200
+    expect post_account_invitation(admin, "Zoe.B@example.com").status() == 200
     expect admin.send(Server.people.list()).map(it => (it.name, it.email))
       == [("Admin", "admin@example.com"), ("Zoë", "zoe@example.com"), ("Zoë", "Zoe.B@example.com")]
   })
 }
 
-test "a coordinator's invitation and a family's refuse just the same addresses" with scenarios {
+test "an account invitation and a family invitation refuse just the same addresses" with scenarios {
   set_time_limit(2m)
   odd_characters = List.filled_by(128, code => Char(code)) + ['ë', 'İ', '中', '\u{a0}']
   label = "d".repeat(63)
@@ -125,7 +126,7 @@ test "a coordinator's invitation and a family's refuse just the same addresses" 
     for address in addresses {
       by_family =
         admin.post("/_calls/family/invite", `{"to": ` + json.encode(address) + "}").status()
-      expect (address, post_invitation(admin, address).status()) == (address, by_family)
+      expect (address, post_account_invitation(admin, address).status()) == (address, by_family)
       if by_family == 200 {
         member_count += 1
         admin.send(Server.family.withdraw(address.lower_ascii()))
@@ -136,17 +137,17 @@ test "a coordinator's invitation and a family's refuse just the same addresses" 
   })
 }
 
-// ## Invitations whose sender has gone
+// ## Account invitations whose sender has gone
 
 // Returns the code in their link.
-fn send_link(sender: TestClient, name: Str, role: Role = :parent) -> Text {
+fn send_account_invitation(sender: TestClient, name: Str, role: Role = :parent) -> Text {
   since = checkpoint()
   sender.send(Server.people.invite(name, "{name}@example.com", role))
   mailed_code(name, since)
 }
 
 // Returns whether the link worked.
-fn accept(code: Str) -> Bool {
+fn accept_account_invitation(code: Str) -> Bool {
   anonymous().send(Server.reset.set_password(code, "a-password")) catch e {
     expect e.kind is :invalid
     return false
@@ -160,12 +161,12 @@ fn names(staff: TestClient) -> List<Text> { staff.send(Server.people.list()).map
 test "disabling an admin withdraws their open invitations for good, and nobody else's"
     with scenarios {
   play(() => {
-    (admin, (bo, bo_id)) = (signed_in("admin"), invited("bo", :admin))
-    (di, ed) = (send_link(bo, "di", :admin), send_link(bo, "ed"))
-    expect accept(send_link(bo, "flo"))
-    gil = send_link(admin, "gil")
+    (admin, (bo, bo_id)) = (signed_in("admin"), invited_to_account("bo", :admin))
+    (di, ed) = (send_account_invitation(bo, "di", :admin), send_account_invitation(bo, "ed"))
+    expect accept_account_invitation(send_account_invitation(bo, "flo"))
+    gil = send_account_invitation(admin, "gil")
     admin.send(Server.people.set_disabled(bo_id, true))
-    expect not accept(di) and not accept(ed)
+    expect not accept_account_invitation(di) and not accept_account_invitation(ed)
     expect names(admin) == ["Admin", "bo", "flo", "gil"]
 
     // A link is only mailed again after ten minutes.
@@ -176,37 +177,38 @@ test "disabling an admin withdraws their open invitations for good, and nobody e
     }
 
     expect scenarios.consistently(1m, () => since.outgoing_calls("MAIL").is_empty())
-    expect signed_in("flo").send(Server.account.my_name()) == "flo" and accept(gil)
+    expect signed_in("flo").send(Server.account.my_name()) == "flo"
+      and accept_account_invitation(gil)
 
     admin.send(Server.people.set_disabled(bo_id, false))
-    expect not accept(di)
-    again = send_link(signed_in("bo"), "di", :admin)
-    expect not accept(di) and accept(again)
+    expect not accept_account_invitation(di)
+    again = send_account_invitation(signed_in("bo"), "di", :admin)
+    expect not accept_account_invitation(di) and accept_account_invitation(again)
   })
 }
 
 test "a demotion withdraws what they sent last, even after a restart, and a promotion doesn't"
     with scenarios {
   play(() => {
-    (admin, (bo, bo_id)) = (signed_in("admin"), invited("bo", :admin))
-    (di, _) = (send_link(bo, "di", :admin), send_link(bo, "ed"))
-    ed = send_link(admin, "ed")
+    (admin, (bo, bo_id)) = (signed_in("admin"), invited_to_account("bo", :admin))
+    (di, _) = (send_account_invitation(bo, "di", :admin), send_account_invitation(bo, "ed"))
+    ed = send_account_invitation(admin, "ed")
     scenarios.kill()
     scenarios.start([])
     admin.send(Server.people.set_role(bo_id, :coordinator))
-    expect not accept(di) and accept(ed)
+    expect not accept_account_invitation(di) and accept_account_invitation(ed)
 
-    flo = send_link(bo, "flo")
+    flo = send_account_invitation(bo, "flo")
     admin.send(Server.people.set_role(bo_id, :admin))
-    expect not accept(di) and accept(flo)
+    expect not accept_account_invitation(di) and accept_account_invitation(flo)
   })
 }
 
 test "a coordinator's invitation goes when they're disabled or made a parent" with scenarios {
   is_disabled = each(true, false)
   play(() => {
-    (admin, (hal, id)) = (signed_in("admin"), invited("hal", :coordinator))
-    di = send_link(hal, "di")
+    (admin, (hal, id)) = (signed_in("admin"), invited_to_account("hal", :coordinator))
+    di = send_account_invitation(hal, "di")
     admin.send(
       if is_disabled {
         Server.people.set_disabled(id, true)
@@ -214,15 +216,16 @@ test "a coordinator's invitation goes when they're disabled or made a parent" wi
         Server.people.set_role(id, :parent)
       }
     )
-    expect not accept(di) and names(admin) == ["Admin", "hal"]
+    expect not accept_account_invitation(di) and names(admin) == ["Admin", "hal"]
   })
 }
 
-test "a demotion withdraws only invitations under People, and disabling those to a family too"
+test "a demotion withdraws account invitations, and disabling withdraws family invitations too"
     with scenarios {
   play(() => {
-    (admin, (hal, hal_id), di) = (signed_in("admin"), invited("hal", :coordinator), joined("di"))
-    _ = send_link(hal, "ed")
+    (admin, (hal, hal_id), di) =
+      (signed_in("admin"), invited_to_account("hal", :coordinator), joined("di"))
+    _ = send_account_invitation(hal, "ed")
     hal.send(Server.family.invite(family.address("di")))
     expect names(admin) == ["Admin", "hal", "di", "ed"]
 
@@ -253,8 +256,12 @@ type Steps = List<Step> where it.size <= 12
 data Link { guest: Guest, sender: Sender?, code: Text }
 
 // Who may invite whom is tested above, so this goes by the server's answer.
-fn try_inviting(by: TestClient, sender: Sender?, guest: Guest, role: Role) -> Link? {
-  Link { guest, sender, code: send_link(by, guest.name, role) catch _ { return none } }
+fn try_account_invitation(by: TestClient, sender: Sender?, guest: Guest, role: Role) -> Link? {
+  Link {
+    guest,
+    sender,
+    code: send_account_invitation(by, guest.name, role) catch _ { return none },
+  }
 }
 
 test "a link works just if it's the newest, and its sender hasn't been disabled or demoted since" (
@@ -264,7 +271,7 @@ test "a link works just if it's the newest, and its sender hasn't been disabled 
   play(() => {
     admin = signed_in("admin")
     var ranks = [Role.admin, :coordinator]
-    ids = Sender.all.map(it => invited(it.name, ranks[Int(it)]).1)
+    ids = Sender.all.map(it => invited_to_account(it.name, ranks[Int(it)]).1)
     var clients = Sender.all.map(it => signed_in(it.name))
     var codes = List<Text>(), open = List<Link>(), members = List<Guest>()
 
@@ -273,10 +280,10 @@ test "a link works just if it's the newest, and its sender hasn't been disabled 
       var sent: Link? = none
       match step {
         :invite(sender, guest, role) =>
-          sent = try_inviting(clients[Int(sender)], sender, guest, role)
-        :invite_as_first_admin(guest) => sent = try_inviting(admin, none, guest, :parent)
+          sent = try_account_invitation(clients[Int(sender)], sender, guest, role)
+        :invite_as_first_admin(guest) => sent = try_account_invitation(admin, none, guest, :parent)
         :accept(guest) => if open.first_where(it => it.guest == guest) is some(link) {
-          expect accept(link.code)
+          expect accept_account_invitation(link.code)
           open.retain(it => it.guest != guest)
           members.push(guest)
         }
@@ -308,14 +315,16 @@ test "a link works just if it's the newest, and its sender hasn't been disabled 
       expect names(admin)[3..].sorted() == listed.map(it => Text(it.name)).sorted()
     }
 
-    for code in codes { expect accept(code) == open.any(it => it.code == code) }
+    for code in codes {
+      expect accept_account_invitation(code) == open.any(it => it.code == code)
+    }
   })
 }
 
 test "an invitation that's on its way as its sender goes lets nobody in" with scenarios {
   (is_disabled, delay) = (each(true, false), each(0ms, 1s))
   play(() => {
-    (admin, (bo, id)) = (signed_in("admin"), invited("bo", :admin))
+    (admin, (bo, id)) = (signed_in("admin"), invited_to_account("bo", :admin))
     inviting = Server.people.invite("di", "di@example.com", :parent)
     simulate(only: [], () => {
       _ = tasks.map_index(2, turn => if turn == 0 {
@@ -339,8 +348,8 @@ test "an invitation that's on its way as its sender goes lets nobody in" with sc
 test "a link that's used as its sender is disabled leaves an account just if it worked"
     with scenarios {
   play(() => {
-    (admin, (bo, id)) = (signed_in("admin"), invited("bo", :admin))
-    accepting = Server.reset.set_password(send_link(bo, "di"), "a-password")
+    (admin, (bo, id)) = (signed_in("admin"), invited_to_account("bo", :admin))
+    accepting = Server.reset.set_password(send_account_invitation(bo, "di"), "a-password")
     simulate(only: [], () => {
       replies = tasks.map_index(2, turn => if turn == 0 {
         anonymous().post_call(accepting)

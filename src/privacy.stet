@@ -97,7 +97,7 @@ pub fn no_family_tells(
   proof_only(identical(before, after))
 }
 
-pub fn no_invitation_tells(edit db: State, user: User, secret: Secret) -> ProofOnly<Bool>
+pub fn no_family_invitation_tells(edit db: State, user: User, secret: Secret) -> ProofOnly<Bool>
     fails nothing {
   claim result
 

@@ -46,8 +46,8 @@ pub fn State.child_count(self, family_id: Str) -> Int {
   @children.count_by(it => it.family, family_id)
 }
 
-pub fn State.invitation_count(self, family_id: Str) -> Int {
-  @invitations.count_by(it => it.family, family_id)
+pub fn State.family_invitation_count(self, family_id: Str) -> Int {
+  @family_invitations.count_by(it => it.family, family_id)
 }
 
 pub fn State.address_of(self, user_id: Str) -> Text? {
@@ -56,8 +56,8 @@ pub fn State.address_of(self, user_id: Str) -> Text? {
   @profiles.get(user_id)?.address
 }
 
-fn State.is_invited(self, user_id: Str, family_id: Str) -> Bool {
-  @address_of(user_id) is some(address) and @invitations.has((address, family_id))
+fn State.is_invited_to_family(self, user_id: Str, family_id: Str) -> Bool {
+  @address_of(user_id) is some(address) and @family_invitations.has((address, family_id))
 }
 
 // A parent can remove those who joined later, so a newcomer has to come last even if the clock has
@@ -78,25 +78,25 @@ fn State.parents_of(self, family_id: Str) -> List<Parent> {
 }
 
 // Whoever loses their access could otherwise get back in through someone whom they had invited.
-pub fn State.withdraw_invitations_from(edit self, user_id: Str) {
-  claim every key: InvitationKey {
-    was = (old @invitations).row(key)
-    @invitations.row(key) == if was?.sender_id == user_id { none } else { was }
+pub fn State.withdraw_family_invitations_from(edit self, user_id: Str) {
+  claim every key: FamilyInvitationKey {
+    was = (old @family_invitations).row(key)
+    @family_invitations.row(key) == if was?.sender_id == user_id { none } else { was }
   }
 
-  sent = @invitations.all_with_key(it => it.sender, user_id).keys()
+  sent = @family_invitations.all_with_key(it => it.sender, user_id).keys()
   for done, withdrawn in sent {
-    invariant every key: InvitationKey {
-      @invitations.row(key)
-        == if sent[..done].has(key) { none } else { (old @invitations).row(key) }
+    invariant every key: FamilyInvitationKey {
+      @family_invitations.row(key)
+        == if sent[..done].has(key) { none } else { (old @family_invitations).row(key) }
     }
 
-    @invitations.remove(withdrawn)
+    @family_invitations.remove(withdrawn)
   }
 }
 
 pub fn State.remove_parent(edit self, user_id: Str) {
-  @withdraw_invitations_from(user_id)
+  @withdraw_family_invitations_from(user_id)
   @parents.remove(user_id)
 }
 

@@ -10,7 +10,7 @@ import ./breaks
 import ./catalog
 import ./children { Child }
 import ./climbs
-import ./family { address, other_parent, own_id, send_invitation }
+import ./family { address, other_parent, own_id, send_family_invitation }
 import ./fixtures { away, Climber, Coop, in_2027, list_book, small_coop, spring }
 import ./main { play }
 import ./progress
@@ -160,7 +160,7 @@ test "however a parent goes, no call that they repeat gives a label or a break" 
           cy.send(Server.children.remove(Seen.of(child)))
         }
 
-        cy.send(Server.family.accept(send_invitation(coop.bo, "cy", cy), Seen.of(1)))
+        cy.send(Server.family.accept(send_family_invitation(coop.bo, "cy", cy), Seen.of(1)))
       }
     }
 
@@ -178,7 +178,7 @@ test "a parent who joins another family is told that it worked, even if the repl
   play(() => {
     (coop, cy) = (small_coop(), joined("cy"))
     cy.send(Server.family.invite(address("di")))
-    _ = send_invitation(coop.ann, "cy", cy)
+    _ = send_family_invitation(coop.ann, "cy", cy)
     tab = cy.open_tab("/")
     tab.set_network(:lost_reply(1))
     tab.click("Join ann")

@@ -16,12 +16,12 @@ pub data Book { details: BookDetails, chapters: List<Chapter>, is_retired: Bool 
 pub type UserName = Text
   where not it.is_blank() and it.char_count() <= 100, "Enter a name of up to 100 characters."
 
-// Others are shown the name. The address is for finding this person's invitations to a family.
+// Others are shown the name. The address is for finding this person's family invitations.
 pub data Profile {
   name: UserName,
   address: Text,
 
-  // Whoever last sent their invitation under People. An earlier release didn't save that.
+  // Whoever last sent their account invitation (people.stet). An earlier release didn't save that.
   sender_id: Text? = none,
 }
 
@@ -44,9 +44,10 @@ pub fn address_key(email: Str) -> Text { email.trim().lower_ascii() }
 pub fn name_key(name: Str) -> Text { unicode.words(unicode.name_key(name)).join(" ") }
 
 // These are far more than a real family needs. Without them, one account could make its forecasts
-// slow enough to hold up everyone's, or send so many invitations that it couldn't be removed.
+// slow enough to hold up everyone's, or send so many family invitations that it couldn't be
+// removed.
 pub const max_children = 30
-pub const max_invitations = 20
+pub const max_family_invitations = 20
 
 // An account's place in a family. A family is only an id, which owns its children's rows.
 pub data Parent { family_id: Text, joined: Moment }
@@ -58,14 +59,14 @@ pub ParentIndexes is store.Indexes<Text, Parent> {
 }
 
 // The address that's invited, and the id of the family that it's invited to.
-pub type InvitationKey = (Text, Text)
+pub type FamilyInvitationKey = (Text, Text)
 
-pub data Invitation { sender_id: Text }
+pub data FamilyInvitation { sender_id: Text }
 
-pub data InvitationIndexes { family: store.Index<Text>, sender: store.Index<Text> }
+pub data FamilyInvitationIndexes { family: store.Index<Text>, sender: store.Index<Text> }
 
-pub InvitationIndexes is store.Indexes<InvitationKey, Invitation> {
-  fn add_keys(edit self, key: InvitationKey, invitation: Invitation) {
+pub FamilyInvitationIndexes is store.Indexes<FamilyInvitationKey, FamilyInvitation> {
+  fn add_keys(edit self, key: FamilyInvitationKey, invitation: FamilyInvitation) {
     @family.add(key.1)
     @sender.add(invitation.sender_id)
   }

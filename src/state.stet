@@ -11,8 +11,9 @@ import server/store
 import ../share/study_days { Outcome }
 import ./roles { Role }
 import ./rows {
-  Book, Calendar, Child, ChildIndexes, Climb, ClimbIndexes, ClimbKey, Invitation, InvitationIndexes,
-  InvitationKey, Parent, ParentIndexes, Profile, ProfileIndexes, ReportIndexes, ReportKey,
+  Book, Calendar, Child, ChildIndexes, Climb, ClimbIndexes, ClimbKey, FamilyInvitation,
+  FamilyInvitationIndexes, FamilyInvitationKey, Parent, ParentIndexes, Profile, ProfileIndexes,
+  ReportIndexes, ReportKey,
 }
 
 pub type State {
@@ -22,8 +23,7 @@ pub type State {
   pub profiles: store.Table<Text, Profile, store.InMemory, ProfileIndexes> = store.Table(),
   pub parents: store.Table<Text, Parent, store.InMemory, ParentIndexes> = store.Table(),
 
-  pub invitations: store.Table<InvitationKey, Invitation, store.InMemory, InvitationIndexes> =
-    store.Table(),
+  pub family_invitations: FamilyInvitations = store.Table(),
 
   // The owner of each of these rows is a family. Children are by id.
   pub children: store.Table<Text, Private<Child>, store.InMemory, ChildIndexes> = store.Table(),
@@ -33,7 +33,11 @@ pub type State {
   pub calendars: store.Table<Text, Private<Calendar>> = store.Table(),  // by family id
 }
 
-pub State is store.Tables
+type FamilyInvitations =
+  store.Table<FamilyInvitationKey, FamilyInvitation, store.InMemory, FamilyInvitationIndexes>
+
+// A table has to keep the name that it was first saved under.
+pub State is store.Tables { family_invitations as "invitations" }
 
 pub const database = saved_state.Database<State>.new()
 
@@ -60,7 +64,7 @@ pub State is saved_state.Stored {
       books: _,
       profiles: _,
       parents: _,
-      invitations: _,
+      family_invitations: _,
       children: _,
       climbs: _,
       reports: _,
@@ -108,7 +112,7 @@ pub State is saved_state.Stored {
 
     kept_inviting = tx.keeps_rule(
       "only its parents invite to a family",
-      only_own_invitations(before, after, family),
+      only_own_family_invitations(before, after, family),
     )
     proved require kept_inviting
 
@@ -141,7 +145,7 @@ pub State is saved_state.Stored {
     proved require kept_few_children
 
     kept_few_invitations =
-      tx.keeps_rule("a family's invitations are limited", few_invitations(before, after))
+      tx.keeps_rule("a family's invitations are limited", few_family_invitations(before, after))
     proved require kept_few_invitations
 
     tx.guard_rule("an invitation goes with its sender", senders_are_parents(before, after))

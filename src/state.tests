@@ -30,8 +30,8 @@ fn sample_state() -> State {
   db.parents.insert("ed", parent_in("yews"))
   db.parents.insert("flo", Parent { family_id: "yews", joined: Moment.epoch() + 1h })
   db.profiles.insert("di", Profile("Di", "di@example.com"))
-  db.invitations.insert(("di@example.com", "oaks"), Invitation { sender_id: "ann" })
-  db.invitations.insert(("cy@example.com", "yews"), Invitation { sender_id: "ed" })
+  db.family_invitations.insert(("di@example.com", "oaks"), FamilyInvitation { sender_id: "ann" })
+  db.family_invitations.insert(("cy@example.com", "yews"), FamilyInvitation { sender_id: "ed" })
   db.children.insert("wren", Private("oaks", Child { label: "Wren" }))
   db.climbs.insert(("wren", "algebra"), climb_for("oaks"))
   db.reports.insert(("wren", "algebra", "one"), skip_for("oaks"))
@@ -193,9 +193,9 @@ test "an account's address never changes" {
 }
 
 test "only its parents can invite to a family" {
-  sent = Invitation { sender_id: "bo" }
-  expect is_allowed("bo", db => db.invitations.put(("cy@example.com", "elms"), sent))
-  expect not is_allowed("bo", db => db.invitations.put(("cy@example.com", "oaks"), sent))
+  sent = FamilyInvitation { sender_id: "bo" }
+  expect is_allowed("bo", db => db.family_invitations.put(("cy@example.com", "elms"), sent))
+  expect not is_allowed("bo", db => db.family_invitations.put(("cy@example.com", "oaks"), sent))
 }
 
 test "only the earliest parent who isn't disabled can invite" {
@@ -204,7 +204,10 @@ test "only the earliest parent who isn't disabled can invite" {
   ids = add_firs(edit before, edit tx, ["gus", "hal"], disabled)
   saved_state.act_as(edit tx, ids[sender])
   var after = copy before
-  after.invitations.put(("cy@example.com", "firs"), Invitation { sender_id: ids[sender] })
+  after.family_invitations.put(("cy@example.com", "firs"), FamilyInvitation {
+    sender_id: ids[sender],
+  })
+
   saved_state.run_rules(before, after, edit tx)
   expect (tx.broken_rule is none) == (sender == if disabled == "gus" { "hal" } else { "gus" })
 }
@@ -237,8 +240,11 @@ test "a parent can't join ahead of the others, or remove one who came first" {
 }
 
 test "an invitation can't name an outsider as its sender, or outlast its sender" {
-  key: InvitationKey = ("cy@example.com", "yews")
-  expect not is_allowed("ed", db => db.invitations.put(key, Invitation { sender_id: "bo" }))
+  key: FamilyInvitationKey = ("cy@example.com", "yews")
+  expect not is_allowed("ed", db => db.family_invitations.put(key, FamilyInvitation {
+    sender_id: "bo",
+  }))
+
   expect is_allowed("ed", db => db.remove_parent("ed"))
   expect not is_allowed("ed", db => db.parents.remove("ed"))
 }
@@ -253,7 +259,7 @@ test "nobody gets in by an invitation whose sender is disabled" {
 
   var before = sample_state()
   before.parents.insert(sender_id, parent_in("firs"))
-  before.invitations.insert(("di@example.com", "firs"), Invitation { sender_id })
+  before.family_invitations.insert(("di@example.com", "firs"), FamilyInvitation { sender_id })
   var after = copy before
   after.parents.put("di", parent_in("firs"))
   saved_state.run_rules(before, after, edit tx)
@@ -271,8 +277,8 @@ test "a family can reach each of its limits, but not pass it" {
   })
 
   invites = is_allowed("bo", db => {
-    for i in 0..rows.max_invitations + extra {
-      db.invitations.put(("{i}@example.com", "elms"), Invitation { sender_id: "bo" })
+    for i in 0..rows.max_family_invitations + extra {
+      db.family_invitations.put(("{i}@example.com", "elms"), FamilyInvitation { sender_id: "bo" })
     }
   })
 

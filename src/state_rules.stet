@@ -50,13 +50,14 @@ fn only_invited_join(before: State, after: State, user_id: Str) -> Bool {
   after.parents.all_changes(before.parents, (id, _, parent) => {
     joined = parent else return true
     id == user_id
-      and (before.parent_count(joined.family_id) == 0 or before.is_invited(id, joined.family_id))
+      and (before.parent_count(joined.family_id) == 0
+        or before.is_invited_to_family(id, joined.family_id))
   })
 }
 
-fn only_own_invitations(before: State, after: State, family: Text?) -> Bool {
-  after.invitations.all_changes(
-    before.invitations,
+fn only_own_family_invitations(before: State, after: State, family: Text?) -> Bool {
+  after.family_invitations.all_changes(
+    before.family_invitations,
     ((_, family_id), _, sent) => sent is none or family_id == family,
   )
 }
@@ -69,7 +70,7 @@ fn only_first_parent_invites(
   user_id: Str,
   accounts: members.Members,
 ) -> Bool {
-  after.invitations.all_changes(before.invitations, ((_, family_id), _, sent) => {
+  after.family_invitations.all_changes(before.family_invitations, ((_, family_id), _, sent) => {
     if sent is none { return true }
     sender = after.parents.get(user_id) else return false
     accounts.get(user_id)?.disabled != true
@@ -81,12 +82,15 @@ fn only_first_parent_invites(
 
 // If an invitation outlasted its sender, they could get back in through whoever accepted it.
 fn senders_are_parents(before: State, after: State) -> Bool {
-  sent_by_parents = after.invitations.all_changes(before.invitations, ((_, family_id), _, sent) => {
-    after.family_of((sent else return true).sender_id) == family_id
-  })
+  sent_by_parents = after.family_invitations.all_changes(
+    before.family_invitations,
+    ((_, family_id), _, sent) => {
+      after.family_of((sent else return true).sender_id) == family_id
+    },
+  )
 
   none_left_behind = after.parents.all_changes(before.parents, (id, was, _) => {
-    was is none or after.invitations.count_by(it => it.sender, id) == 0
+    was is none or after.family_invitations.count_by(it => it.sender, id) == 0
   })
 
   sent_by_parents and none_left_behind
@@ -96,7 +100,7 @@ fn only_active_senders(before: State, after: State, accounts: members.Members) -
   after.parents.all_changes(before.parents, (id, _, parent) => {
     newcomer = parent else return true
     address = before.address_of(id) else return true
-    invitation = before.invitations.get((address, newcomer.family_id)) else return true
+    invitation = before.family_invitations.get((address, newcomer.family_id)) else return true
     accounts.get(invitation.sender_id)?.disabled != true
   })
 }
@@ -146,9 +150,11 @@ fn few_children(before: State, after: State) -> Bool {
   )
 }
 
-fn few_invitations(before: State, after: State) -> Bool {
-  after.invitations.all_changes(before.invitations, ((_, family_id), was, now) => {
-    now is none or was is not none or after.invitation_count(family_id) <= rows.max_invitations
+fn few_family_invitations(before: State, after: State) -> Bool {
+  after.family_invitations.all_changes(before.family_invitations, ((_, family_id), was, now) => {
+    now is none
+      or was is not none
+      or after.family_invitation_count(family_id) <= rows.max_family_invitations
   })
 }
 

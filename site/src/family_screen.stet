@@ -3,7 +3,7 @@ import avatar { Avatar }
 import widgets/dialog
 import ../../src/family { Parent }
 import ./forms { Field }
-import ./invitations { Invitations }
+import ./family_invitations { FamilyInvitations }
 import ./layout { Shell }
 
 view FamilyScreen() at "/family" in Shell {
@@ -18,7 +18,7 @@ view FamilyScreen() at "/family" in Shell {
       </p>
     </hgroup>
   </header>
-  <Invitations/>
+  <FamilyInvitations/>
   <div class="columns">
     <section>
       <h2>"Parents"</h2>
@@ -44,7 +44,7 @@ view FamilyScreen() at "/family" in Shell {
           "Only your family's first parent can invite someone. Ask {first.name} ({first.address})."
         </p>
       } else {
-        <InviteForm/>
+        <FamilyInvitationForm/>
       }
     </section>
   </div>
@@ -86,7 +86,7 @@ view ParentRow(parent: Parent) {
   </li>
 }
 
-view InviteForm() {
+view FamilyInvitationForm() {
   <form
     on.submit={
       await Server.family.invite(form)

@@ -11,7 +11,7 @@ import ../../src/children { Child }
 import ../../src/progress { Progress }
 import ./child_forms { NewChildDialog, RenameChildDialog }
 import ./climb_card { ClimbCard }
-import ./invitations { Invitations }
+import ./family_invitations { FamilyInvitations }
 import ./layout { Shell }
 import ./start_form { StartDialog }
 import ./today { device_clock }
@@ -33,7 +33,7 @@ view HomeScreen() at "/" in Shell {
       <Icon name={icons.plus}/>"Add a child"
     </button>
   </header>
-  <Invitations/>
+  <FamilyInvitations/>
   if @our_children.is_empty() { <FirstSteps/> }
   for child in @our_children {
     <ChildSection

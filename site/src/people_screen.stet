@@ -28,7 +28,7 @@ view PeopleScreen() at "/people" in Shell {
   </header>
   <PeopleTable everyone={@everyone} is_admin={@is_admin}/>
   if @is_inviting {
-    <InviteDialog is_admin={@is_admin} on.close={@is_inviting = false}/>
+    <AccountInvitationDialog is_admin={@is_admin} on.close={@is_inviting = false}/>
   }
 }
 
@@ -83,7 +83,7 @@ view PersonMenu(person: Person, is_admin: Bool) {
   </menus.Menu>
 }
 
-view InviteDialog(is_admin: Bool, on.close) {
+view AccountInvitationDialog(is_admin: Bool, on.close) {
   <FormDialog title="New member" on.close={on.close()}>
     <form
       on.submit={

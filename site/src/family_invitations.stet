@@ -1,15 +1,15 @@
 // The invitations to other families that the user hasn't answered.
 import calls
 import widgets/dialog
-import ../../src/family { Invitation }
+import ../../src/family { ReceivedFamilyInvitation }
 
-pub view Invitations() {
+pub view FamilyInvitations() {
   live waiting = Server.family.invitations()
 
-  for invitation in @waiting else [] { <InvitationCard invitation={invitation}/> }
+  for invitation in @waiting else [] { <FamilyInvitationCard invitation={invitation}/> }
 }
 
-view InvitationCard(invitation: Invitation) {
+view FamilyInvitationCard(invitation: ReceivedFamilyInvitation) {
   live decision = calls.deciding_on(invitation.breaks_lost)
 
   action join() {
@@ -27,7 +27,7 @@ view InvitationCard(invitation: Invitation) {
     }
   }
 
-  <div class="card row invitation">
+  <div class="card row family-invitation">
     <p>
       "{invitation.sender} ({invitation.sender_address}) has invited you into their family. You'd see its children, and they'd see any that you add."
     </p>
