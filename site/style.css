@@ -125,4 +125,3 @@ textarea.contents { min-height: 8rem; max-height: 40vh }
 .sign-in-again[open] { display: grid; gap: 1rem }
 .sign-in-again > .row { order: -1 }
 .sign-in-again::backdrop { background: var(--background) }
-fieldset[name=code] { display: contents }

@@ -1,8 +1,7 @@
-// Joining, signing in, and a user's own account.
+// Signing in, and a user's own account. Nobody can sign up: an account begins with an account
+// invitation (people.stet), or is the admin's that ADMIN_EMAIL names.
 import calls { Edit }
 import server/backend { Password, Session, User }
-import ../share/joining { anyone_may_join }
-import ./account_mail
 import ./roles { Role }
 import ./rows { Profile }
 import ./state { database, State }
@@ -27,12 +26,10 @@ fn own_profile(db: State, user: User) -> Profile {
 export query is_coordinator(user: User) -> Bool { user.role >= Role.coordinator.rank() }
 export query is_admin(user: User) -> Bool { user.role >= Role.admin.rank() }
 
-// The page calls this twice: the first call mails a code, and the second brings it. Without that, a
-// stranger could take someone's address, and be given their records by staff who go by it. The
-// function that's passed last runs in the transaction that adds the user. It can refuse them or
-// save rows.
+// A stranger could read the medians and bend them, so this refuses everyone. The page doesn't call
+// it, and it's only here to tell any other caller why.
 export mutation join(
-  edit session: Session,
+  edit _session: Session,
   name: UserName,
   email: Text,
   password: Password,
@@ -40,11 +37,8 @@ export mutation join(
 ) by anyone {
   safe to repeat
 
-  if not anyone_may_join { fail calls.forbidden("You need an invitation to join.") }
-  account_mail.check_can_send()
-  backend.sign_up_with_code(edit session, email, password, code, database, (draft, user) => {
-    draft.state.profiles.insert(user.id, Profile(name, email))
-  })
+  _ = (name, email, password, code)  // A call is still checked against these types.
+  fail calls.forbidden("You need an invitation to join.")
 }
 
 export mutation sign_in(edit session: Session, email: Text, password: Password) by anyone {
