@@ -4,18 +4,18 @@ import server/scenarios { TestClient, anonymous }
 import server/two_worlds
 import ../share/book_details { BookDetails, Subject }
 import ../share/calendar { usual_weekdays }
-import ./account { joined, signed_in }
 import ./books
 import ./breaks
 import ./catalog
 import ./children
 import ./climbs
-import ./family { address, own_id, send_family_invitation }
+import ./family
 import ./fixtures {
-  away, Climber, climber, in_2027, list_book, set_days_so_far, set_target, spring,
+  address, away, Climber, climber, in_2027, invited_to_account, joined, list_book, own_id,
+  send_family_invitation, set_days_so_far, set_target, signed_in, spring,
 }
 import ./main { play }
-import ./people { invited_to_account }
+import ./people
 import ./progress
 import ./reports
 

@@ -1,8 +1,7 @@
 import test_tabs { css }
 import server/scenarios
-import ./account { signed_in }
 import ./catalog
-import ./fixtures { climber, list_book, small_coop }
+import ./fixtures { climber, dot_percents, grounds, list_book, signed_in, small_coop }
 import ./main { play }
 
 with scenarios
@@ -25,8 +24,8 @@ test "a book's totals, table and hill have everyone's medians" with test_tabs {
     ]
 
     // The top of the drawing is at 1.3 × 12.5 days.
-    expect fixtures.dot_percents(tab) == [30, 43, 43, 18, 76]
-    expect fixtures.grounds(tab) == ["usual", "usual", "usual", "usual", "steep", "unknown"]
+    expect dot_percents(tab) == [30, 43, 43, 18, 76]
+    expect grounds(tab) == ["usual", "usual", "usual", "usual", "steep", "unknown"]
     expect tab.texts(css(".flag")) == ["Factoring"]
     expect tab.texts(css(".mark")) == ["5 days", "10 days"]
   })
@@ -68,7 +67,7 @@ test "a long, level book has no steep chapter, and every fifth is numbered" with
     _ = climber(admin, "Kit", book, "3 ".repeat(41))
     tab = admin.open_tab("/books/{book.id}")
     expect tab.texts(css(".stats dd")) == ["123 days", "41 of 41 chapters mapped", "0", "1 child"]
-    expect not fixtures.grounds(tab).has("steep")
+    expect not grounds(tab).has("steep")
     expect tab.texts(css(".axis-number")) == ["5", "10", "15", "20", "25", "30", "35", "40"]
   })
 }

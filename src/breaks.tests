@@ -1,9 +1,10 @@
 import test_tabs { BrowserTab, css }
 import server/scenarios
-import ./account { joined, signed_in }
 import ./children { Child }
-import ./family { other_parent, own_id, send_family_invitation }
-import ./fixtures { away, break_names, spring }
+import ./family
+import ./fixtures {
+  away, break_names, joined, other_parent, own_id, send_family_invitation, signed_in, spring,
+}
 import ./main { play }
 
 with scenarios

@@ -1,10 +1,9 @@
 import test_tabs { css }
 import server/scenarios { anonymous, wait }
-import ./account { joined, signed_in }
 import ./books
 import ./children
 import ./climbs
-import ./fixtures { list_book, small_coop }
+import ./fixtures { gaps, joined, list_book, signed_in, small_coop }
 import ./main { play }
 import ./reports
 
@@ -130,7 +129,7 @@ test "two titles or editions are the same just when they have the same words" {
   listed_gap = each("", " ", "\u{a0}\t")
   db = shelf_of([BookDetails { ..saxon, title: "A{listed_gap}B", edition: "C{listed_gap}D" }])
   listed = access.book(db, "book 0").details
-  for gap in fixtures.gaps() {
+  for gap in gaps() {
     has_other_words = gap.is_empty() != listed_gap.is_empty()
     expect is_free(db, "new", BookDetails { ..listed, title: "{gap}a{gap}b" }) == has_other_words
     expect is_free(db, "new", BookDetails { ..listed, edition: "c{gap}d{gap}" }) == has_other_words

@@ -1,9 +1,7 @@
 import test_tabs { css }
 import server/scenarios
-import ./account { joined, signed_in }
 import ./climbs
-import ./family { other_parent }
-import ./fixtures { climber, list_book }
+import ./fixtures { climber, gaps, joined, list_book, other_parent, signed_in }
 import ./main { play }
 import ./progress
 
@@ -84,7 +82,7 @@ fn is_free(saved: [Label], id: Str, label: Str) -> Bool {
 
 test "two labels are the same just when they have the same words" {
   saved_gap = each("", " ", "\u{a0}\t")
-  for gap in fixtures.gaps() {
+  for gap in gaps() {
     has_other_words = gap.is_empty() != saved_gap.is_empty()
     expect is_free(["Mary{saved_gap}Jo"], "new", "{gap}mary{gap}jo") == has_other_words
   }

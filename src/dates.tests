@@ -2,11 +2,10 @@
 import calls { Seen }
 import test_tabs { BrowserTab, css, wait }
 import server/scenarios
-import ./account { joined, signed_in }
 import ./breaks
 import ./children { Child }
 import ./climbs
-import ./fixtures { away, climber, list_book, small_coop, spring }
+import ./fixtures { away, break_names, climber, joined, list_book, signed_in, small_coop, spring }
 import ./main { play }
 
 with scenarios, test_tabs
@@ -105,7 +104,7 @@ test "a break is for every child, even a later one, or else for one" {
     expect summaries(tab) == wren + ["42 study days to go", "Done around Jun 2, 2027"]
 
     coop.ann.send(Server.children.remove(Seen.of(Child { id: jo, label: "Jo" })))
-    expect summaries(tab) == wren and fixtures.break_names(coop.ann) == ["Spring"]
+    expect summaries(tab) == wren and break_names(coop.ann) == ["Spring"]
 
     // Another family's break doesn't move Pip's eight days.
     _ = coop.ann.send(Server.breaks.add(away("Flu", "03-02", "03-09")))

@@ -2,17 +2,16 @@
 // stretch to 4.5, 18.75 and 9 days. Each scene begins on Monday 1 March 2027.
 import calls { Edit, Seen }
 import test_tabs { BrowserTab, css, wait }
-import server/scenarios { TestClient, kill, start }
+import server/scenarios
 import ../share/study_days { StudyDays }
-import ./account { signed_in }
 import ./books
 import ./breaks
 import ./catalog
 import ./climbs
-import ./family { other_parent, own_id }
+import ./family
 import ./fixtures {
-  climber, Coop, dot_percents, grounds, in_2027, list_book, set_days_so_far, set_target, small_coop,
-  spring, start_book,
+  climber, Coop, dot_percents, grounds, in_2027, list_book, other_parent, own_id, restart,
+  set_days_so_far, set_target, signed_in, small_coop, spring, start_book,
 }
 import ./main { play }
 import ./progress { Progress }
@@ -111,8 +110,7 @@ test "days so far outlast setting the book aside and a restart, but not removing
       expect so_far(coop.ann.send(reading)) == [3, none]
     }
 
-    kill()
-    start([])
+    restart()
     expect so_far(coop.ann.send(reading)) == [3, none] and coop.ann.send(reading).days_left is none
 
     coop.ann.send(Server.climbs.remove(wren.child_id, book.id, Seen.of(0)))

@@ -1,9 +1,10 @@
 // What all the page's dialogs have in common. Add a row for each new one that has a form.
 import test_tabs { BrowserTab, css }
 import server/scenarios
-import ./account { signed_in }
 import ./breaks
-import ./fixtures { climber, in_2027, list_book, set_days_so_far, set_target, small_coop, spring }
+import ./fixtures {
+  climber, in_2027, list_book, set_days_so_far, set_target, signed_in, small_coop, spring,
+}
 import ./main { play }
 
 with scenarios, test_tabs

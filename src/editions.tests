@@ -1,20 +1,12 @@
 // Books that share a title, and differ only in their edition.
 import test_tabs { BrowserTab, css }
-import server/scenarios { TestClient }
-import ../share/book_details { BookDetails, Edition, Title }
-import ./books { Book }
-import ./catalog
+import server/scenarios
+import ../share/book_details { Edition }
 import ./children
-import ./fixtures { small_coop, start_book }
+import ./fixtures { list_book, small_coop, start_book }
 import ./main { play }
 
 with scenarios, test_tabs
-
-fn list_edition(coordinator: TestClient, title: Title, edition: Edition) -> Book {
-  details = BookDetails { title, subject: :math, edition }
-  id = coordinator.send(Server.catalog.add_book(details, "Lesson one"))
-  coordinator.send(Server.catalog.book_to_edit(id))
-}
 
 // Returns the screen's heading, the tab's title and the question, which is left open.
 fn ask_to_remove(tab: BrowserTab) -> List<Text> {
@@ -28,7 +20,7 @@ test "a child's card, screen, tab and the question before removing a book all gi
     coop = small_coop()
     jo = coop.ann.send(Server.children.add("Jo"))
     for edition in ["5/4", "6/5"] {
-      _ = start_book(coop.ann, jo, list_edition(coop.admin, "Saxon Math", edition), "")
+      _ = start_book(coop.ann, jo, list_book(coop.admin, "Saxon Math", ["Lesson one"], edition), "")
     }
 
     tab = coop.ann.open_tab("/")
@@ -57,7 +49,7 @@ test "wherever a parent picks or acts on a book, it's named apart from every oth
   ]
   play(() => {
     coop = small_coop()
-    shelf = editions.map(edition => list_edition(coop.admin, "Saxon Math", edition))
+    shelf = editions.map(edition => list_book(coop.admin, "Saxon Math", ["Lesson one"], edition))
     jo = coop.admin.send(Server.children.add("Jo"))
     tab = coop.admin.open_tab("/")
     tab.click("Start a book for Jo")
@@ -82,7 +74,10 @@ test "wherever a parent picks or acts on a book, it's named apart from every oth
 test "a search of the shelf finds an edition, whatever spaces are around it" {
   play(() => {
     coop = small_coop()
-    for edition in ["5/4", "6/5"] { _ = list_edition(coop.admin, "Saxon Math", edition) }
+    for edition in ["5/4", "6/5"] {
+      _ = list_book(coop.admin, "Saxon Math", ["Lesson one"], edition)
+    }
+
     tab = coop.ann.open_tab("/books")
     tab.type("Search", " 6/5 ")
     expect tab.texts(css(".book-card h2, .book-card > .muted")) == ["Saxon Math", "6/5"]
@@ -95,7 +90,8 @@ test "the longest title and edition fit a phone" {
   word = each("W", "Wide ")
   play(() => {
     coop = small_coop()
-    book = list_edition(coop.admin, word.repeat(120 / word.size), word.repeat(80 / word.size))
+    (title, edition) = (word.repeat(120 / word.size), word.repeat(80 / word.size))
+    book = list_book(coop.admin, title, ["Lesson one"], edition)
     child = start_book(coop.ann, coop.wren.child_id, book, "")
     tab = coop.ann.open_tab("/")
     tab.resize(390, 800)

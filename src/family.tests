@@ -1,34 +1,17 @@
 import tasks
 import test_tabs { css, wait }
 import server/scenarios { TestClient }
-import ./account { joined, signed_in }
+import ./account
 import ./children
-import ./fixtures { small_coop }
+import ./fixtures {
+  address, joined, other_parent, own_id, send_family_invitation, signed_in, small_coop,
+}
 import ./main { play }
 import ./people
 import ./progress
 import ./reports
 
 with scenarios
-
-pub fn address(name: Str) -> Email { Email.read("{name}@example.com") else never }
-
-// Returns the family's id.
-pub fn send_family_invitation(sender: TestClient, name: Str, invitee: TestClient) -> Text {
-  sender.send(Server.family.invite(address(name)))
-  (invitee.send(Server.family.invitations()).last() else never).family_id
-}
-
-// Returns a new member who has joined the sender's family.
-pub fn other_parent(sender: TestClient, name: Str) -> TestClient {
-  invitee = joined(name)
-  invitee.send(Server.family.accept(send_family_invitation(sender, name, invitee), Seen.of(0)))
-  invitee
-}
-
-pub fn own_id(parent: TestClient) -> Text {
-  (parent.send(Server.family.ours()).parents.first_where(it => it.is_you) else never).id
-}
 
 // Ann has added Wren, and then invited Bo, who accepted.
 fn ann_and_bo() -> (TestClient, TestClient) {

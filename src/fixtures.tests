@@ -1,19 +1,27 @@
-// What the scenes share.
+// The helpers that scenes share. One that only a single file needs stays in that file.
+//
+// `Server.FILE.NAME(…)` makes the call that the page would. A client's `send` sends it and returns
+// the result, or fails as it would on the page. `post_call` returns the whole reply.
 import calls { Edit, Seen }
+import email { Email }
 import test_tabs { BrowserTab, css }
 import time
-import server/scenarios { TestClient }
-import ../share/book_details { BookDetails, Title }
+import server/scenarios { anonymous, as_user, Checkpoint, checkpoint, last_as_reply, TestClient }
+import ../share/book_details { BookDetails, Edition, Title }
 import ../share/calendar { BreakDetails, BreakName, PlanDate, usual_weekdays }
 import ../share/study_days { Outcome, StudyDays }
-import ./account { joined, signed_in }
+import ./account
 import ./books { Book }
 import ./breaks
 import ./catalog
 import ./children
 import ./climbs
+import ./family
+import ./people
 import ./progress
 import ./reports { Entry }
+import ./reset
+import ./roles { Role }
 
 pub data Coop { admin: TestClient, ann: TestClient, bo: TestClient, book: Book, wren: Climber }
 
@@ -37,10 +45,87 @@ pub fn small_coop() -> Coop {
   Coop { admin, ann, bo, book, wren }
 }
 
-pub fn list_book(coordinator: TestClient, title: Title, chapters: [Str]) -> Book {
-  id = coordinator.send(
-    Server.catalog.add_book(BookDetails { title, subject: :math }, chapters.join("\n"))
-  )
+pub fn restart() {
+  scenarios.kill()
+  scenarios.start([])
+}
+
+// ## Accounts
+
+// The settings in `play` add an admin, who is `signed_in("admin")`.
+pub fn signed_in(name: Str) -> TestClient {
+  signing_in = Server.account.sign_in("{name}@example.com", "a-password")
+  as_user(name).with_login(anonymous().post_call(signing_in))
+}
+
+pub fn sign_in_by_form(tab: BrowserTab, name: Str, password: Str) {
+  tab.type("Email", "{name}@example.com")
+  tab.type("Password", password)
+  tab.click("Sign in")
+}
+
+// Returns a new member, who is in no family.
+pub fn joined(name: Str) -> TestClient { invited_to_account(name).0 }
+
+// Returns someone who has accepted the admin's account invitation, and their account's id.
+pub fn invited_to_account(name: Str, role: Role = :parent) -> (TestClient, Text) {
+  admin = signed_in("admin")
+  code = send_account_invitation(admin, name, role)
+  anonymous().send(Server.reset.set_password(code, "a-password"))
+  (signed_in(name), id_of(admin, name))
+}
+
+// Returns the code in their link.
+pub fn send_account_invitation(sender: TestClient, name: Str, role: Role = :parent) -> Text {
+  since = checkpoint()
+  sender.send(Server.people.invite(name, "{name}@example.com", role))
+  mailed_code(name, since)
+}
+
+// Returns the code in the newest mail to them, which starts with a link that ends in it.
+pub fn mailed_code(name: Str, since: Checkpoint) -> Text {
+  to_them: Text = "MAIL {name.lower_ascii()}@example.com"
+  expect scenarios.becomes_true(20s, () => not since.outgoing_calls(to_them).is_empty())
+  line = copy last_as_reply(since.outgoing_calls(to_them)).body.lines()[0]
+  Text(line.cut('#').1 else never)
+}
+
+pub fn id_of(staff: TestClient, name: Str) -> Text {
+  everyone = staff.send(Server.people.list())
+  copy (everyone.first_where(it => it.email == "{name}@example.com") else panic("not listed")).id
+}
+
+// ## Families
+
+pub fn address(name: Str) -> Email { Email.read("{name}@example.com") else never }
+
+// Returns the family's id.
+pub fn send_family_invitation(sender: TestClient, name: Str, invitee: TestClient) -> Text {
+  sender.send(Server.family.invite(address(name)))
+  (invitee.send(Server.family.invitations()).last() else never).family_id
+}
+
+// Returns a new member who has joined the sender's family.
+pub fn other_parent(sender: TestClient, name: Str) -> TestClient {
+  invitee = joined(name)
+  invitee.send(Server.family.accept(send_family_invitation(sender, name, invitee), Seen.of(0)))
+  invitee
+}
+
+pub fn own_id(parent: TestClient) -> Text {
+  (parent.send(Server.family.ours()).parents.first_where(it => it.is_you) else never).id
+}
+
+// ## Books and children
+
+pub fn list_book(
+  coordinator: TestClient,
+  title: Title,
+  chapters: [Str],
+  edition: Edition = "",
+) -> Book {
+  details = BookDetails { title, subject: :math, edition }
+  id = coordinator.send(Server.catalog.add_book(details, chapters.join("\n")))
   coordinator.send(Server.catalog.book_to_edit(id))
 }
 

@@ -1,7 +1,7 @@
 // Scenes run the real main on a simulated network, disk and clock. fixtures.tests has their
 // helpers.
 import server/scenarios
-import ./account { joined }  // so that stet eval has it
+import ./fixtures { joined }  // so that stet eval has it
 
 // Starts the server, with an admin and a mail relay, and runs a scene.
 pub fn play(scene: fn()) {

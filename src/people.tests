@@ -2,25 +2,15 @@ import json
 import tasks
 import test_tabs { css, open_tab }
 import server/scenarios { TestClient, anonymous, checkpoint }
-import ./account { joined, mailed_code, signed_in }
+import ./account
 import ./family
+import ./fixtures {
+  address, id_of, invited_to_account, joined, mailed_code, restart, send_account_invitation,
+  signed_in,
+}
 import ./main { play }
-import ./people
 import ./reset
 import ./roles { Role }
-
-// Returns someone whom the admin has invited, and their account's id.
-pub fn invited_to_account(name: Str, role: Role = :parent) -> (TestClient, Text) {
-  (admin, since) = (signed_in("admin"), checkpoint())
-  admin.send(Server.people.invite(name, "{name}@example.com", role))
-  anonymous().send(Server.reset.set_password(mailed_code(name, since), "a-password"))
-  (signed_in(name), id_of(admin, name))
-}
-
-fn id_of(staff: TestClient, name: Str) -> Text {
-  everyone = staff.send(Server.people.list())
-  copy (everyone.first_where(it => it.email == "{name}@example.com") else panic("not listed")).id
-}
 
 test "an admin invites someone as a coordinator, demotes them, and disables them"
     with scenarios, test_tabs {
@@ -139,13 +129,6 @@ test "an account invitation and a family invitation refuse just the same address
 
 // ## Account invitations whose sender has gone
 
-// Returns the code in their link.
-fn send_account_invitation(sender: TestClient, name: Str, role: Role = :parent) -> Text {
-  since = checkpoint()
-  sender.send(Server.people.invite(name, "{name}@example.com", role))
-  mailed_code(name, since)
-}
-
 // Returns whether the link worked.
 fn accept_account_invitation(code: Str) -> Bool {
   anonymous().send(Server.reset.set_password(code, "a-password")) catch e {
@@ -193,8 +176,7 @@ test "a demotion withdraws what they sent last, even after a restart, and a prom
     (admin, (bo, bo_id)) = (signed_in("admin"), invited_to_account("bo", :admin))
     (di, _) = (send_account_invitation(bo, "di", :admin), send_account_invitation(bo, "ed"))
     ed = send_account_invitation(admin, "ed")
-    scenarios.kill()
-    scenarios.start([])
+    restart()
     admin.send(Server.people.set_role(bo_id, :coordinator))
     expect not accept_account_invitation(di) and accept_account_invitation(ed)
 
@@ -226,7 +208,7 @@ test "a demotion withdraws account invitations, and disabling withdraws family i
     (admin, (hal, hal_id), di) =
       (signed_in("admin"), invited_to_account("hal", :coordinator), joined("di"))
     _ = send_account_invitation(hal, "ed")
-    hal.send(Server.family.invite(family.address("di")))
+    hal.send(Server.family.invite(address("di")))
     expect names(admin) == ["Admin", "hal", "di", "ed"]
 
     admin.send(Server.people.set_role(hal_id, :parent))
@@ -300,10 +282,7 @@ test "a link works just if it's the newest, and its sender hasn't been disabled 
           if Int(role) < Int(ranks[Int(sender)]) { open.retain(it => it.sender != sender) }
           ranks[Int(sender)] = role
         }
-        :restart => {
-          scenarios.kill()
-          scenarios.start([])
-        }
+        :restart => restart()
       }
 
       if sent is some(link) {

@@ -1,10 +1,11 @@
 import test_tabs { css, wait }
 import server/scenarios
-import ./account { joined, signed_in }
-import ./fixtures { climber, dot_percents, grounds, list_book, small_coop, start_book }
+import ./children
+import ./fixtures {
+  climber, dot_percents, grounds, joined, list_book, signed_in, small_coop, start_book,
+}
 import ./main { play }
 import ./reports
-import ./children
 
 with scenarios
 

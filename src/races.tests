@@ -16,7 +16,7 @@ import ./breaks
 import ./children
 import ./climbs
 import ./family
-import ./fixtures { away, spring }
+import ./fixtures { address, away, spring }
 import ./medians { Figures }
 import ./progress
 import ./reports { Entry }
@@ -54,15 +54,9 @@ fn start_family() -> Ids {
   expect is_saved("ann", (ann, db, tx) => { _ = children.add(ann, edit db, edit tx, "Wren") })
   ids = Ids { family: database.state().family_of("ann") else never, wren: children_of("ann")[0].id }
 
-  expect is_saved(
-    "ann",
-    (ann, db, tx) => family.invite(ann, edit db, edit tx, family.address("bo")),
-  )
+  expect is_saved("ann", (ann, db, tx) => family.invite(ann, edit db, edit tx, address("bo")))
   expect is_saved("bo", (bo, db, tx) => family.accept(bo, edit db, edit tx, ids.family, Seen.of(0)))
-  expect is_saved(
-    "ann",
-    (ann, db, tx) => family.invite(ann, edit db, edit tx, family.address("cy")),
-  )
+  expect is_saved("ann", (ann, db, tx) => family.invite(ann, edit db, edit tx, address("cy")))
   ids
 }
 

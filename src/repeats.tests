@@ -4,14 +4,16 @@ import calls { Edit, Seen }
 import test_tabs { css, wait }
 import server/scenarios { TestClient }
 import ../share/calendar { Break, usual_weekdays }
-import ./account { joined }
 import ./books
 import ./breaks
 import ./catalog
 import ./children { Child }
 import ./climbs
-import ./family { address, other_parent, own_id, send_family_invitation }
-import ./fixtures { away, Climber, Coop, in_2027, list_book, small_coop, spring }
+import ./family
+import ./fixtures {
+  address, away, Climber, Coop, in_2027, joined, list_book, other_parent, own_id, restart,
+  send_family_invitation, small_coop, spring,
+}
 import ./main { play }
 import ./progress
 import ./reports
@@ -32,11 +34,6 @@ fn post_all(parent: TestClient, requests: [Request], round: Str) -> List<scenari
   }
 
   replies
-}
-
-fn restart() {
-  scenarios.kill()
-  scenarios.start([])
 }
 
 test "someone who has gone from a family can't get a label by repeating a call that was refused" {

@@ -1,14 +1,12 @@
 import tasks
 import test_tabs { css, wait }
-import server/scenarios { TestClient, kill, start }
+import server/scenarios { TestClient }
 import ../share/calendar
-import ./account { joined, signed_in }
 import ./books
 import ./catalog
 import ./children
 import ./climbs
-import ./family
-import ./fixtures { climber, list_book, small_coop }
+import ./fixtures { climber, joined, list_book, own_id, restart, signed_in, small_coop }
 import ./main { play }
 import ./medians { Figures }
 import ./people
@@ -44,7 +42,7 @@ test "a disabled parent's reports stay in the medians" {
   play(() => {
     (admin, ann) = (signed_in("admin"), joined("ann"))
     _ = climber(ann, "Wren", list_book(admin, "Algebra", ["Sets"]), "4")
-    admin.send(Server.people.set_disabled(family.own_id(ann), true))
+    admin.send(Server.people.set_disabled(own_id(ann), true))
     expect first_figures(admin) == Figures { median: 40, finished: 1, skipped: 0 }
   })
 }
@@ -131,8 +129,7 @@ test "a report is saved once through a crash or a failing disk, and outlasts a r
     same_call = ann.with_header("idempotency-key", "first-report")
     _ = simulate(() => same_call.post_call(Server.reports.finish(wren.seen(0), 6)))
     same_call.send(Server.reports.finish(wren.seen(0), 6))
-    kill()
-    start([])
+    restart()
     expect first_figures(ann) == Figures { median: 60, finished: 1, skipped: 0 }
   })
 }

@@ -4,11 +4,13 @@ import test_tabs { BrowserTab, css, wait }
 import time
 import server/scenarios
 import ../share/calendar { BreakDetails }
-import ./account { joined, signed_in }
 import ./breaks
 import ./climbs
-import ./family { other_parent, own_id }
-import ./fixtures { away, climber, in_2027, list_book, set_target, small_coop, spring }
+import ./family
+import ./fixtures {
+  climber, in_2027, joined, list_book, other_parent, own_id, set_target, signed_in, small_coop,
+  spring,
+}
 import ./main { play }
 import ./progress
 
