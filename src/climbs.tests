@@ -2,7 +2,7 @@ import test_tabs { css, wait }
 import server/scenarios
 import ./books
 import ./children
-import ./fixtures { climber, list_book, small_coop, start_book }
+import ./fixtures { climber, forecast, list_book, small_coop, start_book }
 import ./main { play }
 import ./progress
 
@@ -14,8 +14,7 @@ test "each child's cards have their own books and forecasts" with test_tabs {
     _ = start_book(coop.ann, coop.wren.child_id, list_book(coop.admin, "Botany", ["Seeds"]), "3")
     tab = coop.ann.open_tab("/")
     expect tab.texts(css(".whats-next p")) == ["Next: 4. Powers", "Steep ahead: Factoring"]
-    expect tab.texts(css(".summary > *"))
-      == ["33 study days to go", "Done around Apr 27, 2027", "All done"]
+    expect forecast(tab) == ["33 study days to go", "Done around Apr 27, 2027", "All done"]
 
     // Pip took 38 days to the others' 4.5 + 6 + 7 + 2 + 11, and Review is guessed at 6 of theirs.
     other = coop.bo.open_tab("/")

@@ -10,8 +10,9 @@ import ./catalog
 import ./climbs
 import ./family
 import ./fixtures {
-  climber, Coop, dot_percents, grounds, in_2027, list_book, other_parent, own_id, restart,
-  set_days_so_far, set_target, signed_in, small_coop, spring, start_book,
+  advice, chapter_dates, climber, Coop, dot_percents, forecast, grounds, in_2027, list_book,
+  other_parent, own_id, restart, set_days_so_far, set_target, signed_in, small_coop, spring,
+  start_book,
 }
 import ./main { play }
 import ./progress { Progress }
@@ -127,17 +128,8 @@ fn enter(tab: BrowserTab, button: Str, days: Str) {
   tab.click("Save")
 }
 
-// The days to go, and the finish date.
-fn to_go(tab: BrowserTab) -> List<Text> {
-  wait(3s)
-  tab.texts(css(".stats > :first-child dd"))
-}
-
 // The days so far in "Up next", and then those in the table.
 fn shown(tab: BrowserTab) -> List<Text> { tab.texts(css(".so-far")) }
-
-fn dates(tab: BrowserTab) -> List<Text> { tab.texts(css(".chapters .dates")) }
-fn verdict(tab: BrowserTab) -> List<Text> { tab.texts(css(".target .badge, .advice")) }
 
 fn says_taken_off(tab: BrowserTab) -> Bool {
   tab.has_text(css(".workings"), "days so far were taken off")
@@ -154,20 +146,20 @@ test "a parent enters, changes and clears days so far, and the forecast follows"
     tab = coop.ann.open_tab(coop.wren.address())
     hill = (dot_percents(tab), grounds(tab))
     enter(tab, entering, "2")
-    expect to_go(tab) == ["31 study days", "Done around Apr 22, 2027"]
+    expect forecast(tab) == ["31 study days", "Done around Apr 22, 2027"]
     expect shown(tab) == ["2 days so far", "2 days so far"] and says_taken_off(tab)
     expect tab.texts(css(".chapters tr:has(.so-far) td:nth-child(3) span")) == ["About 4.5 days"]
-    expect dates(tab)[..2] == ["Mar 2, 2027 to Mar 4, 2027", "Mar 8, 2027 to Apr 7, 2027"]
+    expect chapter_dates(tab)[..2] == ["Mar 2, 2027 to Mar 4, 2027", "Mar 8, 2027 to Apr 7, 2027"]
     expect tab.texts(css(".hard-climbs :is(small, .dates, strong)"))
       == ["3 study days away", "Mar 8, 2027 to Apr 7, 2027", "About 19 days"]
     expect (dot_percents(tab), grounds(tab)) == hill
 
     enter(tab, changing, "3")
-    expect to_go(tab)[0] == "30 study days"
+    expect forecast(tab)[0] == "30 study days"
     tab.click(changing)
     expect tab.value("Study days so far") == "3"
     for target in ["Clear the days", "Save"] { tab.click(target) }
-    expect to_go(tab)[0] == "33 study days" and shown(tab).is_empty() and not says_taken_off(tab)
+    expect forecast(tab)[0] == "33 study days" and shown(tab).is_empty() and not says_taken_off(tab)
   })
 }
 
@@ -179,15 +171,14 @@ test "a child who is well into a long chapter is on track" with test_tabs {
     set_target(coop.ann, coop.wren, in_2027("04-30"))
     scenarios.wait(38 * 24h)
     tab = signed_in("ann").open_tab(coop.wren.address())
-    expect to_go(tab)[0] == "29 study days" and verdict(tab)[0] == "17 study days short"
+    expect forecast(tab)[0] == "29 study days" and forecast(tab)[2] == "17 study days short"
 
     enter(tab, "Enter days so far", "18")
-    expect to_go(tab) == ["11 study days", "Done around Apr 28, 2027"]
-    expect dates(tab)[0] == "Apr 12, 2027 to Apr 13, 2027"
-    expect verdict(tab) == ["On track", "1 study day to spare."]
+    expect forecast(tab) == ["11 study days", "Done around Apr 28, 2027", "On track"]
+    expect chapter_dates(tab)[0] == "Apr 12, 2027 to Apr 13, 2027"
+    expect advice(tab) == ["1 study day to spare."]
     tab.click("Our children")
-    expect tab.texts(css(".summary > *, .target .badge"))
-      == ["11 study days to go", "Done around Apr 28, 2027", "On track"]
+    expect forecast(tab) == ["11 study days to go", "Done around Apr 28, 2027", "On track"]
   })
 }
 
@@ -197,9 +188,9 @@ test "one day so far makes up for being one day short" with test_tabs {
     _ = coop.ann.send(Server.breaks.add(spring()))
     set_target(coop.ann, coop.wren, in_2027("05-10"))
     tab = coop.ann.open_tab(coop.wren.address())
-    expect verdict(tab)[0] == "1 study day short"
+    expect forecast(tab)[2..] == ["1 study day short"]
     enter(tab, "Enter days so far", "1")
-    expect verdict(tab) == ["On track", "No study days to spare."]
+    expect forecast(tab)[2..] == ["On track"] and advice(tab) == ["No study days to spare."]
     expect shown(tab) == ["1 day so far", "1 day so far"]
   })
 }
@@ -210,9 +201,9 @@ test "a later chapter's days so far don't move the chapters before it" with test
     tab = coop.ann.open_tab(coop.wren.address())
     enter(tab, "Days so far for chapter 4", "2")
     enter(tab, "Days so far for chapter 6", "5")
-    expect to_go(tab)[0] == "26 study days"
+    expect forecast(tab)[0] == "26 study days"
     expect shown(tab) == ["2 days so far", "2 days so far", "5 days so far"]
-    expect dates(tab)[1..] == ["Mar 8, 2027 to Apr 7, 2027", "Apr 8, 2027 to Apr 14, 2027"]
+    expect chapter_dates(tab)[1..] == ["Mar 8, 2027 to Apr 7, 2027", "Apr 8, 2027 to Apr 14, 2027"]
     expect tab.is_visible("50% more days") and tab.is_visible("Compared over 2 chapters")
   })
 }
@@ -225,11 +216,11 @@ test "Undo brings days so far back, and a report doesn't add them in" with test_
     tab.click("Skipped it")
     expect tab.is_visible("28 study days") and shown(tab).is_empty() and not says_taken_off(tab)
     tab.click("Undo")
-    expect to_go(tab)[0] == "31 study days" and shown(tab) == ["2 days so far", "2 days so far"]
+    expect forecast(tab)[0] == "31 study days" and shown(tab) == ["2 days so far", "2 days so far"]
 
     tab.type("Study days", "4")
     tab.click("Finished it")
-    expect to_go(tab)[0] == "28 study days" and tab.is_visible("Took 4 days")
+    expect forecast(tab)[0] == "28 study days" and tab.is_visible("Took 4 days")
     expect shown(tab).is_empty() and not tab.is_visible("Days so far for chapter 4")
   })
 }
@@ -241,17 +232,20 @@ test "days so far follow their chapter, and don't stop its removal" with test_ta
     coop.admin.send(Server.catalog.add_chapters(id, "Graphs"))
     seventh = coop.admin.send(Server.catalog.book_to_edit(id)).chapters[6].id
     tab = coop.ann.open_tab(coop.wren.address())
-    expect to_go(tab)[0] == "42 study days"
+    expect forecast(tab)[0] == "42 study days"
     enter(tab, "Days so far for chapter 7", "4")
-    expect to_go(tab)[0] == "38 study days"
+    expect forecast(tab)[0] == "38 study days"
 
     coop.admin.send(Server.catalog.move_chapter(id, seventh, coop.book.chapters[0].id))
     _ = coop.admin.send(Server.catalog.rename_chapter(id, seventh, Edit.of("Graphs", "Plots")))
-    expect to_go(tab)[0] == "38 study days" and dates(tab)[0] == "Mar 2, 2027 to Mar 9, 2027"
+    wait(3s)
+    expect forecast(tab)[0] == "38 study days"
+      and chapter_dates(tab)[0] == "Mar 2, 2027 to Mar 9, 2027"
     expect tab.texts(css(".next-chapter :is(h2, .so-far)")) == ["1. Plots", "4 days so far"]
 
     coop.admin.send(Server.catalog.remove_chapter(id, seventh, Seen.of("Plots")))
-    expect to_go(tab)[0] == "33 study days" and shown(tab).is_empty() and not says_taken_off(tab)
+    wait(3s)
+    expect forecast(tab)[0] == "33 study days" and shown(tab).is_empty() and not says_taken_off(tab)
   })
 }
 
@@ -280,7 +274,7 @@ test "a book that has no forecast, or is set aside, shows its days so far" with 
     book = list_book(coop.admin, "Botany", ["Seeds", "Roots"])
     tab = coop.ann.open_tab(start_book(coop.ann, coop.wren.child_id, book, "").address())
     enter(tab, "Enter days so far", "3")
-    expect to_go(tab) == ["No forecast yet"] and not says_taken_off(tab)
+    expect forecast(tab) == ["No forecast yet"] and not says_taken_off(tab)
     expect shown(tab) == ["3 days so far", "3 days so far"]
     for choice in ["Set it aside", "Pick it up again"] {
       for target in ["More", choice] { tab.click(target) }
@@ -296,14 +290,15 @@ test "a chapter that has run over keeps a date, and a child isn't done until it'
     coop = small_coop()
     set_days_so_far(coop.ann, coop.wren, 3, 30)
     tab = coop.ann.open_tab(coop.wren.address())
-    expect to_go(tab)[0] == "28 study days"
-    expect dates(tab)[..2] == ["Mar 2, 2027", "Mar 3, 2027 to Apr 1, 2027"]
+    expect forecast(tab)[0] == "28 study days"
+    expect chapter_dates(tab)[..2] == ["Mar 2, 2027", "Mar 3, 2027 to Apr 1, 2027"]
     expect tab.texts(css(".hard-climbs small")) == ["1 study day away"]
 
     set_days_so_far(coop.ann, coop.wren, 4, 19)
     set_days_so_far(coop.ann, coop.wren, 5, 9)
-    expect to_go(tab) == ["1 study day", "Done around Mar 2, 2027"]
-    expect dates(tab) == ["Mar 2, 2027", "Mar 2, 2027", "Mar 2, 2027"]
+    wait(3s)
+    expect forecast(tab) == ["1 study day", "Done around Mar 2, 2027"]
+    expect chapter_dates(tab) == ["Mar 2, 2027", "Mar 2, 2027", "Mar 2, 2027"]
   })
 }
 

@@ -2,9 +2,7 @@
 import test_tabs { BrowserTab, css }
 import server/scenarios
 import ./breaks
-import ./fixtures {
-  climber, in_2027, list_book, set_days_so_far, set_target, signed_in, small_coop, spring,
-}
+import ./fixtures { climber, in_2027, list_book, set_days_so_far, set_target, signed_in, small_coop, spring }
 import ./main { play }
 
 with scenarios, test_tabs

@@ -3,9 +3,7 @@ import test_tabs { css, wait }
 import server/scenarios { TestClient }
 import ./account
 import ./children
-import ./fixtures {
-  address, joined, other_parent, own_id, send_family_invitation, signed_in, small_coop,
-}
+import ./fixtures { address, joined, other_parent, own_id, send_family_invitation, signed_in, small_coop }
 import ./main { play }
 import ./people
 import ./progress

@@ -195,6 +195,18 @@ pub fn break_names(parent: TestClient) -> List<Text> {
   parent.send(Server.breaks.list()).map(it => it.details.name)
 }
 
+// ## Reading a forecast
+// None of these waits, so after someone else's change, give the page three seconds to follow it.
+
+// The days to go, the finish date and the target's verdict, on a child's book or on each card.
+pub fn forecast(tab: BrowserTab) -> List<Text> {
+  tab.texts(css(".stats > :first-child dd, .summary > *, .target .badge"))
+}
+
+pub fn targets(tab: BrowserTab) -> List<Text> { tab.texts(css(".target span:not(.badge)")) }
+pub fn advice(tab: BrowserTab) -> List<Text> { tab.texts(css(".advice")) }
+pub fn chapter_dates(tab: BrowserTab) -> List<Text> { tab.texts(css(".chapters .dates")) }
+
 // ## Reading a hill
 
 // How far up the drawing each dot is, in whole percents.

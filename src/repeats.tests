@@ -10,10 +10,7 @@ import ./catalog
 import ./children { Child }
 import ./climbs
 import ./family
-import ./fixtures {
-  address, away, Climber, Coop, in_2027, joined, list_book, other_parent, own_id, restart,
-  send_family_invitation, small_coop, spring,
-}
+import ./fixtures { address, away, Climber, Coop, in_2027, joined, list_book, other_parent, own_id, restart, send_family_invitation, small_coop, spring }
 import ./main { play }
 import ./progress
 import ./reports

@@ -1,6 +1,6 @@
 // A date to finish a book by. Each scene begins on Monday 1 March 2027.
 import calls { Edit }
-import test_tabs { BrowserTab, css, wait }
+import test_tabs { css, wait }
 import time
 import server/scenarios
 import ../share/calendar { BreakDetails }
@@ -8,18 +8,13 @@ import ./breaks
 import ./climbs
 import ./family
 import ./fixtures {
-  climber, in_2027, joined, list_book, other_parent, own_id, set_target, signed_in, small_coop,
-  spring,
+  advice, chapter_dates, climber, forecast, in_2027, joined, list_book, other_parent, own_id,
+  set_target, signed_in, small_coop, spring, targets,
 }
 import ./main { play }
 import ./progress
 
 with scenarios
-
-fn said(tab: BrowserTab) -> List<Text> {
-  wait(3s)
-  tab.texts(css(".target span, .advice"))
-}
 
 test "a parent sets, changes and clears a target, which has to be in this century" with test_tabs {
   play(() => {
@@ -34,14 +29,15 @@ test "a parent sets, changes and clears a target, which has to be in this centur
 
     tab.type("Finish by", "2099-12-31")
     tab.click("Save")
-    expect said(tab).first() == "Target: Dec 31, 2099"
+    expect targets(tab) == ["Target: Dec 31, 2099"]
     tab.click("Change the target")
     tab.type("Finish by", "2000-01-01")
     tab.click("Save")
-    expect said(tab).first() == "Target: Jan 1, 2000"
+    expect targets(tab) == ["Target: Jan 1, 2000"]
 
     for target in ["Change the target", "Clear the date", "Save"] { tab.click(target) }
-    expect said(tab).is_empty() and tab.is_visible("Set a target")
+    expect targets(tab).is_empty() and tab.is_visible("Set a target")
+    expect forecast(tab) == ["33 study days", "Done around Apr 27, 2027"] and advice(tab).is_empty()
   })
 }
 
@@ -53,44 +49,39 @@ test "a target is on track, short or passed, on the book's screen and on its car
     coop = small_coop()
     _ = coop.ann.send(Server.breaks.add(spring()))
     (tab, home) = (coop.ann.open_tab(coop.wren.address()), coop.ann.open_tab("/"))
-    cases: List<(Text, List<Text>)> = [
-      ("05-28", ["Target: May 28, 2027", "On track", "10 study days to spare."]),
-      ("05-11", ["Target: May 11, 2027", "On track", "No study days to spare."]),
+    (through_powers, through_factoring) = (
+      "By then, Wren gets through chapter 4: Powers",
+      "By then, Wren gets through chapter 5: Factoring",
+    )
+    cases: List<(Text, Text, Text, List<Text>)> = [
+      ("05-28", "May 28", "On track", ["10 study days to spare."]),
+      ("05-11", "May 11", "On track", ["No study days to spare."]),
       (
         "05-10",
-        [
-          "Target: May 10, 2027",
-          "1 study day short",
-          "By then, Wren gets through chapter 5: Factoring",
-          "Add Friday to finish in time.",
-        ],
+        "May 10",
+        "1 study day short",
+        [through_factoring, "Add Friday to finish in time."],
       ),
       (
         "04-23",
-        [
-          "Target: Apr 23, 2027",
-          "10 study days short",
-          "By then, Wren gets through chapter 4: Powers",
-          "Add Friday and Saturday to finish in time.",
-        ],
+        "Apr 23",
+        "10 study days short",
+        [through_powers, "Add Friday and Saturday to finish in time."],
       ),
-      (
-        "03-09",
-        [
-          "Target: Mar 9, 2027",
-          "28 study days short",
-          "By then, Wren gets through chapter 4: Powers",
-          hopeless,
-        ],
-      ),
-      ("03-05", ["Target: Mar 5, 2027", "30 study days short", hopeless]),
-      ("03-01", ["Target: Mar 1, 2027", "33 study days short", hopeless]),
-      ("02-28", ["Target: Feb 28, 2027", "Passed"]),
+      ("03-09", "Mar 9", "28 study days short", [through_powers, hopeless]),
+      ("03-05", "Mar 5", "30 study days short", [hopeless]),
+      ("03-01", "Mar 1", "33 study days short", [hopeless]),
+      ("02-28", "Feb 28", "Passed", []),
     ]
 
-    for (day, expected) in cases {
+    for (day, written, verdict, advised) in cases {
       set_target(coop.ann, coop.wren, in_2027(day))
-      expect said(tab) == expected and said(home) == expected[..2]
+      wait(3s)
+      for screen in [tab, home] {
+        expect targets(screen) == ["Target: {written}, 2027"] and forecast(screen)[2..] == [verdict]
+      }
+
+      expect advice(tab) == advised and advice(home).is_empty()
     }
   })
 }
@@ -102,12 +93,12 @@ test "adding the suggested weekday puts the child on track" with test_tabs {
     set_target(coop.ann, coop.wren, in_2027("05-10"))
     tab = coop.ann.open_tab(coop.wren.address())
     for target in ["Mon, Tue, Wed, Thu", "Friday", "Save"] { tab.click(target) }
-    expect said(tab) == ["Target: May 10, 2027", "On track", "7 study days to spare."]
-    expect tab.is_visible("Done around Apr 29, 2027")
+    expect forecast(tab) == ["33 study days", "Done around Apr 29, 2027", "On track"]
+    expect targets(tab) == ["Target: May 10, 2027"] and advice(tab) == ["7 study days to spare."]
 
     // The unused weekdays are taken from Monday, and not from after the last one that's used.
     for target in ["Mon, Tue, Wed, Thu, Fri", "Monday", "Wednesday", "Save"] { tab.click(target) }
-    expect said(tab).last() == "Add Monday and Wednesday to finish in time."
+    expect advice(tab).last() == "Add Monday and Wednesday to finish in time."
     for target in ["Tue, Thu, Fri", "Wednesday", "Monday", "Save"] { tab.click(target) }
     for target in ["Mon, Tue, Wed, Thu, Fri", "Sunday", "Save"] { tab.click(target) }
     expect tab.is_visible("Mon, Tue, Wed, Thu, Fri, Sun")
@@ -130,12 +121,15 @@ test "a book that's set aside, done or without a forecast keeps its target, with
       ("Target: May 28, 2027", "On track")
     }
 
-    expect said(tab) == [target, target, target]
+    expect targets(tab) == [target, target, target] and advice(tab).is_empty()
+    expect forecast(tab)
+      == ["33 study days to go", "Set aside for now", "No forecast yet", "All done"]
     tab.click("Algebra")
-    expect said(tab) == [target]
+    expect targets(tab) == [target] and advice(tab).is_empty()
+    expect forecast(tab) == ["33 study days", "Set aside for now"]
     tab.click("More")
     tab.click("Pick it up again")
-    expect said(tab)[..2] == [target, verdict]
+    expect targets(tab) == [target] and forecast(tab)[2..] == [verdict]
   })
 }
 
@@ -160,15 +154,15 @@ test "the longest forecast opens with 100 breaks and the last target" with test_
 
     set_target(ann, wren, time.Date.of(2099, 12, 31) else never)
     tab = ann.open_tab(wren.address())
-    expect said(tab) == ["Target: Dec 31, 2099", "26,500,409 study days short", hopeless]
-    expect tab.texts(css(".stats > :first-child dd")) == ["26,511,775 study days", ""]
+    expect forecast(tab) == ["26,511,775 study days", "", "26,500,409 study days short"]
+    expect targets(tab) == ["Target: Dec 31, 2099"] and advice(tab) == [hopeless]
 
     // A long table only draws the rows that are in view.
     tab.resize(1200, 3000)
     wait(1s)
 
     // Each chapter takes over six centuries, and the fourteenth would end after the year 9999.
-    dates = tab.texts(css(".chapters .dates"))
+    dates = chapter_dates(tab)
     expect dates.size == 13
       and dates[0] == "Mar 2, 2027 to Nov 14, 2683"
       and dates[12] == "From Jun 17, 9705"

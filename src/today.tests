@@ -1,9 +1,9 @@
 // Which day an open page counts from. Wren's target is the day that she'd finish on, as of Monday
 // 1 March 2027.
-import test_tabs { BrowserTab, css, wait }
+import test_tabs { wait }
 import time
 import server/scenarios
-import ./fixtures { Coop, in_2027, set_target, small_coop }
+import ./fixtures { chapter_dates, Coop, forecast, in_2027, set_target, small_coop }
 import ./main { play }
 
 with scenarios, test_tabs
@@ -20,28 +20,20 @@ fn late_on_monday() -> Coop {
   coop
 }
 
-// The verdict and the finish date, on a card or on the book's screen.
-fn outlook(tab: BrowserTab) -> List<Text> {
-  tab.texts(css(".target .badge"))
-    + tab.texts(css(".summary .muted, .stats > :first-child dd + dd"))
-}
-
-fn chapter_4(tab: BrowserTab) -> Text { tab.texts(css(".chapters .dates"))[0] }
-
-const on_monday: List<Text> = ["On track", "Done around Apr 27, 2027"]
-const on_tuesday: List<Text> = ["1 study day short", "Done around Apr 28, 2027"]
-const a_week_later: List<Text> = ["4 study days short", "Done around May 4, 2027"]
+const on_monday: List<Text> = ["Done around Apr 27, 2027", "On track"]
+const on_tuesday: List<Text> = ["Done around Apr 28, 2027", "1 study day short"]
+const a_week_later: List<Text> = ["Done around May 4, 2027", "4 study days short"]
 
 test "a screen that's opened after midnight counts from the new day" {
   play(() => {
     coop = late_on_monday()
     tab = coop.ann.open_tab(coop.wren.address())
-    expect outlook(tab) == on_monday
+    expect forecast(tab)[1..] == on_monday
     scenarios.move_clock(9m)
     tab.click("Our children")
-    expect outlook(tab) == on_tuesday
+    expect forecast(tab)[1..] == on_tuesday
     tab.click("Algebra")
-    expect outlook(tab) == on_tuesday
+    expect forecast(tab)[1..] == on_tuesday
   })
 }
 
@@ -50,12 +42,13 @@ test "a screen that stays in view catches up within ten seconds of midnight, and
     coop = late_on_monday()
     tab = coop.ann.open_tab(coop.wren.address())
     tab.type("Study days", "5")
-    expect outlook(tab) == on_monday and chapter_4(tab) == "Mar 2, 2027 to Mar 9, 2027"
+    expect forecast(tab)[1..] == on_monday and chapter_dates(tab)[0] == "Mar 2, 2027 to Mar 9, 2027"
     wait(time_until("2027-03-02T00:00:10Z"))
-    expect outlook(tab) == on_tuesday and chapter_4(tab) == "Mar 3, 2027 to Mar 10, 2027"
+    expect forecast(tab)[1..] == on_tuesday
+      and chapter_dates(tab)[0] == "Mar 3, 2027 to Mar 10, 2027"
     expect tab.value("Study days") == "5"
     tab.click("Our children")
-    expect outlook(tab) == on_tuesday
+    expect forecast(tab)[1..] == on_tuesday
   })
 }
 
@@ -66,7 +59,8 @@ test "a tab that's shown again after a week counts from that day at once" {
     tab.hide()
     scenarios.move_clock(7 * 24h)
     tab.show()
-    expect outlook(tab) == a_week_later and chapter_4(tab) == "Mar 9, 2027 to Mar 16, 2027"
+    expect forecast(tab)[1..] == a_week_later
+      and chapter_dates(tab)[0] == "Mar 9, 2027 to Mar 16, 2027"
   })
 }
 
@@ -116,6 +110,6 @@ test "an open dialog keeps its typing when the day changes" {
     tab.type("Study days so far", "3")
     scenarios.move_clock(9m)
     wait(10s)
-    expect outlook(tab) == on_tuesday and tab.value("Study days so far") == "3"
+    expect forecast(tab)[1..] == on_tuesday and tab.value("Study days so far") == "3"
   })
 }
