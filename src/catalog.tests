@@ -35,20 +35,6 @@ test "a coordinator lists books, and a parent finds them in order" with test_tab
   })
 }
 
-test "a stray Escape doesn't lose a list of chapters" with test_tabs {
-  play(() => {
-    admin = signed_in("admin")
-    tab = admin.open_tab("/books")
-    tab.click("Add a book")
-    tab.type("Title", "Botany")
-    tab.type("Chapters", "Seeds\nRoots")
-    tab.press("escape")
-    tab.click("Keep editing")
-    tab.click("Add to the shelf")
-    expect admin.send(Server.books.shelf())[0].chapters.map(it => it.title) == ["Seeds", "Roots"]
-  })
-}
-
 test "a parent can't list a book, and a visitor can't see the shelf" {
   play(() => {
     expect joined("ann").send(Server.catalog.add_book(algebra, "Numbers")) fails e

@@ -1,4 +1,4 @@
-import test_tabs { css, wait }
+import test_tabs { css }
 import server/scenarios
 import ./books
 import ./children
@@ -86,18 +86,6 @@ test "choosing no weekday is refused, for a new book or an old one" with test_ta
     tab.click(css(".form-dialog .primary"))
     expect tab.texts(css(".field-error, .form-error")) == ["Choose at least one weekday."]
     expect coop.ann.send(Server.progress.all()).map(it => it.weekdays) == [calendar.usual_weekdays]
-  })
-}
-
-test "a finish date moves on in a tab that's left open overnight" with test_tabs {
-  set_time_limit(2m)
-  play(() => {
-    coop = small_coop()
-    scenarios.wait(14h + 55m)
-    tab = coop.ann.open_tab("/")
-    expect tab.is_visible("Done around Apr 27, 2027")
-    wait(11m)
-    expect tab.is_visible("Done around Apr 28, 2027")
   })
 }
 

@@ -82,11 +82,8 @@ test "another family, an admin or a parent who has left can't read or change day
     coop = small_coop()
     (child_id, chapter_id) = (coop.wren.child_id, coop.book.chapters[3].id)
     cy = other_parent(coop.ann, "cy")
-    repeater = cy.with_header("idempotency-key", "entering")
-    entering = Server.climbs.set_days_so_far(child_id, coop.book.id, chapter_id, Edit.of(none, 2))
-    expect repeater.send(entering) == 2
+    set_days_so_far(cy, coop.wren, 3, 2)
     cy.send(Server.family.remove_parent(own_id(cy)))
-    expect repeater.post_call(entering).status() != 200
 
     clearing = Server.climbs.set_days_so_far(child_id, coop.book.id, chapter_id, Edit.of(2, none))
     for outsider in [copy coop.bo, copy coop.admin, cy] {

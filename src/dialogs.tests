@@ -1,8 +1,11 @@
 // What all the page's dialogs have in common. Add a row for each new one that has a form.
 import test_tabs { BrowserTab, css }
 import server/scenarios
+import ./books
 import ./breaks
-import ./fixtures { climber, in_2027, list_book, set_days_so_far, set_target, signed_in, small_coop, spring }
+import ./fixtures {
+  climber, in_2027, list_book, set_days_so_far, set_target, signed_in, small_coop, spring,
+}
 import ./main { play }
 
 with scenarios, test_tabs
@@ -84,6 +87,20 @@ test "what's entered in a dialog goes only if the person says so" {
     dismiss(tab, way)
     tab.click("Discard")
     expect not is_open(tab)
+  })
+}
+
+test "a stray Escape doesn't lose a list of chapters" {
+  play(() => {
+    admin = signed_in("admin")
+    tab = admin.open_tab("/books")
+    tab.click("Add a book")
+    tab.type("Title", "Botany")
+    tab.type("Chapters", "Seeds\nRoots")
+    dismiss(tab, :escape)
+    tab.click("Keep editing")
+    tab.click("Add to the shelf")
+    expect admin.send(Server.books.shelf())[0].chapters.map(it => it.title) == ["Seeds", "Roots"]
   })
 }
 

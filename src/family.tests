@@ -3,7 +3,9 @@ import test_tabs { css, wait }
 import server/scenarios { TestClient }
 import ./account
 import ./children
-import ./fixtures { address, joined, other_parent, own_id, send_family_invitation, signed_in, small_coop }
+import ./fixtures {
+  address, joined, other_parent, own_id, send_family_invitation, signed_in, small_coop,
+}
 import ./main { play }
 import ./people
 import ./progress
@@ -160,20 +162,6 @@ test "a newer parent can't take the family over, even if the server's clock was 
     expect cy.send(Server.family.remove_parent(own_id(ann))) fails e and e.kind is :forbidden
     expect cy.send(Server.family.ours()).parents.map(it => it.name) == ["ann", "cy"]
     ann.send(Server.family.remove_parent(own_id(cy)))
-  })
-}
-
-test "someone who has gone from a family can't get a label by repeating an old call" {
-  is_removed = each(true, false)
-  play(() => {
-    ann = joined("ann")
-    (id, cy) = (ann.send(Server.children.add("Wren")), other_parent(ann, "cy"))
-    repeater = cy.with_header("idempotency-key", "renaming")
-    renaming = Server.children.rename(id, calls.Edit.of("Wren", "Juniper"))
-    expect repeater.post_call(renaming).contains("Juniper")
-    remover = if is_removed { ann } else { cy }
-    remover.send(Server.family.remove_parent(own_id(cy)))
-    expect not repeater.post_call(renaming).contains("Juniper")
   })
 }
 

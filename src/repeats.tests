@@ -10,7 +10,10 @@ import ./catalog
 import ./children { Child }
 import ./climbs
 import ./family
-import ./fixtures { address, away, Climber, Coop, in_2027, joined, list_book, other_parent, own_id, restart, send_family_invitation, small_coop, spring }
+import ./fixtures {
+  address, away, Climber, Coop, in_2027, joined, list_book, other_parent, own_id, restart,
+  send_family_invitation, small_coop, spring,
+}
 import ./main { play }
 import ./progress
 import ./reports
@@ -31,6 +34,20 @@ fn post_all(parent: TestClient, requests: [Request], round: Str) -> List<scenari
   }
 
   replies
+}
+
+test "someone who has gone from a family can't get a label by repeating a call that was accepted" {
+  is_removed = each(true, false)
+  play(() => {
+    ann = joined("ann")
+    (id, cy) = (ann.send(Server.children.add("Wren")), other_parent(ann, "cy"))
+    repeater = cy.with_header("idempotency-key", "renaming")
+    renaming = Server.children.rename(id, Edit.of("Wren", "Juniper"))
+    expect repeater.post_call(renaming).contains("Juniper")
+    remover = if is_removed { ann } else { cy }
+    remover.send(Server.family.remove_parent(own_id(cy)))
+    expect not repeater.post_call(renaming).contains("Juniper")
+  })
 }
 
 test "someone who has gone from a family can't get a label by repeating a call that was refused" {
@@ -64,6 +81,19 @@ test "someone who has gone from a family can't get a label by repeating a call t
     }
 
     expect coop.ann.send(starting) fails e and e.message.contains("already started that book")
+  })
+}
+
+test "a parent who has left can't get days so far by repeating the call that entered them" {
+  play(() => {
+    coop = small_coop()
+    (child_id, chapter_id) = (coop.wren.child_id, coop.book.chapters[3].id)
+    cy = other_parent(coop.ann, "cy")
+    repeater = cy.with_header("idempotency-key", "entering")
+    entering = Server.climbs.set_days_so_far(child_id, coop.book.id, chapter_id, Edit.of(none, 2))
+    expect repeater.send(entering) == 2
+    cy.send(Server.family.remove_parent(own_id(cy)))
+    expect repeater.post_call(entering).status() != 200
   })
 }
 

@@ -52,6 +52,18 @@ test "a screen that stays in view catches up within ten seconds of midnight, and
   })
 }
 
+test "a card that's left open overnight catches up within ten seconds of midnight" {
+  set_time_limit(2m)
+  play(() => {
+    coop = small_coop()
+    scenarios.wait(time_until("2027-03-01T23:55:00Z"))
+    tab = coop.ann.open_tab("/")
+    expect forecast(tab) == ["33 study days to go", "Done around Apr 27, 2027"]
+    wait(time_until("2027-03-02T00:00:10Z"))
+    expect forecast(tab) == ["33 study days to go", "Done around Apr 28, 2027"]
+  })
+}
+
 test "a tab that's shown again after a week counts from that day at once" {
   play(() => {
     coop = late_on_monday()
