@@ -41,8 +41,13 @@ fn sample_state() -> State {
 
 // Returns whether the rules let `user_id` make this edit to the sample.
 fn is_allowed(user_id: Str, role: Int = 0, make_edit: fn(edit State)) -> Bool {
-  before = sample_state()
-  var after = copy before, tx = saved_state.fake_tx(user_id, Moment.epoch(), role)
+  var tx = saved_state.fake_tx(user_id, Moment.epoch(), role)
+  is_allowed_from(sample_state(), edit tx, make_edit)
+}
+
+// The same, for a test that needs other rows or accounts to begin with.
+fn is_allowed_from(before: State, edit tx: saved_state.Tx, make_edit: fn(edit State)) -> Bool {
+  var after = copy before
   make_edit(edit after)
   saved_state.run_rules(before, after, edit tx)
   tx.broken_rule is none  // It's an Error, whose text() is the rule's message, or else its name.
@@ -139,12 +144,13 @@ test "only its family can change its breaks, and they stay when a parent leaves"
 test "a family's breaks go with its last parent" {
   var before = sample_state(), tx = saved_state.fake_tx("bo", Moment.epoch())
   before.calendars.insert("elms", calendar_for("elms"))
-  var after = copy before
-  after.remove_parent("bo")
   is_deleted = each(true, false)
-  if is_deleted { after.calendars.remove("elms") }
-  saved_state.run_rules(before, after, edit tx)
-  expect (tx.broken_rule is none) == is_deleted
+  leaves = is_allowed_from(before, edit tx, db => {
+    db.remove_parent("bo")
+    if is_deleted { db.calendars.remove("elms") }
+  })
+
+  expect leaves == is_deleted
 }
 
 test "climbs and reports are of books and chapters that exist" {
@@ -203,13 +209,13 @@ test "only the earliest parent who isn't disabled can invite" {
   var before = sample_state(), tx = saved_state.fake_tx("nobody", Moment.epoch())
   ids = add_firs(edit before, edit tx, ["gus", "hal"], disabled)
   saved_state.act_as(edit tx, ids[sender])
-  var after = copy before
-  after.family_invitations.put(("cy@example.com", "firs"), FamilyInvitation {
-    sender_id: ids[sender],
-  })
-
-  saved_state.run_rules(before, after, edit tx)
-  expect (tx.broken_rule is none) == (sender == if disabled == "gus" { "hal" } else { "gus" })
+  sent = FamilyInvitation { sender_id: ids[sender] }
+  invites = is_allowed_from(
+    before,
+    edit tx,
+    db => db.family_invitations.put(("cy@example.com", "firs"), sent),
+  )
+  expect invites == (sender == if disabled == "gus" { "hal" } else { "gus" })
 }
 
 test "only their family can remove a parent, and not if its children would have none" {
@@ -226,10 +232,8 @@ test "a parent can go only if the children keep one who isn't disabled" {
   }
 
   saved_state.act_as(edit tx, ids["hal"])
-  var after = copy before
-  after.remove_parent(ids["hal"])
-  saved_state.run_rules(before, after, edit tx)
-  expect (tx.broken_rule is none) == (disabled == "nobody" or not has_child)
+  leaves = is_allowed_from(before, edit tx, db => db.remove_parent(ids["hal"]))
+  expect leaves == (disabled == "nobody" or not has_child)
 }
 
 test "a parent can't join ahead of the others, or remove one who came first" {
@@ -250,20 +254,12 @@ test "an invitation can't name an outsider as its sender, or outlast its sender"
 }
 
 test "nobody gets in by an invitation whose sender is disabled" {
-  is_disabled = each(true, false)
-  var tx = saved_state.fake_tx("di", Moment.epoch())
-  sender_id = members.add_account(edit tx, "gus@example.com", members.no_password(), database).id
-  if is_disabled {
-    members.disable(edit tx, sender_id, members.allowed_by_app(), database)
-  }
-
-  var before = sample_state()
-  before.parents.insert(sender_id, parent_in("firs"))
+  disabled = each("gus", "nobody")
+  var before = sample_state(), tx = saved_state.fake_tx("di", Moment.epoch())
+  sender_id = add_firs(edit before, edit tx, ["gus"], disabled)["gus"]
   before.family_invitations.insert(("di@example.com", "firs"), FamilyInvitation { sender_id })
-  var after = copy before
-  after.parents.put("di", parent_in("firs"))
-  saved_state.run_rules(before, after, edit tx)
-  expect (tx.broken_rule is none) == (not is_disabled)
+  joins = is_allowed_from(before, edit tx, db => db.parents.put("di", parent_in("firs")))
+  expect joins == (disabled == "nobody")
 }
 
 test "a family can reach each of its limits, but not pass it" {
@@ -291,9 +287,8 @@ test "a family that was over a limit before it came in can still rename and remo
     before.children.put("child {i}", Private("elms", Child { label: "Child" }))
   }
 
-  var after = copy before
-  after.children.put("child 0", Private("elms", Child { label: "Ash" }))
-  after.remove_child("child 1")
-  saved_state.run_rules(before, after, edit tx)
-  expect tx.broken_rule is none
+  expect is_allowed_from(before, edit tx, db => {
+    db.children.put("child 0", Private("elms", Child { label: "Ash" }))
+    db.remove_child("child 1")
+  })
 }
