@@ -10,7 +10,10 @@ import ./catalog
 import ./children
 import ./climbs
 import ./family
-import ./fixtures { address, away, Climber, climber, in_2027, invited_to_account, joined, list_book, own_id, send_family_invitation, set_days_so_far, set_target, signed_in, spring }
+import ./fixtures {
+  address, away, Climber, climber, in_2027, invited_to_account, joined, list_book, own_id,
+  send_family_invitation, set_days_so_far, set_target, signed_in, spring,
+}
 import ./main { play }
 import ./people
 import ./progress

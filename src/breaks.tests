@@ -2,7 +2,9 @@ import test_tabs { BrowserTab, css }
 import server/scenarios
 import ./children { Child }
 import ./family
-import ./fixtures { away, break_names, joined, other_parent, own_id, send_family_invitation, signed_in, spring }
+import ./fixtures {
+  away, break_names, joined, other_parent, own_id, send_family_invitation, signed_in, spring,
+}
 import ./main { play }
 
 with scenarios

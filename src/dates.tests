@@ -5,7 +5,10 @@ import server/scenarios
 import ./breaks
 import ./children { Child }
 import ./climbs
-import ./fixtures { away, break_names, chapter_dates, climber, forecast, joined, list_book, signed_in, small_coop, spring }
+import ./fixtures {
+  away, break_names, chapter_dates, climber, forecast, joined, list_book, signed_in, small_coop,
+  spring,
+}
 import ./main { play }
 
 with scenarios, test_tabs

@@ -4,7 +4,10 @@ import test_tabs { css, open_tab }
 import server/scenarios { TestClient, anonymous, checkpoint }
 import ./account
 import ./family
-import ./fixtures { address, id_of, invited_to_account, joined, mailed_code, restart, send_account_invitation, signed_in }
+import ./fixtures {
+  address, id_of, invited_to_account, joined, mailed_code, restart, send_account_invitation,
+  signed_in,
+}
 import ./main { play }
 import ./reset
 import ./roles { Role }

@@ -1,7 +1,9 @@
 import test_tabs { css, wait }
 import server/scenarios
 import ./children
-import ./fixtures { climber, dot_percents, grounds, joined, list_book, signed_in, small_coop, start_book }
+import ./fixtures {
+  climber, dot_percents, grounds, joined, list_book, signed_in, small_coop, start_book,
+}
 import ./main { play }
 import ./reports
 

@@ -7,7 +7,10 @@ import ../share/calendar { BreakDetails }
 import ./breaks
 import ./climbs
 import ./family
-import ./fixtures { advice, chapter_dates, climber, forecast, in_2027, joined, list_book, other_parent, own_id, set_target, signed_in, small_coop, spring, targets }
+import ./fixtures {
+  advice, chapter_dates, climber, forecast, in_2027, joined, list_book, other_parent, own_id,
+  set_target, signed_in, small_coop, spring, targets,
+}
 import ./main { play }
 import ./progress
 
