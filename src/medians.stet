@@ -20,13 +20,6 @@ pub fn median(heights: [Height]) -> Height? {
   (sorted[(sorted.size - 1) / 2] + sorted[sorted.size / 2]) / 2
 }
 
-pub spec fn median_of(heights: [Height]) -> Height? {
-  // Only a proof's list can be too long to sort.
-  if heights.is_empty() or heights.size > Size.max_items() { return none }
-  (in_order, half) = (heights.sorted(), heights.size / 2)
-  if heights.size % 2 == 1 { in_order[half] } else { (in_order[half - 1] + in_order[half]) / 2 }
-}
-
 pub fn figures(reports: [Report]) -> Figures {
   claim are_figures_of(result, reports)
 
@@ -36,19 +29,6 @@ pub fn figures(reports: [Report]) -> Figures {
     finished: heights.size,
     skipped: reports.count(it => it.outcome is :skipped),
   }
-}
-
-pub spec fn are_figures_of(found: Figures, reports: [Report]) -> Bool {
-  heights = reports.filter_map(it => if it.outcome is :finished(days) {
-    some(height_of(days))
-  } else {
-    none
-  })
-
-  found.finished == reports.count(it => it.outcome is :finished(_))
-    and found.skipped == reports.count(it => it.outcome is :skipped)
-    and (found.median is none) == (found.finished == 0)
-    and found.median == median_of(heights)
 }
 
 // The figures that this child's pace is judged by.
@@ -84,17 +64,6 @@ pub fn grades(heights: [Height?]) -> List<Grade?> {
   heights.map(height => some(grade(try height, try middle)))
 }
 
-pub spec fn are_grades_of(found: [Grade?], heights: [Height?]) -> Bool {
-  found.size == heights.size and every i in 0..heights.size {
-    (found[i] is none) == (heights[i] is none)
-      and if heights[i] is some(height)
-          and median_of(heights.filter_map(it => it)) is some(middle) {
-            (found[i] == :steep) == (2 * height >= 3 * middle)
-              and (found[i] == :gentle) == (3 * height <= 2 * middle)
-          }
-  }
-}
-
 fn grade(height: Height, middle: Height) -> Grade {
   if 2 * height >= 3 * middle {
     :steep
@@ -105,18 +74,51 @@ fn grade(height: Height, middle: Height) -> Grade {
   }
 }
 
-// Nothing calls the next two functions. Each states a rule, which is proved for all its arguments.
+// ## What must never happen
 
-pub fn a_skip_moves_no_median(earlier: List<Report>, later: List<Report>, child_id: Text) -> Bool {
-  claim result
+pub proof fn a_skip_moves_no_median(earlier: [Report], later: [Report], child_id: Text) {
+  require earlier.size + later.size < Size.max_items()
 
-  skip = Report { child_id, outcome: :skipped }
-  figures(earlier + [skip] + later).median == figures(earlier + later).median
+  spec skip = Report { child_id, outcome: :skipped }
+  claim figures(earlier + [skip] + later).median == figures(earlier + later).median
 }
 
-pub fn own_reports_are_left_out(earlier: List<Report>, later: List<Report>, own: Report) -> Bool {
-  claim result
+pub proof fn own_reports_are_left_out(earlier: [Report], later: [Report], own: Report) {
+  require earlier.size + later.size < Size.max_items()
 
-  figures_without(earlier + [own] + later, own.child_id)
+  claim figures_without(earlier + [own] + later, own.child_id)
     == figures_without(earlier + later, own.child_id)
+}
+
+// ## What the claims mean
+
+pub spec fn median_of(heights: [Height]) -> Height? {
+  // Only a proof's list can be too long to sort.
+  if heights.is_empty() or heights.size > Size.max_items() { return none }
+  (in_order, half) = (heights.sorted(), heights.size / 2)
+  if heights.size % 2 == 1 { in_order[half] } else { (in_order[half - 1] + in_order[half]) / 2 }
+}
+
+pub spec fn are_figures_of(found: Figures, reports: [Report]) -> Bool {
+  heights = reports.filter_map(it => if it.outcome is :finished(days) {
+    some(height_of(days))
+  } else {
+    none
+  })
+
+  found.finished == reports.count(it => it.outcome is :finished(_))
+    and found.skipped == reports.count(it => it.outcome is :skipped)
+    and (found.median is none) == (found.finished == 0)
+    and found.median == median_of(heights)
+}
+
+pub spec fn are_grades_of(found: [Grade?], heights: [Height?]) -> Bool {
+  found.size == heights.size and every i in 0..heights.size {
+    (found[i] is none) == (heights[i] is none)
+      and if heights[i] is some(height)
+          and median_of(heights.filter_map(it => it)) is some(middle) {
+            (found[i] == :steep) == (2 * height >= 3 * middle)
+              and (found[i] == :gentle) == (3 * height <= 2 * middle)
+          }
+  }
 }

@@ -4,7 +4,7 @@ import ../share/book_details { BookDetails }
 import ../share/calendar { PlanDate, Weekdays }
 import ../share/study_days { Outcome, StudyDays }
 import ./access
-import ./forecast { Estimate, Leg, Pace }
+import ./forecast { Days, Estimate, Leg, Pace }
 import ./medians { Figures, Grade }
 import ./rows { Chapter, ClimbKey }
 import ./state { State }
@@ -32,7 +32,7 @@ pub data Progress {
   is_set_aside: Bool,
   stages: List<Stage>,
   pace: Pace?,
-  days_left: Int?,
+  days_left: Days?,
 }
 
 export query one(user: User, db: State, child_id: Text, book_id: Text) -> Progress {

@@ -139,7 +139,7 @@ pub proof fn no_date_is_a_day_off(
   }
 }
 
-// src/forecast.stet proves that every estimate's days are within the days left.
+// src/forecast_rules.stet proves that every estimate's days are within the days left.
 pub proof fn no_chapter_is_after_the_finish(
   progress: Progress,
   timetable: Timetable,
