@@ -36,6 +36,20 @@ pub fn family_id(db: State, user: User) -> Text {
 
 // The user and those who share their children, in the order that they joined.
 pub fn parent_ids(db: State, user: User) -> List<Text> {
+  claim if db.parents.row(user.id) is some(own) {
+    every id: Text {
+      result.has(id) == (db.parents.row(id)?.family_id == own.family_id)
+    }
+  }
+
+  claim every j in 0..result.size {
+    every i in 0..j {
+      db.parents.row(result[i]) is some(earlier)
+        and db.parents.row(result[j]) is some(later)
+        and earlier.joined <= later.joined
+    }
+  }
+
   family = db.family_of(user.id) else return [user.id]
   parents = db.parents.all_with_key(it => it.family, family).to_list()
   parents.sorted_by(((_, parent)) => parent.joined).map(((id, _)) => id)
@@ -45,6 +59,17 @@ pub fn is_disabled(accounts: Members, id: Str) -> Bool { accounts.get(id)?.disab
 
 // The one parent who may invite. If later ones could, they could let a removed parent back in.
 pub fn first_parent(db: State, accounts: Members, user: User) -> Text? {
+  // If it's the user, then they aren't disabled, and every parent who joined before them is.
+  claim if result == user.id {
+    accounts.get(user.id)?.disabled != true and every id: Text {
+      if db.parents.row(user.id) is some(first)
+          and db.parents.row(id) is some(other)
+          and other.family_id == first.family_id {
+        first.joined <= other.joined or accounts.get(id)?.disabled == true
+      }
+    }
+  }
+
   parent_ids(db, user).first_where(id => not is_disabled(accounts, id))
 }
 

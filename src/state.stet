@@ -1,6 +1,7 @@
 // What the server saves, and the rules that it follows. Rows are held in memory, and each change is
 // synced to a log on disk before the reply is sent.
 part relations
+part state_invariants
 part state_rules
 part valid_state
 
@@ -57,7 +58,7 @@ pub State is saved_state.Stored {
   staff_role = Role.coordinator.rank()  // The lowest rank for an export that takes `Staff`.
 
   // This runs after every change, whichever mutation or job made it. If a rule is broken,
-  // nothing is saved. Each `proved require` is also proved for every mutation.
+  // nothing is saved. The rules themselves are in state_rules.stet.
   fn rules(before: State, after: State, edit tx: saved_state.Tx) {
     // A new table won't compile until it's listed here, as a reminder to give it a rule.
     State {
@@ -71,111 +72,28 @@ pub State is saved_state.Stored {
       calendars: _,
     } = after
 
-    is_coordinator = tx.role >= Role.coordinator.rank()
-    family = after.family_of(tx.user_id)
+    account_rules(before, after, edit tx)
+    book_rules(before, after, edit tx)
+    private_row_rules(before, after, edit tx)
+    family_invitation_rules(before, after, edit tx)
+    joining_rules(before, after, edit tx)
+    removal_rules(before, after, edit tx)
 
-    kept_names = tx.keeps_rule(
-      "only a coordinator can set someone else's name",
-      only_own_profile(before, after, tx.user_id) or is_coordinator,
-    )
-    proved require kept_names
-
-    kept_addresses =
-      tx.keeps_rule("an account's address never changes", same_addresses(before, after))
-    proved require kept_addresses
-
-    kept_books = tx.keeps_rule(
-      "only a coordinator can change a book",
-      same_books(before, after) or is_coordinator,
-    )
-    proved require kept_books
-
-    kept_apart = tx.keeps_rule(
-      "a change to a book leaves every report alone",
-      same_books(before, after) or same_reports(before, after),
-    )
-    proved require kept_apart
-
-    kept_children =
-      tx.keeps_rule("only its family can change a child", only_own_children(before, after, family))
-    proved require kept_children
-
-    kept_calendars = tx.keeps_rule(
-      "only its family can change a break",
-      only_own_calendar(before, after, tx.user_id),
-    )
-    proved require kept_calendars
-
-    kept_joining =
-      tx.keeps_rule("nobody joins a family uninvited", only_invited_join(before, after, tx.user_id))
-    proved require kept_joining
-
-    kept_inviting = tx.keeps_rule(
-      "only its parents invite to a family",
-      only_own_family_invitations(before, after, family),
-    )
-    proved require kept_inviting
-
-    kept_first_inviting = tx.keeps_rule(
-      "only its first parent invites to a family",
-      only_first_parent_invites(before, after, tx.user_id, tx.members),
-    )
-    proved require kept_first_inviting
-
-    kept_parents = tx.keeps_rule(
-      "only their family removes a parent",
-      only_own_parents(before, after, tx.user_id),
-    )
-    proved require kept_parents
-
-    kept_seniority = tx.keeps_rule(
-      "a newer parent can't take a family over",
-      only_later_parents(before, after, tx.user_id) and newcomers_come_last(before, after),
-    )
-    proved require kept_seniority
-
-    kept_reachable = tx.keeps_rule(
-      "a parent goes only if the children keep one who can sign in",
-      children_stay_reachable(before, after, tx.members),
-    )
-    proved require kept_reachable
-
-    kept_few_children =
-      tx.keeps_rule("a family's children are limited", few_children(before, after))
-    proved require kept_few_children
-
-    kept_few_invitations =
-      tx.keeps_rule("a family's invitations are limited", few_family_invitations(before, after))
-    proved require kept_few_invitations
-
-    tx.guard_rule("an invitation goes with its sender", senders_are_parents(before, after))
-
-    // Disabling someone withdraws their invitations, but an earlier release may have left some.
-    tx.guard_rule(
-      "a disabled parent lets nobody in",
-      only_active_senders(before, after, tx.members),
-      message: "Whoever sent that invitation is no longer a member.",
-    )
-
-    own_climbs = only_own_climbs(before, after, family)
-    tx.guard_rule("only its family can change a climb", own_climbs)
-    own_reports = only_own_reports(before, after, family)
-    tx.guard_rule("only its family can report for a child", own_reports)
-
-    // Those two are proved from valid rows, which every mutation leaves without a guard's help.
+    // Every mutation leaves the rows valid, without a guard's help.
     if not tx.skips_proof {
-      proved require if before.is_valid() { own_climbs and own_reports }
       proved require if before.is_valid() { after.is_valid() }
     }
   }
 
   // These are also tested on the rows that a new release starts with.
   fn invariants(before: State, after: State, edit checks: saved_state.Checks) {
-    kept_parents = checks.keeps_rule("children have a parent", children_have_parents(before, after))
-    proved require kept_parents
+    kept_parent_for_children =
+      checks.keeps_rule("children have a parent", children_have_parents(before, after))
+    proved require kept_parent_for_children
 
-    kept_owners = checks.keeps_rule("breaks have a parent", calendars_have_parents(before, after))
-    proved require kept_owners
+    kept_parent_for_breaks =
+      checks.keeps_rule("breaks have a parent", calendars_have_parents(before, after))
+    proved require kept_parent_for_breaks
 
     checks.guard_rule("a climb's book and child exist", climbs_belong(before, after))
     checks.guard_rule("a report's chapter and climb exist", reports_belong(before, after))
