@@ -18,7 +18,8 @@ pub type Weekdays = List<Weekday>
 
 pub const usual_weekdays: Weekdays = [:monday, :tuesday, :wednesday, :thursday]
 
-pub type PlanDate = time.Date where 2000 <= it.year <= 2099, "Enter a date from 2000 through 2099."
+pub type CalendarDate = time.Date
+  where 2000 <= it.year <= 2099, "Enter a date from 2000 through 2099."
 
 pub const max_breaks = 100
 
@@ -27,7 +28,11 @@ pub type BreakName = Text
     "Enter a name of up to 40 characters."
 
 // Both days are part of the break. With no `child_id`, it's for every child, present and future.
-pub data BreakDetails { name: BreakName, first_day: PlanDate, last_day: PlanDate, child_id: Text? }
-  where first_day <= last_day, "The last day can't be before the first."
+pub data BreakDetails {
+  name: BreakName,
+  first_day: CalendarDate,
+  last_day: CalendarDate,
+  child_id: Text?,
+} where first_day <= last_day, "The last day can't be before the first."
 
 pub data Break { key id: Text, details: BreakDetails }

@@ -69,9 +69,9 @@ form.next-chapter { display: flex; flex-flow: row wrap; align-items: center; gap
 .next-chapter > button { align-self: center }
 .next-chapter input { width: 100% }
 .next-chapter > :is(small, .form-error) { flex-basis: 100% }
-.hard-climbs { max-height: 22rem; overflow-y: auto }
-.hard-climbs svg { color: var(--warning) }
-.hard-climbs .dates { font-size: 0.85em; white-space: normal; overflow-wrap: anywhere }
+.steep-ahead { max-height: 22rem; overflow-y: auto }
+.steep-ahead svg { color: var(--warning) }
+.steep-ahead .dates { font-size: 0.85em; white-space: normal; overflow-wrap: anywhere }
 .target { flex-wrap: wrap }
 .target-card { --gap: 0.35rem; overflow-wrap: anywhere }
 .target-card .target { font-weight: 600 }

@@ -62,7 +62,7 @@ test "only a coordinator can tell what a member's email address is" with scenari
   })
 }
 
-test "nothing that another family or an admin is sent depends on a label, a plan or a break"
+test "nothing that another family or an admin is sent depends on a label, a climb or a break"
     with scenarios {
   set_time_limit(5m)
   two_worlds.run(play, worlds => {
@@ -70,14 +70,14 @@ test "nothing that another family or an admin is sent depends on a label, a plan
     book = list_book(admin, "Algebra", ["Sets", "Lines"])
     wren = climber(ann, "Wren", book, "4")
     _ = climber(bo, "Kit", book, "")
-    change_label_and_plan(edit worlds, ann, wren, [copy bo, copy admin, anonymous()])
-    guess_label_and_plan(bo, wren)
-    guess_label_and_plan(admin, wren)
+    change_secrets(edit worlds, ann, wren, [copy bo, copy admin, anonymous()])
+    guess_secrets(bo, wren)
+    guess_secrets(admin, wren)
     edit_chapters(admin, book)
   })
 }
 
-// A label or a plan doesn't move a forecast's days. Whose report it is does, and moves no median.
+// The secrets above move nobody else's forecast. Whose report it is does, and moves no median.
 test "nothing that another family or an admin is sent depends on which child made a report"
     with scenarios {
   set_time_limit(5m)
@@ -93,7 +93,7 @@ test "nothing that another family or an admin is sent depends on which child mad
       () => ann.post_call(Server.reports.finish(ash.seen(1), 9)),
     )
 
-    guess_label_and_plan(bo, wren)
+    guess_secrets(bo, wren)
     _ = bo.post_call(Server.reports.clear(wren.seen(1, :finished(9))))
     _ = bo.post_call(Server.climbs.remove(wren.child_id, book.id, Seen.of(2)))
     admin.send(Server.catalog.move_chapter(book.id, book.chapters[1].id, book.chapters[0].id))
@@ -102,7 +102,7 @@ test "nothing that another family or an admin is sent depends on which child mad
 
 type Outsider = invited_to_family | left | removed
 
-test "no label, plan or break shows to someone who is only invited, has left or was removed"
+test "no label, climb or break shows to someone who is only invited, has left or was removed"
     with scenarios {
   set_time_limit(5m)
   outsider = each(Outsider.invited_to_family, :left, :removed)
@@ -126,13 +126,13 @@ test "no label, plan or break shows to someone who is only invited, has left or 
       :removed => ann.send(Server.family.remove_parent(own_id(cy)))
     }
 
-    change_label_and_plan(edit worlds, ann, wren, [copy cy])
-    guess_label_and_plan(cy, wren)
+    change_secrets(edit worlds, ann, wren, [copy cy])
+    guess_secrets(cy, wren)
     edit_chapters(admin, book)
   })
 }
 
-fn change_label_and_plan(
+fn change_secrets(
   edit worlds: two_worlds.Worlds,
   parent: TestClient,
   child: Climber,
@@ -162,7 +162,7 @@ fn change_label_and_plan(
 
 // Each of these would be a right guess in one world, or gets a parent a refusal of its own. The
 // test wouldn't make them up, since several of their inputs have to agree.
-fn guess_label_and_plan(outsider: TestClient, child: Climber) {
+fn guess_secrets(outsider: TestClient, child: Climber) {
   id = child.child_id
   _ = outsider.post_call(Server.children.rename(id, Edit.of("Kit", "Mine")))
   _ = outsider.post_call(Server.children.remove(Seen.of(children.Child { id, label: "Kit" })))

@@ -2,7 +2,7 @@
 import calls { Edit, Seen }
 import server/backend { User }
 import server/private_rows { Private }
-import ../share/calendar { PlanDate, Weekdays }
+import ../share/calendar { CalendarDate, Weekdays }
 import ../share/study_days { StudyDays }
 import ./access
 import ./rows { Climb, ClimbKey, ReportKey }
@@ -43,7 +43,7 @@ export mutation set_weekdays(
   book_id: Text,
   change: Edit<Weekdays>,
 ) -> Weekdays {
-  claim if succeeds and saved_plan(old db, (child_id, book_id)) is some(was) {
+  claim if succeeds and saved_climb(old db, (child_id, book_id)) is some(was) {
     has_saved(old db, db, (child_id, book_id), Climb { ..was, weekdays: result })
       and is_entered(result, change, was.weekdays)
   }
@@ -59,9 +59,9 @@ export mutation set_target(
   edit db: State,
   child_id: Text,
   book_id: Text,
-  change: Edit<PlanDate?>,
-) -> PlanDate? {
-  claim if succeeds and saved_plan(old db, (child_id, book_id)) is some(was) {
+  change: Edit<CalendarDate?>,
+) -> CalendarDate? {
+  claim if succeeds and saved_climb(old db, (child_id, book_id)) is some(was) {
     has_saved(old db, db, (child_id, book_id), Climb { ..was, target: result })
       and is_entered(result, change, was.target)
   }
@@ -82,15 +82,15 @@ export mutation set_days_so_far(
   change: Edit<StudyDays?>,
 ) -> StudyDays? {
   spec key = (child_id, book_id)
-  spec was = saved_plan(old db, key)?.days_so_far.get(chapter_id)
+  spec was = saved_climb(old db, key)?.days_so_far.get(chapter_id)
   claim if (old db).is_valid() {
     succeeds
       == (is_own_unreported(user, old db, (child_id, book_id, chapter_id))
         and is_current(change, was))
   }
 
-  claim if succeeds and saved_plan(old db, key) is some(before) {
-    saved_plan(db, key) is some(after)
+  claim if succeeds and saved_climb(old db, key) is some(before) {
+    saved_climb(db, key) is some(after)
       and has_saved(old db, db, key, Climb { ..before, days_so_far: after.days_so_far })
       and is_entered(result, change, was)
       and every id: Text {
@@ -122,7 +122,7 @@ export mutation set_aside(
   book_id: Text,
   is_set_aside: Bool,
 ) {
-  claim if succeeds and saved_plan(old db, (child_id, book_id)) is some(was) {
+  claim if succeeds and saved_climb(old db, (child_id, book_id)) is some(was) {
     has_saved(old db, db, (child_id, book_id), Climb { ..was, is_set_aside })
   }
 
@@ -161,11 +161,11 @@ fn save(user: User, edit db: State, child_id: Str, book_id: Str, climb: Climb) {
 
 // ## What the claims mean
 
-spec fn saved_plan(db: State, key: ClimbKey) -> Climb? { access.inside(try db.climbs.row(key)) }
+spec fn saved_climb(db: State, key: ClimbKey) -> Climb? { access.inside(try db.climbs.row(key)) }
 
-// Whether that climb now has this plan, and no other plan or any report has changed.
-spec fn has_saved(before: State, after: State, key: ClimbKey, plan: Climb) -> Bool {
-  saved_plan(after, key) == plan
+// Whether that climb is now this one, and no other climb or any report has changed.
+spec fn has_saved(before: State, after: State, key: ClimbKey, climb: Climb) -> Bool {
+  saved_climb(after, key) == climb
     and after.climbs.differs_only_at(before.climbs, key)
     and identical(after.reports, before.reports)
 }

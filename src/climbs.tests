@@ -32,7 +32,7 @@ test "a card warns of the nearest steep chapter, and not the steepest" with test
     tab = coop.admin.open_tab("/")
     expect tab.texts(css(".whats-next p")) == ["Next: 1. Seeds", "Steep ahead: Roots"]
     tab.click("Botany")
-    expect tab.texts(css(".hard-climbs small")) == ["2 study days away", "14 study days away"]
+    expect tab.texts(css(".steep-ahead small")) == ["2 study days away", "14 study days away"]
   })
 }
 

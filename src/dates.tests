@@ -13,9 +13,9 @@ import ./main { play }
 
 with scenarios, test_tabs
 
-fn steep_dates(tab: BrowserTab) -> List<Text> { tab.texts(css(".hard-climbs .dates")) }
+fn steep_dates(tab: BrowserTab) -> List<Text> { tab.texts(css(".steep-ahead .dates")) }
 
-test "each chapter that's left has its dates, and a hard climb names the breaks in it" {
+test "each chapter that's left has its dates, and a steep one names the breaks in it" {
   play(() => {
     coop = small_coop()
     tab = coop.ann.open_tab(coop.wren.address())
@@ -37,7 +37,7 @@ test "each chapter that's left has its dates, and a hard climb names the breaks 
     ]
     expect steep_dates(tab) == ["Mar 10, 2027 to Apr 26, 2027, interrupted by Spring"]
 
-    // Of these, only Grandma is both Wren's and within her hard climb.
+    // Of these, only Grandma is both Wren's and within her steep chapter.
     jo = coop.ann.send(Server.children.add("Jo"))
     for details in [
       away("Grandma", "03-31", "04-06"),

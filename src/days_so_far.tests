@@ -147,7 +147,7 @@ test "a parent enters, changes and clears days so far, and the forecast follows"
     expect shown(tab) == ["2 days so far", "2 days so far"] and says_taken_off(tab)
     expect tab.texts(css(".chapters tr:has(.so-far) td:nth-child(3) span")) == ["About 4.5 days"]
     expect chapter_dates(tab)[..2] == ["Mar 2, 2027 to Mar 4, 2027", "Mar 8, 2027 to Apr 7, 2027"]
-    expect tab.texts(css(".hard-climbs :is(small, .dates, strong)"))
+    expect tab.texts(css(".steep-ahead :is(small, .dates, strong)"))
       == ["3 study days away", "Mar 8, 2027 to Apr 7, 2027", "About 19 days"]
     expect (dot_percents(tab), grounds(tab)) == hill
 
@@ -289,7 +289,7 @@ test "a chapter that has run over keeps a date, and a child isn't done until it'
     tab = coop.ann.open_tab(coop.wren.address())
     expect forecast(tab)[0] == "28 study days"
     expect chapter_dates(tab)[..2] == ["Mar 2, 2027", "Mar 3, 2027 to Apr 1, 2027"]
-    expect tab.texts(css(".hard-climbs small")) == ["1 study day away"]
+    expect tab.texts(css(".steep-ahead small")) == ["1 study day away"]
 
     set_days_so_far(coop.ann, coop.wren, 4, 19)
     set_days_so_far(coop.ann, coop.wren, 5, 9)

@@ -8,7 +8,7 @@ import test_tabs { BrowserTab, css }
 import time
 import server/scenarios { anonymous, as_user, Checkpoint, checkpoint, last_as_reply, TestClient }
 import ../share/book_details { BookDetails, Edition, Title }
-import ../share/calendar { BreakDetails, BreakName, PlanDate, usual_weekdays }
+import ../share/calendar { BreakDetails, BreakName, CalendarDate, usual_weekdays }
 import ../share/study_days { Outcome, StudyDays }
 import ./account
 import ./books { Book }
@@ -178,7 +178,7 @@ pub fn gaps() -> List<Text> {
 // ## Breaks and targets
 
 // Scenes begin on Monday 1 March 2027, and `day` is in that year, as in "03-22".
-pub fn in_2027(day: Str) -> PlanDate { time.Date.parse("2027-{day}") else never }
+pub fn in_2027(day: Str) -> CalendarDate { time.Date.parse("2027-{day}") else never }
 
 pub fn away(name: BreakName, first: Str, last: Str, child_id: Text? = none) -> BreakDetails {
   BreakDetails { name, first_day: in_2027(first), last_day: in_2027(last), child_id }
@@ -186,7 +186,7 @@ pub fn away(name: BreakName, first: Str, last: Str, child_id: Text? = none) -> B
 
 pub fn spring() -> BreakDetails { away("Spring", "03-22", "04-02") }
 
-pub fn set_target(parent: TestClient, child: Climber, target: PlanDate?) {
+pub fn set_target(parent: TestClient, child: Climber, target: CalendarDate?) {
   was = parent.send(Server.progress.one(child.child_id, child.book.id)).target
   _ = parent.send(Server.climbs.set_target(child.child_id, child.book.id, Edit.of(was, target)))
 }

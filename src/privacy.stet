@@ -1,6 +1,5 @@
-// Proves that a label, a plan or a break makes no difference to what these queries tell an
-// outsider, even in a refusal. A plan includes its days so far. Nothing calls this code, so add a
-// function for each new query.
+// Proves that a label, a break or what's in a climb makes no difference to what these queries tell
+// an outsider, even in a refusal. Nothing calls this code, so add a function for each new query.
 //
 // The prover can't compare two runs of `books.shelf` or `progress.all`. Their own claims say what
 // they list, and access.tests compares two runs of every route.
@@ -18,7 +17,7 @@ import ./state { State }
 
 pub type Secret =
   | label(child_id: Text, child: Child)
-  | plan(key: ClimbKey, climb: Climb)
+  | climb(key: ClimbKey, climb: Climb)
   | calendar(family_id: Text, saved: Calendar)
 
 type Reply<T, E> = sent(T) | refused(E)
@@ -27,7 +26,7 @@ fn reply<T, E>(query: fn() -> T fails E) -> Reply<T, E> {
   :sent(query() catch refusal { return :refused(refusal) })
 }
 
-// Gives a child another label or plan, or a family other breaks, unless the user is one of its
+// Gives a child another label or climb, or a family other breaks, unless the user is one of its
 // parents. This doesn't ask access.stet who that is, or a mistake there would change the rule along
 // with the code.
 fn change_secretly(edit db: State, user: User, secret: Secret) {
@@ -36,7 +35,7 @@ fn change_secretly(edit db: State, user: User, secret: Secret) {
     :label(id, child) => if db.children.get(id) is some(saved) and saved.owner != own_family {
       db.children.put(id, Private(saved.owner, child))
     }
-    :plan(key, climb) => if db.climbs.get(key) is some(saved) and saved.owner != own_family {
+    :climb(key, climb) => if db.climbs.get(key) is some(saved) and saved.owner != own_family {
       db.climbs.put(key, Private(saved.owner, climb))
     }
     :calendar(family_id, saved) => if family_id != own_family {

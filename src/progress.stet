@@ -1,7 +1,7 @@
 // A child's own view of a book, with their pace and their forecast. Only their family sees it.
 import server/backend { User }
 import ../share/book_details { BookDetails }
-import ../share/calendar { PlanDate, Weekdays }
+import ../share/calendar { CalendarDate, Weekdays }
 import ../share/study_days { Outcome, StudyDays }
 import ./access
 import ./forecast { Days, Estimate, Leg, Pace }
@@ -22,13 +22,14 @@ pub data Stage {
   estimate: Estimate?,
 }
 
+// What a parent is sent about one climb: what's saved of it, and all that's worked out from that.
 pub data Progress {
   child_id: Text,
   label: Text,
   book_id: Text,
   book: BookDetails,
   weekdays: Weekdays,
-  target: PlanDate?,
+  target: CalendarDate?,
   is_set_aside: Bool,
   stages: List<Stage>,
   pace: Pace?,
@@ -78,18 +79,18 @@ export query all(user: User, db: State) -> List<Progress> {
     }
   }
 
-  climbs = access.child_ids(db, user).flat_map(id => db.climb_keys(id))
+  keys = access.child_ids(db, user).flat_map(id => db.climb_keys(id))
   prove every key: ClimbKey {
-    if may_see(user, db, key.0, key.1) { climbs.has(key) }
+    if may_see(user, db, key.0, key.1) { keys.has(key) }
   }
 
-  prove every key in climbs {
+  prove every key in keys {
     if db.is_valid() { may_see(user, db, key.0, key.1) }
   }
 
   var found = List<Progress>()
-  for done, (child_id, book_id) in climbs {
-    invariant found.map(it => (it.child_id, it.book_id)) == climbs[..done]
+  for done, (child_id, book_id) in keys {
+    invariant found.map(it => (it.child_id, it.book_id)) == keys[..done]
     invariant found.all(it => may_see(user, db, it.child_id, it.book_id))
     invariant if db.is_valid() { found.all(it => is_right(it, db)) }
 
@@ -130,10 +131,10 @@ spec fn may_see(user: User, db: State, child_id: Text, book_id: Text) -> Bool {
 }
 
 spec fn is_right(served: Progress, db: State) -> Bool {
-  has_own_plan(served, db) and has_saved_reports(served, db) and follows_from_stages(served)
+  has_own_climb(served, db) and has_saved_reports(served, db) and follows_from_stages(served)
 }
 
-spec fn has_own_plan(served: Progress, db: State) -> Bool {
+spec fn has_own_climb(served: Progress, db: State) -> Bool {
   child = db.children.row(served.child_id) else return false
   climb = db.climbs.row((served.child_id, served.book_id)) else return false
   served.label == access.inside(child).label

@@ -79,7 +79,7 @@ test "the page shows the forecast that was worked out by hand" with test_tabs {
         "5. Factoring Steep | 12.5 days (2 children) | About 19 days",
         "6. Review | – | Perhaps 9 days",
       ]
-    expect tab.texts(css(".hard-climbs :is(small, strong)"))
+    expect tab.texts(css(".steep-ahead :is(small, strong)"))
       == ["5 study days away", "About 19 days"]
     expect tab.has_text(
       css(".workings"),
@@ -113,8 +113,8 @@ test "a pace is called an early one until it's from three chapters" with test_ta
     expect not tab.is_visible(caution)
     expect tab.texts(css(".stats dd"))[..4]
       == ["37 study days", "Done around May 4, 2027", "100% more days", "Compared over 3 chapters"]
-    expect tab.has_text(css(".hard-climbs li"), "5. Factoring")
-    expect tab.texts(css(".hard-climbs :is(small, .dates, strong)"))
+    expect tab.has_text(css(".steep-ahead li"), "5. Factoring")
+    expect tab.texts(css(".steep-ahead :is(small, .dates, strong)"))
       == ["Up next", "Mar 2, 2027 to Apr 13, 2027", "About 25 days"]
   })
 }

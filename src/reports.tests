@@ -184,7 +184,7 @@ test "a parent corrects a report, takes one back and plans a skip" with test_tab
     // At half the others' days, 6 + 3 + 6 take 7.5.
     expect tab.is_visible("8 study days") and tab.is_visible("50% fewer days")
     expect tab.texts(css(".next-chapter h2")) == ["3. Slopes"]
-    expect tab.count(css(".hard-climbs li")) == 0
+    expect tab.count(css(".steep-ahead li")) == 0
   })
 }
 

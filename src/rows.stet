@@ -3,7 +3,7 @@ import unicode
 import server/private_rows { Private }
 import server/store
 import ../share/book_details { BookDetails, max_chapters, Title }
-import ../share/calendar { Break, max_breaks, PlanDate, Weekday, Weekdays }
+import ../share/calendar { Break, max_breaks, CalendarDate, Weekday, Weekdays }
 import ../share/study_days { Outcome, StudyDays }
 
 // A report names its chapter by id, so it follows the chapter through a move or a new title.
@@ -91,7 +91,7 @@ pub type ClimbKey = (Text, Text)
 pub data Climb {
   weekdays: Weekdays,
   is_set_aside: Bool = false,
-  target: PlanDate? = none,
+  target: CalendarDate? = none,
 
   // By chapter id. An entry stays, unused, if its chapter is reported or removed. So clearing a
   // report brings it back, and a coordinator never has to touch a family's row.

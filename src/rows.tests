@@ -1,6 +1,6 @@
 import bytes
 
-test "a plan that was saved as days a week begins on Monday" {
+test "a climb that was saved as days a week begins on Monday" {
   (days_a_week, is_set_aside) = (each(1..8), each(true, false))
   var saved = List<u8>()
   bytes.write_row(Private("oaks", ClimbV1 { days_a_week, is_set_aside }), edit saved)

@@ -4,7 +4,7 @@ import ./hill { Strip }
 import ./words
 
 pub fn strips(book: Book) -> List<Strip> {
-  summit_id = slow_chapters(book).first()?.id
+  summit_id = steep_chapters(book).first()?.id
   book.chapters.map(chapter => Strip {
     height: chapter.figures.median,
     ground: match chapter.grade {
@@ -18,7 +18,7 @@ pub fn strips(book: Book) -> List<Strip> {
 }
 
 // The steep chapters, with the slowest first.
-pub fn slow_chapters(book: Book) -> List<Chapter> {
+pub fn steep_chapters(book: Book) -> List<Chapter> {
   book.chapters.filter(it => it.grade == :steep).sorted_by(it => -(it.figures.median else never))
 }
 

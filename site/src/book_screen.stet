@@ -58,15 +58,15 @@ view BookScreen(id: Text) at "/books/{id}" in Shell {
 // Links to the forecasts of the family's children who use this book, and offers it to the rest.
 view OurChildren(book: Book) {
   live our_children = Server.children.list()
-  live our_climbs = Server.progress.all()
+  live all_progress = Server.progress.all()
   var is_starting = false
 
-  started = (@our_climbs else return).filter(it => it.book_id == book.id)
+  started = (@all_progress else return).filter(it => it.book_id == book.id)
   others = (@our_children else return).filter(child => started.all(it => it.child_id != child.id))
 
-  for climb in started key climb.child_id {
-    <a class="button" href="/children/{climb.child_id}/books/{book.id}">
-      "{climb.label}'s forecast"
+  for progress in started key progress.child_id {
+    <a class="button" href="/children/{progress.child_id}/books/{book.id}">
+      "{progress.label}'s forecast"
     </a>
   }
   if not others.is_empty() and not book.is_retired {
@@ -79,7 +79,7 @@ view OurChildren(book: Book) {
 
 view Totals(book: Book) {
   live mapped = book.chapters.count(it => it.figures.median is not none)
-  live slow = book_profile.slow_chapters(book)
+  live steep = book_profile.steep_chapters(book)
 
   <dl class="stats">
     <div>
@@ -89,8 +89,8 @@ view Totals(book: Book) {
     </div>
     <div>
       <dt>"Steep chapters"</dt>
-      <dd>"{@slow.size}"</dd>
-      if @slow.first() is some(summit) { <dd>"The slowest is {summit.title}"</dd> }
+      <dd>"{@steep.size}"</dd>
+      if @steep.first() is some(summit) { <dd>"The slowest is {summit.title}"</dd> }
     </div>
     <div><dt>"Started by"</dt><dd>{words.children(book.climbers)}</dd></div>
   </dl>

@@ -25,7 +25,7 @@ pub view ClimbCard(progress: Progress, family_breaks: List<Break>, today: time.D
     </div>
     <div class="muted whats-next">
       if outlook.next_stage(progress) is some(next) { <p>"Next: {next.number}. {next.title}"</p> }
-      if outlook.hard_climbs(progress).first() is some(steep) {
+      if outlook.steep_ahead(progress).first() is some(steep) {
         <p class="warning with-icon"><Icon name={icons.mountain}/>"Steep ahead: {steep.title}"</p>
       }
     </div>

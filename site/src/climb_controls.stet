@@ -6,7 +6,7 @@ import widgets/dialog
 import widgets/menus
 import ../../src/climbs
 import ../../src/progress { Progress }
-import ./plan_forms { TargetDialog, WeekdaysDialog }
+import ./climb_forms { TargetDialog, WeekdaysDialog }
 import ./words
 
 pub view ClimbControls(progress: Progress) {

@@ -56,13 +56,13 @@ pub view FinishDate(progress: Progress, timetable: Timetable?) {
   }
 }
 
-pub view HardClimbs(progress: Progress, timetable: Timetable?) {
-  live steep = outlook.hard_climbs(progress)
+pub view SteepAhead(progress: Progress, timetable: Timetable?) {
+  live steep = outlook.steep_ahead(progress)
 
   if @steep.is_empty() {
     <p class="muted">"None of the chapters that are left is known to be steep."</p>
   }
-  <ul class="list hard-climbs">
+  <ul class="list steep-ahead">
     for stage in @steep {
       estimate = stage.estimate else continue
       <li>
@@ -76,7 +76,9 @@ pub view HardClimbs(progress: Progress, timetable: Timetable?) {
               "{words.study_days(estimate.days_away)} away"
             }
           </small>
-          if timetable is some(known) { <ClimbDates estimate={estimate} timetable={known}/> }
+          if timetable is some(known) {
+            <SteepChapterDates estimate={estimate} timetable={known}/>
+          }
         </div>
         <strong>{outlook.own_days(stage)}</strong>
       </li>
@@ -84,7 +86,7 @@ pub view HardClimbs(progress: Progress, timetable: Timetable?) {
   </ul>
 }
 
-view ClimbDates(estimate: Estimate, timetable: Timetable) {
+view SteepChapterDates(estimate: Estimate, timetable: Timetable) {
   dates = schedule.chapter_dates(estimate, timetable) else return
   names = schedule.breaks_during(dates, timetable).map(it => it.name)
 

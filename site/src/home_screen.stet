@@ -18,7 +18,7 @@ import ./today { device_clock }
 
 view HomeScreen() at "/" in Shell {
   live our_children = await Server.children.list()
-  live climbs = await Server.progress.all()
+  live all_progress = await Server.progress.all()
   live family_breaks = await Server.breaks.list()
   live clock = device_clock()
   var is_adding = false
@@ -38,7 +38,7 @@ view HomeScreen() at "/" in Shell {
   for child in @our_children {
     <ChildSection
       child={child}
-      climbs={@climbs.filter(it => it.child_id == child.id)}
+      own_progress={@all_progress.filter(it => it.child_id == child.id)}
       family_breaks={@family_breaks}
       today={@clock.today}
     />
@@ -65,11 +65,11 @@ view FirstSteps() {
 
 view ChildSection(
   child: Child,
-  climbs: List<Progress>,
+  own_progress: List<Progress>,
   family_breaks: List<Break>,
   today: time.Date?,
 ) {
-  live current_first = climbs.sorted_by(it => it.is_set_aside or it.days_left == 0)
+  live current_first = own_progress.sorted_by(it => it.is_set_aside or it.days_left == 0)
   var is_starting = false
 
   <section class="child">
@@ -80,26 +80,27 @@ view ChildSection(
       </button>
       <ChildMenu child={child}/>
     </header>
-    if climbs.is_empty() {
+    if own_progress.is_empty() {
       <p class="muted">"{child.label} hasn't started a book yet."</p>
     }
     <ul class="cards">
-      for climb in @current_first key climb.book_id {
-        <ClimbCard progress={climb} family_breaks={family_breaks} today={today}/>
+      for progress in @current_first key progress.book_id {
+        <ClimbCard progress={progress} family_breaks={family_breaks} today={today}/>
       }
     </ul>
     if @is_starting {
-      <BookPicker child={child} climbs={climbs} on.close={@is_starting = false}/>
+      <BookPicker child={child} own_progress={own_progress} on.close={@is_starting = false}/>
     }
   </section>
 }
 
 // This is a view of its own, so that the shelf is only fetched when it's needed.
-view BookPicker(child: Child, climbs: List<Progress>, on.close) {
+view BookPicker(child: Child, own_progress: List<Progress>, on.close) {
   live shelf = Server.books.shelf()
 
   if @shelf is some(shelf) {
-    choices = shelf.filter(book => not book.is_retired and climbs.all(it => it.book_id != book.id))
+    choices =
+      shelf.filter(book => not book.is_retired and own_progress.all(it => it.book_id != book.id))
     <StartDialog who={[child]} choices={choices} on.close={on.close()}/>
   }
 }

@@ -54,7 +54,8 @@ pub fn next_stage(progress: Progress) -> Stage? {
   progress.stages.first_where(it => it.outcome is none)
 }
 
-pub fn hard_climbs(progress: Progress) -> List<Stage> {
+// The screens call these the hard climbs.
+pub fn steep_ahead(progress: Progress) -> List<Stage> {
   // No steep chapter that's still ahead goes without a warning, and no other chapter gets one.
   claim every stage in progress.stages {
     result.has(stage) == (stage.outcome is none and stage.grade == :steep)

@@ -1,4 +1,4 @@
-// The forms with which a parent plans a child's book.
+// The forms that change a climb's weekdays and its target.
 import editing { Draft }
 import ../../share/calendar { Weekday }
 import ../../src/climbs
