@@ -6,7 +6,7 @@ None.
 ## Rules that always hold
 Who may see and do what:
 - Nobody can sign up. A visitor can only sign in or choose a password by a mailed link, and an account begins with an invitation under People.
-- An invitation under People lets nobody in if whoever sent it last has since been disabled or demoted.
+- An invitation under People lets nobody in if whoever sent it last has since been disabled or demoted. It's withdrawn, and enabling or promoting them doesn't bring it back.
 - Every member sees every book with its group figures. Only a coordinator or an admin can change a book, or invite and disable parents, and only an admin gives out roles.
 - Only a family's own parents can see or change its children, with their labels, books, weekdays, targets, days so far, reports and forecasts. The same goes for its breaks, which tell when the house is empty. No role makes a difference to that. README.md says what a member may still work out from the medians.
 - Someone who has left a family, or was removed, is sent nothing more of its children or its breaks, even if they repeat an old call that was accepted or refused. So no refusal quotes a label or a break.
@@ -72,13 +72,12 @@ Families:
 Accounts:
 - Members can change their own name, but not their address. An invitation to a family shows both, and so does the family's list of parents.
 - Both kinds of invitation refuse the same addresses, such as one with a letter outside ASCII.
-- Disabling or demoting someone withdraws their open invitations under People, as "Withdraw invitation" does. Enabling or promoting them doesn't bring those back.
 - A coordinator can disable even a family's last parent. A disabled parent stays in their family and is marked on its screen, and their reports stay in the medians.
 
 Dialogs:
 - Escape, or a click outside a dialog, asks before it discards what was entered there, and Cancel doesn't. Pressing "Clear the days" or "Clear the date" counts as entering something.
 
 Data from earlier releases:
-- What would be refused today is kept and can be edited: twin books, twin labels, a family that's over a limit, and an account whose address couldn't be invited. A twin can't be renamed to match a third, and such a family can't add more.
+- What would be refused today is kept: twin books, twin labels, a family that's over a limit, and an account whose address couldn't be invited. A twin can be edited so long as it doesn't then match a third, and such a family can't add more.
 - A child's book that was saved as three days a week is studied from Monday to Wednesday, and so on.
 - An invitation under People that was saved without its sender stays open, whoever is disabled or demoted.
