@@ -40,7 +40,7 @@ Wren's *study dates* are the days after today that are on her weekdays for that 
 
 - **The figures are as described above.** That covers the medians, the steep chapters, the pace, each chapter's estimate and the days to go, from the saved reports to what the server sends. A skip never counts as zero days, and a child's own reports are left out of what they're judged by.
 - **The dates are the ones that you'd count on a calendar,** up to the year 9999. "On track" means exactly that the finish is no later than the target, and adding the suggested weekdays makes it so. That the screens give those sums the right figures and the right "today" is only tested.
-- **A family's affairs are its own.** Only its parents can read or change its labels, reports, breaks, weekdays, targets and days so far, apart from the medians and counts that everyone sees. When an outsider asks for one book or one forecast, or for their own children, breaks or family, none of those but the reports can make a difference to the answer. For other calls that's only tested, and nothing covers how long an answer takes.
+- **A family's affairs are its own.** Only its parents can read or change its labels, reports, breaks, weekdays, targets and days so far, apart from the medians and counts that everyone sees. When an outsider asks for one book or one forecast, or for their own children, breaks or family, your labels, breaks, weekdays, targets and days so far make no difference to the answer. For other calls that's only tested, and nothing covers how long an answer takes.
 - **A save changes just what it should.** Reports, days so far, weekdays and targets are saved as they were entered. Changing one break leaves the others alone. Removing a child, or one of their books, takes no other's reports, and no report outlives its chapter or its child. Only a coordinator or an admin changes a book, and that touches no report.
 - **Nobody joins a family uninvited,** and only its first parent invites. Nobody removes a parent who joined before them, and no parent goes unless the children keep one who can sign in. No child or invitation is added past a family's limit.
 - **Disabling or demoting someone withdraws just their open invitations under People.** That the links are then refused is only tested.

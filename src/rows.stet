@@ -1,4 +1,4 @@
-// The rows that the server saves. state.stet has their tables and their rules.
+// The rows that the server saves. state.stet has their tables, and state_rules.stet their rules.
 import unicode
 import server/private_rows { Private }
 import server/store
