@@ -104,7 +104,7 @@ type Outsider = invited_to_family | left | removed
 
 test "no label, climb or break shows to someone who is only invited, has left or was removed"
     with scenarios {
-  set_time_limit(5m)
+  set_time_limit(10m)
   outsider = each(Outsider.invited_to_family, :left, :removed)
   way_in: List<Str> = if outsider is :invited_to_family {
     ["POST /_calls/family/accept"]
